@@ -1,0 +1,58 @@
+# Notes
+
+## Open questions about the spec
+
+1. **What if a player can't spell anything?** The spec has a word after every rake. So that a game
+   can't get stuck, a player may also rake and swallow the lot, which scores nothing.
+2. **What happens to a word that the host strikes out?** Its leaves go back to the speller's
+   stomach, and it scores nothing. The rake stands, since rivals have seen what it exposed.
+3. **May the host rule on their own word, or their own challenge?** Yes, since the spec names no
+   other judge. Everyone in the game sees who ruled.
+4. **Is there a dictionary?** No. A word stands unless it's challenged and struck out.
+5. **How much is a length worth?** A point a letter, and two for each letter after the fourth. A
+   leftover costs two points, which makes a deep rake a gamble.
+
+## Rules that must always hold
+
+Who may see and do what:
+
+- A visitor sees only the sign-in screen and how to play.
+- Anyone who is signed in can host a game, or join one with its invitation code before it starts.
+- Only a game's players see it, or what's said in it. Staff and admins manage accounts, and have no
+  more say in a game than anyone else.
+- Only the host starts a game, calls it off, removes a guest or strikes out a word.
+- Nobody takes a turn for someone else, or speaks in their name.
+
+The game:
+
+- Every leaf is always on a branch, in one stomach or in one word.
+- A rake takes one, two or three leaves from the tips of three neighboring branches, the same number
+  from each, and never goes deeper than its shortest branch.
+- A rake and its word are saved together, or neither is.
+- A move is only made on the tree that its player saw, and only on their turn.
+- A word is spelled from the leaves just raked and the player's own leftovers, each used once.
+- Leftovers count against a player once no rake is possible, and not before.
+- A game that's over never changes.
+
+## Other rules that a player would notice
+
+- A game seats one to four. Its branches start with 12 leaves each for one or two players, 15 for
+  three and 18 for four. The order of play is drawn at random.
+- A word has at least two letters, from A to Z, in either case. No tree grows a Q.
+- Everyone in a game can see every stomach.
+- A rival can challenge a word once, until its speller rakes again. Play waits for the host's ruling.
+- When no rake is possible, the last words can still be challenged. The game is over once everyone
+  has accepted the scores, and a new challenge has everyone accept again.
+- The highest score wins, and equal scores share the win.
+- The host picks a pace, of three minutes or a day. Once the game has waited that long for someone,
+  any other player can move it on. That skips their turn, lets the challenged words stand, or
+  accepts the scores for them. Nothing happens by itself.
+- A player can leave a game for good. Their leaves stay where they are, and they can't win. If the
+  host leaves, the next player in order becomes the host. If everyone leaves, nobody wins.
+- An invitation code stops working when its game starts, and is replaced when the host removes a
+  guest. Its case and spacing don't matter.
+- Someone can host at most ten games that haven't started.
+- A finished game has one rematch at a time, which any of its players can open or join.
+- A game shows its latest 100 messages, of up to 300 characters each.
+- Records count finished games only. A game played alone counts toward best score and longest
+  word, but not toward wins.
