@@ -1,0 +1,15 @@
+// A game that is still gathering its players.
+import /share/pace { Pace }
+
+pub data Lobby { host_id: Text, guest_ids: List<Text> = [], pace: Pace }
+
+// The host comes first, and then the guests in the order that they joined.
+pub fn Lobby.player_ids(self) -> List<Text> {
+  var ids: List<Text> = [@host_id]
+  ids.extend(@guest_ids)
+  ids
+}
+
+pub fn Lobby.has_player(self, user_id: Str) -> Bool {
+  @host_id == user_id or @guest_ids.any(id => id == user_id)
+}
