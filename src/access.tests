@@ -12,6 +12,9 @@ test "each route keeps users apart" with scenarios {
   access_test.run(play, set_up_users, [
     :shared("/_calls/account/join"),
     :shared("/_calls/reset/*"),
+    // An invitation code works for whoever has it.
+    :shared_input("/_calls/lobbies/invitation", "code"),
+    :shared_input("/_calls/lobbies/join", "code"),
   ])
 }
 

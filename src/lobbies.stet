@@ -1,8 +1,9 @@
 // Gathering the players for a game.
 import calls
-import server/backend { Tx, User }
+import server/backend { After, Tx, User }
 import /share/pace { Pace }
 import ./account
+import ./invitation_codes
 import ./model/lobby { Lobby }
 import ./state { State }
 
@@ -10,21 +11,112 @@ const max_hosted = 10
 
 pub data ListedLobby { key id: Text, players: List<Text>, pace: Pace }
 
-export query mine(user: User, db: State) -> List<ListedLobby> {
-  db.own_lobbies(user).map(((id, lobby)) => ListedLobby {
-    id,
-    players: lobby.player_ids().map(player_id => account.name_of(db, player_id)),
-    pace: lobby.pace,
-  })
+fn listed(db: State, id: Str, lobby: Lobby) -> ListedLobby {
+  players = lobby.player_ids().map(player_id => account.name_of(db, player_id))
+  ListedLobby { id, players, pace: lobby.pace }
 }
 
+export query mine(user: User, db: State) -> List<ListedLobby> {
+  db.own_lobbies(user).map(((id, lobby)) => listed(db, id, lobby))
+}
+
+pub data Guest { key id: Text, name: Text }
+
+pub data LobbyView {
+  id: Text,
+  code: Text,
+  pace: Pace,
+  host_name: Text,
+  guests: List<Guest>,
+  is_host: Bool,
+}
+
+export query get(user: User, db: State, id: Text) -> LobbyView {
+  lobby = db.own_lobby(user, id) else fail state.no_such_game()
+  LobbyView {
+    id,
+    code: lobby.code,
+    pace: lobby.pace,
+    host_name: account.name_of(db, lobby.host_id),
+    guests: lobby.guest_ids.map(guest_id => Guest {
+      id: guest_id,
+      name: account.name_of(db, guest_id),
+    }),
+    is_host: lobby.host_id == user.id,
+  }
+}
+
+// ## What the host does
+
 // Returns the new game's id.
-export mutation host(user: User, edit db: State, edit tx: Tx, pace: Pace) -> Text {
-  if db.own_lobbies(user).count(((_, lobby)) => lobby.host_id == user.id) >= max_hosted {
-    fail calls.invalid("You have {max_hosted} games waiting already. Start one, or call one off.")
+export mutation host(_: User, pace: Pace) -> After<Opening, Text> {
+  After(Opening { pace, code: invitation_codes.random_code() })
+}
+
+data Opening { pace: Pace, code: Text }
+
+Opening is backend.Change {
+  fn save(self, user: User, edit db: State, edit tx: Tx) -> Text {
+    if db.own_lobbies(user).count(((_, lobby)) => lobby.host_id == user.id) >= max_hosted {
+      fail calls.invalid("You have {max_hosted} games waiting already. Start one, or call one off.")
+    }
+
+    id = tx.new_id()
+    db.add_lobby(id, Lobby { host_id: user.id, pace: @pace, code: @code })
+    id
+  }
+}
+
+// The code changes, or the guest could come straight back.
+export mutation remove_guest(_: User, id: Text, guest_id: Text) -> After<Removal, ()> {
+  After(Removal { id, guest_id, new_code: invitation_codes.random_code() })
+}
+
+data Removal { id: Text, guest_id: Text, new_code: Text }
+
+Removal is backend.Change {
+  fn save(self, user: User, edit db: State, edit _tx: Tx) {
+    lobby = db.hosted_lobby(user, @id)
+    if not lobby.guest_ids.has(@guest_id) { fail calls.invalid("They have already left.") }
+    guest_ids = lobby.guest_ids.filter(id => id != @guest_id)
+    db.put_lobby(@id, Lobby { ..lobby, guest_ids, code: @new_code })
+  }
+}
+
+export mutation call_off(user: User, edit db: State, id: Text) {
+  _ = db.hosted_lobby(user, id)
+  db.remove_lobby(id)
+}
+
+// ## What a guest does
+
+pub data Invitation { lobby: ListedLobby, is_full: Bool, has_joined: Bool }
+
+export query invitation(user: User, db: State, code: Text) -> Invitation {
+  (id, lobby) = db.lobby_with_code(code)
+  Invitation {
+    lobby: listed(db, id, lobby),
+    is_full: lobby.is_full(),
+    has_joined: lobby.has_player(user.id),
+  }
+}
+
+// Returns the game's id. Joining a second time changes nothing.
+export mutation join(user: User, edit db: State, code: Text) -> Text {
+  (id, lobby) = db.lobby_with_code(code)
+  if lobby.has_player(user.id) { return id }
+  if lobby.is_full() { fail calls.invalid("That game is full.") }
+  var joined = copy lobby
+  joined.guest_ids.push(user.id)
+  db.put_lobby(id, joined)
+  id
+}
+
+export mutation leave(user: User, edit db: State, id: Text) {
+  lobby = db.own_lobby(user, id) else fail state.no_such_game()
+  if lobby.host_id == user.id {
+    fail calls.invalid("You're the host, so call the game off instead.")
   }
 
-  id = tx.new_id()
-  db.put_lobby(id, Lobby { host_id: user.id, pace })
-  id
+  db.put_lobby(id, Lobby { ..lobby, guest_ids: lobby.guest_ids.filter(other => other != user.id) })
 }

@@ -1,5 +1,6 @@
+import tasks
 import test_tabs { css }
-import server/scenarios { anonymous, kill, start }
+import server/scenarios { TestClient, anonymous, kill, start }
 import ./account { joined }
 import ./main { play }
 
@@ -32,5 +33,68 @@ test "a hosted game is listed for its host alone" with test_tabs {
     tab.click("Host a game")
     expect tab.texts(css(".games strong")) == ["ann"]
     expect joined("bo").open_tab("/").count(css(".games li")) == 0
+  })
+}
+
+// Has `host` open a game that the `guests` join. Returns its id.
+pub fn gathered(host: TestClient, guests: [TestClient]) -> Text {
+  id = host.send(Server.lobbies.host(:live))
+  for guest in guests { _ = guest.send(Server.lobbies.join(lobby_of(host, id).code)) }
+  id
+}
+
+pub fn lobby_of(player: TestClient, id: Str) -> LobbyView { player.send(Server.lobbies.get(id)) }
+
+test "a code works however it's typed, and seats someone once" {
+  play(() => {
+    (ann, bo) = (joined("ann"), joined("bo"))
+    id = gathered(ann, [bo])
+    expect bo.send(Server.lobbies.join(lobby_of(ann, id).code.lower_ascii().replace("-", " ")))
+      == id
+    expect ann.send(Server.lobbies.join(lobby_of(ann, id).code)) == id
+    expect lobby_of(ann, id).guests.map(guest => guest.name) == ["bo"]
+    expect bo.send(Server.lobbies.join(each("", "AAAA-AAAA"))) fails e and e.kind is :not_found
+  })
+}
+
+test "five people race for three seats, and exactly three get one" {
+  play(() => {
+    simulate(only: [], () => {
+      ann = joined("ann")
+      id = gathered(ann, [])
+      joining = Server.lobbies.join(lobby_of(ann, id).code)
+      friends = ["bo", "cy", "di", "ed", "flo"].map(name => joined(name))
+      replies = tasks.map_index(friends.size, i => friends[i].post_call(joining))
+      expect replies.count(reply => reply.status() == 200) == 3
+      expect replies.count(reply => reply.contains("That game is full.")) == 2
+      expect lobby_of(ann, id).guests.size == 3
+    })
+  })
+}
+
+test "a guest who is removed can't see the game, or come back with the old code" {
+  play(() => {
+    (ann, bo) = (joined("ann"), joined("bo"))
+    id = gathered(ann, [bo])
+    before = lobby_of(bo, id)
+    removing = Server.lobbies.remove_guest(id, before.guests[0].id)
+    expect bo.send(removing) fails e and e.message == "Only the host can do that."
+    ann.send(removing)
+    expect lobby_of(bo, id) fails e and e.kind is :not_found
+    expect bo.send(Server.lobbies.join(before.code)) fails e and e.kind is :not_found
+    expect ann.send(removing) fails e and e.message == "They have already left."
+  })
+}
+
+test "a guest leaves a game, and its host calls it off" {
+  play(() => {
+    (ann, bo) = (joined("ann"), joined("bo"))
+    id = gathered(ann, [bo])
+    expect bo.send(Server.lobbies.call_off(id)) fails e and e.kind is :forbidden
+    expect ann.send(Server.lobbies.leave(id)) fails e and e.message.contains("call the game off")
+    bo.send(Server.lobbies.leave(id))
+    expect lobby_of(ann, id).guests.is_empty()
+    ann.send(Server.lobbies.call_off(id))
+    expect ann.send(Server.lobbies.mine()).is_empty()
   })
 }

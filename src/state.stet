@@ -2,10 +2,13 @@
 // synced to a log on disk before the reply is sent.
 part access
 
+import calls
 import server/backend { User }
 import server/members
 import server/saved_state
 import server/store
+import ./invitation_codes
+import ./change_rules
 import ./model/lobby { Lobby }
 import ./roles { Role }
 
@@ -13,10 +16,11 @@ import ./roles { Role }
 pub type UserName = Text
   where not it.is_blank() and it.char_count() <= 100, "Enter a name of up to 100 characters."
 
-pub data LobbyIndexes { player: store.Index<Text> }
+pub data LobbyIndexes { player: store.Index<Text>, code: store.Index<Text> }
 
 pub LobbyIndexes is store.Indexes<Text, Lobby> {
   fn add_keys(edit self, _id: Text, lobby: Lobby) {
+    @code.add_unique(lobby.code)
     for player_id in lobby.player_ids() { @player.add(player_id) }
   }
 }
@@ -59,10 +63,16 @@ pub State is saved_state.Stored {
       only_own_name or tx.role >= Role.staff.rank(),
     )
 
-    is_host = lobbies.all_new_values(before.lobbies, lobby => lobby.host_id, id => id == tx.user_id)
-    kept_hosts = tx.keeps_rule("nobody hosts a game in someone else's name", is_host)
-    proved require kept_hosts
+    lobbies_are_fair = lobbies.all_changes(before.lobbies, (_, was, now) => {
+      change_rules.may_change_lobby(tx.user_id, was, now)
+    })
+
+    kept_lobbies =
+      tx.keeps_rule("a host runs a lobby, and guests just come and go", lobbies_are_fair)
+    proved require kept_lobbies
   }
 }
 
+pub fn State.add_lobby(edit self, id: Str, take lobby: Lobby) { @lobbies.insert(id, lobby) }
 pub fn State.put_lobby(edit self, id: Str, take lobby: Lobby) { @lobbies.put(id, lobby) }
+pub fn State.remove_lobby(edit self, id: Str) { @lobbies.remove(id) }

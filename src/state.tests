@@ -8,7 +8,9 @@ fn sample_state() -> State {
   sample
 }
 
-fn sample_lobby() -> Lobby { Lobby { host_id: "ann", guest_ids: ["bo"], pace: :live } }
+fn sample_lobby() -> Lobby {
+  Lobby { host_id: "ann", guest_ids: ["bo"], pace: :live, code: "A" }
+}
 
 // Returns the name of the rule that refuses this edit by `user_id`, if one does.
 fn refusal(user_id: Str, role: Int = 0, make_edit: fn(edit State)) -> Text? {
@@ -26,7 +28,28 @@ test "only staff can set someone else's name" {
 }
 
 test "nobody hosts a game in someone else's name" {
-  alone = Lobby { ..sample_lobby(), guest_ids: [] }
+  alone = Lobby { host_id: "ann", pace: :live, code: "B" }
   expect refusal("ann", db => db.lobbies.put("new", alone)) is none
   expect refusal("bo", db => db.lobbies.put("new", alone)) is not none
+  taken_over = Lobby { ..sample_lobby(), host_id: "bo", guest_ids: [] }
+  expect refusal(each("ann", "bo"), db => db.lobbies.put("waiting", taken_over)) is not none
+}
+
+fn set_guests(edit db: State, guest_ids: List<Text>) {
+  db.lobbies.put("waiting", Lobby { ..sample_lobby(), guest_ids })
+}
+
+test "nobody is made a guest by someone else" {
+  expect refusal("cy", db => set_guests(edit db, ["bo", "cy"])) is none
+  expect refusal(each("ann", "bo"), db => set_guests(edit db, ["bo", "cy"])) is not none
+}
+
+test "only the host removes another guest, changes the code or calls a game off" {
+  expect refusal(each("ann", "bo"), db => set_guests(edit db, [])) is none
+  expect refusal("cy", db => set_guests(edit db, ["cy"])) is not none
+  recoded = Lobby { ..sample_lobby(), code: "B" }
+  expect refusal("ann", db => db.lobbies.put("waiting", recoded)) is none
+  expect refusal("bo", db => db.lobbies.put("waiting", recoded)) is not none
+  expect refusal("ann", db => db.lobbies.remove("waiting")) is none
+  expect refusal("bo", db => db.lobbies.remove("waiting")) is not none
 }

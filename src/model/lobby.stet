@@ -1,7 +1,10 @@
 // A game that is still gathering its players.
 import /share/pace { Pace }
+import /share/seats { max_players }
 
-pub data Lobby { host_id: Text, guest_ids: List<Text> = [], pace: Pace }
+// Anyone who knows `code` may join.
+pub data Lobby { host_id: Text, guest_ids: List<Text> = [], pace: Pace, code: Text }
+  where guest_ids.size < max_players
 
 // The host comes first, and then the guests in the order that they joined.
 pub fn Lobby.player_ids(self) -> List<Text> {
@@ -13,3 +16,5 @@ pub fn Lobby.player_ids(self) -> List<Text> {
 pub fn Lobby.has_player(self, user_id: Str) -> Bool {
   @host_id == user_id or @guest_ids.any(id => id == user_id)
 }
+
+pub fn Lobby.is_full(self) -> Bool { 1 + @guest_ids.size == max_players }

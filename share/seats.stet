@@ -1,0 +1,1 @@
+pub const max_players = 4

@@ -1,0 +1,28 @@
+// The codes that let someone join a game, such as K7QM-2X9D.
+
+// This leaves out the characters that are easily mistaken for others, such as O and 0.
+const alphabet = "ABCDEFGHJKMNPQRSTUVWXYZ23456789"
+const half_size = 4
+
+pub fn random_code() -> Text {
+  var characters = ""
+  for _ in 0..2 * half_size {
+    characters.push_char(Char(alphabet[Random.below(alphabet.size)]))
+  }
+
+  tidy(characters)
+}
+
+// Puts a code that someone typed into the form in which it's saved.
+pub fn tidy(typed: Str) -> Text {
+  var code = ""
+  for character in typed.upper_ascii().chars {
+    if character is not 'A'..='Z' | '0'..='9' { continue }
+    if code.size == half_size { code.add("-") }
+    code.push_char(character)
+  }
+
+  code
+}
+
+expect tidy(each("K7QM-2X9D", "k7qm2x9d", " k7 qm – 2x9d ")) == "K7QM-2X9D"
