@@ -1,7 +1,8 @@
 import server/access_test { Customer }
-import server/scenarios { anonymous }
+import server/scenarios { TestClient, anonymous }
 import server/two_worlds
 import ./account { joined, signed_in }
+import ./lobbies { gathered, lobby_of }
 import ./main { play }
 import ./people { invited }
 
@@ -47,11 +48,20 @@ fn set_up_users(name: Str) -> Customer {
   expect signed_out.post("/_calls/sign_out", "").status() == 204
   ((clerk, _), (leaver, leaver_id)) =
     (invited("clerk-{name}", :staff), invited("left-{name}", :staff))
+  guest = joined("guest-{name}")
+  use_lobby_routes(user, guest)
   Customer {
-    people: [user],
+    people: [user, guest],
     staff: [copy admin, copy clerk],  // They may see every user's data.
     staff_only: ["/_calls/people/*"],
     refused: [(signed_out, "/_calls/account/my_name"), (clerk, only_for_admins)],
     leavers: [(leaver, admin.new_call(Server.people.set_disabled(leaver_id, true)))],
   }
+}
+
+// The test can't work out by itself how to call the routes that take two people.
+fn use_lobby_routes(host: TestClient, guest: TestClient) {
+  guest.send(Server.lobbies.leave(gathered(host, [guest])))
+  id = gathered(host, [guest])
+  host.send(Server.lobbies.remove_guest(id, lobby_of(host, id).guests[0].id))
 }

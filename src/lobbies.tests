@@ -1,6 +1,6 @@
 import tasks
 import test_tabs { css }
-import server/scenarios { TestClient, anonymous, kill, start }
+import server/scenarios { TestClient, anonymous, becomes_true, kill, start }
 import ./account { joined }
 import ./main { play }
 
@@ -24,15 +24,6 @@ test "someone can have ten games waiting, and no more" {
     ann = joined("ann")
     for _ in 0..10 { _ = ann.send(Server.lobbies.host(:live)) }
     expect ann.send(Server.lobbies.host(:live)) fails e and e.message.contains("10 games waiting")
-  })
-}
-
-test "a hosted game is listed for its host alone" with test_tabs {
-  play(() => {
-    tab = joined("ann").open_tab("/")
-    tab.click("Host a game")
-    expect tab.texts(css(".games strong")) == ["ann"]
-    expect joined("bo").open_tab("/").count(css(".games li")) == 0
   })
 }
 
@@ -96,5 +87,48 @@ test "a guest leaves a game, and its host calls it off" {
     expect lobby_of(ann, id).guests.is_empty()
     ann.send(Server.lobbies.call_off(id))
     expect ann.send(Server.lobbies.mine()).is_empty()
+  })
+}
+
+// ## Through the page
+
+test "friends join by a link and by a code, and the host sees them arrive" with test_tabs {
+  play(() => {
+    ann = joined("ann").open_tab("/")
+    ann.click("Host a game")
+    code = copy ann.texts(css(".code"))[0]
+    ann.click("Copy an invitation link")
+    link = ann.copied() else panic("nothing was copied")
+    expect link.starts_with("http")
+      and link.ends_with("/join/{code}")
+      and not link.contains("games")
+
+    bo = joined("bo").open_tab("/join/{code}")
+    expect bo.is_visible("Gathered at the tree: ann.")
+    bo.click("Join the game")
+    expect bo.is_visible("Waiting for ann to start.") and not bo.is_visible("Call it off")
+
+    cy = joined("cy").open_tab("/")
+    cy.type("Invitation code", "nonsense")
+    cy.click("Join")
+    expect cy.has_text(css("main"), "No game is waiting under that code.")
+    cy.type("Invitation code", code.lower_ascii())
+    cy.click("Join")
+    expect becomes_true(5s, () => ann.texts(css(".herd strong")) == ["ann", "bo", "cy"])
+    expect ann.count(css(".vacant")) == 1
+  })
+}
+
+test "a game is listed for its players until it's called off" with test_tabs {
+  play(() => {
+    (ann, bo) = (joined("ann"), joined("bo"))
+    id = gathered(ann, [bo])
+    (host_tab, guest_tab) = (ann.open_tab("/games/{id}"), bo.open_tab("/"))
+    expect guest_tab.texts(css(".games strong")) == ["ann, bo"]
+    expect joined("cy").open_tab("/").is_visible("Nothing to chew on yet")
+    host_tab.click("Call it off")
+    host_tab.click("Call off the game")
+    expect host_tab.address() == "/"
+    expect becomes_true(5s, () => guest_tab.is_visible("Nothing to chew on yet"))
   })
 }

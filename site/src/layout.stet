@@ -1,7 +1,10 @@
 // What the screens share.
 import avatar { Avatar }
 import router
+import widgets/dialog
+import widgets/toasts
 import /src/account
+import ./dinosaur { Dinosaur }
 import ./sign_in { SignInAgain }
 
 // Goes around every screen.
@@ -24,7 +27,7 @@ pub view Shell(children: view()) in Layout {
 
   <div class="shell">
     <header>
-      <a class="brand" href="/">"Three Claws Full"</a>
+      <a class="brand" href="/"><Dinosaur seat={0}/>"Three Claws Full"</a>
       <nav>
         <a href="/" aria-current={if router.segments().is_empty() { "page" }}>
           "Games"
@@ -38,6 +41,8 @@ pub view Shell(children: view()) in Layout {
     </header>
     children()
   </div>
+  <dialog.ConfirmDialog/>
+  <toasts.ToastList/>
 }
 
 // Goes around the screens that are just a form or a short list.

@@ -1,0 +1,14 @@
+.home { display: grid; grid-template-columns: minmax(0, 1fr) 21rem; gap: 2rem; align-items: start }
+.home > * { margin: 0 }
+.games { display: grid; gap: .6rem; padding: 0; list-style: none }
+.games:empty { display: none }
+.games a { display: flex; align-items: center; gap: 1rem; padding: .75rem 1rem; color: inherit; text-decoration: none }
+.games a:hover { border-color: var(--primary) }
+.herd { display: flex; flex: none; width: 6.6rem }
+.herd :global(svg + svg) { margin-inline-start: -1.8rem }
+.about { display: grid; flex: 1; min-width: 0; overflow-wrap: anywhere }
+
+@media (max-width: 52rem) {
+  .home { grid-template-columns: minmax(0, 1fr) }
+  .herd { --dinosaur-size: 2.4rem; width: 4.2rem }
+}

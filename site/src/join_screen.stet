@@ -1,0 +1,36 @@
+// Where an invitation link leads.
+import router
+import /src/lobbies
+import ./dinosaur { Dinosaur }
+import ./layout { Shell }
+
+view JoinScreen(code: Text) at "/join/{code}" in Shell {
+  live invitation = await Server.lobbies.invitation(code)
+  live lobby = @invitation.lobby
+
+  <title>"You're invited"</title>
+  <main class="flow narrow">
+    <div class="card poster">
+      <div class="row">
+        for seat in 0..@lobby.players.size { <Dinosaur seat={seat}/> }
+      </div>
+      <h1>"You're invited"</h1>
+      <p>"Gathered at the tree: {@lobby.players.join(", ")}."</p>
+      <p class="muted">
+        "{@lobby.pace.label} pace, with {@lobby.pace.patience_text} for each turn"
+      </p>
+      if @invitation.has_joined {
+        <a class="button primary" href="/games/{@lobby.id}">"Go to the game"</a>
+      } else if @invitation.is_full {
+        <p class="alert warning">"That game is full."</p>
+      } else {
+        <button class="primary" on.click={await join(code)}>"Join the game"</button>
+      }
+    </div>
+  </main>
+}
+
+pub fn join(code: Text) {
+  id = await Server.lobbies.join(code)
+  router.push("/games/{id}")
+}

@@ -1,0 +1,88 @@
+// A game that hasn't started: who is here, and how to invite the rest.
+import browser
+import router
+import widgets/dialog
+import widgets/toasts
+import /share/seats { max_players }
+import /src/lobbies { LobbyView }
+import ./dinosaur { Dinosaur }
+
+pub view Lobby(lobby: LobbyView) {
+  <title>"{lobby.host_name}'s game"</title>
+  <main class="flow lobby">
+    <hgroup>
+      <h1>"{lobby.host_name}'s game"</h1>
+      <p>"{lobby.pace.label} pace, with {lobby.pace.patience_text} for each turn"</p>
+    </hgroup>
+    <Herd lobby={lobby}/>
+    <InvitationCard code={lobby.code}/>
+    <div class="row actions">
+      if lobby.is_host {
+        <button class="ghost" on.click={await call_off(lobby.id)}>"Call it off"</button>
+      } else {
+        <p role="status">"Waiting for {lobby.host_name} to start."</p>
+        <button class="ghost" on.click={await leave(lobby.id)}>"Leave"</button>
+      }
+    </div>
+  </main>
+}
+
+view Herd(lobby: LobbyView) {
+  <ul class="herd" aria-label="Players">
+    <li>
+      <Dinosaur seat={0}/>
+      <strong>{lobby.host_name}</strong>
+      <span class="badge">"Host"</span>
+    </li>
+    for i, guest in lobby.guests {
+      <li>
+        <Dinosaur seat={i + 1}/>
+        <strong>{guest.name}</strong>
+        if lobby.is_host {
+          <button
+            class="ghost small"
+            aria-label="Remove {guest.name}"
+            on.click={await Server.lobbies.remove_guest(lobby.id, guest.id)}
+          >
+            "Remove"
+          </button>
+        }
+      </li>
+    }
+    for seat in lobby.guests.size + 1..max_players {
+      <li class="vacant"><Dinosaur seat={seat}/><span class="muted">"Free seat"</span></li>
+    }
+  </ul>
+}
+
+view InvitationCard(code: Str) {
+  <div class="card invitation">
+    <p class="muted">"Friends join with this code"</p>
+    <p class="code">{code}</p>
+    <button on.click={await copy_link(code)}>"Copy an invitation link"</button>
+  </div>
+}
+
+fn copy_link(code: Str) {
+  if await Clipboard.write("{window.origin}/join/{code}") {
+    toasts.show("The link is copied. Send it to your friends.", kind: :success)
+  } else {
+    toasts.show("Your browser wouldn't copy the link, so send the code instead.", kind: :error)
+  }
+}
+
+fn call_off(id: Text) {
+  if await dialog.confirm(
+    "Call off this game?",
+    accept: "Call off the game",
+    is_destructive: true,
+  ) {
+    await Server.lobbies.call_off(id)
+    router.replace("/")
+  }
+}
+
+fn leave(id: Text) {
+  await Server.lobbies.leave(id)
+  router.replace("/")
+}
