@@ -1,0 +1,19 @@
+// A leaf is a capital letter. Two leaves that have the same letter are interchangeable.
+
+pub type Leaf = u8 where 'A' <= it <= 'Z'
+
+pub fn tally(leaves: [Leaf], letter: Leaf) -> Int { leaves.count(leaf => leaf == letter) }
+
+pub fn is_vowel(leaf: Leaf) -> Bool { leaf is 'A' | 'E' | 'I' | 'O' | 'U' }
+
+pub fn to_text(leaves: [Leaf]) -> Text { leaves.map(leaf => "{Char(leaf)}").join("") }
+
+// Returns none if the text has anything but the letters from A to Z, in either case.
+pub fn from_text(text: Str) -> List<Leaf>? {
+  var leaves = List<Leaf>()
+  for byte in text.upper_ascii().bytes { leaves.push(try Leaf.of(byte)) }
+  leaves
+}
+
+expect from_text("Fern").map(leaves => to_text(leaves)) == "FERN"
+expect from_text(each("t-rex", "two words", "café", "4")) is none
