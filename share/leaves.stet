@@ -2,6 +2,8 @@
 
 pub type Leaf = u8 where 'A' <= it <= 'Z'
 
+pub const alphabet: List<Leaf> = List.filled_by(26, i => Leaf('A' + i))
+
 pub fn tally(leaves: [Leaf], letter: Leaf) -> Int { leaves.count(leaf => leaf == letter) }
 
 pub fn is_vowel(leaf: Leaf) -> Bool { leaf is 'A' | 'E' | 'I' | 'O' | 'U' }
@@ -17,3 +19,6 @@ pub fn from_text(text: Str) -> List<Leaf>? {
 
 expect from_text("Fern").map(leaves => to_text(leaves)) == "FERN"
 expect from_text(each("t-rex", "two words", "café", "4")) is none
+
+// So what holds for each letter of the alphabet holds for every leaf.
+pub proof fn alphabet_is_complete(leaf: Leaf) { claim alphabet.has(leaf) }

@@ -1,0 +1,78 @@
+// Where a game's leaves are. Only this module can move them.
+import server/store
+import /share/leaves { Leaf, alphabet, tally }
+import /share/tree { Rake, Tree }
+import /share/words { Shortage }
+
+// One turn's rake and its word, which is empty if the player swallowed the lot.
+pub data Play { seat: Size, rake: Rake, raked: List<Leaf>, word: List<Leaf> }
+
+pub type Board {
+  pub readonly planted: Tree,
+  pub readonly tree: Tree,
+  pub readonly stomachs: List<List<Leaf>>,  // by seat
+  pub readonly plays: List<Play>,
+}
+  // Every leaf is on a branch, in one stomach or in one word.
+  claim every letter in alphabet {
+    @planted.tally(letter)
+      == @tree.tally(letter)
+        + @stomachs.sum(stomach => tally(stomach, letter))
+        + @plays.sum(play => tally(play.word, letter))
+  }
+
+pub Board is store.Row
+
+pub fn Board.new(tree: Tree, player_count: Size) -> Board {
+  Board { planted: tree, tree, stomachs: List.filled(player_count, List<Leaf>()), plays: [] }
+}
+
+pub data TooDeep { shortest: Int }
+
+// Rakes the tree and spells `word`, or else does neither.
+pub fn Board.play(edit self, seat: Size, rake: Rake, word: [Leaf]) fails TooDeep | Shortage {
+  require seat < @stomachs.size
+  claim if fails { identical(self, old self) }
+  claim if succeeds {
+    @plays.size == old @plays.size + 1 and @plays[..old @plays.size] == old @plays
+  }
+
+  claim if succeeds and @plays.last() is some(last) {
+    last.seat == seat and last.rake == rake and last.word == word
+  }
+
+  claim succeeds
+    == ((old @tree).preview(rake) is some(raked) and every letter: Leaf {
+      tally(word, letter) <= tally(raked, letter) + tally(old @stomachs[seat], letter)
+    })
+
+  // Nobody's turn takes a leaf from a rival, or feeds them one.
+  claim every other, stomach in old @stomachs { other == seat or @stomachs[other] == stomach }
+
+  if not @tree.allows(rake) { fail TooDeep { shortest: @tree.shortest_from(rake.top) } }
+  var tree = copy @tree
+  raked = tree.strip(rake)
+  leftovers = words.spell(word, @stomachs[seat] + raked)
+
+  @tree = tree
+  @stomachs[seat] = leftovers
+  @plays.push(Play { seat, rake, raked, word })
+}
+
+pub fn Board.word_points(self, seat: Size) -> Int {
+  @plays.sum(play => if play.seat == seat { words.points(play.word.size) } else { 0 })
+}
+
+// What a player's leftovers cost them, which is nothing while a rake is still possible.
+pub fn Board.penalty(self, seat: Size) -> Int {
+  require seat < @stomachs.size
+  claim result == if any rake: Rake { @tree.allows(rake) } { 0 } else { 2 * @stomachs[seat].size }
+
+  if @tree.is_spent() { words.leftover_cost * @stomachs[seat].size } else { 0 }
+}
+
+pub fn Board.score(self, seat: Size) -> Int {
+  require seat < @stomachs.size
+
+  @word_points(seat) - @penalty(seat)
+}
