@@ -7,7 +7,7 @@ pub fn State.own_lobbies(self, user: User) -> List<(Text, Lobby)> {
 }
 
 // A stranger is told the same as if there were no such game.
-pub fn no_such_game() -> calls.CallError {
+fn no_such_game() -> calls.CallError {
   calls.not_found("That game has been called off, or you aren't one of its players.")
 }
 
@@ -18,8 +18,15 @@ pub fn State.own_lobby(self, user: User, id: Str) -> Lobby? {
   if lobby.has_player(user.id) { lobby } else { none }
 }
 
+// For what can only be done before a game starts.
+pub fn State.unstarted_game(self, user: User, id: Str) -> Lobby {
+  if @own_lobby(user, id) is some(lobby) { return lobby }
+  _ = @own_game(user, id)
+  fail calls.invalid("The game has already started.")
+}
+
 pub fn State.hosted_lobby(self, user: User, id: Str) -> Lobby {
-  lobby = @own_lobby(user, id) else fail no_such_game()
+  lobby = @unstarted_game(user, id)
   if lobby.host_id != user.id { fail calls.forbidden("Only the host can do that.") }
   lobby
 }
@@ -28,4 +35,14 @@ pub fn State.hosted_lobby(self, user: User, id: Str) -> Lobby {
 pub fn State.lobby_with_code(self, typed_code: Str) -> (Text, Lobby) {
   @lobbies.find(it => it.code, invitation_codes.tidy(typed_code))
     else fail calls.not_found("No game is waiting under that code. It may have started already.")
+}
+
+// Returns a game that has started, and the user's seat in it.
+pub fn State.own_game(self, user: User, id: Str) -> (Game, Size) {
+  claim if succeeds { result.0.players.get(result.1)?.id == user.id }
+
+  if @own_lobby(user, id) is not none { fail calls.invalid("The game hasn't started yet.") }
+  game = @games.get(id) else fail no_such_game()
+  seat = game.seat_of(user.id) else fail no_such_game()
+  (game, seat)
 }

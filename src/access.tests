@@ -5,6 +5,7 @@ import ./account { joined, signed_in }
 import ./lobbies { gathered, lobby_of }
 import ./main { play }
 import ./people { invited }
+import ./table { table_for }
 
 // This fails if a user can see or change what's another's, or use what's only for staff. It finds
 // each export by itself.
@@ -50,6 +51,7 @@ fn set_up_users(name: Str) -> Customer {
     (invited("clerk-{name}", :staff), invited("left-{name}", :staff))
   guest = joined("guest-{name}")
   use_lobby_routes(user, guest)
+  use_game_routes(user, guest)
   Customer {
     people: [user, guest],
     staff: [copy admin, copy clerk],  // They may see every user's data.
@@ -64,4 +66,9 @@ fn use_lobby_routes(host: TestClient, guest: TestClient) {
   guest.send(Server.lobbies.leave(gathered(host, [guest])))
   id = gathered(host, [guest])
   host.send(Server.lobbies.remove_guest(id, lobby_of(host, id).guests[0].id))
+}
+
+fn use_game_routes(host: TestClient, guest: TestClient) {
+  table = table_for([copy host, copy guest])
+  table.play(0, 0, 3, 5)
 }

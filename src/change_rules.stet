@@ -1,6 +1,8 @@
 // How a saved row may change, which `State.rules` asks after every mutation. Each function compares
 // the row as it `was` with what it is `now`. None of them calls the code that makes the changes, so
 // that a slip there isn't repeated here.
+import /share/tree { branch_count }
+import ./model/game { Game }
 import ./model/lobby { Lobby }
 
 pub fn may_change_lobby(user_id: Str, was: Lobby?, now: Lobby?) -> Bool {
@@ -18,4 +20,37 @@ fn leaves_others_alone(user_id: Str, before: Lobby, after: Lobby) -> Bool {
   after.code == before.code
     and after.pace == before.pace
     and before.guest_ids.all(id => id == user_id or after.guest_ids.has(id))
+}
+
+pub fn may_start(user_id: Str, gathered: Lobby?, started: Game?) -> Bool {
+  (some(lobby), some(game)) = (gathered, started) else return false
+  lobby.host_id == user_id
+    and game.players[game.host].id == user_id
+    and game.players.map(player => player.id).sorted() == lobby.player_ids().sorted()
+    and game.board.plays.is_empty()
+}
+
+// Nobody joins a game once it has started, or is moved to another seat, and no game is deleted.
+pub fn is_by_a_player(user_id: Str, was: Game, now: Game?) -> Bool {
+  game = now else return false
+  was.players.any(player => player.id == user_id)
+    and game.players.size == was.players.size
+    and every seat, player in was.players { game.players[seat].id == player.id }
+}
+
+// Either the tree is as it was, or the player whose turn it was has added one play, and the tree
+// has lost just that play's rake.
+pub fn rakes_fairly(user_id: Str, was: Game, now: Game) -> Bool {
+  (before, after) = (was.board, now.board)
+  if after.plays.size == before.plays.size { return after.tree == before.tree }
+  if after.plays.size != before.plays.size + 1 { return false }
+
+  play = after.plays[before.plays.size]
+  play.seat == was.turn
+    and was.players[was.turn].id == user_id
+    and every branch in 0..branch_count {
+      leaves = before.tree.branches[branch]
+      taken = if play.rake.top <= branch <= play.rake.top + 2 { play.rake.depth } else { 0 }
+      taken <= leaves.size and after.tree.branches[branch] == leaves[..leaves.size - taken]
+    }
 }

@@ -31,8 +31,7 @@ pub data LobbyView {
   is_host: Bool,
 }
 
-export query get(user: User, db: State, id: Text) -> LobbyView {
-  lobby = db.own_lobby(user, id) else fail state.no_such_game()
+pub fn shown(db: State, user: User, id: Str, lobby: Lobby) -> LobbyView {
   LobbyView {
     id,
     code: lobby.code,
@@ -88,6 +87,20 @@ export mutation call_off(user: User, edit db: State, id: Text) {
   db.remove_lobby(id)
 }
 
+export mutation start(_: User, id: Text) -> After<Start, ()> {
+  After(Start { id, seed: Random.bytes(8).load_le64(0) })
+}
+
+data Start { id: Text, seed: u64 }
+
+Start is backend.Change {
+  fn save(self, user: User, edit db: State, edit tx: Tx) {
+    game = db.hosted_lobby(user, @id).start(@seed, tx.now)
+    db.remove_lobby(@id)
+    db.add_game(@id, game)
+  }
+}
+
 // ## What a guest does
 
 pub data Invitation { lobby: ListedLobby, is_full: Bool, has_joined: Bool }
@@ -113,7 +126,7 @@ export mutation join(user: User, edit db: State, code: Text) -> Text {
 }
 
 export mutation leave(user: User, edit db: State, id: Text) {
-  lobby = db.own_lobby(user, id) else fail state.no_such_game()
+  lobby = db.unstarted_game(user, id)
   if lobby.host_id == user.id {
     fail calls.invalid("You're the host, so call the game off instead.")
   }

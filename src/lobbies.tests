@@ -2,6 +2,7 @@ import tasks
 import test_tabs { css }
 import server/scenarios { TestClient, anonymous, becomes_true, kill, start }
 import ./account { joined }
+import ./games
 import ./main { play }
 
 with scenarios
@@ -34,7 +35,10 @@ pub fn gathered(host: TestClient, guests: [TestClient]) -> Text {
   id
 }
 
-pub fn lobby_of(player: TestClient, id: Str) -> LobbyView { player.send(Server.lobbies.get(id)) }
+pub fn lobby_of(player: TestClient, id: Str) -> LobbyView {
+  :gathering(lobby) = player.send(Server.games.get(id)) else panic("the game has started")
+  lobby
+}
 
 test "a code works however it's typed, and seats someone once" {
   play(() => {

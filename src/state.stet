@@ -9,6 +9,7 @@ import server/saved_state
 import server/store
 import ./invitation_codes
 import ./change_rules
+import ./model/game { Game }
 import ./model/lobby { Lobby }
 import ./roles { Role }
 
@@ -25,11 +26,22 @@ pub LobbyIndexes is store.Indexes<Text, Lobby> {
   }
 }
 
+pub data GameIndexes { player: store.Index<Text> }
+
+pub GameIndexes is store.Indexes<Text, Game> {
+  fn add_keys(edit self, _id: Text, game: Game) {
+    for player in game.players { @player.add(player.id) }
+  }
+}
+
 // Other modules can only reach the tables that aren't `pub` through access.stet.
 pub type State {
   // By user id. Show these to others, and not email addresses.
   pub names: store.Table<Text, UserName> = store.Table(),
-  lobbies: store.Table<Text, Lobby, store.InMemory, LobbyIndexes> = store.Table(),  // by game id
+
+  // Both are by the game's id, which it keeps when it starts and moves from one to the other.
+  lobbies: store.Table<Text, Lobby, store.InMemory, LobbyIndexes> = store.Table(),
+  games: store.Table<Text, Game, store.InMemory, GameIndexes> = store.Table(),
 }
 
 pub State is store.Tables
@@ -55,7 +67,7 @@ pub State is saved_state.Stored {
   // This runs after every change, whichever mutation, job or sign-up made it. If a rule is broken,
   // nothing is saved. state.tests breaks each one on purpose.
   fn rules(before: State, after: State, edit tx: saved_state.Tx) {
-    State { names, lobbies } = after
+    State { names, lobbies, games } = after
 
     only_own_name = names.all_changes(before.names, (member_id, _, _) => member_id == tx.user_id)
     tx.guard_rule(
@@ -70,9 +82,32 @@ pub State is saved_state.Stored {
     kept_lobbies =
       tx.keeps_rule("a host runs a lobby, and guests just come and go", lobbies_are_fair)
     proved require kept_lobbies
+
+    starts_are_fair = games.all_changes(before.games, (id, was, now) => {
+      was is not none or change_rules.may_start(tx.user_id, before.lobbies.get(id), now)
+    })
+
+    tx.guard_rule("only its host starts a game, and with just its players", starts_are_fair)
+
+    only_players = games.all_changes(before.games, (_, was, now) => {
+      was is not some(game) or change_rules.is_by_a_player(tx.user_id, game, now)
+    })
+
+    kept_players = tx.keeps_rule("only its players change a game", only_players)
+    proved require kept_players
+
+    rakes_are_fair = games.all_changes(before.games, (_, was, now) => {
+      (some(old_game), some(new_game)) = (was, now) else return true
+      change_rules.rakes_fairly(tx.user_id, old_game, new_game)
+    })
+
+    kept_rakes = tx.keeps_rule("a rake is made in turn, and saved with its word", rakes_are_fair)
+    proved require kept_rakes
   }
 }
 
 pub fn State.add_lobby(edit self, id: Str, take lobby: Lobby) { @lobbies.insert(id, lobby) }
 pub fn State.put_lobby(edit self, id: Str, take lobby: Lobby) { @lobbies.put(id, lobby) }
 pub fn State.remove_lobby(edit self, id: Str) { @lobbies.remove(id) }
+pub fn State.add_game(edit self, id: Str, take game: Game) { @games.insert(id, game) }
+pub fn State.put_game(edit self, id: Str, take game: Game) { @games.put(id, game) }

@@ -1,10 +1,13 @@
 // These tests break each rule in `State.rules` on purpose. The mutations never do, so nothing else
 // would notice if a rule were weakened or removed.
 
-// Ann is hosting a game that hasn't started, and Bo is her guest.
+import ./model/game { Player, make_move, sample_game }
+
+// Ann is hosting a game that hasn't started, and Bo is her guest. Both are also playing with Cy.
 fn sample_state() -> State {
   var sample = State {}
   sample.lobbies.insert("waiting", sample_lobby())
+  sample.games.insert("playing", sample_game())
   sample
 }
 
@@ -52,4 +55,41 @@ test "only the host removes another guest, changes the code or calls a game off"
   expect refusal("bo", db => db.lobbies.put("waiting", recoded)) is not none
   expect refusal("ann", db => db.lobbies.remove("waiting")) is none
   expect refusal("bo", db => db.lobbies.remove("waiting")) is not none
+}
+
+test "only its host starts a game, and with just its players" {
+  started = sample_lobby().start(1, Moment.epoch())
+  expect refusal("ann", db => db.games.put("waiting", started)) is none
+  expect refusal("bo", db => db.games.put("waiting", started)) is not none
+  expect refusal("ann", db => db.games.put("new", started)) is not none
+  expect refusal("ann", db => db.games.put("waiting", sample_game())) is not none
+}
+
+fn change_game(edit db: State, change: fn(edit Game) fails calls.CallError) {
+  var game = db.games.get("playing") else panic("the sample has that game")
+  change(edit game) catch e { panic("the change was refused: {e.message}") }
+  db.games.put("playing", game)
+}
+
+test "only its players change a game" {
+  expect refusal("bo", db => change_game(edit db, game => game.waiting_since += 1s)) is none
+  expect refusal("mal", db => change_game(edit db, game => game.waiting_since += 1s)) is not none
+  expect refusal("bo", db => change_game(edit db, game => game.players[2] = Player { id: "mal" }))
+    is not none
+  expect refusal("ann", db => db.games.remove("playing")) is not none
+}
+
+test "a rake is made in turn, and saved with its word" {
+  expect refusal("ann", db => change_game(edit db, game => make_move(edit game, 0, 0, 1, "cat")))
+    is none
+  expect refusal("bo", db => change_game(edit db, game => make_move(edit game, 0, 0, 1, "cat")))
+    is not none
+
+  var other_tree = copy sample_game().board.tree
+  _ = other_tree.branches[0].pop()
+  expect refusal("ann", db => db.games.put("playing", sample_game(other_tree))) is not none
+
+  var deeper = sample_game(other_tree)
+  make_move(edit deeper, 0, 0, 1, "")
+  expect refusal("ann", db => db.games.put("playing", deeper)) is not none
 }

@@ -1,10 +1,13 @@
 // A game's address, which shows its lobby until it starts.
-import /src/lobbies
+import /src/games
 import ./layout { Shell }
 import ./lobby_view { Lobby }
 
 view GameScreen(id: Text) at "/games/{id}" in Shell {
-  live lobby = await Server.lobbies.get(id)
+  live stage = await Server.games.get(id)
 
-  <Lobby lobby={@lobby}/>
+  match @stage {
+    :gathering(lobby) => <Lobby lobby={lobby}/>
+    :started(game) => <h1>"{game.players.map(player => player.name).join(", ")}"</h1>
+  }
 }

@@ -18,6 +18,9 @@ pub view Lobby(lobby: LobbyView) {
     <InvitationCard code={lobby.code}/>
     <div class="row actions">
       if lobby.is_host {
+        <button class="primary" on.click={await Server.lobbies.start(lobby.id)}>
+          if lobby.guests.is_empty() { "Practice alone" } else { "Start the game" }
+        </button>
         <button class="ghost" on.click={await call_off(lobby.id)}>"Call it off"</button>
       } else {
         <p role="status">"Waiting for {lobby.host_name} to start."</p>

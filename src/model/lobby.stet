@@ -1,6 +1,10 @@
 // A game that is still gathering its players.
+import random
 import /share/pace { Pace }
 import /share/seats { max_players }
+import ./board { Board }
+import ./game { Game, Player }
+import ./planting
 
 // Anyone who knows `code` may join.
 pub data Lobby { host_id: Text, guest_ids: List<Text> = [], pace: Pace, code: Text }
@@ -18,3 +22,13 @@ pub fn Lobby.has_player(self, user_id: Str) -> Bool {
 }
 
 pub fn Lobby.is_full(self) -> Bool { 1 + @guest_ids.size == max_players }
+
+// The seed decides the tree and the order of play.
+pub fn Lobby.start(self, seed: u64, now: Moment) -> Game {
+  var rng = random.new(seed)
+  var players = @player_ids().map(id => Player { id })
+  rng.shuffle(edit players)
+  host = players.find_where(player => player.id == @host_id) else panic("the host is a player")
+  board = Board(planting.plant(edit rng, players.size), players.size)
+  Game { players, host, turn: 0, pace: @pace, board, waiting_since: now }
+}

@@ -1,0 +1,68 @@
+// What a player is shown of a game.
+import server/backend { User }
+import /share/leaves { Leaf }
+import /share/tree { Rake, Tree }
+import /share/words
+import ./account
+import ./lobbies { LobbyView }
+import ./model/game { Game, Phase }
+import ./state { State }
+
+pub data PlayerView {
+  key seat: Size,
+  name: Text,
+  stomach: List<Leaf>,
+  word_points: Int,
+  penalty: Int,
+  score: Int,
+}
+
+pub data PlayView { key number: Size, seat: Size, rake: Rake, word: Text, points: Int }
+
+pub data GameView {
+  id: Text,
+  my_seat: Size,
+  host: Size,
+  phase: Phase,
+  tree: Tree,
+  players: List<PlayerView>,
+  plays: List<PlayView>,
+}
+
+pub type Stage = gathering(LobbyView) | started(GameView)
+
+export query get(user: User, db: State, id: Text) -> Stage {
+  if db.own_lobby(user, id) is some(lobby) { return :gathering(lobbies.shown(db, user, id, lobby)) }
+  (game, my_seat) = db.own_game(user, id)
+  :started(GameView {
+    id,
+    my_seat,
+    host: game.host,
+    phase: game.phase(),
+    tree: game.board.tree,
+    players: List.filled_by(game.players.size, seat => shown_player(db, game, seat)),
+    plays: List.filled_by(game.board.plays.size, number => shown_play(game, number)),
+  })
+}
+
+fn shown_player(db: State, game: Game, seat: Size) -> PlayerView {
+  PlayerView {
+    seat,
+    name: account.name_of(db, game.players[seat].id),
+    stomach: game.board.stomachs[seat],
+    word_points: game.board.word_points(seat),
+    penalty: game.board.penalty(seat),
+    score: game.board.score(seat),
+  }
+}
+
+fn shown_play(game: Game, number: Size) -> PlayView {
+  play = game.board.plays[number]
+  PlayView {
+    number,
+    seat: play.seat,
+    rake: play.rake,
+    word: leaves.to_text(play.word),
+    points: words.points(play.word.size),
+  }
+}

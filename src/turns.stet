@@ -1,0 +1,23 @@
+// What the players do once a game has started.
+import calls
+import server/backend { Now, User }
+import /share/leaves
+import /share/tree { Rake, Tree }
+import ./model/game { Move }
+import ./state { State }
+
+// `tree` is the one that the player saw. If `word` is empty, they swallow all that they rake.
+export mutation play(
+  user: User,
+  now: Now,
+  edit db: State,
+  id: Text,
+  tree: Tree,
+  rake: Rake,
+  word: Text,
+) {
+  var (game, seat) = db.own_game(user, id)
+  letters = leaves.from_text(word) else fail calls.invalid("Use only the letters from A to Z.")
+  game.play(seat, Move { tree, rake, word: letters }, now)
+  db.put_game(id, game)
+}
