@@ -1,5 +1,6 @@
 // A game's address, which shows its lobby until it starts.
 import /src/games
+import ./game/game_view { Game }
 import ./layout { Shell }
 import ./lobby_view { Lobby }
 
@@ -8,6 +9,6 @@ view GameScreen(id: Text) at "/games/{id}" in Shell {
 
   match @stage {
     :gathering(lobby) => <Lobby lobby={lobby}/>
-    :started(game) => <h1>"{game.players.map(player => player.name).join(", ")}"</h1>
+    :started(game) => <Game game={game}/>
   }
 }

@@ -1,0 +1,28 @@
+// A game that has started.
+import /share/tree { Rake }
+import /src/games { GameView }
+import ./players { Players }
+import ./tree_view { TreeView }
+
+pub view Game(game: GameView) {
+  var chosen: Rake? = none
+
+  // A player can aim before their turn, and a rival's rake may then spoil their plan.
+  live aim = if @chosen is some(rake) and game.tree.allows(rake) { rake } else { none }
+  live can_aim = game.phase is :raking(_)
+
+  <main class="game">
+    <div class="stack">
+      <TreeView
+        tree={game.tree}
+        plays={game.plays}
+        seat={if @can_aim { game.my_seat } else { none }}
+        aim={@aim}
+        on.aim={@chosen = value}
+      />
+    </div>
+    <aside class="stack">
+      <Players game={game}/>
+    </aside>
+  </main>
+}

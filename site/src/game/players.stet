@@ -1,0 +1,34 @@
+// Each player's score and stomach.
+import /src/games { GameView, PlayerView }
+import ../dinosaur { Dinosaur }
+import ./leaf { Leaves }
+
+pub view Players(game: GameView) {
+  <ul class="players" aria-label="Players">
+    for player in game.players { <PlayerCard game={game} player={player}/> }
+  </ul>
+}
+
+view PlayerCard(game: GameView, player: PlayerView) {
+  <li class="player seat-{player.seat}" class.current={game.phase == :raking(player.seat)}>
+    <Dinosaur seat={player.seat}/>
+    <div class="about">
+      <p class="row">
+        <strong class="name">{player.name}</strong>
+        if player.seat == game.my_seat { <small class="muted">"you"</small> }
+        if player.seat == game.host { <span class="badge">"Host"</span> }
+      </p>
+      if player.stomach.is_empty() {
+        <small class="muted stomach">"Empty stomach"</small>
+      } else {
+        <Leaves letters={player.stomach} class="stomach swallowed"/>
+      }
+    </div>
+    <p class="tally">
+      <strong class="score">{player.score}</strong>
+      if player.penalty > 0 {
+        <small class="sum muted">"{player.word_points} − {player.penalty}"</small>
+      }
+    </p>
+  </li>
+}
