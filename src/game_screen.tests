@@ -1,6 +1,6 @@
 // What a game's screen shows, and taking a turn on it.
 import test_tabs { BrowserTab, css }
-import server/scenarios { becomes_true }
+import server/scenarios { becomes_true, wait }
 import /share/leaves
 import ./main { play }
 import ./table { new_table }
@@ -54,5 +54,110 @@ test "only the leaves that a rake can reach are offered" with test_tabs {
     // The branch above is too short for this, so the claw moves down.
     aim(tab, 3, 2)
     expect letters(tab, ".branch .raked .leaf") == table.letters(3, 2)
+  })
+}
+
+test "a player types one word, and taps out another with a leftover" with test_tabs {
+  play(() => {
+    table = new_table(["ann"])
+    (tab, raked) = (table.open(0), table.letters(0, 2))
+    expect tab.is_disabled("Rake and spell") and tab.is_disabled("Swallow without a word")
+    aim(tab, 1, 2)
+    expect letters(tab, ".composer .leaf") == raked
+    tab.type("Your word", " {raked[..5].lower_ascii()} ")
+    expect tab.texts(css(".forecast")) == ["Scores 6, with 1 leftover."]
+    expect letters(tab, ".composer .leaf:disabled") == raked[..5]
+    tab.press_in("Your word", "enter")
+    expect tab.value("Your word") == ""
+    expect tab.count(css(".scene .raked")) == 0
+
+    second = table.letters(3, 1)
+    aim(tab, 4, 1)
+    for at in 1..=3 { tab.click(css(".composer .raked .leaf:nth-child({at})")) }
+    tab.click("Take back a letter")
+    tab.click(css(".composer .swallowed .leaf"))
+    tab.click("Rake and spell")
+    expect tab.texts(css(".words .word")) == ["{second[..2]}{raked[5..]}", Text(raked[..5])]
+    expect tab.texts(css(".words .points")) == ["+3", "+6"] and tab.texts(css(".score")) == ["9"]
+    expect tab.texts(css(".words small")) == ["ann raked 3", "ann raked 6"]
+    expect letters(tab, ".player .stomach .leaf") == second[2..]
+  })
+}
+
+test "a word that can't be played is explained, and the rake can still be swallowed"
+    with test_tabs {
+  play(() => {
+    table = new_table(["ann"])
+    (tab, raked) = (table.open(0), table.letters(0, 1))
+    aim(tab, 0, 1)
+    for (word, reason) in [
+      ("q", "You have no Q."),
+      ("é", "Use only the letters from A to Z."),
+      (raked[..1], "A word needs at least 2 letters."),
+    ] {
+      tab.type("Your word", word)
+      expect tab.texts(css(".forecast")) == [reason] and tab.is_disabled("Rake and spell")
+    }
+
+    tab.click("Swallow without a word")
+    tab.click("Swallow them")
+    expect tab.texts(css(".words .word")) == ["No word"]
+    expect letters(tab, ".player .stomach .leaf") == raked
+  })
+}
+
+test "a word can be planned out of turn, and waits for that turn" with test_tabs {
+  play(() => {
+    table = new_table(["ann", "bo"])
+    tab = table.open(1)
+    aim(tab, 4, 1)
+    tab.type("Your word", table.letters(3, 1))
+    expect tab.texts(css("h1")) == ["{table.names[0]}'s turn"] and tab.is_disabled("Rake and spell")
+    table.play(0, 0, 3, 0)
+    expect becomes_true(5s, () => tab.title() == "Your turn · Three Claws Full")
+    tab.click("Rake and spell")
+    expect tab.texts(css(".score")) == ["0", "3"]
+  })
+}
+
+test "a move is made once, whatever the network does" with test_tabs {
+  play(() => {
+    table = new_table(["ann"])
+    tab = table.open(0)
+    aim(tab, 0, 1)
+    tab.type("Your word", table.letters(0, 1))
+    tab.set_network(each(:lost_request(1), :lost_reply(1), :repeat(5s)), only: "turns/play")
+    tab.click("Rake and spell")
+    wait(45s)
+    expect table.game().plays.size == 1 and tab.value("Your word") == ""
+  })
+}
+
+test "a move that another tab overtakes is refused, and its word stays" with test_tabs {
+  play(() => {
+    table = new_table(["ann"])
+    (tab, word) = (table.open(0), table.letters(0, 1))
+    aim(tab, 0, 1)
+    tab.type("Your word", word)
+    tab.set_network(:late_request(2s))
+    tab.click("Rake and spell")
+    table.play(0, 3, 1, 0)
+    expect becomes_true(
+      10s,
+      () => tab.has_text(css("body"), "The tree has changed since you saw it"),
+    )
+    expect table.game().plays.size == 1 and tab.value("Your word") == word
+  })
+}
+
+test "a player is warned before they make the last rake" with test_tabs {
+  play(() => {
+    table = new_table(["ann"])
+    for _ in 0..3 { table.play(0, 1, 3, 9) }
+    tab = table.open(0)
+    aim(tab, 2, 2)
+    expect not tab.has_text(css(".composer"), "last rake")
+    aim(tab, 2, 3)
+    expect tab.has_text(css(".composer"), "This is the last rake, so each leftover costs 2.")
   })
 }

@@ -1,8 +1,11 @@
 // A game that has started.
 import /share/tree { Rake }
 import /src/games { GameView }
+import ./banner { Banner }
+import ./composer { Composer }
 import ./players { Players }
 import ./tree_view { TreeView }
+import ./word_list { WordList }
 
 pub view Game(game: GameView) {
   var chosen: Rake? = none
@@ -13,6 +16,7 @@ pub view Game(game: GameView) {
 
   <main class="game">
     <div class="stack">
+      <Banner game={game}/>
       <TreeView
         tree={game.tree}
         plays={game.plays}
@@ -20,9 +24,13 @@ pub view Game(game: GameView) {
         aim={@aim}
         on.aim={@chosen = value}
       />
+      if @can_aim {
+        <Composer game={game} aim={@aim} on.played={@chosen = none}/>
+      }
     </div>
     <aside class="stack">
       <Players game={game}/>
+      <WordList game={game}/>
     </aside>
   </main>
 }

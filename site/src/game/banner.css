@@ -1,0 +1,2 @@
+.banner { display: flex; flex-wrap: wrap; align-items: center; justify-content: space-between; gap: .5rem 1rem; padding-inline: .25rem }
+.banner h1 { font-size: 1.6rem; overflow-wrap: anywhere }

@@ -1,0 +1,26 @@
+// The words that have been spelled, newest first.
+import /src/games { GameView, PlayView }
+
+pub view WordList(game: GameView) {
+  <section class="card panel">
+    <h2>"Words"</h2>
+    if game.plays.is_empty() { <p class="muted">"Nobody has taken a bite yet."</p> }
+    <ol class="words" reversed>
+      for play in game.plays.reversed() { <PlayRow game={game} play={play}/> }
+    </ol>
+  </section>
+}
+
+view PlayRow(game: GameView, play: PlayView) {
+  <li class="seat-{play.seat}">
+    <div>
+      if play.word.is_empty() {
+        <span class="word muted">"No word"</span>
+      } else {
+        <strong class="word">{play.word}</strong>
+      }
+      <small class="muted">"{game.players[play.seat].name} raked {3 * play.rake.depth}"</small>
+    </div>
+    <span class="points">"+{play.points}"</span>
+  </li>
+}
