@@ -6,6 +6,7 @@ import ./lobbies { gathered, lobby_of }
 import ./main { play }
 import ./people { invited }
 import ./table { table_for }
+import ./turns
 
 // This fails if a user can see or change what's another's, or use what's only for staff. It finds
 // each export by itself.
@@ -71,4 +72,6 @@ fn use_lobby_routes(host: TestClient, guest: TestClient) {
 fn use_game_routes(host: TestClient, guest: TestClient) {
   table = table_for([copy host, copy guest])
   table.play(0, 0, 3, 5)
+  table.players[1].send(Server.turns.challenge(table.id, 0))
+  host.send(Server.turns.settle(table.id, 0, :strike))
 }

@@ -54,3 +54,15 @@ pub fn rakes_fairly(user_id: Str, was: Game, now: Game) -> Bool {
       taken <= leaves.size and after.tree.branches[branch] == leaves[..leaves.size - taken]
     }
 }
+
+// No play is rewritten or dropped, and a word is only struck out by the host, while it's in
+// dispute.
+pub fn keeps_words(user_id: Str, was: Game, now: Game) -> Bool {
+  is_host = was.players[was.host].id == user_id
+  every number, before in was.board.plays {
+    now.board.plays.get(number) is some(after)
+      and (after.seat, after.rake) == (before.seat, before.rake)
+      and after.word == before.word
+      and (after.is_struck() == before.is_struck() or (is_host and before.is_disputed()))
+  }
+}

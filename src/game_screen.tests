@@ -161,3 +161,30 @@ test "a player is warned before they make the last rake" with test_tabs {
     expect tab.has_text(css(".composer"), "This is the last rake, so each leftover costs 2.")
   })
 }
+
+test "a word is challenged, and only the host is asked to rule on it" with test_tabs {
+  play(() => {
+    table = new_table(["ann", "bo"])
+    word = Text(table.letters(0, 2)[..5])
+    table.play(0, 0, 2, 5)
+    tabs = [table.open(0), table.open(1)]
+    (host, guest) = (tabs[table.host], tabs[1 - table.host])
+    expect tabs[1].is_visible("{table.names[0]} spelled {word} for 6 points.")
+    expect not tabs[0].is_visible("Challenge {word}")
+    tabs[1].click("Challenge {word}")
+    tabs[1].click("Challenge it")
+    wait(2s)
+    expect guest.texts(css(".dispute")) == ["{table.names[1]} doubts {table.names[0]}'s {word}"]
+    expect guest.is_visible("Play waits for ann to rule on it.")
+
+    (button, verdict, score, stomach_size) =
+      each(("Let {word} stand", "upheld", "6", 1), ("Strike out {word}", "struck out", "0", 6))
+    host.click(button)
+    wait(2s)
+    expect guest.texts(css(".ruling")) == ["Challenged by {table.names[1]}, {verdict} by ann"]
+    expect guest.texts(css(".score")) == [score, "0"]
+      and guest.texts(css(".points")) == ["+{score}"]
+    expect guest.count(css(".player .stomach .leaf")) == stomach_size
+    expect tabs[1].texts(css("h1")) == ["Your turn"] and not tabs[1].is_visible("Challenge {word}")
+  })
+}

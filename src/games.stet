@@ -5,6 +5,7 @@ import /share/tree { Rake, Tree }
 import /share/words
 import ./account
 import ./lobbies { LobbyView }
+import ./model/board { Dispute }
 import ./model/game { Game, Phase }
 import ./state { State }
 
@@ -17,7 +18,15 @@ pub data PlayerView {
   score: Int,
 }
 
-pub data PlayView { key number: Size, seat: Size, rake: Rake, word: Text, points: Int }
+pub data PlayView {
+  key number: Size,
+  seat: Size,
+  rake: Rake,
+  word: Text,
+  points: Int,
+  dispute: Dispute?,
+  may_challenge: Bool,
+}
 
 pub data GameView {
   id: Text,
@@ -41,7 +50,7 @@ export query get(user: User, db: State, id: Text) -> Stage {
     phase: game.phase(),
     tree: game.board.tree,
     players: List.filled_by(game.players.size, seat => shown_player(db, game, seat)),
-    plays: List.filled_by(game.board.plays.size, number => shown_play(game, number)),
+    plays: List.filled_by(game.board.plays.size, number => shown_play(game, my_seat, number)),
   })
 }
 
@@ -56,13 +65,15 @@ fn shown_player(db: State, game: Game, seat: Size) -> PlayerView {
   }
 }
 
-fn shown_play(game: Game, number: Size) -> PlayView {
+fn shown_play(game: Game, my_seat: Size, number: Size) -> PlayView {
   play = game.board.plays[number]
   PlayView {
     number,
     seat: play.seat,
     rake: play.rake,
     word: leaves.to_text(play.word),
-    points: words.points(play.word.size),
+    points: play.points(),
+    dispute: play.dispute,
+    may_challenge: game.challenge_refusal(my_seat, number) is none,
   }
 }

@@ -103,6 +103,14 @@ pub State is saved_state.Stored {
 
     kept_rakes = tx.keeps_rule("a rake is made in turn, and saved with its word", rakes_are_fair)
     proved require kept_rakes
+
+    words_stand = games.all_changes(before.games, (_, was, now) => {
+      (some(old_game), some(new_game)) = (was, now) else return true
+      change_rules.keeps_words(tx.user_id, old_game, new_game)
+    })
+
+    kept_words = tx.keeps_rule("a word stands unless the host strikes it out", words_stand)
+    proved require kept_words
   }
 }
 

@@ -1,13 +1,14 @@
 // These tests break each rule in `State.rules` on purpose. The mutations never do, so nothing else
 // would notice if a rule were weakened or removed.
 
-import ./model/game { Player, make_move, sample_game }
+import ./model/game { Player, disputed_game, make_move, sample_game }
 
 // Ann is hosting a game that hasn't started, and Bo is her guest. Both are also playing with Cy.
 fn sample_state() -> State {
   var sample = State {}
   sample.lobbies.insert("waiting", sample_lobby())
   sample.games.insert("playing", sample_game())
+  sample.games.insert("disputed", disputed_game())
   sample
 }
 
@@ -92,4 +93,16 @@ test "a rake is made in turn, and saved with its word" {
   var deeper = sample_game(other_tree)
   make_move(edit deeper, 0, 0, 1, "")
   expect refusal("ann", db => db.games.put("playing", deeper)) is not none
+}
+
+test "a word stands unless the host strikes it out" {
+  var struck = disputed_game()
+  struck.settle(0, 1, :strike, Moment.epoch())
+  expect refusal("ann", db => db.games.put("disputed", struck)) is none
+  expect refusal(each("bo", "cy"), db => db.games.put("disputed", struck)) is not none
+
+  var rewritten = sample_game()
+  make_move(edit rewritten, 0, 0, 1, "act")
+  make_move(edit rewritten, 1, 3, 1, "odg")
+  expect refusal("ann", db => db.games.put("disputed", rewritten)) is not none
 }

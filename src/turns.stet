@@ -3,7 +3,7 @@ import calls
 import server/backend { Now, User }
 import /share/leaves
 import /share/tree { Rake, Tree }
-import ./model/game { Move }
+import ./model/game { Move, Ruling }
 import ./state { State }
 
 // `tree` is the one that the player saw. If `word` is empty, they swallow all that they rake.
@@ -19,5 +19,25 @@ export mutation play(
   var (game, seat) = db.own_game(user, id)
   letters = leaves.from_text(word) else fail calls.invalid("Use only the letters from A to Z.")
   game.play(seat, Move { tree, rake, word: letters }, now)
+  db.put_game(id, game)
+}
+
+// `number` is the play's place in the game, from 0.
+export mutation challenge(user: User, now: Now, edit db: State, id: Text, number: Size) {
+  var (game, seat) = db.own_game(user, id)
+  game.challenge(seat, number, now)
+  db.put_game(id, game)
+}
+
+export mutation settle(
+  user: User,
+  now: Now,
+  edit db: State,
+  id: Text,
+  number: Size,
+  ruling: Ruling,
+) {
+  var (game, seat) = db.own_game(user, id)
+  game.settle(seat, number, ruling, now)
   db.put_game(id, game)
 }

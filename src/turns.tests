@@ -88,3 +88,29 @@ test "only the host starts a game, which then closes its lobby" {
     expect ann.send(late_call) fails e and e.message == "The game has already started."
   })
 }
+
+test "only the host settles a dispute" {
+  main.play(() => {
+    table = new_table(["ann", "bo"])
+    table.play(0, 0, 1, 3)
+    table.players[1].send(Server.turns.challenge(table.id, 0))
+    striking = Server.turns.settle(table.id, 0, :strike)
+    expect table.players[1 - table.host].send(striking) fails e and e.kind is :forbidden
+    table.players[table.host].send(striking)
+    expect table.game().players[0].stomach.size == 3
+  })
+}
+
+test "if a challenge races its speller's next rake, just one of them is made" {
+  main.play(() => {
+    simulate(only: [], () => {
+      table = new_table(["ann", "bo"])
+      table.play(0, 0, 1, 3)
+      table.play(1, 0, 1, 3)
+      racing = [table.move(0, 1, 3), Server.turns.challenge(table.id, 0)]
+      replies = tasks.map_index(2, seat => table.players[seat].post_call(racing[seat]))
+      expect replies.count(reply => reply.status() == 200) == 1
+      expect (table.game().plays.size == 3) != (table.game().phase == :dispute)
+    })
+  })
+}

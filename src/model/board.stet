@@ -5,7 +5,28 @@ import /share/tree { Rake, Tree }
 import /share/words { Shortage }
 
 // One turn's rake and its word, which is empty if the player swallowed the lot.
-pub data Play { seat: Size, rake: Rake, raked: List<Leaf>, word: List<Leaf> }
+pub data Play {
+  seat: Size,
+  rake: Rake,
+  raked: List<Leaf>,
+  word: List<Leaf>,
+  dispute: Dispute? = none,
+}
+
+// `challenger` and `judge` are seats.
+pub data Dispute { challenger: Size, verdict: Verdict }
+pub type Verdict = pending | upheld(judge: Size) | struck(judge: Size)
+
+pub fn Play.is_disputed(self) -> Bool { @dispute?.verdict == :pending }
+
+pub fn Play.is_struck(self) -> Bool { @dispute?.verdict is some(:struck(_)) }
+
+// The leaves that are in this word. One that was struck out has given them back.
+pub fn Play.held(self) -> [Leaf] {
+  if @is_struck() { [] } else { @word }
+}
+
+pub fn Play.points(self) -> Int { words.points(@held().size) }
 
 pub type Board {
   pub readonly planted: Tree,
@@ -18,7 +39,7 @@ pub type Board {
     @planted.tally(letter)
       == @tree.tally(letter)
         + @stomachs.sum(stomach => tally(stomach, letter))
-        + @plays.sum(play => tally(play.word, letter))
+        + @plays.sum(play => tally(play.held(), letter))
   }
 
 pub Board is store.Row
@@ -59,8 +80,35 @@ pub fn Board.play(edit self, seat: Size, rake: Rake, word: [Leaf]) fails TooDeep
   @plays.push(Play { seat, rake, raked, word })
 }
 
+// Whether this play's speller hasn't raked since.
+pub fn Board.is_latest(self, number: Size) -> Bool {
+  require number < @plays.size
+
+  @plays[number + 1..].all(later => later.seat != @plays[number].seat)
+}
+
+pub fn Board.challenge(edit self, number: Size, challenger: Size) {
+  require number < @plays.size and @plays[number].dispute is none
+
+  @plays[number].dispute = Dispute { challenger, verdict: :pending }
+}
+
+// A word that's struck out goes back to its speller's stomach.
+pub fn Board.settle(edit self, number: Size, verdict: Verdict) {
+  require number < @plays.size and @plays[number].is_disputed()
+  claim every seat, stomach in old @stomachs {
+    gets_word = verdict is :struck(_) and seat == @plays[number].seat
+    @stomachs[seat] == if gets_word { stomach + @plays[number].word } else { stomach }
+  }
+
+  var play = copy @plays[number]
+  if edit play.dispute is some(dispute) { dispute.verdict = verdict }
+  if play.is_struck() { @stomachs[play.seat].extend(play.word) }
+  @plays[number] = play
+}
+
 pub fn Board.word_points(self, seat: Size) -> Int {
-  @plays.sum(play => if play.seat == seat { words.points(play.word.size) } else { 0 })
+  @plays.sum(play => if play.seat == seat { play.points() } else { 0 })
 }
 
 // What a player's leftovers cost them, which is nothing while a rake is still possible.

@@ -1,5 +1,5 @@
 // What the game is waiting for.
-import /src/games { GameView }
+import /src/games { GameView, PlayView }
 
 pub view Banner(game: GameView) {
   <title>"{headline(game)} · Three Claws Full"</title>
@@ -15,14 +15,28 @@ fn headline(game: GameView) -> Text {
   match game.phase {
     :raking(seat) if seat == game.my_seat => "Your turn"
     :raking(seat) => "{game.players[seat].name}'s turn"
+    :dispute => "A word is in dispute"
     :last_call => "No rake is left"
   }
 }
 
 fn advice(game: GameView) -> Text {
   match game.phase {
+    :raking(_) if game.plays.last() is some(play) => news_of(game, play)
     :raking(seat) if seat == game.my_seat => "Rake three neighboring branches, and spell one word."
-    :raking(_) => "You can plan your next word while you wait."
+    :raking(_) => "You can plan your first word while you wait."
+    :dispute if game.host == game.my_seat => "You're the host, so the ruling is yours."
+    :dispute => "Play waits for {game.players[game.host].name} to rule on it."
     :last_call => "Leftovers now count against you."
   }
+}
+
+fn news_of(game: GameView, play: PlayView) -> Text {
+  name = game.players[play.seat].name
+  if play.word.is_empty() {
+    return "{name} swallowed {3 * play.rake.depth} leaves without a word."
+  }
+
+  if play.dispute?.verdict is some(:struck(_)) { return "{name}'s {play.word} was struck out." }
+  "{name} spelled {play.word} for {play.points} points."
 }

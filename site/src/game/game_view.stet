@@ -3,6 +3,7 @@ import /share/tree { Rake }
 import /src/games { GameView }
 import ./banner { Banner }
 import ./composer { Composer }
+import ./disputes { OpenDisputes }
 import ./players { Players }
 import ./tree_view { TreeView }
 import ./word_list { WordList }
@@ -12,11 +13,12 @@ pub view Game(game: GameView) {
 
   // A player can aim before their turn, and a rival's rake may then spoil their plan.
   live aim = if @chosen is some(rake) and game.tree.allows(rake) { rake } else { none }
-  live can_aim = game.phase is :raking(_)
+  live can_aim = not game.tree.is_spent()
 
   <main class="game">
     <div class="stack">
       <Banner game={game}/>
+      <OpenDisputes game={game}/>
       <TreeView
         tree={game.tree}
         plays={game.plays}

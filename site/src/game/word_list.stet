@@ -1,5 +1,6 @@
 // The words that have been spelled, newest first.
 import /src/games { GameView, PlayView }
+import ./disputes { ChallengeButton, history_of }
 
 pub view WordList(game: GameView) {
   <section class="card panel">
@@ -12,7 +13,7 @@ pub view WordList(game: GameView) {
 }
 
 view PlayRow(game: GameView, play: PlayView) {
-  <li class="seat-{play.seat}">
+  <li class="seat-{play.seat}" class.struck={play.dispute?.verdict is some(:struck(_))}>
     <div>
       if play.word.is_empty() {
         <span class="word muted">"No word"</span>
@@ -20,7 +21,11 @@ view PlayRow(game: GameView, play: PlayView) {
         <strong class="word">{play.word}</strong>
       }
       <small class="muted">"{game.players[play.seat].name} raked {3 * play.rake.depth}"</small>
+      if play.dispute is some(dispute) {
+        <small class="muted ruling">{history_of(game, dispute)}</small>
+      }
     </div>
+    if play.may_challenge { <ChallengeButton game_id={game.id} play={play}/> }
     <span class="points">"+{play.points}"</span>
   </li>
 }
