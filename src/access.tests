@@ -71,7 +71,10 @@ fn use_lobby_routes(host: TestClient, guest: TestClient) {
 
 fn use_game_routes(host: TestClient, guest: TestClient) {
   table = table_for([copy host, copy guest])
-  table.play(0, 0, 3, 5)
+  table.play(0, 1, 3, 5)
   table.players[1].send(Server.turns.challenge(table.id, 0))
   host.send(Server.turns.settle(table.id, 0, :strike))
+  for seat in [1, 0, 1] { table.play(seat, 1, 3, 5) }
+  table.accept(0)
+  table.players[1].send(Server.turns.leave(table.id))
 }

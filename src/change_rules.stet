@@ -66,3 +66,14 @@ pub fn keeps_words(user_id: Str, was: Game, now: Game) -> Bool {
       and (after.is_struck() == before.is_struck() or (is_host and before.is_disputed()))
   }
 }
+
+// Only a player can take themselves out of a game, and only the host can hand that role on.
+pub fn leaves_freely(user_id: Str, was: Game, now: Game) -> Bool {
+  (now.host == was.host or was.players[was.host].id == user_id)
+    and every seat, player in was.players {
+      has_left = now.players.get(seat)?.status == :left
+      if player.status is :left { has_left } else { not has_left or player.id == user_id }
+    }
+}
+
+pub fn is_open_to_change(was: Game) -> Bool { was.players.any(player => player.status is :playing) }

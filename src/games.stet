@@ -6,7 +6,7 @@ import /share/words
 import ./account
 import ./lobbies { LobbyView }
 import ./model/board { Dispute }
-import ./model/game { Game, Phase }
+import ./model/game { Game, Phase, Status }
 import ./state { State }
 
 pub data PlayerView {
@@ -16,6 +16,9 @@ pub data PlayerView {
   word_points: Int,
   penalty: Int,
   score: Int,
+  status: Status,
+  is_awaited: Bool,
+  is_winner: Bool,
 }
 
 pub data PlayView {
@@ -62,6 +65,9 @@ fn shown_player(db: State, game: Game, seat: Size) -> PlayerView {
     word_points: game.board.word_points(seat),
     penalty: game.board.penalty(seat),
     score: game.board.score(seat),
+    status: game.players[seat].status,
+    is_awaited: game.is_awaited(seat),
+    is_winner: game.is_winner(seat),
   }
 }
 

@@ -96,22 +96,34 @@ pub State is saved_state.Stored {
     kept_players = tx.keeps_rule("only its players change a game", only_players)
     proved require kept_players
 
-    rakes_are_fair = games.all_changes(before.games, (_, was, now) => {
-      (some(old_game), some(new_game)) = (was, now) else return true
-      change_rules.rakes_fairly(tx.user_id, old_game, new_game)
-    })
-
+    rakes_are_fair =
+      all_edits(before, after, (was, now) => change_rules.rakes_fairly(tx.user_id, was, now))
     kept_rakes = tx.keeps_rule("a rake is made in turn, and saved with its word", rakes_are_fair)
     proved require kept_rakes
 
-    words_stand = games.all_changes(before.games, (_, was, now) => {
-      (some(old_game), some(new_game)) = (was, now) else return true
-      change_rules.keeps_words(tx.user_id, old_game, new_game)
-    })
-
+    words_stand =
+      all_edits(before, after, (was, now) => change_rules.keeps_words(tx.user_id, was, now))
     kept_words = tx.keeps_rule("a word stands unless the host strikes it out", words_stand)
     proved require kept_words
+
+    nobody_is_ousted =
+      all_edits(before, after, (was, now) => change_rules.leaves_freely(tx.user_id, was, now))
+    kept_seats =
+      tx.keeps_rule("nobody is put out of a game, or out of hosting it", nobody_is_ousted)
+    proved require kept_seats
+
+    results_are_final = all_edits(before, after, (was, _) => change_rules.is_open_to_change(was))
+    kept_results = tx.keeps_rule("a game that's over never changes", results_are_final)
+    proved require kept_results
   }
+}
+
+// Tests each game that a change has edited, as it was and as it is now.
+fn all_edits(before: State, after: State, is_fair: fn(Game, Game) -> Bool) -> Bool {
+  after.games.all_changes(before.games, (_, was, now) => {
+    (some(old_game), some(new_game)) = (was, now) else return true
+    is_fair(old_game, new_game)
+  })
 }
 
 pub fn State.add_lobby(edit self, id: Str, take lobby: Lobby) { @lobbies.insert(id, lobby) }

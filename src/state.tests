@@ -1,7 +1,9 @@
 // These tests break each rule in `State.rules` on purpose. The mutations never do, so nothing else
 // would notice if a rule were weakened or removed.
 
-import ./model/game { Player, disputed_game, make_move, sample_game }
+import ./model/game {
+  disputed_game, finished_game, force_host, force_player, make_move, sample_game,
+}
 
 // Ann is hosting a game that hasn't started, and Bo is her guest. Both are also playing with Cy.
 fn sample_state() -> State {
@@ -9,6 +11,7 @@ fn sample_state() -> State {
   sample.lobbies.insert("waiting", sample_lobby())
   sample.games.insert("playing", sample_game())
   sample.games.insert("disputed", disputed_game())
+  sample.games.insert("finished", finished_game())
   sample
 }
 
@@ -73,11 +76,12 @@ fn change_game(edit db: State, change: fn(edit Game) fails calls.CallError) {
 }
 
 test "only its players change a game" {
-  expect refusal("bo", db => change_game(edit db, game => game.waiting_since += 1s)) is none
-  expect refusal("mal", db => change_game(edit db, game => game.waiting_since += 1s)) is not none
-  expect refusal("bo", db => change_game(edit db, game => game.players[2] = Player { id: "mal" }))
-    is not none
-  expect refusal("ann", db => db.games.remove("playing")) is not none
+  rule = "only its players change a game"
+  expect refusal("mal", db => change_game(edit db, game => make_move(edit game, 0, 0, 1, "")))
+    == rule
+  expect refusal("bo", db => change_game(edit db, game => force_player(edit game, 2, "mal")))
+    == rule
+  expect refusal("ann", db => db.games.remove("playing")) == rule
 }
 
 test "a rake is made in turn, and saved with its word" {
@@ -105,4 +109,17 @@ test "a word stands unless the host strikes it out" {
   make_move(edit rewritten, 0, 0, 1, "act")
   make_move(edit rewritten, 1, 3, 1, "odg")
   expect refusal("ann", db => db.games.put("disputed", rewritten)) is not none
+}
+
+test "nobody is put out of a game, or out of hosting it" {
+  expect refusal("bo", db => change_game(edit db, game => game.leave(1, Moment.epoch()))) is none
+  expect refusal("ann", db => change_game(edit db, game => game.leave(1, Moment.epoch())))
+    is not none
+  expect refusal("bo", db => change_game(edit db, game => force_host(edit game, 1))) is not none
+}
+
+test "a game that's over never changes" {
+  var reopened = finished_game()
+  force_player(edit reopened, 1, "bo")
+  expect refusal("bo", db => db.games.put("finished", reopened)) is not none
 }

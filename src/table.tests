@@ -52,3 +52,7 @@ pub fn Table.move(self, top: Int, depth: Int, word_size: Int) -> ExportCall<()> 
 pub fn Table.play(self, seat: Int, top: Int, depth: Int, word_size: Int) {
   @players[seat].send(@move(top, depth, word_size))
 }
+
+pub fn Table.accept(self, seat: Int) {
+  @players[seat].send(Server.turns.accept(@id, @game().players.map(player => player.score)))
+}

@@ -41,3 +41,16 @@ export mutation settle(
   game.settle(seat, number, ruling, now)
   db.put_game(id, game)
 }
+
+// `scores` are the ones that the player saw, by seat.
+export mutation accept(user: User, now: Now, edit db: State, id: Text, scores: List<Int>) {
+  var (game, seat) = db.own_game(user, id)
+  game.accept(seat, scores, now)
+  db.put_game(id, game)
+}
+
+export mutation leave(user: User, now: Now, edit db: State, id: Text) {
+  var (game, seat) = db.own_game(user, id)
+  game.leave(seat, now)
+  db.put_game(id, game)
+}

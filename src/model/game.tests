@@ -2,15 +2,7 @@ import /share/tree { spelled, tree_of }
 
 // Ann is the host, and goes first. The tips of the branches spell CAT and DOG.
 pub fn sample_game(tree: Tree = tree_of("sc/ea/rt/xd/yo/zg")) -> Game {
-  players = ["ann", "bo", "cy"].map(id => Player { id })
-  Game {
-    players,
-    host: 0,
-    turn: 0,
-    pace: :live,
-    board: Board(tree, 3),
-    waiting_since: Moment.epoch(),
-  }
+  Game(["ann", "bo", "cy"], 0, :live, tree, Moment.epoch())
 }
 
 // Makes a move on the tree as it is now.
@@ -94,4 +86,82 @@ test "a rival's word can be challenged until they rake again" {
   expect game.challenge_refusal(0, each(1, 3)) == "There is no such word."
   make_move(edit game, 0, 3, 1, "")
   expect game.challenge_refusal(1, 0) == "It's too late, since its speller has raked again."
+}
+
+// Ann has 6 points and a leftover, Bo has 3 and none, and Cy has 3 leftovers.
+fn last_call_game() -> Game {
+  var game = sample_game()
+  make_move(edit game, 0, 0, 2, "crate")
+  make_move(edit game, 1, 3, 1, "dog")
+  make_move(edit game, 2, 3, 1, "")
+  game
+}
+
+fn accept_all(edit game: Game, seats: [Size]) {
+  for seat in seats { game.accept(seat, game.scores(), Moment.epoch()) }
+}
+
+pub fn finished_game() -> Game {
+  var game = last_call_game()
+  accept_all(edit game, [0, 1, 2])
+  game
+}
+
+fn winners(game: Game) -> List<Int> { [0, 1, 2].filter(seat => game.is_winner(seat)) }
+
+test "a game is over once no rake is possible and everyone has accepted the scores" {
+  var fresh = sample_game(), game = last_call_game()
+  expect accept_all(edit fresh, [0]) fails e and e.message == "The scores aren't final yet."
+  expect game.phase() == :last_call and game.scores() == [4, 3, -6]
+  accept_all(edit game, [2, 0])
+  expect winners(game).is_empty() and game.is_awaited(1) and not game.is_awaited(0)
+  accept_all(edit game, [1])
+  expect winners(game) == [0] and game.challenge_refusal(1, 0) == "The game is over."
+  expect game.leave(0, Moment.epoch()) fails e and e.message == "The game is over."
+}
+
+test "a last word that's struck out is all leftovers, and the scores are accepted afresh" {
+  var game = last_call_game()
+  accept_all(edit game, [0, 2])
+  game.challenge(1, 0, Moment.epoch())
+  game.settle(0, 0, :strike, Moment.epoch())
+  expect game.scores() == [-12, 3, -6] and game.players.all(player => player.status is :playing)
+  expect game.accept(0, [4, 3, -6], Moment.epoch()) fails e and e.message.contains("have changed")
+}
+
+test "equal scores share the win" {
+  var game = sample_game(tree_of("c/a/t/d/o/g"))
+  make_move(edit game, 0, 0, 1, "cat")
+  make_move(edit game, 1, 3, 1, "dog")
+  accept_all(edit game, [0, 1, 2])
+  expect winners(game) == [0, 1]
+}
+
+test "someone who leaves can't win, or keep the next best from winning" {
+  var game = last_call_game()
+  accept_all(edit game, [1, 2])
+  game.leave(0, Moment.epoch())
+  expect winners(game) == [1]
+}
+
+test "turns and hosting pass over those who have left, until nobody is left to win" {
+  var game = sample_game()
+  game.leave(0, Moment.epoch())
+  expect (game.turn, game.host) == (1, 1)
+  make_move(edit game, 1, 0, 1, "cat")
+  expect game.challenge_refusal(0, 0) == "You have left this game."
+  make_move(edit game, 2, 3, 1, "dog")
+  expect game.phase() == :raking(1)
+  for seat in [1, 2] { game.leave(seat, Moment.epoch()) }
+  expect game.phase() == :over and winners(game).is_empty()
+}
+
+// ## Changes that no method makes, for state.tests
+
+pub fn force_host(edit game: Game, host: Size) { game = Game { ..game, host } }
+
+pub fn force_player(edit game: Game, seat: Size, id: Str) {
+  var players = copy game.players
+  players[seat] = Player { id }
+  game = Game { ..game, players }
 }

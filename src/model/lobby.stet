@@ -3,7 +3,7 @@ import random
 import /share/pace { Pace }
 import /share/seats { max_players }
 import ./board { Board }
-import ./game { Game, Player }
+import ./game { Game }
 import ./planting
 
 // Anyone who knows `code` may join.
@@ -26,9 +26,8 @@ pub fn Lobby.is_full(self) -> Bool { 1 + @guest_ids.size == max_players }
 // The seed decides the tree and the order of play.
 pub fn Lobby.start(self, seed: u64, now: Moment) -> Game {
   var rng = random.new(seed)
-  var players = @player_ids().map(id => Player { id })
-  rng.shuffle(edit players)
-  host = players.find_where(player => player.id == @host_id) else panic("the host is a player")
-  board = Board(planting.plant(edit rng, players.size), players.size)
-  Game { players, host, turn: 0, pace: @pace, board, waiting_since: now }
+  var ids = @player_ids()
+  rng.shuffle(edit ids)
+  host = ids.find(@host_id) else panic("the host is a player")
+  Game(ids, host, @pace, planting.plant(edit rng, ids.size), now)
 }

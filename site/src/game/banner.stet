@@ -17,6 +17,7 @@ fn headline(game: GameView) -> Text {
     :raking(seat) => "{game.players[seat].name}'s turn"
     :dispute => "A word is in dispute"
     :last_call => "No rake is left"
+    :over => "The game is over"
   }
 }
 
@@ -28,6 +29,7 @@ fn advice(game: GameView) -> Text {
     :dispute if game.host == game.my_seat => "You're the host, so the ruling is yours."
     :dispute => "Play waits for {game.players[game.host].name} to rule on it."
     :last_call => "Leftovers now count against you."
+    :over => ""
   }
 }
 
