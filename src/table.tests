@@ -56,3 +56,12 @@ pub fn Table.play(self, seat: Int, top: Int, depth: Int, word_size: Int) {
 pub fn Table.accept(self, seat: Int) {
   @players[seat].send(Server.turns.accept(@id, @game().players.map(player => player.score)))
 }
+
+// Strips the second to the fourth branches of a game for two, after which no rake is possible. Each
+// player rakes nine leaves twice, and spells words of these sizes.
+pub fn Table.play_out(self, first: [Int; 2], second: [Int; 2]) {
+  for round in 0..2 {
+    @play(0, 1, 3, first[round])
+    @play(1, 1, 3, second[round])
+  }
+}

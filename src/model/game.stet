@@ -106,11 +106,11 @@ pub fn Game.play(edit self, seat: Size, move: Move, now: Moment) {
 }
 
 fn Game.check_turn(self, seat: Size) {
+  @check_taking_part(seat)
   match @phase() {
     :raking(turn) => if turn != seat { fail calls.invalid("It isn't your turn.") }
     :dispute => fail calls.invalid("A word has been challenged, so play waits for the host.")
-    :last_call => fail calls.invalid("No rake is possible any more.")
-    :over => fail calls.invalid("The game is over.")
+    :last_call | :over => fail calls.invalid("No rake is possible any more.")
   }
 }
 

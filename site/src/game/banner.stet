@@ -17,19 +17,30 @@ fn headline(game: GameView) -> Text {
     :raking(seat) => "{game.players[seat].name}'s turn"
     :dispute => "A word is in dispute"
     :last_call => "No rake is left"
-    :over => "The game is over"
+    :over => verdict(game)
+  }
+}
+
+fn verdict(game: GameView) -> Text {
+  match game.players.filter(player => player.is_winner) {
+    [] => "Everyone has wandered off"
+    [_] if game.players.size == 1 => "That's the last bite"
+    [winner] if winner.seat == game.my_seat => "You win!"
+    [winner] => "{winner.name} wins!"
+    winners => "{winners.map(winner => winner.name).join(" and ")} share the win"
   }
 }
 
 fn advice(game: GameView) -> Text {
+  if game.players[game.my_seat].status is :left { return "You have left this game." }
   match game.phase {
     :raking(_) if game.plays.last() is some(play) => news_of(game, play)
     :raking(seat) if seat == game.my_seat => "Rake three neighboring branches, and spell one word."
     :raking(_) => "You can plan your first word while you wait."
     :dispute if game.host == game.my_seat => "You're the host, so the ruling is yours."
     :dispute => "Play waits for {game.players[game.host].name} to rule on it."
-    :last_call => "Leftovers now count against you."
-    :over => ""
+    :last_call => "The game is over once everyone accepts the scores."
+    :over => "The game is over."
   }
 }
 

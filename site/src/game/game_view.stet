@@ -4,6 +4,7 @@ import /src/games { GameView }
 import ./banner { Banner }
 import ./composer { Composer }
 import ./disputes { OpenDisputes }
+import ./ending { LastCall, LeaveButton, Podium }
 import ./players { Players }
 import ./tree_view { TreeView }
 import ./word_list { WordList }
@@ -11,14 +12,21 @@ import ./word_list { WordList }
 pub view Game(game: GameView) {
   var chosen: Rake? = none
 
+  live is_taking_part = game.phase != :over and game.players[game.my_seat].status != :left
+  live can_aim = @is_taking_part and not game.tree.is_spent()
+
   // A player can aim before their turn, and a rival's rake may then spoil their plan.
-  live aim = if @chosen is some(rake) and game.tree.allows(rake) { rake } else { none }
-  live can_aim = not game.tree.is_spent()
+  live aim = if @can_aim and @chosen is some(rake) and game.tree.allows(rake) { rake } else { none }
 
   <main class="game">
     <div class="stack">
       <Banner game={game}/>
-      <OpenDisputes game={game}/>
+      match game.phase {
+        :raking(_) => {}
+        :dispute => <OpenDisputes game={game}/>
+        :last_call => <LastCall game={game}/>
+        :over => <Podium game={game}/>
+      }
       <TreeView
         tree={game.tree}
         plays={game.plays}
@@ -33,6 +41,7 @@ pub view Game(game: GameView) {
     <aside class="stack">
       <Players game={game}/>
       <WordList game={game}/>
+      if @is_taking_part { <LeaveButton game_id={game.id}/> }
     </aside>
   </main>
 }

@@ -10,13 +10,21 @@ pub view Players(game: GameView) {
 }
 
 view PlayerCard(game: GameView, player: PlayerView) {
-  <li class="player seat-{player.seat}" class.current={game.phase == :raking(player.seat)}>
+  <li
+    class="player seat-{player.seat}"
+    class.current={player.is_awaited}
+    class.left={player.status is :left}
+  >
     <Dinosaur seat={player.seat}/>
     <div class="about">
       <p class="row">
         <strong class="name">{player.name}</strong>
         if player.seat == game.my_seat { <small class="muted">"you"</small> }
-        if player.seat == game.host { <span class="badge">"Host"</span> }
+        if player.status is :left {
+          <span class="badge">"Left"</span>
+        } else if player.seat == game.host {
+          <span class="badge">"Host"</span>
+        }
       </p>
       if player.stomach.is_empty() {
         <small class="muted stomach">"Empty stomach"</small>

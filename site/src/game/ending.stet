@@ -1,0 +1,68 @@
+// Accepting the final scores, the result, and leaving early.
+import icons { Icon }
+import widgets/dialog
+import /share/words { leftover_cost }
+import /src/games { GameView }
+import /src/turns
+import ../dinosaur { Dinosaur }
+
+pub view LastCall(game: GameView) {
+  live waiting_for = game.players.filter(player => player.is_awaited).map(player => player.name)
+
+  <div class="card last-call">
+    <p>
+      "Each leftover now costs {leftover_cost} points. Anyone who doubts a last word should challenge it before they accept."
+    </p>
+    if game.players[game.my_seat].is_awaited {
+      <button
+        class="primary"
+        on.click={await Server.turns.accept(game.id, game.players.map(player => player.score))}
+      >
+        "Accept the scores"
+      </button>
+    } else {
+      <strong>"Waiting for {@waiting_for.join(", ")}"</strong>
+    }
+  </div>
+}
+
+// The players from the highest score to the lowest, with those who left after the rest.
+pub view Podium(game: GameView) {
+  live ranked = game.players.sorted_by(player => (player.status is :left, -player.score))
+
+  <ol class="card podium" aria-label="Final scores">
+    for player in @ranked {
+      <li class.winner={player.is_winner}>
+        if player.is_winner { <Icon name={icons.crown} class="crown"/> }
+        <Dinosaur seat={player.seat}/>
+        <strong>{player.name}</strong>
+        <span>
+          if player.status is :left {
+            "Left the game"
+          } else {
+            {player.score.with_noun("point", "points")}
+          }
+        </span>
+      </li>
+    }
+  </ol>
+}
+
+pub view LeaveButton(game_id: Text) {
+  <button
+    class="ghost small muted"
+    on.click={
+      detail = "The others play on without you. You can't come back, or win."
+      if await dialog.confirm(
+        "Leave this game?",
+        detail: detail,
+        accept: "Leave for good",
+        is_destructive: true,
+      ) {
+        await Server.turns.leave(game_id)
+      }
+    }
+  >
+    "Leave this game"
+  </button>
+}

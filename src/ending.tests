@@ -1,0 +1,68 @@
+// How a game ends, as its players see it.
+import test_tabs { css }
+import server/scenarios { wait }
+import /share/tree { Rake }
+import ./main { play }
+import ./table { new_table }
+import ./turns
+
+with scenarios
+
+test "leftovers decide a game, once both players have accepted the scores" with test_tabs {
+  play(() => {
+    table = new_table(["ann", "bo"])
+    table.play_out([9, 0], [5, 6])
+    (first, second) = (table.open(0), table.open(1))
+    expect first.texts(css(".sum")) == ["14 − 18", "14 − 14"]
+    expect first.texts(css(".score")) == ["-4", "0"]
+    expect first.count(css(".scene button")) == 0 and not first.is_visible("Rake and spell")
+
+    first.click("Accept the scores")
+    expect first.is_visible("Waiting for {table.names[1]}")
+    second.click("Accept the scores")
+    wait(2s)
+    expect second.texts(css("h1")) == ["You win!"]
+    expect first.texts(css("h1")) == ["{table.names[1]} wins!"]
+    expect first.texts(css(".podium strong")) == table.names.reversed()
+    expect first.texts(css(".podium span")) == ["0 points", "-4 points"]
+    expect first.texts(css(".winner strong")) == [table.names[1]]
+    expect first.count(css(".words button")) == 0 and not first.is_visible("Leave this game")
+  })
+}
+
+test "a finished game refuses every call, and shows a tie as a shared win" with test_tabs {
+  play(() => {
+    table = new_table(["ann", "bo"])
+    table.play_out([7, 7], [7, 7])
+    for seat in [0, 1] { table.accept(seat) }
+    for call in [
+      Server.turns.play(table.id, table.game().tree, Rake { top: 0, depth: 1 }, ""),
+      Server.turns.challenge(table.id, 3),
+      Server.turns.settle(table.id, 3, :strike),
+      Server.turns.accept(table.id, [12, 12]),
+      Server.turns.leave(table.id),
+    ] {
+      expect table.players[0].send(call) fails e and e.message == "The game is over."
+    }
+
+    expect table.open(0).texts(css("h1")) == ["{table.names[0]} and {table.names[1]} share the win"]
+  })
+}
+
+test "a host who leaves can only watch, and the other player takes over" with test_tabs {
+  play(() => {
+    table = new_table(["ann", "bo"])
+    (ann, bo) = (table.open(table.host), table.open(1 - table.host))
+    ann.click("Leave this game")
+    ann.click("Leave for good")
+    expect ann.is_visible("You have left this game.") and not ann.is_visible("Rake and spell")
+    expect table.players[table.host].send(table.move(0, 1, 3)) fails e
+      and e.message == "You have left this game."
+
+    wait(2s)
+    expect bo.texts(css("h1")) == ["Your turn"] and bo.texts(css(".current .badge")) == ["Host"]
+    bo.click("Leave this game")
+    bo.click("Leave for good")
+    expect bo.texts(css("h1")) == ["Everyone has wandered off"]
+  })
+}
