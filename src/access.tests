@@ -1,5 +1,5 @@
 import server/access_test { Customer }
-import server/scenarios { TestClient, anonymous }
+import server/scenarios { TestClient, anonymous, wait }
 import server/two_worlds
 import ./account { joined, signed_in }
 import ./lobbies { gathered, lobby_of }
@@ -74,7 +74,9 @@ fn use_game_routes(host: TestClient, guest: TestClient) {
   table.play(0, 1, 3, 5)
   table.players[1].send(Server.turns.challenge(table.id, 0))
   host.send(Server.turns.settle(table.id, 0, :strike))
-  for seat in [1, 0, 1] { table.play(seat, 1, 3, 5) }
+  wait(3m)
+  table.players[0].send(Server.turns.hurry(table.id, :raking(1)))
+  for seat in [0, 1, 0] { table.play(seat, 1, 3, 5) }
   table.accept(0)
   table.players[1].send(Server.turns.leave(table.id))
 }

@@ -4,6 +4,7 @@ import server/scenarios { becomes_true, wait }
 import /share/leaves
 import ./main { play }
 import ./table { new_table }
+import ./turns
 
 with scenarios
 
@@ -186,5 +187,24 @@ test "a word is challenged, and only the host is asked to rule on it" with test_
       and guest.texts(css(".points")) == ["+{score}"]
     expect guest.count(css(".player .stomach .leaf")) == stomach_size
     expect tabs[1].texts(css("h1")) == ["Your turn"] and not tabs[1].is_visible("Challenge {word}")
+  })
+}
+
+test "after three minutes, a rival is offered the chance to skip a turn" with test_tabs {
+  play(() => {
+    table = new_table(["ann", "bo"])
+    (slow, eager) = (table.open(0), table.open(1))
+    skip = "Skip {table.names[0]}'s turn"
+    wait(170s)
+    expect not eager.is_visible(skip)
+    expect table.players[1].send(Server.turns.hurry(table.id, :raking(0))) fails e
+      and e.message == "Their time isn't up yet."
+
+    wait(15s)
+    expect slow.is_visible("Overdue, so the others may move on")
+    eager.click(skip)
+    expect eager.texts(css("h1")) == ["Your turn"]
+    wait(10500ms)
+    expect eager.texts(css(".clock")) == ["2:50 left"]
   })
 }

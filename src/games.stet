@@ -36,6 +36,8 @@ pub data GameView {
   my_seat: Size,
   host: Size,
   phase: Phase,
+  deadline: Moment,
+  may_hurry: Bool,  // once the deadline has passed
   tree: Tree,
   players: List<PlayerView>,
   plays: List<PlayView>,
@@ -51,6 +53,8 @@ export query get(user: User, db: State, id: Text) -> Stage {
     my_seat,
     host: game.host,
     phase: game.phase(),
+    deadline: game.deadline(),
+    may_hurry: game.hurry_refusal(my_seat) is none,
     tree: game.board.tree,
     players: List.filled_by(game.players.size, seat => shown_player(db, game, seat)),
     plays: List.filled_by(game.board.plays.size, number => shown_play(game, my_seat, number)),

@@ -3,7 +3,7 @@ import calls
 import server/backend { Now, User }
 import /share/leaves
 import /share/tree { Rake, Tree }
-import ./model/game { Move, Ruling }
+import ./model/game { Move, Phase, Ruling }
 import ./state { State }
 
 // `tree` is the one that the player saw. If `word` is empty, they swallow all that they rake.
@@ -52,5 +52,12 @@ export mutation accept(user: User, now: Now, edit db: State, id: Text, scores: L
 export mutation leave(user: User, now: Now, edit db: State, id: Text) {
   var (game, seat) = db.own_game(user, id)
   game.leave(seat, now)
+  db.put_game(id, game)
+}
+
+// Moves on a game that has waited too long. `phase` is the one that the player saw.
+export mutation hurry(user: User, now: Now, edit db: State, id: Text, phase: Phase) {
+  var (game, seat) = db.own_game(user, id)
+  game.hurry(seat, phase, now)
   db.put_game(id, game)
 }

@@ -15,7 +15,9 @@ pub data Play {
 
 // `challenger` and `judge` are seats.
 pub data Dispute { challenger: Size, verdict: Verdict }
-pub type Verdict = pending | upheld(judge: Size) | struck(judge: Size)
+
+// A dispute has `lapsed` if the host didn't rule in time, and then the word stands.
+pub type Verdict = pending | upheld(judge: Size) | struck(judge: Size) | lapsed
 
 pub fn Play.is_disputed(self) -> Bool { @dispute?.verdict == :pending }
 
@@ -105,6 +107,14 @@ pub fn Board.settle(edit self, number: Size, verdict: Verdict) {
   if edit play.dispute is some(dispute) { dispute.verdict = verdict }
   if play.is_struck() { @stomachs[play.seat].extend(play.word) }
   @plays[number] = play
+}
+
+pub fn Board.lapse_disputes(edit self) {
+  for edit play in @plays {
+    if edit play.dispute is some(dispute) and dispute.verdict is :pending {
+      dispute.verdict = :lapsed
+    }
+  }
 }
 
 pub fn Board.word_points(self, seat: Size) -> Int {

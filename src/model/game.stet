@@ -138,9 +138,7 @@ pub fn Game.challenge(edit self, seat: Size, number: Size, now: Moment) {
   @waiting_since = now
 
   // The ruling may change the scores, so everyone has to accept them again.
-  for edit player in @players {
-    if player.status is :accepted { player.status = :playing }
-  }
+  replace_status(edit @players, :accepted, :playing)
 }
 
 pub type Ruling = uphold | strike
@@ -187,6 +185,15 @@ pub fn Game.leave(edit self, seat: Size, now: Moment) {
   if held_up_play or @phase() is :over { @waiting_since = now }
 }
 
+// Of those who stayed to the end, everyone who has the highest score wins.
+pub fn Game.is_winner(self, seat: Size) -> Bool {
+  @phase() is :over and @players[seat].status is :accepted and every rival, player in @players {
+    player.status is :left or @board.score(rival) <= @board.score(seat)
+  }
+}
+
+// ## Waiting
+
 // Whether the game is waiting for this player.
 pub fn Game.is_awaited(self, seat: Size) -> Bool {
   match @phase() {
@@ -197,9 +204,38 @@ pub fn Game.is_awaited(self, seat: Size) -> Bool {
   }
 }
 
-// Of those who stayed to the end, everyone who has the highest score wins.
-pub fn Game.is_winner(self, seat: Size) -> Bool {
-  @phase() is :over and @players[seat].status is :accepted and every rival, player in @players {
-    player.status is :left or @board.score(rival) <= @board.score(seat)
+pub fn Game.deadline(self) -> Moment { @waiting_since + @pace.patience }
+
+// Returns why the player in `seat` can't move the game on, even once its deadline has passed.
+pub fn Game.hurry_refusal(self, seat: Size) -> Str? {
+  if @is_awaited(seat) { "The game is waiting for you." } else { @exclusion(seat) }
+}
+
+// Moves on without whoever has kept the game waiting. `seen` is what the player thought it was
+// waiting for.
+pub fn Game.hurry(edit self, seat: Size, seen: Phase, now: Moment) {
+  claim if succeeds {
+    now >= old @waiting_since + old @pace.patience and not old @is_awaited(seat)
+  }
+
+  // Being slow never costs anyone a word, or feeds them a leaf.
+  claim @board.stomachs == old @board.stomachs and @board.tree == old @board.tree
+
+  if seen != @phase() { fail calls.invalid("The game has moved on already.") }
+  if @hurry_refusal(seat) is some(reason) { fail calls.invalid(reason) }
+  if now < @deadline() { fail calls.invalid("Their time isn't up yet.") }
+
+  match seen {
+    :raking(_) => @turn = next_seat(@players, @turn)
+    :dispute => @board.lapse_disputes()
+    :last_call | :over => replace_status(edit @players, :playing, :accepted)
+  }
+
+  @waiting_since = now
+}
+
+fn replace_status(edit players: List<Player>, from: Status, to: Status) {
+  for edit player in players {
+    if player.status == from { player.status = to }
   }
 }

@@ -156,6 +156,52 @@ test "turns and hosting pass over those who have left, until nobody is left to w
   expect game.phase() == :over and winners(game).is_empty()
 }
 
+const late = Moment.epoch() + 3m
+
+test "a turn can be skipped by a rival once its time is up, and only once" {
+  var game = sample_game()
+  expect game.hurry(1, :raking(0), late - 1ms) fails e and e.message == "Their time isn't up yet."
+  expect game.hurry(0, :raking(0), late) fails e and e.message == "The game is waiting for you."
+  game.hurry(2, :raking(0), late)
+  expect game.phase() == :raking(1) and game.deadline() == late + 3m
+  expect game.hurry(2, :raking(0), late + 1h) fails e and e.message.contains("moved on already")
+}
+
+test "a late move is still good if nobody has skipped it" {
+  var game = sample_game()
+  game.play(
+    0,
+    Move { tree: game.board.tree, rake: Rake { top: 0, depth: 1 }, word: [] },
+    late + 99h,
+  )
+  expect game.deadline() == late + 99h + 3m
+}
+
+test "if the host doesn't rule in time, the words stand and nobody loses a turn" {
+  var game = disputed_game()
+  game.challenge(1, 0, Moment.epoch())
+  game.hurry(1, :dispute, late)
+  expect game.phase() == :raking(2) and game.scores() == [3, 3, 0]
+}
+
+test "whoever has accepted the scores can finish without those who haven't" {
+  var game = last_call_game()
+  game.leave(2, Moment.epoch())
+  expect game.hurry(1, :last_call, late) fails e and e.message == "The game is waiting for you."
+  accept_all(edit game, [1])
+  game.hurry(1, :last_call, late)
+  expect game.players.map(player => player.status) == [:accepted, :accepted, :left]
+  expect winners(game) == [0]
+}
+
+test "leaving restarts the clock only if the game was waiting for whoever left" {
+  var game = sample_game()
+  game.leave(2, late)
+  expect game.deadline() == late
+  game.leave(0, late)
+  expect game.deadline() == late + 3m
+}
+
 // ## Changes that no method makes, for state.tests
 
 pub fn force_host(edit game: Game, host: Size) { game = Game { ..game, host } }

@@ -1,5 +1,6 @@
 // What the game is waiting for.
 import /src/games { GameView, PlayView }
+import ./clock { WaitingClock }
 
 pub view Banner(game: GameView) {
   <title>"{headline(game)} · Three Claws Full"</title>
@@ -8,6 +9,9 @@ pub view Banner(game: GameView) {
       <h1>{headline(game)}</h1>
       <p>{advice(game)}</p>
     </hgroup>
+    if game.phase != :over and game.players.count(player => player.status != :left) > 1 {
+      <WaitingClock game={game}/>
+    }
   </header>
 }
 

@@ -57,6 +57,7 @@ pub fn history_of(game: GameView, dispute: Dispute) -> Text {
   challenged = "Challenged by {game.players[dispute.challenger].name}"
   match dispute.verdict {
     :pending => challenged
+    :lapsed => "{challenged}, but the host didn't rule"
     :upheld(judge) => "{challenged}, upheld by {game.players[judge].name}"
     :struck(judge) => "{challenged}, struck out by {game.players[judge].name}"
   }
