@@ -1,0 +1,42 @@
+// Who a game is waiting for, and moving on without them.
+part of game
+
+// Whether the game is waiting for this player.
+pub fn Game.is_awaited(self, seat: Size) -> Bool {
+  match @phase() {
+    :raking(turn) => seat == turn
+    :dispute => seat == @host
+    :last_call => @players[seat].status is :playing
+    :over => false
+  }
+}
+
+pub fn Game.deadline(self) -> Moment { @waiting_since + @pace.patience }
+
+// Returns why the player in `seat` can't move the game on, even once its deadline has passed.
+pub fn Game.hurry_refusal(self, seat: Size) -> Str? {
+  if @is_awaited(seat) { "The game is waiting for you." } else { @exclusion(seat) }
+}
+
+// Moves on without whoever has kept the game waiting. `seen` is what the player thought it was
+// waiting for.
+pub fn Game.hurry(edit self, seat: Size, seen: Phase, now: Moment) {
+  claim if succeeds {
+    now >= old @waiting_since + old @pace.patience and not old @is_awaited(seat)
+  }
+
+  // Being slow never costs anyone a word, or feeds them a leaf.
+  claim @board.stomachs == old @board.stomachs and @board.tree == old @board.tree
+
+  if seen != @phase() { fail calls.invalid("The game has moved on already.") }
+  if @hurry_refusal(seat) is some(reason) { fail calls.invalid(reason) }
+  if now < @deadline() { fail calls.invalid("Their time isn't up yet.") }
+
+  match seen {
+    :raking(_) => @turn = next_seat(@players, @turn)
+    :dispute => @board.lapse_disputes()
+    :last_call | :over => replace_status(edit @players, :playing, :accepted)
+  }
+
+  @waiting_since = now
+}
