@@ -46,3 +46,18 @@ pub fn State.own_game(self, user: User, id: Str) -> (Game, Size) {
   seat = game.seat_of(user.id) else fail no_such_game()
   (game, seat)
 }
+
+// Up to `count` of a game's latest messages, by id, oldest first.
+pub fn State.latest_messages(self, user: User, id: Str, count: Size) -> List<(Text, Message)> {
+  claim if succeeds {
+    @games.row(id) is some(game) and game.players.any(player => player.id == user.id)
+  }
+
+  _ = @own_game(user, id)
+  reader = private_rows.read_as(id)
+  newest_first = @messages.all().under(id).reversed().limit(count).map(row => {
+    (row.key().1, copy (row.value().read(reader) else panic("a message's owner is its game")))
+  })
+
+  newest_first.reversed()
+}

@@ -5,7 +5,8 @@ import ./account { joined, signed_in }
 import ./lobbies { gathered, lobby_of }
 import ./main { play }
 import ./people { invited }
-import ./table { table_for }
+import ./table { new_table, table_for }
+import ./talk
 import ./turns
 
 // This fails if a user can see or change what's another's, or use what's only for staff. It finds
@@ -21,9 +22,8 @@ test "each route keeps users apart" with scenarios {
   ])
 }
 
-// The test above lets a `:shared` route send anything. This one plays a scene twice, changing only
-// a secret, and fails if any route then sends an outsider something different. Copy it for each
-// thing that your app hides, such as a private title or a bid.
+// The test above lets a `:shared` route send anything. The next two play a scene twice, changing
+// only a secret, and fail if any route then sends an outsider something different.
 test "only staff can tell what a member's email address is" with scenarios {
   set_time_limit(5m)
   two_worlds.run(play, worlds => {
@@ -34,6 +34,17 @@ test "only staff can tell what a member's email address is" with scenarios {
       () => admin.post_call(Server.people.invite("Ann", "ann@example.com", :member)),
       () => admin.post_call(Server.people.invite("Ann", "amy@example.com", :member)),
     )
+  })
+}
+
+test "only its players can tell what's spelled or said in a game" with scenarios {
+  set_time_limit(5m)
+  two_worlds.run(play, worlds => {
+    (table, outsider) = (new_table(["ann", "bo"]), joined("mal"))
+    _ = worlds.secretly(owner: table.players[0], outsiders: [outsider, anonymous()], () => {
+      table.play(0, 0, 2, 5)
+      table.players[0].post_call(Server.talk.say(table.id, "Beat that"))
+    })
   })
 }
 

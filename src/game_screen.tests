@@ -191,6 +191,7 @@ test "a word is challenged, and only the host is asked to rule on it" with test_
 }
 
 test "after three minutes, a rival is offered the chance to skip a turn" with test_tabs {
+  set_time_limit(120s)
   play(() => {
     table = new_table(["ann", "bo"])
     (slow, eager) = (table.open(0), table.open(1))

@@ -8,9 +8,9 @@ import ./lobbies
 import ./people
 import ./reset
 import ./state { database }
+import ./talk
 import ./turns
 
-// To keep one user from filling the server, add `calls_per_tenant` (`stet doc OVERLOAD`).
 pub fn config() -> http.Config {
   http.Config {
     logged_params: ["id"],  // The log shows each mutation's id, so it mustn't be a secret.
@@ -24,6 +24,7 @@ pub fn add(edit router: backend.Router) {
   lobbies.add_routes(edit router)
   people.add_routes(edit router)
   reset.add_routes(edit router)
+  talk.add_routes(edit router)
   turns.add_routes(edit router)
   backend.add_sign_out(edit router, database)
   router.background(() => account_mail.send_codes(database))

@@ -5,6 +5,7 @@ part access
 import calls
 import server/backend { User }
 import server/members
+import server/private_rows { Private }
 import server/saved_state
 import server/store
 import ./invitation_codes
@@ -16,6 +17,11 @@ import ./roles { Role }
 // A form shows the message that follows each `where`.
 pub type UserName = Text
   where not it.is_blank() and it.char_count() <= 100, "Enter a name of up to 100 characters."
+
+pub type MessageText = Text
+  where not it.is_blank() and it.char_count() <= 300, "Write a message of up to 300 characters."
+
+pub data Message { author_id: Text, text: MessageText, sent_at: Moment }
 
 pub data LobbyIndexes { player: store.Index<Text>, code: store.Index<Text> }
 
@@ -42,6 +48,9 @@ pub type State {
   // Both are by the game's id, which it keeps when it starts and moves from one to the other.
   lobbies: store.Table<Text, Lobby, store.InMemory, LobbyIndexes> = store.Table(),
   games: store.Table<Text, Game, store.InMemory, GameIndexes> = store.Table(),
+
+  // By the game's id and then the message's. Each row's owner is its game.
+  pub messages: store.Table<(Text, Text), Private<Message>> = store.Table(),
 }
 
 pub State is store.Tables
@@ -67,7 +76,7 @@ pub State is saved_state.Stored {
   // This runs after every change, whichever mutation, job or sign-up made it. If a rule is broken,
   // nothing is saved. state.tests breaks each one on purpose.
   fn rules(before: State, after: State, edit tx: saved_state.Tx) {
-    State { names, lobbies, games } = after
+    State { names, lobbies, games, messages } = after
 
     only_own_name = names.all_changes(before.names, (member_id, _, _) => member_id == tx.user_id)
     tx.guard_rule(
@@ -115,6 +124,15 @@ pub State is saved_state.Stored {
     results_are_final = all_edits(before, after, (was, _) => change_rules.is_open_to_change(was))
     kept_results = tx.keeps_rule("a game that's over never changes", results_are_final)
     proved require kept_results
+
+    speaks_for_self = messages.all_changes(before.messages, (key, was, now) => {
+      (none, some(added)) = (was, now) else return false
+      added.read(private_rows.read_as(key.0))?.author_id == tx.user_id
+        and games.get(key.0) is some(game)
+        and game.players.any(player => player.id == tx.user_id)
+    })
+
+    tx.guard_rule("only a player speaks in a game, in their own name and for good", speaks_for_self)
   }
 }
 

@@ -12,6 +12,7 @@ fn sample_state() -> State {
   sample.games.insert("playing", sample_game())
   sample.games.insert("disputed", disputed_game())
   sample.games.insert("finished", finished_game())
+  say(edit sample, "playing", "first", "ann")
   sample
 }
 
@@ -122,4 +123,17 @@ test "a game that's over never changes" {
   var reopened = finished_game()
   force_player(edit reopened, 1, "bo")
   expect refusal("bo", db => db.games.put("finished", reopened)) is not none
+}
+
+fn say(edit db: State, game_id: Str, message_id: Str, author_id: Str) {
+  message = Message { author_id, text: "Roar", sent_at: Moment.epoch() }
+  db.messages.put((game_id, message_id), Private(game_id, message))
+}
+
+test "only a player speaks in a game, in their own name and for good" {
+  expect refusal("bo", db => say(edit db, "playing", "new", "bo")) is none
+  expect refusal("bo", db => say(edit db, "playing", "new", "ann")) is not none
+  expect refusal("mal", db => say(edit db, "playing", "new", "mal")) is not none
+  expect refusal("bo", db => say(edit db, "playing", "first", "bo")) is not none
+  expect refusal("ann", db => db.messages.remove(("playing", "first"))) is not none
 }

@@ -2,6 +2,7 @@
 import /share/tree { Rake }
 import /src/games { GameView }
 import ./banner { Banner }
+import ./chatter { Chatter }
 import ./composer { Composer }
 import ./disputes { OpenDisputes }
 import ./ending { LastCall, LeaveButton, Podium }
@@ -41,6 +42,7 @@ pub view Game(game: GameView) {
     <aside class="stack">
       <Players game={game}/>
       <WordList game={game}/>
+      if game.players.size > 1 { <Chatter game_id={game.id}/> }
       if @is_taking_part { <LeaveButton game_id={game.id}/> }
     </aside>
   </main>

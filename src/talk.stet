@@ -1,0 +1,29 @@
+// What the players say to each other, which is where a word gets defended.
+import server/backend { Tx, User }
+import server/private_rows { Private }
+import ./account
+import ./state { Message, State }
+
+pub type MessageText = state.MessageText
+
+pub data MessageView { key id: Text, seat: Size, author: Text, text: Text, sent_at: Moment }
+
+const shown_count = 100
+
+// Gives the latest messages, oldest first.
+export query messages(user: User, db: State, id: Text) -> List<MessageView> {
+  (game, _) = db.own_game(user, id)
+  db.latest_messages(user, id, shown_count).map(((message_id, message)) => MessageView {
+    id: message_id,
+    seat: game.seat_of(message.author_id) else panic("only a player can speak"),
+    author: account.name_of(db, message.author_id),
+    text: message.text,
+    sent_at: message.sent_at,
+  })
+}
+
+export mutation say(user: User, edit db: State, edit tx: Tx, id: Text, text: MessageText) {
+  _ = db.own_game(user, id)
+  message = Message { author_id: user.id, text, sent_at: tx.now }
+  db.messages.insert((id, tx.new_id()), Private(id, message))
+}
