@@ -52,7 +52,10 @@ The game:
 - An invitation code stops working when its game starts, and is replaced when the host removes a
   guest. Its case and spacing don't matter.
 - Someone can host at most ten games that haven't started.
-- A finished game has one rematch at a time, which any of its players can open or join.
+- A finished game has one rematch at a time, which any of its players can open or join, unless
+  its host has removed a guest.
+- The list of games has those that are waiting for you first, and ends with your five newest past
+  games.
 - A game shows its latest 100 messages, of up to 300 characters each.
 - Records count finished games only. A game played alone counts toward best score and longest
   word, but not toward wins.

@@ -47,6 +47,23 @@ pub fn State.own_game(self, user: User, id: Str) -> (Game, Size) {
   (game, seat)
 }
 
+// The games that this user is playing, by id, newest first.
+pub fn State.current_games(self, user: User) -> List<(Text, Game)> {
+  @games.all_with_key(it => it.current, user.id).reversed().map(row => (row.key(), row.value()))
+}
+
+// The newest of the games that this user has finished or left.
+pub fn State.past_games(self, user: User, count: Size) -> List<(Text, Game)> {
+  newest_first = @games.all_with_key(it => it.past, user.id).reversed()
+  newest_first.limit(count).map(row => (row.key(), row.value()))
+}
+
+// The lobby that's gathering for a rematch of one of the user's games, and its id.
+pub fn State.rematch_of(self, user: User, id: Str) -> (Text, Lobby)? {
+  _ = @own_game(user, id)
+  @lobbies.find(it => it.rematch_of, id)
+}
+
 // Up to `count` of a game's latest messages, by id, oldest first.
 pub fn State.latest_messages(self, user: User, id: Str, count: Size) -> List<(Text, Message)> {
   claim if succeeds {

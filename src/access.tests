@@ -5,6 +5,7 @@ import ./account { joined, signed_in }
 import ./lobbies { gathered, lobby_of }
 import ./main { play }
 import ./people { invited }
+import ./reset
 import ./table { new_table, table_for }
 import ./talk
 import ./turns
@@ -45,6 +46,10 @@ test "only its players can tell what's spelled or said in a game" with scenarios
       table.play(0, 0, 2, 5)
       table.players[0].post_call(Server.talk.say(table.id, "Beat that"))
     })
+
+    // The test can't make these two calls up by itself.
+    _ = outsider.post_call(Server.lobbies.rematch(table.id))
+    _ = outsider.post_call(Server.reset.set_password("a-code", "another-password"))
   })
 }
 
@@ -90,4 +95,5 @@ fn use_game_routes(host: TestClient, guest: TestClient) {
   for seat in [0, 1, 0] { table.play(seat, 1, 3, 5) }
   table.accept(0)
   table.players[1].send(Server.turns.leave(table.id))
+  _ = host.send(Server.lobbies.rematch(table.id))
 }

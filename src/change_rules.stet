@@ -19,6 +19,7 @@ pub fn may_change_lobby(user_id: Str, was: Lobby?, now: Lobby?) -> Bool {
 fn leaves_others_alone(user_id: Str, before: Lobby, after: Lobby) -> Bool {
   after.code == before.code
     and after.pace == before.pace
+    and after.rematch_of == before.rematch_of
     and before.guest_ids.all(id => id == user_id or after.guest_ids.has(id))
 }
 

@@ -1,9 +1,12 @@
 // How a game ends, as its players see it.
+import tasks
 import test_tabs { css }
 import server/scenarios { wait }
 import /share/tree { Rake }
+import ./account { joined }
+import ./lobbies { lobby_of }
 import ./main { play }
-import ./table { new_table }
+import ./table { Table, new_table }
 import ./turns
 
 with scenarios
@@ -64,5 +67,53 @@ test "a host who leaves can only watch, and the other player takes over" with te
     bo.click("Leave this game")
     bo.click("Leave for good")
     expect bo.texts(css("h1")) == ["Everyone has wandered off"]
+  })
+}
+
+// ## Rematches
+
+fn finished_table() -> Table {
+  table = new_table(["ann", "bo"])
+  expect table.players[0].send(Server.lobbies.rematch(table.id)) fails e
+    and e.message == "Finish this game first."
+  table.play_out([9, 9], [9, 8])
+  for seat in [0, 1] { table.accept(seat) }
+  table
+}
+
+test "one player asks for a rematch, and the other is offered a seat in it" with test_tabs {
+  play(() => {
+    table = finished_table()
+    (first, second) = (table.open(0), table.open(1))
+    second.click("Play again")
+    wait(2s)
+    first.click("Join {table.names[1]}'s rematch")
+    wait(2s)
+    second.click("Start the game")
+    wait(2s)
+    expect first.address() == second.address() and first.texts(css(".score")) == ["0", "0"]
+  })
+}
+
+test "players who ask for a rematch at once end up in the same one" {
+  play(() => {
+    simulate(only: [], () => {
+      table = finished_table()
+      ids = tasks.map_index(2, seat => table.players[seat].send(Server.lobbies.rematch(table.id)))
+      expect ids[0] == ids[1] and lobby_of(table.players[0], ids[0]).guests.size == 1
+    })
+  })
+}
+
+test "a rematch isn't a way in for a stranger, or for a guest who was removed" {
+  play(() => {
+    table = finished_table()
+    asking = Server.lobbies.rematch(table.id)
+    (host, guest) = (table.players[0], table.players[1])
+    id = host.send(asking)
+    expect joined("mal").send(asking) fails e and e.kind is :not_found
+    expect guest.send(asking) == id
+    host.send(Server.lobbies.remove_guest(id, lobby_of(host, id).guests[0].id))
+    expect guest.send(asking) != id
   })
 }

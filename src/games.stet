@@ -41,6 +41,7 @@ pub data GameView {
   tree: Tree,
   players: List<PlayerView>,
   plays: List<PlayView>,
+  rematch_host: Text?,  // the name of whoever is gathering one
 }
 
 pub type Stage = gathering(LobbyView) | started(GameView)
@@ -58,6 +59,7 @@ export query get(user: User, db: State, id: Text) -> Stage {
     tree: game.board.tree,
     players: List.filled_by(game.players.size, seat => shown_player(db, game, seat)),
     plays: List.filled_by(game.board.plays.size, number => shown_play(game, my_seat, number)),
+    rematch_host: db.rematch_of(user, id).map(((_, lobby)) => account.name_of(db, lobby.host_id)),
   })
 }
 

@@ -9,17 +9,6 @@ import ./state { State }
 
 const max_hosted = 10
 
-pub data ListedLobby { key id: Text, players: List<Text>, pace: Pace }
-
-fn listed(db: State, id: Str, lobby: Lobby) -> ListedLobby {
-  players = lobby.player_ids().map(player_id => account.name_of(db, player_id))
-  ListedLobby { id, players, pace: lobby.pace }
-}
-
-export query mine(user: User, db: State) -> List<ListedLobby> {
-  db.own_lobbies(user).map(((id, lobby)) => listed(db, id, lobby))
-}
-
 pub data Guest { key id: Text, name: Text }
 
 pub data LobbyView {
@@ -56,17 +45,21 @@ data Opening { pace: Pace, code: Text }
 
 Opening is backend.Change {
   fn save(self, user: User, edit db: State, edit tx: Tx) -> Text {
-    if db.own_lobbies(user).count(((_, lobby)) => lobby.host_id == user.id) >= max_hosted {
-      fail calls.invalid("You have {max_hosted} games waiting already. Start one, or call one off.")
-    }
-
-    id = tx.new_id()
-    db.add_lobby(id, Lobby { host_id: user.id, pace: @pace, code: @code })
-    id
+    open_lobby(user, edit db, edit tx, Lobby { host_id: user.id, pace: @pace, code: @code })
   }
 }
 
-// The code changes, or the guest could come straight back.
+fn open_lobby(user: User, edit db: State, edit tx: Tx, take lobby: Lobby) -> Text {
+  if db.own_lobbies(user).count(((_, waiting)) => waiting.host_id == user.id) >= max_hosted {
+    fail calls.invalid("You have {max_hosted} games waiting already. Start one, or call one off.")
+  }
+
+  id = tx.new_id()
+  db.add_lobby(id, lobby)
+  id
+}
+
+// This closes both ways in, or the guest could come straight back.
 export mutation remove_guest(_: User, id: Text, guest_id: Text) -> After<Removal, ()> {
   After(Removal { id, guest_id, new_code: invitation_codes.random_code() })
 }
@@ -78,7 +71,7 @@ Removal is backend.Change {
     lobby = db.hosted_lobby(user, @id)
     if not lobby.guest_ids.has(@guest_id) { fail calls.invalid("They have already left.") }
     guest_ids = lobby.guest_ids.filter(id => id != @guest_id)
-    db.put_lobby(@id, Lobby { ..lobby, guest_ids, code: @new_code })
+    db.put_lobby(@id, Lobby { ..lobby, guest_ids, code: @new_code, rematch_of: none })
   }
 }
 
@@ -103,12 +96,14 @@ Start is backend.Change {
 
 // ## What a guest does
 
-pub data Invitation { lobby: ListedLobby, is_full: Bool, has_joined: Bool }
+pub data Invitation { id: Text, players: List<Text>, pace: Pace, is_full: Bool, has_joined: Bool }
 
 export query invitation(user: User, db: State, code: Text) -> Invitation {
   (id, lobby) = db.lobby_with_code(code)
   Invitation {
-    lobby: listed(db, id, lobby),
+    id,
+    players: lobby.player_ids().map(player_id => account.name_of(db, player_id)),
+    pace: lobby.pace,
     is_full: lobby.is_full(),
     has_joined: lobby.has_player(user.id),
   }
@@ -117,12 +112,15 @@ export query invitation(user: User, db: State, code: Text) -> Invitation {
 // Returns the game's id. Joining a second time changes nothing.
 export mutation join(user: User, edit db: State, code: Text) -> Text {
   (id, lobby) = db.lobby_with_code(code)
-  if lobby.has_player(user.id) { return id }
-  if lobby.is_full() { fail calls.invalid("That game is full.") }
-  var joined = copy lobby
-  joined.guest_ids.push(user.id)
-  db.put_lobby(id, joined)
+  take_seat(user, edit db, id, lobby)
   id
+}
+
+fn take_seat(user: User, edit db: State, id: Str, take lobby: Lobby) {
+  if lobby.has_player(user.id) { return }
+  if lobby.is_full() { fail calls.invalid("That game is full.") }
+  lobby.guest_ids.push(user.id)
+  db.put_lobby(id, lobby)
 }
 
 export mutation leave(user: User, edit db: State, id: Text) {
@@ -132,4 +130,27 @@ export mutation leave(user: User, edit db: State, id: Text) {
   }
 
   db.put_lobby(id, Lobby { ..lobby, guest_ids: lobby.guest_ids.filter(other => other != user.id) })
+}
+
+// ## Rematches
+
+// The first player to ask hosts the rematch, and the rest join it. Returns its id.
+export mutation rematch(_: User, id: Text) -> After<Rematch, Text> {
+  After(Rematch { id, code: invitation_codes.random_code() })
+}
+
+data Rematch { id: Text, code: Text }
+
+Rematch is backend.Change {
+  fn save(self, user: User, edit db: State, edit tx: Tx) -> Text {
+    (game, _) = db.own_game(user, @id)
+    if game.phase() != :over { fail calls.invalid("Finish this game first.") }
+    if db.rematch_of(user, @id) is some((rematch_id, gathering)) {
+      take_seat(user, edit db, rematch_id, gathering)
+      return rematch_id
+    }
+
+    lobby = Lobby { host_id: user.id, pace: game.pace, code: @code, rematch_of: @id }
+    open_lobby(user, edit db, edit tx, lobby)
+  }
 }

@@ -3,6 +3,7 @@ import test_tabs { css }
 import server/scenarios { TestClient, anonymous, becomes_true, kill, start }
 import ./account { joined }
 import ./games
+import ./home
 import ./main { play }
 
 with scenarios
@@ -15,7 +16,7 @@ test "a game is hosted once, even if the call is sent again after a restart" {
     kill()
     start([])
     expect same_call.send(Server.lobbies.host(:live)) == id
-    expect ann.send(Server.lobbies.mine()).size == 1
+    expect ann.send(Server.home.my_games()).size == 1
     expect anonymous().send(Server.lobbies.host(:live)) fails e and e.kind is :signed_out
   })
 }
@@ -90,7 +91,7 @@ test "a guest leaves a game, and its host calls it off" {
     bo.send(Server.lobbies.leave(id))
     expect lobby_of(ann, id).guests.is_empty()
     ann.send(Server.lobbies.call_off(id))
-    expect ann.send(Server.lobbies.mine()).is_empty()
+    expect ann.send(Server.home.my_games()).is_empty()
   })
 }
 

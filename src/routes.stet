@@ -4,6 +4,7 @@ import server/http
 import ./account
 import ./account_mail
 import ./games
+import ./home
 import ./lobbies
 import ./people
 import ./reset
@@ -21,6 +22,7 @@ pub fn config() -> http.Config {
 pub fn add(edit router: backend.Router) {
   account.add_routes(edit router)
   games.add_routes(edit router)
+  home.add_routes(edit router)
   lobbies.add_routes(edit router)
   people.add_routes(edit router)
   reset.add_routes(edit router)

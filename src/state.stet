@@ -23,20 +23,29 @@ pub type MessageText = Text
 
 pub data Message { author_id: Text, text: MessageText, sent_at: Moment }
 
-pub data LobbyIndexes { player: store.Index<Text>, code: store.Index<Text> }
+pub data LobbyIndexes {
+  player: store.Index<Text>,
+  code: store.Index<Text>,
+  rematch_of: store.Index<Text>,
+}
 
 pub LobbyIndexes is store.Indexes<Text, Lobby> {
   fn add_keys(edit self, _id: Text, lobby: Lobby) {
     @code.add_unique(lobby.code)
+    if lobby.rematch_of is some(game_id) { @rematch_of.add_unique(game_id) }
     for player_id in lobby.player_ids() { @player.add(player_id) }
   }
 }
 
-pub data GameIndexes { player: store.Index<Text> }
+// Both are by player. A game is in someone's past once it's over, or once they've left it.
+pub data GameIndexes { current: store.Index<Text>, past: store.Index<Text> }
 
 pub GameIndexes is store.Indexes<Text, Game> {
   fn add_keys(edit self, _id: Text, game: Game) {
-    for player in game.players { @player.add(player.id) }
+    is_over = game.phase() is :over
+    for player in game.players {
+      if is_over or player.status is :left { @past.add(player.id) } else { @current.add(player.id) }
+    }
   }
 }
 

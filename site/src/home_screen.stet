@@ -1,18 +1,24 @@
 // The first screen, with someone's games and the ways to begin another.
 import router
+import widgets/relative_time { RelativeTime }
 import /share/pace { Pace }
+import /src/home { ListedGame, Standing }
 import /src/lobbies
 import ./dinosaur { Dinosaur }
 import ./join_screen { join }
 import ./layout { Field, Shell }
 
 view HomeScreen() at "/" in Shell {
-  live waiting = await Server.lobbies.mine()
+  live games = await Server.home.my_games()
+  live awaited_count = @games.count(game => game.standing is :your_move)
 
+  if @awaited_count > 0 {
+    <title>"Your move ({@awaited_count}) · Three Claws Full"</title>
+  }
   <main class="flow home">
     <div class="stack">
       <h1>"Your games"</h1>
-      if @waiting.is_empty() {
+      if @games.is_empty() {
         <div class="card poster">
           <Dinosaur seat={0}/>
           <h2>"Nothing to chew on yet"</h2>
@@ -22,11 +28,7 @@ view HomeScreen() at "/" in Shell {
         </div>
       }
       <ul class="games">
-        for lobby in @waiting {
-          <GameLink id={lobby.id} players={lobby.players} detail="{lobby.pace.label} pace">
-            <span class="badge">"Gathering"</span>
-          </GameLink>
-        }
+        for game in @games { <GameLink game={game}/> }
       </ul>
     </div>
     <aside class="stack">
@@ -36,19 +38,42 @@ view HomeScreen() at "/" in Shell {
   </main>
 }
 
-view GameLink(id: Str, players: [Text], detail: Str, children: view()) {
+view GameLink(game: ListedGame) {
   <li>
-    <a class="card" href="/games/{id}">
+    <a class="card" href="/games/{game.id}">
       <span class="herd">
-        for seat in 0..players.size { <Dinosaur seat={seat}/> }
+        for seat in 0..game.players.size { <Dinosaur seat={seat}/> }
       </span>
       <span class="about">
-        <strong>{players.join(", ")}</strong>
-        <small class="muted">{detail}</small>
+        <strong>{game.players.join(", ")}</strong>
+        <small class="muted">
+          if game.last_active is some(moment) {
+            <span class="scores">{game.scores.map(score => "{score}").join(" to ")}</span>
+            " · "
+            <RelativeTime at={moment} is_past={true}/>
+          } else {
+            "Not started yet"
+          }
+        </small>
       </span>
-      children()
+      <span
+        class="badge"
+        class.primary={game.standing is :your_move}
+        class.success={game.standing is :won}
+      >
+        {label(game.standing)}
+      </span>
     </a>
   </li>
+}
+
+table label(standing: Standing) -> Str {
+  :your_move  => "Your move"
+  :their_move => "Their move"
+  :gathering  => "Gathering"
+  :won        => "You won"
+  :finished   => "Finished"
+  :left       => "You left"
 }
 
 view HostForm() {

@@ -6,21 +6,20 @@ import ./layout { Shell }
 
 view JoinScreen(code: Text) at "/join/{code}" in Shell {
   live invitation = await Server.lobbies.invitation(code)
-  live lobby = @invitation.lobby
 
   <title>"You're invited"</title>
   <main class="flow narrow">
     <div class="card poster">
       <div class="row">
-        for seat in 0..@lobby.players.size { <Dinosaur seat={seat}/> }
+        for seat in 0..@invitation.players.size { <Dinosaur seat={seat}/> }
       </div>
       <h1>"You're invited"</h1>
-      <p>"Gathered at the tree: {@lobby.players.join(", ")}."</p>
+      <p>"Gathered at the tree: {@invitation.players.join(", ")}."</p>
       <p class="muted">
-        "{@lobby.pace.label} pace, with {@lobby.pace.patience_text} for each turn"
+        "{@invitation.pace.label} pace, with {@invitation.pace.patience_text} for each turn"
       </p>
       if @invitation.has_joined {
-        <a class="button primary" href="/games/{@lobby.id}">"Go to the game"</a>
+        <a class="button primary" href="/games/{@invitation.id}">"Go to the game"</a>
       } else if @invitation.is_full {
         <p class="alert warning">"That game is full."</p>
       } else {

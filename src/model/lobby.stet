@@ -6,9 +6,14 @@ import ./board { Board }
 import ./game { Game }
 import ./planting
 
-// Anyone who knows `code` may join.
-pub data Lobby { host_id: Text, guest_ids: List<Text> = [], pace: Pace, code: Text }
-  where guest_ids.size < max_players
+// Anyone who knows `code` may join, and so may the players of the game that it's a rematch of.
+pub data Lobby {
+  host_id: Text,
+  guest_ids: List<Text> = [],
+  pace: Pace,
+  code: Text,
+  rematch_of: Text? = none,
+} where guest_ids.size < max_players
 
 // The host comes first, and then the guests in the order that they joined.
 pub fn Lobby.player_ids(self) -> List<Text> {

@@ -1,6 +1,7 @@
 // What the game is waiting for.
 import /src/games { GameView, PlayView }
 import ./clock { WaitingClock }
+import ./ending { RematchButton }
 
 pub view Banner(game: GameView) {
   <title>"{headline(game)} · Three Claws Full"</title>
@@ -9,7 +10,9 @@ pub view Banner(game: GameView) {
       <h1>{headline(game)}</h1>
       <p>{advice(game)}</p>
     </hgroup>
-    if game.phase != :over and game.players.count(player => player.status != :left) > 1 {
+    if game.phase is :over {
+      <RematchButton game={game}/>
+    } else if game.players.count(player => player.status != :left) > 1 {
       <WaitingClock game={game}/>
     }
   </header>

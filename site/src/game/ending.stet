@@ -1,8 +1,10 @@
 // Accepting the final scores, the result, and leaving early.
 import icons { Icon }
+import router
 import widgets/dialog
 import /share/words { leftover_cost }
 import /src/games { GameView }
+import /src/lobbies
 import /src/turns
 import ../dinosaur { Dinosaur }
 
@@ -46,6 +48,18 @@ pub view Podium(game: GameView) {
       </li>
     }
   </ol>
+}
+
+pub view RematchButton(game: GameView) {
+  <button
+    class="primary"
+    on.click={
+      id = await Server.lobbies.rematch(game.id)
+      router.push("/games/{id}")
+    }
+  >
+    if game.rematch_host is some(host) { "Join {host}'s rematch" } else { "Play again" }
+  </button>
 }
 
 pub view LeaveButton(game_id: Text) {

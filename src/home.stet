@@ -1,0 +1,51 @@
+// The list of someone's games.
+import server/backend { User }
+import ./account
+import ./model/game { Game }
+import ./model/lobby { Lobby }
+import ./state { State }
+
+pub type Standing = your_move | their_move | gathering | won | finished | left
+
+// `players` and `scores` are by seat. A game that's gathering has no scores, and no `last_active`.
+pub data ListedGame {
+  key id: Text,
+  players: List<Text>,
+  standing: Standing,
+  scores: List<Int> = [],
+  last_active: Moment? = none,
+}
+
+const past_count = 5
+
+export query my_games(user: User, db: State) -> List<ListedGame> {
+  current = db.current_games(user).map(((id, game)) => listed_game(db, user, id, game))
+  gathering = db.own_lobbies(user).map(((id, lobby)) => listed_lobby(db, id, lobby))
+  past = db.past_games(user, past_count).map(((id, game)) => listed_game(db, user, id, game))
+  current.sorted_by(game => game.standing != :your_move) + gathering + past
+}
+
+fn listed_lobby(db: State, id: Str, lobby: Lobby) -> ListedGame {
+  players = lobby.player_ids().map(player_id => account.name_of(db, player_id))
+  ListedGame { id, players, standing: :gathering }
+}
+
+fn listed_game(db: State, user: User, id: Str, game: Game) -> ListedGame {
+  seat = game.seat_of(user.id) else panic("it was found by its player")
+  ListedGame {
+    id,
+    players: game.players.map(player => account.name_of(db, player.id)),
+    standing: standing_in(game, seat),
+    scores: game.scores(),
+    last_active: game.waiting_since,
+  }
+}
+
+fn standing_in(game: Game, seat: Size) -> Standing {
+  if game.players[seat].status is :left { return :left }
+  if game.phase() != :over {
+    return if game.is_awaited(seat) { :your_move } else { :their_move }
+  }
+
+  if game.is_winner(seat) and game.players.size > 1 { :won } else { :finished }
+}

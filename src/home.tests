@@ -1,0 +1,35 @@
+import test_tabs { css }
+import server/scenarios
+import ./account { joined }
+import ./lobbies { gathered }
+import ./main { play }
+import ./table { table_for }
+import ./turns
+
+with scenarios
+
+test "the games that wait for a player come first, and past ones last" with test_tabs {
+  play(() => {
+    friends = [joined("ann"), joined("bo")]
+    alone = table_for(friends[..1])
+    alone.play(0, 0, 2, 5)
+    _ = gathered(friends[0], friends[1..])
+
+    won = table_for(friends)
+    if won.host == 0 { won.play_out([9, 9], [9, 8]) } else { won.play_out([9, 8], [9, 9]) }
+    for seat in [0, 1] { won.accept(seat) }
+
+    waiting = table_for(friends)
+    if waiting.host == 0 { waiting.play(0, 0, 1, 0) }
+    friends[0].send(Server.turns.leave(table_for(friends).id))
+
+    tab = friends[0].open_tab("/")
+    expect tab.texts(css(".games .badge"))
+      == ["Your move", "Their move", "Gathering", "You left", "You won"]
+    expect tab.texts(css(".games .scores"))
+      == ["6", "0 to 0", "0 to 0", if won.host == 0 { "28 to 24" } else { "24 to 28" }]
+    expect tab.title() == "Your move (1) · Three Claws Full"
+    expect friends[1].open_tab("/").texts(css(".games .badge"))
+      == ["Your move", "Your move", "Gathering", "Finished"]
+  })
+}
