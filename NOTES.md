@@ -57,5 +57,5 @@ The game:
 - The list of games has those that are waiting for you first, and ends with your five newest past
   games.
 - A game shows its latest 100 messages, of up to 300 characters each.
-- Records count finished games only. A game played alone counts toward best score and longest
-  word, but not toward wins.
+- Records count the finished games among your latest 500. A game played alone counts toward best
+  score and longest word, but not toward games or wins. A game that someone left is no best score.

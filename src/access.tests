@@ -5,7 +5,6 @@ import ./account { joined, signed_in }
 import ./lobbies { gathered, lobby_of }
 import ./main { play }
 import ./people { invited }
-import ./reset
 import ./table { new_table, table_for }
 import ./talk
 import ./turns
@@ -47,9 +46,8 @@ test "only its players can tell what's spelled or said in a game" with scenarios
       table.players[0].post_call(Server.talk.say(table.id, "Beat that"))
     })
 
-    // The test can't make these two calls up by itself.
+    // The test can't make this call up by itself.
     _ = outsider.post_call(Server.lobbies.rematch(table.id))
-    _ = outsider.post_call(Server.reset.set_password("a-code", "another-password"))
   })
 }
 

@@ -7,6 +7,7 @@ import ./games
 import ./home
 import ./lobbies
 import ./people
+import ./records
 import ./reset
 import ./state { database }
 import ./talk
@@ -25,6 +26,7 @@ pub fn add(edit router: backend.Router) {
   home.add_routes(edit router)
   lobbies.add_routes(edit router)
   people.add_routes(edit router)
+  records.add_routes(edit router)
   reset.add_routes(edit router)
   talk.add_routes(edit router)
   turns.add_routes(edit router)

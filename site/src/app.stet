@@ -8,6 +8,7 @@ import ./game_screen
 import ./home_screen
 import ./join_screen
 import ./people_screen
+import ./records_screen
 import ./reset_screens
 import ./sign_in { SignInForm }
 

@@ -1,5 +1,6 @@
 // What the screens share.
 import avatar { Avatar }
+import icons { Icon }
 import router
 import widgets/dialog
 import widgets/toasts
@@ -30,7 +31,10 @@ pub view Shell(children: view()) in Layout {
       <a class="brand" href="/"><Dinosaur seat={0}/>"Three Claws Full"</a>
       <nav>
         <a href="/" aria-current={if router.segments().is_empty() { "page" }}>
-          "Games"
+          <Icon name={icons.trees}/>"Games"
+        </a>
+        <a href="/records" aria-current={if router.segments() == ["records"] { "page" }}>
+          <Icon name={icons.trophy}/>"Records"
         </a>
       </nav>
       <div class="row">

@@ -31,3 +31,8 @@ pub fn Game.is_winner(self, seat: Size) -> Bool {
     player.status is :left or @board.score(rival) <= @board.score(seat)
   }
 }
+
+// Whether the game was played to its end, and wasn't just left by everyone.
+pub fn Game.is_finished(self) -> Bool {
+  @phase() is :over and @players.any(player => player.status is :accepted)
+}

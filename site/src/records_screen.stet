@@ -1,0 +1,68 @@
+// Wins and best words among the people that someone has played with, and their finished games.
+import locale
+import extra/data_table { column }
+import /src/records { FinishedGame, Record }
+import ./dinosaur { Dinosaur }
+import ./layout { Shell }
+
+view RecordsScreen() at "/records" in Shell {
+  live found = await Server.records.get()
+
+  <title>"Records · Three Claws Full"</title>
+  <main class="flow">
+    <hgroup>
+      <h1>"The fossil record"</h1>
+      <p>
+        "From the games that you've played to the end. Practice doesn't count as a game or a win."
+      </p>
+    </hgroup>
+    if @found.games.is_empty() {
+      <div class="card poster">
+        <Dinosaur seat={1}/>
+        <h2>"Nothing has been dug up yet"</h2>
+        <p class="muted">"Finish a game, and its scores and best words will be kept here."</p>
+      </div>
+    } else {
+      <PlayerTable players={@found.players}/>
+      <h2>"Finished games"</h2>
+      <GameTable games={@found.games}/>
+    }
+  </main>
+}
+
+view PlayerTable(players: List<Record>) {
+  live columns = [
+    column("name", "Player"),
+    column("games", "Games", numeric: true),
+    column("wins", "Wins", numeric: true),
+    column("best_score", "Best score", numeric: true),
+    column("longest_word", "Longest word", sortable: false),
+  ]
+
+  live table =
+    data_table.table(players, player => player.id, @columns, default_sort: "-wins", is_paged: false)
+
+  <data_table.Table table={@table} label="Players" class="player-records"/>
+}
+
+view GameTable(games: List<FinishedGame>) {
+  live columns = [
+    column("players", "Players"),
+    column("ended", "Ended"),
+    column("winners", "Won by"),
+    column("my_score", "Your score", numeric: true),
+  ]
+
+  live table = data_table.table(games, game => game.id, @columns, default_sort: "-ended")
+
+  <data_table.Table table={@table} label="Finished games" class="finished-games">
+    view cell(game, field) {
+      match field {
+        "players" => <a class="row-link" href="/games/{game.id}">{game.players}</a>
+        "ended" => "{locale.date_time(game.ended)}"
+        else => "{@table.cell_text(game, field)}"
+      }
+    }
+  </data_table.Table>
+  if @table.page_count > 1 { <data_table.Footer table={@table}/> }
+}

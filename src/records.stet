@@ -1,0 +1,75 @@
+// How someone and their friends have done, in the games that they've finished together.
+import fields
+import server/backend { User }
+import /share/leaves
+import ./account
+import ./model/game { Game }
+import ./state { State }
+
+// A game that's played alone isn't counted in `games` or `wins`.
+pub data Record {
+  id: Text,
+  name: Text,
+  games: Int = 0,
+  wins: Int = 0,
+  best_score: Int? = none,
+  longest_word: Text = "",
+}
+
+pub Record is fields.Fields
+
+pub data FinishedGame { id: Text, ended: Moment, players: Text, winners: Text, my_score: Int }
+
+pub FinishedGame is fields.Fields
+
+pub data Records { players: List<Record>, games: List<FinishedGame> }
+
+// These are worked out afresh each time, so they only go back this many games.
+const game_count = 500
+
+export query get(user: User, db: State) -> Records {
+  finished = db.past_games(user, game_count).filter(((_, game)) => game.is_finished())
+  var records = Map<Text, Record>()
+  for (_, game) in finished {
+    for seat, player in game.players {
+      blank = Record { id: player.id, name: account.name_of(db, player.id) }
+      records.get_or_insert(player.id, blank).add(game, seat)
+    }
+  }
+
+  Records {
+    players: records.values(),
+    games: finished.map(((id, game)) => summary(db, user, id, game)),
+  }
+}
+
+fn Record.add(edit self, game: Game, seat: Size) {
+  if game.players.size > 1 {
+    @games += 1
+    if game.is_winner(seat) { @wins += 1 }
+  }
+
+  score = game.board.score(seat)
+  if game.players[seat].status != :left { @best_score = max(score, @best_score else score) }
+  for play in game.board.plays {
+    if play.seat == seat and play.held().size > @longest_word.size {
+      @longest_word = leaves.to_text(play.held())
+    }
+  }
+}
+
+fn summary(db: State, user: User, id: Str, game: Game) -> FinishedGame {
+  names = game.players.map(player => account.name_of(db, player.id))
+  var winners = List<Text>()
+  for seat, name in names {
+    if game.is_winner(seat) and names.size > 1 { winners.push(name) }
+  }
+
+  FinishedGame {
+    id,
+    ended: game.waiting_since,
+    players: names.join(", "),
+    winners: winners.join(", "),
+    my_score: game.board.score(game.seat_of(user.id) else panic("it was found by its player")),
+  }
+}

@@ -1,0 +1,65 @@
+import test_tabs { css }
+import server/scenarios
+import ./account { joined }
+import ./main { play }
+import ./table { Table, table_for }
+import ./turns
+
+with scenarios
+
+// Plays a game for two to its last call, with words of these sizes for its host and its guest.
+fn play_out(table: Table, host: [Int; 2], guest: [Int; 2]) {
+  if table.host == 0 { table.play_out(host, guest) } else { table.play_out(guest, host) }
+}
+
+fn word_of(table: Table, seat: Int, round: Int) -> Text {
+  table.game().plays[2 * round + seat].word
+}
+
+test "records count finished games, and leave out struck words and other people's games"
+    with test_tabs {
+  play(() => {
+    (ann, bo, cy) = (joined("ann"), joined("bo"), joined("cy"))
+
+    // Ann has 18 − 10. Bo's nine letters are struck out, which leaves 8 − 24.
+    first = table_for([copy ann, copy bo])
+    play_out(first, [8, 5], [6, 9])
+    ann.send(Server.turns.challenge(first.id, 3 - first.host))
+    ann.send(Server.turns.settle(first.id, 3 - first.host, :strike))
+
+    // Ann has 20 − 8, and so has Cy.
+    second = table_for([copy ann, copy cy])
+    play_out(second, [7, 7], [7, 7])
+
+    without_ann = table_for([copy bo, copy cy])
+    play_out(without_ann, [9, 9], [9, 8])
+    for table in [copy first, copy second, without_ann] {
+      for seat in [0, 1] { table.accept(seat) }
+    }
+
+    unfinished = table_for([copy ann])
+    unfinished.play(0, 0, 3, 9)
+    ann.send(Server.turns.leave(unfinished.id))
+
+    tab = ann.open_tab("/records")
+    expect tab.texts(css(".player-records tbody td")).chunks(5).map(row => row.join(" ")) == [
+      "ann 2 2 12 {word_of(first, first.host, 0)}",
+      "cy 1 1 12 {word_of(second, 1 - second.host, 0)}",
+      "bo 1 0 -16 {word_of(first, 1 - first.host, 0)}",
+    ]
+    expect tab.texts(css(".finished-games td:nth-child(3)")) == [second.names.join(", "), "ann"]
+    expect tab.texts(css(".finished-games td:nth-child(4)")) == ["12", "8"]
+  })
+}
+
+test "practice sets a best score, but isn't a game or a win" with test_tabs {
+  play(() => {
+    ann = joined("ann")
+    expect ann.open_tab("/records").is_visible("Nothing has been dug up yet")
+    table = table_for([copy ann])
+    for _ in 0..4 { table.play(0, 1, 3, 8) }
+    table.accept(0)
+    cells = ann.open_tab("/records").texts(css(".player-records tbody td"))
+    expect cells[..4] == ["ann", "0", "0", "40"]
+  })
+}
