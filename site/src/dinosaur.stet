@@ -8,8 +8,8 @@ pub view Dinosaur(seat: Int, ...svg) {
     <path class="hide" d="M82 64q20 8 33-9q1 32-25 41z"/>
     <path class="hide" d="M48 72q0-26-3-50l15-3q-1 28 20 38z"/>
     <ellipse class="hide" cx="69" cy="78" rx="26" ry="24"/>
-    <ellipse class="belly" cx="60" cy="83" rx="15" ry="16"/>
     <path class="hide" d="M73 88h17q0 10-4 14l-1 10q0 4-4 4H67q-3-4 7-6z"/>
+    <ellipse class="belly" cx="60" cy="83" rx="15" ry="16"/>
     <path class="beak" d="M37 11q-12 3-12 12q6 4 14 3z"/>
     <ellipse class="hide" cx="47" cy="18" rx="14" ry="10"/>
     <circle cx="44" cy="15" r="3.6" fill="white"/>

@@ -36,6 +36,9 @@ pub view Shell(children: view()) in Layout {
         <a href="/records" aria-current={if router.segments() == ["records"] { "page" }}>
           <Icon name={icons.trophy}/>"Records"
         </a>
+        <a href="/how-to-play" aria-current={if router.segments() == ["how-to-play"] { "page" }}>
+          <Icon name={icons.book_open}/>"How to play"
+        </a>
       </nav>
       <div class="row">
         <a href="/account" aria-label="Your account"><Avatar name={@name}/></a>

@@ -1,0 +1,22 @@
+// What a visitor sees, whichever address they came to.
+import ./dinosaur { Dinosaur }
+import ./how_to_play { HowToPlay }
+import ./sign_in { SignInForm }
+
+pub view Welcome() {
+  <main class="flow">
+    <div class="hero">
+      <div class="pitch">
+        <div class="herd">
+          for seat in 0..3 { <Dinosaur seat={seat}/> }
+        </div>
+        <h1>"Three Claws Full"</h1>
+        <p>
+          "A word game for one to four hungry dinosaurs. Strip letters from three branches at once, and whatever you can't spell with stays in your stomach."
+        </p>
+      </div>
+      <SignInForm/>
+    </div>
+    <HowToPlay/>
+  </main>
+}

@@ -1,0 +1,30 @@
+// What a newcomer sees.
+import test_tabs { css, open_tab }
+import server/scenarios
+import ./account { join_by_form, joined }
+import ./game_screen { aim, letters }
+import ./lobbies { gathered, lobby_of }
+import ./main { play }
+
+with scenarios
+
+test "a visitor can read the scoring and try the claw" with test_tabs {
+  play(() => {
+    tab = open_tab("/")
+    expect tab.texts(css(".scale strong")) == ["2", "3", "4", "6", "8", "10", "12", "14"]
+    expect letters(tab, ".demonstration .leaves .leaf") == "GARDEN"
+    aim(tab, 5, 1)
+    expect letters(tab, ".demonstration .leaves .leaf") == "NSP"
+  })
+}
+
+test "someone with no account follows an invitation, signs up and is seated" with test_tabs {
+  play(() => {
+    ann = joined("ann")
+    id = gathered(ann, [])
+    tab = open_tab("/join/{lobby_of(ann, id).code}")
+    join_by_form(tab, "bo")
+    tab.click("Join the game")
+    expect tab.address() == "/games/{id}" and tab.texts(css(".herd strong")) == ["ann", "bo"]
+  })
+}
