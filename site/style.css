@@ -29,6 +29,7 @@ h1, h2, .brand { font-family: var(--font-heading); font-weight: 700 }
 .panel { display: grid; gap: .6rem; padding: .8rem 1rem }
 .panel > * { margin-block: 0 }
 .poster { --dinosaur-size: 6rem; display: grid; gap: .75rem; justify-items: center; padding: 2rem 1rem; text-align: center }
+.poster > * { margin-block: 0 }
 .poster .apology { font-size: 1.3rem }
 .poster .row { --gap: 0; justify-content: center }
 

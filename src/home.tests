@@ -27,7 +27,7 @@ test "the games that wait for a player come first, and past ones last" with test
     expect tab.texts(css(".games .badge"))
       == ["Your move", "Their move", "Gathering", "You left", "You won"]
     expect tab.texts(css(".games .scores"))
-      == ["6", "0 to 0", "0 to 0", if won.host == 0 { "28 to 24" } else { "24 to 28" }]
+      == ["6", "0 / 0", "0 / 0", if won.host == 0 { "28 / 24" } else { "24 / 28" }]
     expect tab.title() == "Your move (1) · Three Claws Full"
     expect friends[1].open_tab("/").texts(css(".games .badge"))
       == ["Your move", "Your move", "Gathering", "Finished"]

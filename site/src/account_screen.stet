@@ -1,17 +1,16 @@
 // A user's own account.
 import ../../src/account
-import ./layout { Field, Narrow }
+import ./layout { Field, Settings }
 
-view AccountScreen() at "/account" in Narrow {
+view AccountScreen() at "/account" in Settings {
   live is_staff = await Server.account.is_staff()
   var is_changed = false
 
   <title>"Your account"</title>
-  <nav class="row">
-    <a href="/">"Back"</a>
-    if @is_staff { <a href="/people">"People"</a> }
-  </nav>
-  <h1>"Your account"</h1>
+  <header>
+    <h1>"Your account"</h1>
+    if @is_staff { <a class="button" href="/people">"People"</a> }
+  </header>
   <form
     class="card"
     on.submit={

@@ -4,11 +4,12 @@
 .games:empty { display: none }
 .games a { display: flex; align-items: center; gap: 1rem; padding: .75rem 1rem; color: inherit; text-decoration: none }
 .games a:hover { border-color: var(--primary) }
-.herd { display: flex; flex: none; width: 6.6rem }
+.urgent { background: var(--primary); color: var(--primary-foreground); font-weight: 700 }
+.herd { flex: none; width: 6.6rem; white-space: nowrap }
+.herd :global(svg) { display: inline-block }
 .herd :global(svg + svg) { margin-inline-start: -1.8rem }
 .about { display: grid; flex: 1; min-width: 0; overflow-wrap: anywhere }
 
 @media (max-width: 52rem) {
   .home { grid-template-columns: minmax(0, 1fr) }
-  .herd { --dinosaur-size: 2.4rem; width: 4.2rem }
 }

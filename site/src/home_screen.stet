@@ -41,14 +41,14 @@ view HomeScreen() at "/" in Shell {
 view GameLink(game: ListedGame) {
   <li>
     <a class="card" href="/games/{game.id}">
-      <span class="herd">
+      <span class="herd wide-only">
         for seat in 0..game.players.size { <Dinosaur seat={seat}/> }
       </span>
       <span class="about">
         <strong>{game.players.join(", ")}</strong>
         <small class="muted">
           if game.last_active is some(moment) {
-            <span class="scores">{game.scores.map(score => "{score}").join(" to ")}</span>
+            <span class="scores">{game.scores.map(score => "{score}").join(" / ")}</span>
             " · "
             <RelativeTime at={moment} is_past={true}/>
           } else {
@@ -58,7 +58,7 @@ view GameLink(game: ListedGame) {
       </span>
       <span
         class="badge"
-        class.primary={game.standing is :your_move}
+        class.urgent={game.standing is :your_move}
         class.success={game.standing is :won}
       >
         {label(game.standing)}

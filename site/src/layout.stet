@@ -52,8 +52,13 @@ pub view Shell(children: view()) in Layout {
   <toasts.ToastList/>
 }
 
-// Goes around the screens that are just a form or a short list.
+// Goes around the screens for choosing a password, which need no account.
 pub view Narrow(children: view()) in Layout { <main class="flow narrow">children()</main> }
+
+// Goes around the screens for managing accounts.
+pub view Settings(children: view()) in Shell {
+  <main class="flow narrow">children()</main>
+}
 
 // An input and its label. If what's typed is refused, Stet puts the reason after the label, inside
 // the div.

@@ -4,10 +4,11 @@
 .herd .vacant { border-style: dashed; background: none }
 .vacant :global(svg) { opacity: .18; filter: grayscale(1) }
 .invitation { display: grid; gap: .5rem; justify-items: center }
+.invitation p { margin: 0 }
 .code { font: 700 2.25rem/1.2 ui-monospace, monospace; letter-spacing: .08em; user-select: all }
 .actions { justify-content: center }
 
 @media (max-width: 40rem) {
-  .herd { --dinosaur-size: 4.5rem; grid-template-columns: 1fr 1fr }
-  .herd li { min-height: 0 }
+  .herd { --dinosaur-size: 2.6rem; grid-template-columns: 1fr; gap: .4rem }
+  .herd li { grid-template-columns: auto 1fr auto; gap: .75rem; align-items: center; justify-items: start; min-height: 0; padding: .35rem .75rem; text-align: start }
 }

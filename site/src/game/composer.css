@@ -14,7 +14,8 @@
 .forecast { margin: 0 }
 
 @media (max-width: 44rem) {
-  .composer { --leaf-size: 2.05rem; padding: .7rem }
+  .composer { --leaf-size: min(2.2rem, 8.4vw); padding: .7rem }
+  .hand { gap: .3rem 1rem }
   .leaves { gap: .18rem }
   .spelling input { font-size: 1.1rem; letter-spacing: .06em }
   .spelling .primary { padding-inline: .7rem }

@@ -13,7 +13,8 @@ pub view LastCall(game: GameView) {
 
   <div class="card last-call">
     <p>
-      "Each leftover now costs {leftover_cost} points. Anyone who doubts a last word should challenge it before they accept."
+      "Each leftover now costs {leftover_cost} points."
+      if game.players.size > 1 { " If you doubt a last word, challenge it before you accept." }
     </p>
     if game.players[game.my_seat].is_awaited {
       <button
@@ -35,8 +36,10 @@ pub view Podium(game: GameView) {
   <ol class="card podium" aria-label="Final scores">
     for player in @ranked {
       <li class.winner={player.is_winner}>
-        if player.is_winner { <Icon name={icons.crown} class="crown"/> }
-        <Dinosaur seat={player.seat}/>
+        <div class="figure">
+          if player.is_winner { <Icon name={icons.crown} class="crown"/> }
+          <Dinosaur seat={player.seat}/>
+        </div>
         <strong>{player.name}</strong>
         <span>
           if player.status is :left {
