@@ -29,7 +29,7 @@ pub fn Tree.allows(self, rake: Rake) -> Bool {
 }
 
 // The number of leaves on the shortest of the three branches from `top`.
-pub fn Tree.shortest_from(self, top: TopBranch) -> Int {
+fn Tree.shortest_from(self, top: TopBranch) -> Int {
   min(@branches[top].size, min(@branches[top + 1].size, @branches[top + 2].size))
 }
 

@@ -8,8 +8,8 @@ import server/members
 import server/private_rows { Private }
 import server/saved_state
 import server/store
-import ./invitation_codes
 import ./change_rules
+import ./invitation_codes
 import ./model/game { Game }
 import ./model/lobby { Lobby }
 import ./roles { Role }
@@ -72,7 +72,7 @@ pub const store_options: saved_state.Options = saved_state.Options {
     token_transport: :cookie,
     names: :confirmed_emails,
     // So that an admin who leaves can be removed by another. Any admin can then demote or disable
-    // the rest, so say that in your README.
+    // the rest.
     top_role: Role.admin.rank(),
   },
 }

@@ -5,13 +5,7 @@ import /share/tree { Rake, Tree }
 import /share/words { Shortage }
 
 // One turn's rake and its word, which is empty if the player swallowed the lot.
-pub data Play {
-  seat: Size,
-  rake: Rake,
-  raked: List<Leaf>,
-  word: List<Leaf>,
-  dispute: Dispute? = none,
-}
+pub data Play { seat: Size, rake: Rake, word: List<Leaf>, dispute: Dispute? = none }
 
 // `challenger` and `judge` are seats.
 pub data Dispute { challenger: Size, verdict: Verdict }
@@ -50,7 +44,7 @@ pub fn Board.new(tree: Tree, player_count: Size) -> Board {
   Board { planted: tree, tree, stomachs: List.filled(player_count, List<Leaf>()), plays: [] }
 }
 
-pub data TooDeep { shortest: Int }
+pub data TooDeep {}
 
 // Rakes the tree and spells `word`, or else does neither.
 pub fn Board.play(edit self, seat: Size, rake: Rake, word: [Leaf]) fails TooDeep | Shortage {
@@ -72,14 +66,14 @@ pub fn Board.play(edit self, seat: Size, rake: Rake, word: [Leaf]) fails TooDeep
   // Nobody's turn takes a leaf from a rival, or feeds them one.
   claim every other, stomach in old @stomachs { other == seat or @stomachs[other] == stomach }
 
-  if not @tree.allows(rake) { fail TooDeep { shortest: @tree.shortest_from(rake.top) } }
+  if not @tree.allows(rake) { fail TooDeep {} }
   var tree = copy @tree
   raked = tree.strip(rake)
   leftovers = words.spell(word, @stomachs[seat] + raked)
 
   @tree = tree
   @stomachs[seat] = leftovers
-  @plays.push(Play { seat, rake, raked, word })
+  @plays.push(Play { seat, rake, word })
 }
 
 // Whether this play's speller hasn't raked since.

@@ -14,7 +14,7 @@ test "a word is spelled from the rake and the player's own leftovers" {
 test "a rake isn't made if its word can't be spelled, nor a word if its rake is too deep" {
   var board = sample_board()
   expect board.play(0, Rake { top: 0, depth: 1 }, spelled("cats")) fails Shortage { .. }
-  expect board.play(0, Rake { top: 0, depth: 3 }, spelled("cat")) fails TooDeep { shortest: 2 }
+  expect board.play(0, Rake { top: 0, depth: 3 }, spelled("cat")) fails TooDeep {}
   expect board == sample_board()
 }
 
