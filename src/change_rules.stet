@@ -27,7 +27,9 @@ pub fn may_start(user_id: Str, gathered: Lobby?, started: Game?) -> Bool {
   (some(lobby), some(game)) = (gathered, started) else return false
   lobby.host_id == user_id
     and game.players[game.host].id == user_id
-    and game.players.map(player => player.id).sorted() == lobby.player_ids().sorted()
+    and game.players.size == 1 + lobby.guest_ids.size
+    and lobby.guest_ids.all(id => game.players.any(player => player.id == id))
+    and game.players.all(player => player.id == user_id or lobby.guest_ids.has(player.id))
     and game.board.plays.is_empty()
 }
 
@@ -43,6 +45,7 @@ pub fn is_by_a_player(user_id: Str, was: Game, now: Game?) -> Bool {
 // has lost just that play's rake.
 pub fn rakes_fairly(user_id: Str, was: Game, now: Game) -> Bool {
   (before, after) = (was.board, now.board)
+  if after.planted != before.planted { return false }
   if after.plays.size == before.plays.size { return after.tree == before.tree }
   if after.plays.size != before.plays.size + 1 { return false }
 

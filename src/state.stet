@@ -105,7 +105,9 @@ pub State is saved_state.Stored {
       was is not none or change_rules.may_start(tx.user_id, before.lobbies.get(id), now)
     })
 
-    tx.guard_rule("only its host starts a game, and with just its players", starts_are_fair)
+    kept_starts =
+      tx.keeps_rule("only its host starts a game, and with just its players", starts_are_fair)
+    proved require kept_starts
 
     only_players = games.all_changes(before.games, (_, was, now) => {
       was is not some(game) or change_rules.is_by_a_player(tx.user_id, game, now)
@@ -141,7 +143,11 @@ pub State is saved_state.Stored {
         and game.players.any(player => player.id == tx.user_id)
     })
 
-    tx.guard_rule("only a player speaks in a game, in their own name and for good", speaks_for_self)
+    kept_messages = tx.keeps_rule(
+      "only a player speaks in a game, in their own name and for good",
+      speaks_for_self,
+    )
+    proved require kept_messages
   }
 }
 

@@ -125,6 +125,13 @@ pub fn Board.penalty(self, seat: Size) -> Int {
 
 pub fn Board.score(self, seat: Size) -> Int {
   require seat < @stomachs.size
+  claim result + @penalty(seat) == @plays.sum(play => {
+    if play.seat != seat or play.dispute?.verdict is some(:struck(_)) {
+      0
+    } else {
+      words.points(play.word.size)
+    }
+  })
 
   @word_points(seat) - @penalty(seat)
 }

@@ -89,6 +89,10 @@ pub data Move { tree: Tree, rake: Rake, word: List<Leaf> }
 
 pub fn Game.play(edit self, seat: Size, move: Move, now: Moment) {
   claim if succeeds { old @turn == seat and old @board.tree == move.tree }
+  claim if succeeds {
+    @board.plays == old @board.plays + [Play { seat, rake: move.rake, word: move.word }]
+  }
+
   claim if fails { identical(self, old self) }
 
   // Whoever's turn it is can always swallow a rake that the tree allows, so nobody gets stuck.
