@@ -137,3 +137,20 @@ test "a game is listed for its players until it's called off" with test_tabs {
     expect becomes_true(5s, () => guest_tab.is_visible("Nothing to chew on yet"))
   })
 }
+
+test "a full game's invitation says so, until a seat comes free" with test_tabs {
+  play(() => {
+    (ann, bo) = (joined("ann"), joined("bo"))
+    id = gathered(ann, [copy bo, joined("cy"), joined("di")])
+    late = joined("ed").open_tab("/join/{lobby_of(ann, id).code}")
+    expect late.is_visible("That game is full.") and not late.is_visible("Join the game")
+    guest = bo.open_tab("/games/{id}")
+    expect not guest.is_visible("Remove cy") and not guest.is_visible("Start the game")
+    guest.click("Leave")
+    expect guest.address() == "/" and becomes_true(5s, () => late.is_visible("Join the game"))
+
+    host = ann.open_tab("/games/{id}")
+    host.click("Remove cy")
+    expect host.texts(css(".herd strong")) == ["ann", "di"]
+  })
+}

@@ -1,9 +1,9 @@
 import tasks
-import server/scenarios { kill, start }
+import server/scenarios { kill, start, wait }
 import ./account { joined, signed_in }
 import ./lobbies { gathered, lobby_of }
 import ./main
-import ./table { game_of, new_table }
+import ./table { game_of, new_table, seated_table }
 
 with scenarios
 
@@ -112,5 +112,40 @@ test "if a challenge races its speller's next rake, just one of them is made" {
       expect replies.count(reply => reply.status() == 200) == 1
       expect (table.game().plays.size == 3) != (table.game().phase == :dispute)
     })
+  })
+}
+
+test "a caller who skips the page can't rake off the tree, or deeper than three" {
+  main.play(() => {
+    table = new_table(["ann"])
+    branches =
+      table.game().tree.branches.map(branch => "[{branch.map(leaf => "{leaf}").join(",")}]")
+    (top, depth, status) = each((0, 4, 400), (0, 0, 400), (4, 1, 400), (-1, 1, 400), (3, 3, 200))
+    body = `{"id":"`
+      + table.id
+      + `","word":"","tree":{"branches":[`
+      + branches.join(",")
+      + `]},`
+      + "\"rake\":\{\"top\":{top},\"depth\":{depth}}}"
+    expect table.players[0].post("/_calls/turns/play", body).status() == status
+    expect table.game().plays.is_empty() == (status == 400)
+  })
+}
+
+test "a leisurely game waits a day, through a restart, before a turn can be skipped" {
+  main.play(() => {
+    friends = [joined("ann"), joined("bo")]
+    id = friends[0].send(Server.lobbies.host(:leisurely))
+    _ = friends[1].send(Server.lobbies.join(lobby_of(friends[0], id).code))
+    friends[0].send(Server.lobbies.start(id))
+    table = seated_table(friends, id)
+    skipping = Server.turns.hurry(id, :raking(0))
+    kill()
+    wait(24h - 1m)
+    start([])
+    expect table.players[1].send(skipping) fails e and e.message == "Their time isn't up yet."
+    wait(1m)
+    table.players[1].send(skipping)
+    expect table.game().phase == :raking(1)
   })
 }
