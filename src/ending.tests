@@ -6,6 +6,7 @@ import /share/tree { Rake }
 import ./account { joined }
 import ./lobbies { lobby_of }
 import ./main { play }
+import ./records
 import ./table { Table, new_table }
 import ./turns
 
@@ -67,6 +68,19 @@ test "a host who leaves can only watch, and the other player takes over" with te
     bo.click("Leave this game")
     bo.click("Leave for good")
     expect bo.texts(css("h1")) == ["Everyone has wandered off"]
+  })
+}
+
+test "someone who leaves with the best score comes last, and sets no record" with test_tabs {
+  play(() => {
+    table = new_table(["ann", "bo"])
+    table.play_out([9, 9], [7, 7])
+    table.players[0].send(Server.turns.leave(table.id))
+    table.accept(1)
+    expect table.open(1).texts(css(".podium span")) == ["12 points", "Left the game"]
+    expect table.players[0].send(Server.records.get()).players
+        .map(it => (it.games, it.wins, it.best_score))
+      == [(1, 0, none), (1, 1, some(12))]
   })
 }
 

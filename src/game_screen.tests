@@ -209,3 +209,29 @@ test "after three minutes, a rival is offered the chance to skip a turn" with te
     expect eager.texts(css(".clock")) == ["2:50 left"]
   })
 }
+
+test "a bare twig shows who raked each leaf, and the banner tells of the last move" with test_tabs {
+  play(() => {
+    table = new_table(["ann", "bo"])
+    table.play(0, 0, 1, 3)
+    table.play(1, 0, 2, 0)
+    tab = table.open(0)
+    classes =
+      [1, 2, 3].map(at => tab.attribute(css(".branch:first-child .stub:nth-child({at})"), "class"))
+    expect classes == ["stub seat-1", "stub seat-1", "stub seat-0"]
+    expect tab.is_visible("{table.names[1]} swallowed 6 leaves without a word.")
+  })
+}
+
+test "a plan is dropped if a rival's rake makes it too deep" with test_tabs {
+  play(() => {
+    table = new_table(["ann", "bo"])
+    for seat, depth in [3, 3] { table.play(seat, 0, depth, 0) }
+    table.play(0, 0, 3, 0)
+    tab = table.open(0)
+    aim(tab, 1, 3)
+    table.play(1, 0, 1, 0)
+    expect becomes_true(5s, () => tab.texts(css("h1")) == ["Your turn"])
+    expect tab.count(css(".scene .raked")) == 0 and tab.is_disabled("Swallow without a word")
+  })
+}

@@ -194,6 +194,15 @@ test "whoever has accepted the scores can finish without those who haven't" {
   expect winners(game) == [0]
 }
 
+test "the host gets the whole of the time to rule, and so does the next player to rake" {
+  var game = sample_game()
+  make_move(edit game, 0, 0, 1, "cat")
+  game.challenge(1, 0, late)
+  expect game.deadline() == late + 3m
+  game.settle(0, 0, :uphold, late + 2m)
+  expect game.deadline() == late + 5m
+}
+
 test "leaving restarts the clock only if the game was waiting for whoever left" {
   var game = sample_game()
   game.leave(2, late)

@@ -18,3 +18,9 @@ pub fn outlook(typed: Str, hand: [Leaf]) -> Outlook {
 pub fn is_used(hand: [Leaf], at: Size, typed: Str) -> Bool {
   tally(hand[..at], hand[at]) < typed.upper_ascii().bytes.count(byte => byte == hand[at])
 }
+
+test "a letter that's typed once uses up just one of its leaves" {
+  hand = leaves.from_text("TREE") else never
+  expect [0, 1, 2, 3].map(at => is_used(hand, at, "et")) == [true, false, true, false]
+  expect [0, 1, 2, 3].map(at => is_used(hand, at, "EE")) == [false, false, true, true]
+}
