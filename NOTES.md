@@ -28,7 +28,7 @@ The game:
 - Every leaf is always on a branch, in one stomach or in one word.
 - A rake takes one, two or three leaves from the tips of three neighboring branches, the same number
   from each, and never goes deeper than its shortest branch.
-- A rake and its word are saved together, or neither is.
+- A rake and its word are saved together, or neither is. A rake that's swallowed has an empty word.
 - A move is only made on the tree that its player saw, and only on their turn.
 - A word is spelled from the leaves just raked and the player's own leftovers, each used once.
 - Leftovers count against a player once no rake is possible, and not before.
