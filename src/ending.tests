@@ -111,8 +111,8 @@ test "one player asks for a rematch, and the other is offered a seat in it" with
 
 test "players who ask for a rematch at once end up in the same one" {
   play(() => {
+    table = finished_table()
     simulate(only: [], () => {
-      table = finished_table()
       ids = tasks.map_index(2, seat => table.players[seat].send(Server.lobbies.rematch(table.id)))
       expect ids[0] == ids[1] and lobby_of(table.players[0], ids[0]).guests.size == 1
     })

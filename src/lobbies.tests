@@ -55,11 +55,11 @@ test "a code works however it's typed, and seats someone once" {
 
 test "five people race for three seats, and exactly three get one" {
   play(() => {
+    ann = joined("ann")
+    id = gathered(ann, [])
+    joining = Server.lobbies.join(lobby_of(ann, id).code)
+    friends = ["bo", "cy", "di", "ed", "flo"].map(name => joined(name))
     simulate(only: [], () => {
-      ann = joined("ann")
-      id = gathered(ann, [])
-      joining = Server.lobbies.join(lobby_of(ann, id).code)
-      friends = ["bo", "cy", "di", "ed", "flo"].map(name => joined(name))
       replies = tasks.map_index(friends.size, i => friends[i].post_call(joining))
       expect replies.count(reply => reply.status() == 200) == 3
       expect replies.count(reply => reply.contains("That game is full.")) == 2

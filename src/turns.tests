@@ -36,9 +36,9 @@ test "a word that's refused takes its rake with it" {
 
 test "of several moves that are sent at once on the same tree, one is made" {
   main.play(() => {
+    table = new_table(["ann"])
+    moves = [0, 1, 2, 3].map(top => table.move(top, 1, 3))
     simulate(only: [], () => {
-      table = new_table(["ann"])
-      moves = [0, 1, 2, 3].map(top => table.move(top, 1, 3))
       replies = tasks.map_index(moves.size, i => table.players[0].post_call(moves[i]))
       expect replies.count(reply => reply.contains("The tree has changed")) == 3
       expect table.game().plays.size == 1
@@ -103,11 +103,11 @@ test "only the host settles a dispute" {
 
 test "if a challenge races its speller's next rake, just one of them is made" {
   main.play(() => {
+    table = new_table(["ann", "bo"])
+    table.play(0, 0, 1, 3)
+    table.play(1, 0, 1, 3)
+    racing = [table.move(0, 1, 3), Server.turns.challenge(table.id, 0)]
     simulate(only: [], () => {
-      table = new_table(["ann", "bo"])
-      table.play(0, 0, 1, 3)
-      table.play(1, 0, 1, 3)
-      racing = [table.move(0, 1, 3), Server.turns.challenge(table.id, 0)]
       replies = tasks.map_index(2, seat => table.players[seat].post_call(racing[seat]))
       expect replies.count(reply => reply.status() == 200) == 1
       expect (table.game().plays.size == 3) != (table.game().phase == :dispute)
