@@ -34,50 +34,50 @@ pub fn may_start(user_id: Str, gathered: Lobby?, started: Game?) -> Bool {
 }
 
 // Nobody joins a game once it has started, or is moved to another seat, and no game is deleted.
+// Someone who has left is no longer a player.
 pub fn is_by_a_player(user_id: Str, was: Game, now: Game?) -> Bool {
   game = now else return false
-  was.players.any(player => player.id == user_id)
+  was.players.any(player => player.id == user_id and player.status != :left)
     and game.players.size == was.players.size
     and every seat, player in was.players { game.players[seat].id == player.id }
 }
 
+// What one mutation did to a game. `seat` is that of the player who called it.
+pub data GameEdit { seat: Size, time: Moment, was: read Game, now: read Game }
+
 // Either the tree is as it was, or the player whose turn it was has added one play, and the tree
 // has lost just that play's rake.
-pub fn rakes_fairly(user_id: Str, was: Game, now: Game) -> Bool {
-  (before, after) = (was.board, now.board)
+pub fn GameEdit.rakes_fairly(self) -> Bool {
+  (before, after) = (@was.board, @now.board)
   if after.planted != before.planted { return false }
   if after.plays.size == before.plays.size { return after.tree == before.tree }
   if after.plays.size != before.plays.size + 1 { return false }
 
   play = after.plays[before.plays.size]
-  play.seat == was.turn
-    and was.players[was.turn].id == user_id
-    and every branch in 0..branch_count {
-      leaves = before.tree.branches[branch]
-      taken = if play.rake.top <= branch <= play.rake.top + 2 { play.rake.depth } else { 0 }
-      taken <= leaves.size and after.tree.branches[branch] == leaves[..leaves.size - taken]
-    }
+  play.seat == @was.turn and @seat == @was.turn and every branch in 0..branch_count {
+    leaves = before.tree.branches[branch]
+    taken = if play.rake.top <= branch <= play.rake.top + 2 { play.rake.depth } else { 0 }
+    taken <= leaves.size and after.tree.branches[branch] == leaves[..leaves.size - taken]
+  }
 }
 
 // No play is rewritten or dropped, and a word is only struck out by the host, while it's in
 // dispute.
-pub fn keeps_words(user_id: Str, was: Game, now: Game) -> Bool {
-  is_host = was.players[was.host].id == user_id
-  every number, before in was.board.plays {
-    now.board.plays.get(number) is some(after)
+pub fn GameEdit.keeps_words(self) -> Bool {
+  every number, before in @was.board.plays {
+    @now.board.plays.get(number) is some(after)
       and (after.seat, after.rake) == (before.seat, before.rake)
       and after.word == before.word
-      and (after.is_struck() == before.is_struck() or (is_host and before.is_disputed()))
+      and (after.is_struck() == before.is_struck() or (@seat == @was.host and before.is_disputed()))
   }
 }
 
 // Only a player can take themselves out of a game, and only the host can hand that role on.
-pub fn leaves_freely(user_id: Str, was: Game, now: Game) -> Bool {
-  (now.host == was.host or was.players[was.host].id == user_id)
-    and every seat, player in was.players {
-      has_left = now.players.get(seat)?.status == :left
-      if player.status is :left { has_left } else { not has_left or player.id == user_id }
-    }
+pub fn GameEdit.leaves_freely(self) -> Bool {
+  (@now.host == @was.host or @seat == @was.host) and every seat, player in @was.players {
+    has_left = @now.players.get(seat)?.status == :left
+    if player.status is :left { has_left } else { not has_left or seat == @seat }
+  }
 }
 
-pub fn is_open_to_change(was: Game) -> Bool { was.players.any(player => player.status is :playing) }
+pub fn GameEdit.was_open(self) -> Bool { @was.players.any(player => player.status is :playing) }

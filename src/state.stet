@@ -8,7 +8,7 @@ import server/members
 import server/private_rows { Private }
 import server/saved_state
 import server/store
-import ./change_rules
+import ./change_rules { GameEdit }
 import ./invitation_codes
 import ./model/game { Game }
 import ./model/lobby { Lobby }
@@ -116,23 +116,20 @@ pub State is saved_state.Stored {
     kept_players = tx.keeps_rule("only its players change a game", only_players)
     proved require kept_players
 
-    rakes_are_fair =
-      all_edits(before, after, (was, now) => change_rules.rakes_fairly(tx.user_id, was, now))
+    rakes_are_fair = all_edits(before, after, tx, it => it.rakes_fairly())
     kept_rakes = tx.keeps_rule("a rake is made in turn, and saved with its word", rakes_are_fair)
     proved require kept_rakes
 
-    words_stand =
-      all_edits(before, after, (was, now) => change_rules.keeps_words(tx.user_id, was, now))
+    words_stand = all_edits(before, after, tx, it => it.keeps_words())
     kept_words = tx.keeps_rule("a word stands unless the host strikes it out", words_stand)
     proved require kept_words
 
-    nobody_is_ousted =
-      all_edits(before, after, (was, now) => change_rules.leaves_freely(tx.user_id, was, now))
+    nobody_is_ousted = all_edits(before, after, tx, it => it.leaves_freely())
     kept_seats =
       tx.keeps_rule("nobody is put out of a game, or out of hosting it", nobody_is_ousted)
     proved require kept_seats
 
-    results_are_final = all_edits(before, after, (was, _) => change_rules.is_open_to_change(was))
+    results_are_final = all_edits(before, after, tx, it => it.was_open())
     kept_results = tx.keeps_rule("a game that's over never changes", results_are_final)
     proved require kept_results
 
@@ -151,11 +148,17 @@ pub State is saved_state.Stored {
   }
 }
 
-// Tests each game that a change has edited, as it was and as it is now.
-fn all_edits(before: State, after: State, is_fair: fn(Game, Game) -> Bool) -> Bool {
-  after.games.all_changes(before.games, (_, was, now) => {
-    (some(old_game), some(new_game)) = (was, now) else return true
-    is_fair(old_game, new_game)
+// Tests each game that a change has edited.
+fn all_edits(
+  before: State,
+  after: State,
+  tx: saved_state.Tx,
+  is_fair: fn(GameEdit) -> Bool,
+) -> Bool {
+  after.games.all_changes(before.games, (_, old_game, new_game) => {
+    (some(was), some(now)) = (old_game, new_game) else return true
+    seat = was.players.find_where(player => player.id == tx.user_id) else return false
+    is_fair(GameEdit { seat, time: tx.now, was, now })
   })
 }
 

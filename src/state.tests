@@ -1,17 +1,18 @@
 // These tests break each rule in `State.rules` on purpose. The mutations never do, so nothing else
-// would notice if a rule were weakened or removed.
+// would notice if a rule were weakened or removed. Where several rules cover a table, a test names
+// the one that it expects, or another could hide its loss.
 
 import ./model/game {
   disputed_game, finished_game, force_host, force_player, make_move, sample_game,
 }
+
+const start = Moment.epoch()
 
 // Ann is hosting a game that hasn't started, and Bo is her guest. Both are also playing with Cy.
 fn sample_state() -> State {
   var sample = State {}
   sample.lobbies.insert("waiting", sample_lobby())
   sample.games.insert("playing", sample_game())
-  sample.games.insert("disputed", disputed_game())
-  sample.games.insert("finished", finished_game())
   say(edit sample, "playing", "first", "ann")
   sample
 }
@@ -25,8 +26,28 @@ fn refusal(user_id: Str, role: Int = 0, make_edit: fn(edit State)) -> Text? {
   before = sample_state()
   var after = copy before, tx = saved_state.fake_tx(user_id, Moment.epoch(), role)
   make_edit(edit after)
+  broken_rule(before, after, edit tx)
+}
+
+// The same for saving a game that `was` one thing as what it is `now`.
+fn game_refusal(user_id: Str, was: Game, now: Game, time: Moment = start) -> Text? {
+  var before = State {}, tx = saved_state.fake_tx(user_id, time)
+  before.games.insert("game", was)
+  var after = copy before
+  after.games.put("game", now)
+  broken_rule(before, after, edit tx)
+}
+
+fn broken_rule(before: State, after: State, edit tx: saved_state.Tx) -> Text? {
   saved_state.run_rules(before, after, edit tx)
   tx.broken_rule.map(broken => "{broken.text()}")
+}
+
+// Returns a copy of `game` once `change` has been made to it.
+fn changed(game: Game, change: fn(edit Game) fails calls.CallError) -> Game {
+  var edited = copy game
+  change(edit edited) catch e { panic("the change was refused: {e.message}") }
+  edited
 }
 
 test "only staff can set someone else's name" {
@@ -70,59 +91,61 @@ test "only its host starts a game, and with just its players" {
   expect refusal("ann", db => db.games.put("waiting", sample_game())) is not none
 }
 
-fn change_game(edit db: State, change: fn(edit Game) fails calls.CallError) {
-  var game = db.games.get("playing") else panic("the sample has that game")
-  change(edit game) catch e { panic("the change was refused: {e.message}") }
-  db.games.put("playing", game)
-}
-
 test "only its players change a game" {
-  rule = "only its players change a game"
-  expect refusal("mal", db => change_game(edit db, game => make_move(edit game, 0, 0, 1, "")))
-    == rule
-  expect refusal("bo", db => change_game(edit db, game => force_player(edit game, 2, "mal")))
-    == rule
+  (rule, game) = ("only its players change a game", sample_game())
+  expect game_refusal("mal", game, changed(game, it => make_move(edit it, 0, 0, 1, ""))) == rule
+  expect game_refusal("bo", game, changed(game, it => force_player(edit it, 2, "mal"))) == rule
   expect refusal("ann", db => db.games.remove("playing")) == rule
 }
 
+test "someone who has left a game is no longer one of its players" {
+  game = changed(
+    changed(sample_game(), it => make_move(edit it, 0, 0, 1, "cat")),
+    it => it.leave(2, start),
+  )
+  challenged = changed(game, it => it.challenge(1, 0, start))
+  expect game_refusal("bo", game, challenged) is none
+  expect game_refusal("cy", game, challenged) == "only its players change a game"
+}
+
 test "a rake is made in turn, and saved with its word" {
-  expect refusal("ann", db => change_game(edit db, game => make_move(edit game, 0, 0, 1, "cat")))
-    is none
-  expect refusal("bo", db => change_game(edit db, game => make_move(edit game, 0, 0, 1, "cat")))
-    is not none
+  (rule, game) = ("a rake is made in turn, and saved with its word", sample_game())
+  raked = changed(game, it => make_move(edit it, 0, 0, 1, "cat"))
+  expect game_refusal("ann", game, raked) is none
+  expect game_refusal("bo", game, raked) == rule
+  expect game_refusal("ann", game, changed(raked, it => make_move(edit it, 1, 3, 1, ""))) == rule
 
-  var other_tree = copy sample_game().board.tree
+  var other_tree = copy game.board.tree
   _ = other_tree.branches[0].pop()
-  expect refusal("ann", db => db.games.put("playing", sample_game(other_tree))) is not none
-
-  var deeper = sample_game(other_tree)
-  make_move(edit deeper, 0, 0, 1, "")
-  expect refusal("ann", db => db.games.put("playing", deeper)) is not none
+  other = sample_game(other_tree)
+  expect game_refusal("ann", game, other) == rule
+  expect game_refusal("ann", game, changed(other, it => make_move(edit it, 0, 0, 1, ""))) == rule
 }
 
 test "a word stands unless the host strikes it out" {
-  var struck = disputed_game()
-  struck.settle(0, 1, :strike, Moment.epoch())
-  expect refusal("ann", db => db.games.put("disputed", struck)) is none
-  expect refusal(each("bo", "cy"), db => db.games.put("disputed", struck)) is not none
+  (rule, game) = ("a word stands unless the host strikes it out", disputed_game())
+  struck = changed(game, it => it.settle(0, 1, :strike, start))
+  expect game_refusal("ann", game, struck) is none
+  expect game_refusal(each("bo", "cy"), game, struck) == rule
 
   var rewritten = sample_game()
   make_move(edit rewritten, 0, 0, 1, "act")
   make_move(edit rewritten, 1, 3, 1, "odg")
-  expect refusal("ann", db => db.games.put("disputed", rewritten)) is not none
+  expect game_refusal("ann", game, rewritten) == rule
 }
 
 test "nobody is put out of a game, or out of hosting it" {
-  expect refusal("bo", db => change_game(edit db, game => game.leave(1, Moment.epoch()))) is none
-  expect refusal("ann", db => change_game(edit db, game => game.leave(1, Moment.epoch())))
-    is not none
-  expect refusal("bo", db => change_game(edit db, game => force_host(edit game, 1))) is not none
+  (rule, game) = ("nobody is put out of a game, or out of hosting it", sample_game())
+  without_bo = changed(game, it => it.leave(1, start))
+  expect game_refusal("bo", game, without_bo) is none
+  expect game_refusal("ann", game, without_bo) == rule
+  expect game_refusal("ann", without_bo, game) == rule
+  expect game_refusal("bo", game, changed(game, it => force_host(edit it, 1))) == rule
 }
 
 test "a game that's over never changes" {
-  var reopened = finished_game()
-  force_player(edit reopened, 1, "bo")
-  expect refusal("bo", db => db.games.put("finished", reopened)) is not none
+  reopened = changed(finished_game(), it => force_player(edit it, 1, "bo"))
+  expect game_refusal("bo", finished_game(), reopened) == "a game that's over never changes"
 }
 
 fn say(edit db: State, game_id: Str, message_id: Str, author_id: Str) {
