@@ -2,6 +2,7 @@
 // the row as it `was` with what it is `now`. None of them calls the code that makes the changes, so
 // that a slip there isn't repeated here.
 import /share/tree { branch_count }
+import ./model/board { Dispute, Verdict }
 import ./model/game { Game }
 import ./model/lobby { Lobby }
 
@@ -45,6 +46,15 @@ pub fn is_by_a_player(user_id: Str, was: Game, now: Game?) -> Bool {
 // What one mutation did to a game. `seat` is that of the player who called it.
 pub data GameEdit { seat: Size, time: Moment, was: read Game, now: read Game }
 
+fn GameEdit.adds_play(self) -> Bool { @now.board.plays.size > @was.board.plays.size }
+fn GameEdit.is_overdue(self) -> Bool { @time >= @was.waiting_since + @was.pace.patience }
+
+fn has_open_dispute(game: Game) -> Bool {
+  game.board.plays.any(play => play.dispute?.verdict == :pending)
+}
+
+// ## Rakes and words
+
 // Either the tree is as it was, or the player whose turn it was has added one play, and the tree
 // has lost just that play's rake.
 pub fn GameEdit.rakes_fairly(self) -> Bool {
@@ -71,6 +81,47 @@ pub fn GameEdit.keeps_words(self) -> Bool {
       and (after.is_struck() == before.is_struck() or (@seat == @was.host and before.is_disputed()))
   }
 }
+
+// ## Disputes
+
+// A word is challenged by a rival, in their own name, and only until its speller rakes again.
+pub fn GameEdit.challenges_fairly(self) -> Bool {
+  plays = @was.board.plays
+  every number, after in @now.board.plays {
+    after.dispute is none
+      or plays.get(number)?.dispute is not none
+      or (after.dispute == Dispute { challenger: @seat, verdict: :pending }
+        and number < plays.size
+        and after.seat != @seat
+        and not after.word.is_empty()
+        and every later in number + 1..plays.size { plays[later].seat != after.seat })
+  }
+}
+
+// A dispute is never withdrawn, and once it has been settled it never changes.
+pub fn GameEdit.settles_fairly(self) -> Bool {
+  every number, play in @was.board.plays {
+    play.dispute is not some(before)
+      or (@now.board.plays.get(number)?.dispute is some(after)
+        and after.challenger == before.challenger
+        and (after.verdict == before.verdict
+          or (before.verdict is :pending and @may_give(after.verdict))))
+  }
+}
+
+fn GameEdit.may_give(self, verdict: Verdict) -> Bool {
+  match verdict {
+    :upheld(judge) | :struck(judge) => @seat == @was.host and judge == @seat
+    :lapsed => @seat != @was.host and @is_overdue()
+    :pending => false
+  }
+}
+
+pub fn GameEdit.waits_for_rulings(self) -> Bool {
+  not @adds_play() or not (has_open_dispute(@was) or has_open_dispute(@now))
+}
+
+// ## Leaving and ending
 
 // Only a player can take themselves out of a game, and only the host can hand that role on.
 pub fn GameEdit.leaves_freely(self) -> Bool {

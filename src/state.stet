@@ -124,6 +124,19 @@ pub State is saved_state.Stored {
     kept_words = tx.keeps_rule("a word stands unless the host strikes it out", words_stand)
     proved require kept_words
 
+    challenges_are_fair = all_edits(before, after, tx, it => it.challenges_fairly())
+    kept_challenges = tx.keeps_rule("a rival challenges a word, and in time", challenges_are_fair)
+    proved require kept_challenges
+
+    rulings_are_fair = all_edits(before, after, tx, it => it.settles_fairly())
+    kept_rulings =
+      tx.keeps_rule("a dispute is settled once, by the host or by time", rulings_are_fair)
+    proved require kept_rulings
+
+    play_waits = all_edits(before, after, tx, it => it.waits_for_rulings())
+    kept_pauses = tx.keeps_rule("no rake is made while a word is in dispute", play_waits)
+    proved require kept_pauses
+
     nobody_is_ousted = all_edits(before, after, tx, it => it.leaves_freely())
     kept_seats =
       tx.keeps_rule("nobody is put out of a game, or out of hosting it", nobody_is_ousted)

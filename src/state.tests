@@ -2,11 +2,15 @@
 // would notice if a rule were weakened or removed. Where several rules cover a table, a test names
 // the one that it expects, or another could hide its loss.
 
+import /share/tree { tree_of }
+import ./model/board { Dispute, Verdict }
 import ./model/game {
-  disputed_game, finished_game, force_host, force_player, make_move, sample_game,
+  disputed_game, finished_game, force_dispute, force_host, force_rake, force_player, make_move,
+  sample_game,
 }
 
 const start = Moment.epoch()
+const deadline = start + 3m
 
 // Ann is hosting a game that hasn't started, and Bo is her guest. Both are also playing with Cy.
 fn sample_state() -> State {
@@ -132,6 +136,77 @@ test "a word stands unless the host strikes it out" {
   make_move(edit rewritten, 0, 0, 1, "act")
   make_move(edit rewritten, 1, 3, 1, "odg")
   expect game_refusal("ann", game, rewritten) == rule
+}
+
+fn with_dispute(game: Game, number: Size, challenger: Size, verdict: Verdict) -> Game {
+  changed(game, it => force_dispute(edit it, number, Dispute { challenger, verdict }))
+}
+
+test "a rival challenges a word, in their own name and until its speller rakes again" {
+  rule = "a rival challenges a word, and in time"
+  var game = sample_game(tree_of("abc/abc/abc/abc/abc/abc"))
+  for (seat, top, word) in [(0, 0, "cc"), (1, 3, ""), (2, 0, "bb")] {
+    make_move(edit game, seat, top, 1, word)
+  }
+
+  expect game_refusal("bo", game, with_dispute(game, 0, 1, :pending)) is none
+  expect game_refusal("cy", game, with_dispute(game, 0, 1, :pending)) == rule
+  expect game_refusal("ann", game, with_dispute(game, 0, 0, :pending)) == rule
+  expect game_refusal("ann", game, with_dispute(game, 1, 0, :pending)) == rule
+
+  raked_again = changed(game, it => make_move(edit it, 0, 3, 1, "bb"))
+  expect game_refusal("bo", raked_again, with_dispute(raked_again, 0, 1, :pending)) == rule
+
+  // A word that came already settled could never be challenged.
+  settled: Verdict = each(:upheld(0), :lapsed)
+  expect game_refusal("ann", game, with_dispute(game, 2, 0, settled)) == rule
+  expect game_refusal("ann", game, with_dispute(raked_again, 3, 1, settled)) == rule
+}
+
+const ruling_rule = "a dispute is settled once, by the host or by time"
+
+test "only the host upholds a word, and a ruling names who made it" {
+  game = disputed_game()
+  expect game_refusal("ann", game, with_dispute(game, 1, 2, :upheld(0))) is none
+  expect game_refusal(
+    "bo",
+    game,
+    with_dispute(game, 1, 2, :upheld(each(0, 1))),
+    each(start, deadline),
+  ) == ruling_rule
+  expect game_refusal("ann", game, with_dispute(game, 1, 2, :upheld(1))) == ruling_rule
+  struck = changed(game, it => it.settle(0, 1, :strike, start))
+  expect game_refusal("ann", game, with_dispute(struck, 1, 2, :struck(2))) == ruling_rule
+}
+
+test "a dispute only lapses once the host's time is up, and not by the host's doing" {
+  game = disputed_game()
+  lapsed = changed(game, it => it.hurry(1, :dispute, deadline))
+  expect game_refusal("bo", game, lapsed, deadline) is none
+  expect game_refusal("bo", game, lapsed, deadline - 1ms) == ruling_rule
+  expect game_refusal("ann", game, lapsed, deadline) == ruling_rule
+}
+
+test "a dispute isn't withdrawn, put in another's name, opened again or settled again" {
+  (game, caller) = (disputed_game(), each("ann", "cy"))
+  upheld = with_dispute(game, 1, 2, :upheld(0))
+  erased = changed(game, it => force_dispute(edit it, 1, none))
+  expect game_refusal(caller, game, erased) == ruling_rule
+  expect game_refusal(caller, game, with_dispute(game, 1, 0, :pending)) == ruling_rule
+  expect game_refusal(caller, upheld, erased) == ruling_rule
+  expect game_refusal(caller, upheld, game) == ruling_rule
+  expect game_refusal(caller, upheld, with_dispute(game, 1, 2, :lapsed), deadline) == ruling_rule
+  expect game_refusal(caller, with_dispute(game, 1, 2, :lapsed), upheld) == ruling_rule
+}
+
+test "no rake is made while a word is in dispute" {
+  (rule, game) = ("no rake is made while a word is in dispute", disputed_game())
+  raked = changed(game, it => force_rake(edit it, 0))
+  expect game_refusal("cy", game, raked) == rule
+
+  // Nor can one change do both.
+  expect game_refusal("cy", changed(game, it => force_dispute(edit it, 1, none)), raked) == rule
+  expect game_refusal("cy", game, with_dispute(raked, 1, 2, :lapsed), deadline) == rule
 }
 
 test "nobody is put out of a game, or out of hosting it" {

@@ -104,6 +104,15 @@ pub fn Board.settle(edit self, number: Size, verdict: Verdict) {
 }
 
 pub fn Board.lapse_disputes(edit self) {
+  claim @plays.size == old @plays.size
+  claim every number, was in old @plays {
+    if was.dispute is some(dispute) and dispute.verdict is :pending {
+      @plays[number] == Play { ..was, dispute: Dispute { ..dispute, verdict: :lapsed } }
+    } else {
+      @plays[number] == was
+    }
+  }
+
   for edit play in @plays {
     if edit play.dispute is some(dispute) and dispute.verdict is :pending {
       dispute.verdict = :lapsed

@@ -26,3 +26,11 @@ test "leftovers only count once no rake is possible" {
   board.play(0, Rake { top: 3, depth: 1 }, [])
   expect (board.score(0), board.score(1)) == (6 - 2 * 4, -2 * 3)
 }
+
+// ## Changes that no method makes, for state.tests
+
+pub fn with_dispute(board: Board, number: Size, dispute: Dispute?) -> Board {
+  var plays = copy board.plays
+  plays[number].dispute = dispute
+  Board { ..board, plays }
+}

@@ -1,4 +1,5 @@
 import /share/tree { spelled, tree_of }
+import ./board { Dispute, with_dispute }
 
 // Ann is the host, and goes first. The tips of the branches spell CAT and DOG.
 pub fn sample_game(tree: Tree = tree_of("sc/ea/rt/xd/yo/zg")) -> Game {
@@ -219,4 +220,14 @@ pub fn force_player(edit game: Game, seat: Size, id: Str) {
   var players = copy game.players
   players[seat] = Player { id }
   game = Game { ..game, players }
+}
+
+pub fn force_dispute(edit game: Game, number: Size, dispute: Dispute?) {
+  game = Game { ..game, board: with_dispute(game.board, number, dispute) }
+}
+
+// Swallows a rake for whoever's turn it is, whatever the game is waiting for.
+pub fn force_rake(edit game: Game, top: Int) {
+  game.board.play(game.turn, Rake { top, depth: 1 }, []) catch _ { panic("that rake is too deep") }
+  game.pass_turn(Moment.epoch())
 }
