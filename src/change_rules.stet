@@ -53,6 +53,10 @@ fn has_open_dispute(game: Game) -> Bool {
   game.board.plays.any(play => play.dispute?.verdict == :pending)
 }
 
+fn awaits_rake(game: Game) -> Bool { not has_open_dispute(game) and not game.board.tree.is_spent() }
+fn has_left(game: Game, seat: Size) -> Bool { game.players.get(seat)?.status == :left }
+fn is_open(game: Game) -> Bool { game.players.any(player => player.status is :playing) }
+
 // ## Rakes and words
 
 // Either the tree is as it was, or the player whose turn it was has added one play, and the tree
@@ -121,14 +125,43 @@ pub fn GameEdit.waits_for_rulings(self) -> Bool {
   not @adds_play() or not (has_open_dispute(@was) or has_open_dispute(@now))
 }
 
-// ## Leaving and ending
+// ## Turns and time
 
-// Only a player can take themselves out of a game, and only the host can hand that role on.
-pub fn GameEdit.leaves_freely(self) -> Bool {
-  (@now.host == @was.host or @seat == @was.host) and every seat, player in @was.players {
-    has_left = @now.players.get(seat)?.status == :left
-    if player.status is :left { has_left } else { not has_left or seat == @seat }
+// The turn goes to the next player after a rake, or when its holder leaves. Otherwise it stays,
+// unless a rival skips a rake that's overdue.
+pub fn GameEdit.passes_turn_fairly(self) -> Bool {
+  has_passed = goes_to_next(@now, @was.turn, @now.turn)
+  if @adds_play() or has_left(@now, @was.turn) { return has_passed }
+  @now.turn == @was.turn
+    or (has_passed and awaits_rake(@was) and @seat != @was.turn and @is_overdue())
+}
+
+// Whether going round the table from one seat to the other only passes over those who have left.
+fn goes_to_next(game: Game, from: Size, to: Size) -> Bool {
+  every seat, player in game.players {
+    is_between = if from < to { from < seat < to } else { seat > from or seat < to }
+    not is_between or player.status is :left
   }
 }
 
-pub fn GameEdit.was_open(self) -> Bool { @was.players.any(player => player.status is :playing) }
+// Each wait gets the whole of the time that the host chose. Nobody can shorten it, or put it off.
+pub fn GameEdit.keeps_time(self) -> Bool {
+  is_new_wait = @now.board.plays != @was.board.plays
+    or (awaits_rake(@was) and @now.turn != @was.turn)
+    or (has_open_dispute(@was) and @now.host != @was.host)
+    or not is_open(@now)
+  @now.pace == @was.pace and @now.waiting_since == if is_new_wait { @time } else { @was.waiting_since }
+}
+
+// ## Leaving and ending
+
+// Only a player can take themselves out of a game. The hosting only moves when the host has left,
+// and then to the next player.
+pub fn GameEdit.leaves_freely(self) -> Bool {
+  (if has_left(@now, @was.host) { goes_to_next(@now, @was.host, @now.host) } else { @now.host == @was.host })
+    and every seat, player in @was.players {
+      if player.status is :left { has_left(@now, seat) } else { not has_left(@now, seat) or seat == @seat }
+    }
+}
+
+pub fn GameEdit.was_open(self) -> Bool { is_open(@was) }

@@ -142,6 +142,15 @@ pub State is saved_state.Stored {
       tx.keeps_rule("nobody is put out of a game, or out of hosting it", nobody_is_ousted)
     proved require kept_seats
 
+    turns_are_fair = all_edits(before, after, tx, it => it.passes_turn_fairly())
+    kept_turns =
+      tx.keeps_rule("the turn goes round in order, and isn't taken early", turns_are_fair)
+    proved require kept_turns
+
+    time_is_kept = all_edits(before, after, tx, it => it.keeps_time())
+    kept_time = tx.keeps_rule("each wait gets its whole time, and no more", time_is_kept)
+    proved require kept_time
+
     results_are_final = all_edits(before, after, tx, it => it.was_open())
     kept_results = tx.keeps_rule("a game that's over never changes", results_are_final)
     proved require kept_results

@@ -5,8 +5,8 @@
 import /share/tree { tree_of }
 import ./model/board { Dispute, Verdict }
 import ./model/game {
-  disputed_game, finished_game, force_dispute, force_host, force_rake, force_player, make_move,
-  sample_game,
+  disputed_game, finished_game, force_clock, force_turn, force_dispute, force_host, force_rake,
+  force_player, last_call_game, make_move, sample_game,
 }
 
 const start = Moment.epoch()
@@ -215,7 +215,75 @@ test "nobody is put out of a game, or out of hosting it" {
   expect game_refusal("bo", game, without_bo) is none
   expect game_refusal("ann", game, without_bo) == rule
   expect game_refusal("ann", without_bo, game) == rule
-  expect game_refusal("bo", game, changed(game, it => force_host(edit it, 1))) == rule
+  expect game_refusal(each("ann", "bo"), game, changed(game, it => force_host(edit it, 1))) == rule
+
+  without_host = changed(game, it => it.leave(0, start))
+  expect game_refusal("ann", game, without_host) is none
+  expect game_refusal("ann", game, changed(without_host, it => force_host(edit it, 2))) == rule
+}
+
+const turn_rule = "the turn goes round in order, and isn't taken early"
+
+fn with_turn(game: Game, turn: Size) -> Game { changed(game, it => force_turn(edit it, turn)) }
+
+test "a rake, or leaving, passes the turn to the next player who is still there" {
+  game = sample_game()
+  raked = changed(game, it => make_move(edit it, 0, 0, 1, "cat"))
+  expect game_refusal("ann", game, with_turn(raked, each(0, 2))) == turn_rule
+  expect game_refusal("ann", game, with_turn(changed(game, it => it.leave(0, start)), 2))
+    == turn_rule
+
+  // The same goes for the last seat, whose next player is the first.
+  last = with_turn(game, 2)
+  wrapped = changed(last, it => make_move(edit it, 2, 0, 1, "cat"))
+  expect game_refusal("cy", last, wrapped) is none
+  expect game_refusal("cy", last, with_turn(wrapped, 1)) == turn_rule
+  middle = with_turn(game, 1)
+  expect game_refusal(
+    "bo",
+    middle,
+    with_turn(changed(middle, it => make_move(edit it, 1, 0, 1, "")), 0),
+  ) == turn_rule
+}
+
+test "a turn is only skipped by a rival, while its rake is overdue" {
+  game = sample_game()
+  skipped = changed(game, it => it.hurry(1, :raking(0), deadline))
+  expect game_refusal(each("bo", "cy"), game, skipped, deadline) is none
+  expect game_refusal("bo", game, skipped, deadline - 1ms) == turn_rule
+  expect game_refusal("ann", game, skipped, deadline) == turn_rule
+  expect game_refusal("cy", game, with_turn(skipped, 2), deadline) == turn_rule
+
+  // These are waiting for a ruling and for the scores, so nobody's rake is late.
+  for waiting in [disputed_game(), with_turn(last_call_game(), 2)] {
+    expect game_refusal("bo", waiting, with_turn(waiting, 0), deadline) == turn_rule
+  }
+}
+
+const time_rule = "each wait gets its whole time, and no more"
+
+test "nobody brings a deadline forward, or puts one off" {
+  (game, caller) = (sample_game(), each("ann", "bo"))
+  for since in [start - 3m, start + 1m] {
+    moved = changed(game, it => force_clock(edit it, since))
+    expect game_refusal(caller, game, moved, start + 1m) == time_rule
+  }
+
+  slower = changed(game, it => force_clock(edit it, start, pace: :leisurely))
+  expect game_refusal(caller, game, slower) == time_rule
+  expect game_refusal(caller, slower, game) == time_rule
+}
+
+test "a new wait doesn't begin with the old one's time used up" {
+  (game, disputed) = (sample_game(), disputed_game())
+  (was, now) = each(
+    (game, changed(game, it => make_move(edit it, 0, 0, 1, "cat"))),
+    (game, changed(game, it => it.leave(0, start))),
+    (disputed, changed(disputed, it => it.settle(0, 1, :uphold, start))),
+    (disputed, changed(disputed, it => it.leave(0, start))),
+  )
+  expect game_refusal("ann", was, now, start) is none
+  expect game_refusal("ann", was, now, start + 1m) == time_rule
 }
 
 test "a game that's over never changes" {

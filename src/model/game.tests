@@ -90,7 +90,7 @@ test "a rival's word can be challenged until they rake again" {
 }
 
 // Ann has 6 points and a leftover, Bo has 3 and none, and Cy has 3 leftovers.
-fn last_call_game() -> Game {
+pub fn last_call_game() -> Game {
   var game = sample_game()
   make_move(edit game, 0, 0, 2, "crate")
   make_move(edit game, 1, 3, 1, "dog")
@@ -215,6 +215,12 @@ test "leaving restarts the clock only if the game was waiting for whoever left" 
 // ## Changes that no method makes, for state.tests
 
 pub fn force_host(edit game: Game, host: Size) { game = Game { ..game, host } }
+
+pub fn force_turn(edit game: Game, turn: Size) { game = Game { ..game, turn } }
+
+pub fn force_clock(edit game: Game, waiting_since: Moment, pace: Pace = :live) {
+  game = Game { ..game, waiting_since, pace }
+}
 
 pub fn force_player(edit game: Game, seat: Size, id: Str) {
   var players = copy game.players
