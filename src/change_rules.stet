@@ -164,4 +164,24 @@ pub fn GameEdit.leaves_freely(self) -> Bool {
     }
 }
 
+// A player accepts the scores for themselves, or else a rival who has accepted them does once the
+// time is up. That's only undone by a challenge.
+pub fn GameEdit.accepts_fairly(self) -> Bool {
+  may_hurry = @is_overdue() and @was.players.get(@seat)?.status == :accepted
+  every seat, player in @was.players {
+    match (player.status, @now.players.get(seat)?.status) {
+      (:playing, some(:accepted)) => seat == @seat or may_hurry
+      (:accepted, some(:playing)) => has_open_dispute(@now)
+      else => true
+    }
+  }
+}
+
+// A game ends when everyone who is still in it has accepted the scores. Nobody counts as having
+// done that while a rake is possible or a word is in dispute, or once the board has changed.
+pub fn GameEdit.ends_fairly(self) -> Bool {
+  @now.players.all(player => player.status != :accepted)
+    or (@now.board.tree.is_spent() and not has_open_dispute(@now) and @now.board == @was.board)
+}
+
 pub fn GameEdit.was_open(self) -> Bool { is_open(@was) }

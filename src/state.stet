@@ -116,6 +116,10 @@ pub State is saved_state.Stored {
     kept_players = tx.keeps_rule("only its players change a game", only_players)
     proved require kept_players
 
+    results_are_final = all_edits(before, after, tx, it => it.was_open())
+    kept_results = tx.keeps_rule("a game that's over never changes", results_are_final)
+    proved require kept_results
+
     rakes_are_fair = all_edits(before, after, tx, it => it.rakes_fairly())
     kept_rakes = tx.keeps_rule("a rake is made in turn, and saved with its word", rakes_are_fair)
     proved require kept_rakes
@@ -142,6 +146,15 @@ pub State is saved_state.Stored {
       tx.keeps_rule("nobody is put out of a game, or out of hosting it", nobody_is_ousted)
     proved require kept_seats
 
+    consent_is_real = all_edits(before, after, tx, it => it.accepts_fairly())
+    kept_consent =
+      tx.keeps_rule("a player accepts the scores, unless their time is up", consent_is_real)
+    proved require kept_consent
+
+    endings_are_fair = all_edits(before, after, tx, it => it.ends_fairly())
+    kept_endings = tx.keeps_rule("only final scores are accepted", endings_are_fair)
+    proved require kept_endings
+
     turns_are_fair = all_edits(before, after, tx, it => it.passes_turn_fairly())
     kept_turns =
       tx.keeps_rule("the turn goes round in order, and isn't taken early", turns_are_fair)
@@ -150,10 +163,6 @@ pub State is saved_state.Stored {
     time_is_kept = all_edits(before, after, tx, it => it.keeps_time())
     kept_time = tx.keeps_rule("each wait gets its whole time, and no more", time_is_kept)
     proved require kept_time
-
-    results_are_final = all_edits(before, after, tx, it => it.was_open())
-    kept_results = tx.keeps_rule("a game that's over never changes", results_are_final)
-    proved require kept_results
 
     speaks_for_self = messages.all_changes(before.messages, (key, was, now) => {
       (none, some(added)) = (was, now) else return false

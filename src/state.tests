@@ -5,8 +5,8 @@
 import /share/tree { tree_of }
 import ./model/board { Dispute, Verdict }
 import ./model/game {
-  disputed_game, finished_game, force_clock, force_turn, force_dispute, force_host, force_rake,
-  force_player, last_call_game, make_move, sample_game,
+  Status, disputed_game, finished_game, force_clock, force_turn, force_dispute, force_host,
+  force_rake, force_status, force_player, last_call_game, make_move, sample_game,
 }
 
 const start = Moment.epoch()
@@ -284,6 +284,39 @@ test "a new wait doesn't begin with the old one's time used up" {
   )
   expect game_refusal("ann", was, now, start) is none
   expect game_refusal("ann", was, now, start + 1m) == time_rule
+}
+
+fn with_status(game: Game, seats: [Size], status: Status) -> Game {
+  changed(game, it => force_status(edit it, seats, status))
+}
+
+const consent_rule = "a player accepts the scores, unless their time is up"
+
+test "a player accepts the scores for themselves, or a rival who has accepted does so when it's late" {
+  game = last_call_game()
+  by_ann = with_status(game, [0], :accepted)
+  expect game_refusal("ann", game, by_ann) is none
+  expect game_refusal("bo", game, by_ann, each(start, deadline)) == consent_rule
+
+  finished = changed(by_ann, it => it.hurry(0, :last_call, deadline))
+  expect game_refusal("ann", by_ann, finished, deadline) is none
+  expect game_refusal("ann", by_ann, finished, deadline - 1ms) == consent_rule
+  expect game_refusal("bo", by_ann, finished, deadline) == consent_rule
+}
+
+test "only a challenge undoes someone's acceptance" {
+  game = last_call_game()
+  by_ann = with_status(game, [0], :accepted)
+  expect game_refusal("bo", by_ann, changed(by_ann, it => it.challenge(1, 0, start))) is none
+  expect game_refusal(each("ann", "bo"), by_ann, game) == consent_rule
+}
+
+test "scores aren't accepted while a rake or a ruling is to come, or as they change" {
+  rule = "only final scores are accepted"
+  disputed = with_dispute(last_call_game(), 1, 2, :pending)
+  struck = changed(disputed, it => it.settle(0, 1, :strike, start))
+  (was, now) = each((sample_game(), sample_game()), (disputed, disputed), (disputed, struck))
+  expect game_refusal("ann", was, with_status(now, [0], :accepted)) == rule
 }
 
 test "a game that's over never changes" {

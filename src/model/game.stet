@@ -31,6 +31,10 @@ pub type Game {
   claim if @players.any(player => player.status != :left) {
     @players[@turn].status != :left and @players[@host].status != :left
   }
+  // Only final scores are accepted, so a game can't finish while there's a rake or a ruling to come.
+  claim if @players.any(player => player.status == :accepted) {
+    @board.tree.is_spent() and not @board.plays.any(play => play.is_disputed())
+  }
 
 pub Game is store.Row
 
@@ -77,6 +81,11 @@ fn next_seat(players: [Player], seat: Size) -> Size {
 }
 
 fn replace_status(edit players: List<Player>, from: Status, to: Status) {
+  claim players.size == old players.size
+  claim every seat, was in old players {
+    players[seat] == Player { ..was, status: if was.status == from { to } else { was.status } }
+  }
+
   for edit player in players {
     if player.status == from { player.status = to }
   }

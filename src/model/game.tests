@@ -237,3 +237,9 @@ pub fn force_rake(edit game: Game, top: Int) {
   game.board.play(game.turn, Rake { top, depth: 1 }, []) catch _ { panic("that rake is too deep") }
   game.pass_turn(Moment.epoch())
 }
+
+pub fn force_status(edit game: Game, seats: [Size], status: Status) {
+  var players = copy game.players
+  for seat in seats { players[seat].status = status }
+  game = Game { ..game, players }
+}
