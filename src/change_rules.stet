@@ -1,8 +1,9 @@
 // How a saved row may change, which `State.rules` asks after every mutation. Each function compares
 // the row as it `was` with what it is `now`. None of them calls the code that makes the changes, so
 // that a slip there isn't repeated here.
+import /share/leaves { Leaf, alphabet }
 import /share/tree { branch_count }
-import ./model/board { Dispute, Verdict }
+import ./model/board { Board, Dispute, Verdict }
 import ./model/game { Game }
 import ./model/lobby { Lobby }
 
@@ -31,6 +32,17 @@ pub fn may_start(user_id: Str, gathered: Lobby?, started: Game?) -> Bool {
     and game.players.size == 1 + lobby.guest_ids.size
     and lobby.guest_ids.all(id => game.players.any(player => player.id == id))
     and game.players.all(player => player.id == user_id or lobby.guest_ids.has(player.id))
+}
+
+// A game starts at its lobby's pace, with the whole of its tree, and with nothing eaten or
+// accepted.
+pub fn starts_afresh(time: Moment, gathered: Lobby?, started: Game?) -> Bool {
+  (some(lobby), some(game)) = (gathered, started) else return false
+  game.pace == lobby.pace
+    and game.waiting_since == time
+    and game.players.all(player => player.status is :playing)
+    and game.board.tree == game.board.planted
+    and game.board.stomachs.all(stomach => stomach.is_empty())
     and game.board.plays.is_empty()
 }
 
@@ -53,14 +65,17 @@ fn has_open_dispute(game: Game) -> Bool {
   game.board.plays.any(play => play.dispute?.verdict == :pending)
 }
 
-fn awaits_rake(game: Game) -> Bool { not has_open_dispute(game) and not game.board.tree.is_spent() }
+fn awaits_rake(game: Game) -> Bool {
+  not has_open_dispute(game) and not game.board.tree.is_spent()
+}
+
 fn has_left(game: Game, seat: Size) -> Bool { game.players.get(seat)?.status == :left }
 fn is_open(game: Game) -> Bool { game.players.any(player => player.status is :playing) }
 
 // ## Rakes and words
 
 // Either the tree is as it was, or the player whose turn it was has added one play, and the tree
-// has lost just that play's rake.
+// has lost just that play's rake. Its word is empty, or has at least two letters.
 pub fn GameEdit.rakes_fairly(self) -> Bool {
   (before, after) = (@was.board, @now.board)
   if after.planted != before.planted { return false }
@@ -68,11 +83,14 @@ pub fn GameEdit.rakes_fairly(self) -> Bool {
   if after.plays.size != before.plays.size + 1 { return false }
 
   play = after.plays[before.plays.size]
-  play.seat == @was.turn and @seat == @was.turn and every branch in 0..branch_count {
-    leaves = before.tree.branches[branch]
-    taken = if play.rake.top <= branch <= play.rake.top + 2 { play.rake.depth } else { 0 }
-    taken <= leaves.size and after.tree.branches[branch] == leaves[..leaves.size - taken]
-  }
+  play.seat == @was.turn
+    and @seat == @was.turn
+    and play.word.size != 1
+    and every branch in 0..branch_count {
+      row = before.tree.branches[branch]
+      taken = if play.rake.top <= branch <= play.rake.top + 2 { play.rake.depth } else { 0 }
+      taken <= row.size and after.tree.branches[branch] == row[..row.size - taken]
+    }
 }
 
 // No play is rewritten or dropped, and a word is only struck out by the host, while it's in
@@ -83,6 +101,22 @@ pub fn GameEdit.keeps_words(self) -> Bool {
       and (after.seat, after.rake) == (before.seat, before.rake)
       and after.word == before.word
       and (after.is_struck() == before.is_struck() or (@seat == @was.host and before.is_disputed()))
+  }
+}
+
+// Whoever rakes gets what the tree has lost, and otherwise a player's leaves only move between
+// their own stomach and their own words. So a word comes from the rake and its speller's leftovers.
+pub fn GameEdit.keeps_leaves(self) -> Bool {
+  @now.board.stomachs.size == @was.board.stomachs.size
+    and alphabet.all(letter => keeps_letter(@was.board, @now.board, @seat, letter))
+}
+
+fn keeps_letter(before: Board, after: Board, raker: Size, letter: Leaf) -> Bool {
+  require after.stomachs.size == before.stomachs.size
+
+  raked = before.tree.tally(letter) - after.tree.tally(letter)
+  every seat in 0..before.stomachs.size {
+    after.eaten(seat, letter) - before.eaten(seat, letter) == if seat == raker { raked } else { 0 }
   }
 }
 
@@ -150,7 +184,8 @@ pub fn GameEdit.keeps_time(self) -> Bool {
     or (awaits_rake(@was) and @now.turn != @was.turn)
     or (has_open_dispute(@was) and @now.host != @was.host)
     or not is_open(@now)
-  @now.pace == @was.pace and @now.waiting_since == if is_new_wait { @time } else { @was.waiting_since }
+  @now.pace == @was.pace
+    and @now.waiting_since == if is_new_wait { @time } else { @was.waiting_since }
 }
 
 // ## Leaving and ending
@@ -158,9 +193,17 @@ pub fn GameEdit.keeps_time(self) -> Bool {
 // Only a player can take themselves out of a game. The hosting only moves when the host has left,
 // and then to the next player.
 pub fn GameEdit.leaves_freely(self) -> Bool {
-  (if has_left(@now, @was.host) { goes_to_next(@now, @was.host, @now.host) } else { @now.host == @was.host })
+  (if has_left(@now, @was.host) {
+    goes_to_next(@now, @was.host, @now.host)
+  } else {
+    @now.host == @was.host
+  })
     and every seat, player in @was.players {
-      if player.status is :left { has_left(@now, seat) } else { not has_left(@now, seat) or seat == @seat }
+      if player.status is :left {
+        has_left(@now, seat)
+      } else {
+        not has_left(@now, seat) or seat == @seat
+      }
     }
 }
 

@@ -109,6 +109,14 @@ pub State is saved_state.Stored {
       tx.keeps_rule("only its host starts a game, and with just its players", starts_are_fair)
     proved require kept_starts
 
+    starts_are_fresh = games.all_changes(before.games, (id, was, now) => {
+      was is not none
+        or (not lobbies.has(id) and change_rules.starts_afresh(tx.now, before.lobbies.get(id), now))
+    })
+
+    kept_fresh = tx.keeps_rule("a game starts afresh, and closes its lobby", starts_are_fresh)
+    proved require kept_fresh
+
     only_players = games.all_changes(before.games, (_, was, now) => {
       was is not some(game) or change_rules.is_by_a_player(tx.user_id, game, now)
     })
@@ -127,6 +135,10 @@ pub State is saved_state.Stored {
     words_stand = all_edits(before, after, tx, it => it.keeps_words())
     kept_words = tx.keeps_rule("a word stands unless the host strikes it out", words_stand)
     proved require kept_words
+
+    leaves_stay = all_edits(before, after, tx, it => it.keeps_leaves())
+    kept_leaves = tx.keeps_rule("a leaf stays with the player who raked it", leaves_stay)
+    proved require kept_leaves
 
     challenges_are_fair = all_edits(before, after, tx, it => it.challenges_fairly())
     kept_challenges = tx.keeps_rule("a rival challenges a word, and in time", challenges_are_fair)

@@ -2,11 +2,12 @@
 // would notice if a rule were weakened or removed. Where several rules cover a table, a test names
 // the one that it expects, or another could hide its loss.
 
-import /share/tree { tree_of }
+import /share/tree { spelled, tree_of }
 import ./model/board { Dispute, Verdict }
 import ./model/game {
-  Status, disputed_game, finished_game, force_clock, force_turn, force_dispute, force_host,
-  force_rake, force_status, force_player, last_call_game, make_move, sample_game,
+  Status, disputed_game, finished_game, force_play, force_stomachs, force_tree, force_clock,
+  force_host, force_player, force_rake, force_status, force_turn, last_call_game, make_move,
+  sample_game,
 }
 
 const start = Moment.epoch()
@@ -54,6 +55,14 @@ fn changed(game: Game, change: fn(edit Game) fails calls.CallError) -> Game {
   edited
 }
 
+fn with_stomachs(game: Game, stomachs: Str) -> Game {
+  changed(game, it => force_stomachs(edit it, stomachs))
+}
+
+fn with_word(game: Game, number: Size, word: Str) -> Game {
+  changed(game, it => force_play(edit it, number, play => { play.word = spelled(word) }))
+}
+
 test "only staff can set someone else's name" {
   expect refusal("ann", db => db.names.put("ann", "Ann")) is none
   expect refusal("bo", db => db.names.put("ann", "Ann")) is not none
@@ -87,12 +96,45 @@ test "only the host removes another guest, changes the code or calls a game off"
   expect refusal("bo", db => db.lobbies.remove("waiting")) is not none
 }
 
+fn start_game(edit db: State, id: Str, game: Game) {
+  db.lobbies.remove(id)
+  db.games.put(id, game)
+}
+
 test "only its host starts a game, and with just its players" {
-  started = sample_lobby().start(1, Moment.epoch())
-  expect refusal("ann", db => db.games.put("waiting", started)) is none
-  expect refusal("bo", db => db.games.put("waiting", started)) is not none
-  expect refusal("ann", db => db.games.put("new", started)) is not none
-  expect refusal("ann", db => db.games.put("waiting", sample_game())) is not none
+  rule = "only its host starts a game, and with just its players"
+  started = sample_lobby().start(1, start)
+  expect refusal("ann", db => start_game(edit db, "waiting", started)) is none
+  expect refusal("bo", db => db.games.put("waiting", started)) == rule
+  expect refusal("ann", db => start_game(edit db, "new", started)) == rule
+
+  (ids, host): (List<Text>, Size) = each(
+    (["ann"], 0),
+    (["ann", "ann"], 0),
+    (["ann", "cy"], 0),
+    (["ann", "bo", "bo"], 0),
+    (["ann", "bo", "cy"], 0),
+    (["ann", "bo"], 1),
+  )
+  other = Game(ids, host, :live, started.board.tree, start)
+  expect refusal("ann", db => start_game(edit db, "waiting", other)) == rule
+}
+
+test "a game starts afresh, and closes its lobby" {
+  rule = "a game starts afresh, and closes its lobby"
+  fresh = Game(["ann", "bo"], 0, :live, sample_game().board.tree, start)
+  expect refusal("ann", db => start_game(edit db, "waiting", fresh)) is none
+  expect refusal("ann", db => db.games.put("waiting", fresh)) == rule
+
+  rigged = each(
+    with_stomachs(fresh, "/qq"),
+    changed(fresh, it => force_tree(edit it, "s/e/r/x/y/z")),
+    changed(fresh, it => make_move(edit it, 0, 0, 1, "cat")),
+    changed(fresh, it => it.leave(1, start)),
+    changed(fresh, it => force_clock(edit it, start - 3m)),
+    changed(fresh, it => force_clock(edit it, start, pace: :leisurely)),
+  )
+  expect refusal("ann", db => start_game(edit db, "waiting", rigged)) == rule
 }
 
 test "only its players change a game" {
@@ -119,6 +161,9 @@ test "a rake is made in turn, and saved with its word" {
   expect game_refusal("bo", game, raked) == rule
   expect game_refusal("ann", game, changed(raked, it => make_move(edit it, 1, 3, 1, ""))) == rule
 
+  one_letter = with_stomachs(with_word(raked, 0, "a"), "ct//")
+  expect game_refusal("ann", game, one_letter) == rule
+
   var other_tree = copy game.board.tree
   _ = other_tree.branches[0].pop()
   other = sample_game(other_tree)
@@ -138,8 +183,36 @@ test "a word stands unless the host strikes it out" {
   expect game_refusal("ann", game, rewritten) == rule
 }
 
+test "a leaf stays with the player who raked it" {
+  rule = "a leaf stays with the player who raked it"
+
+  // Ann has a C left over. Each board below still has every leaf, once.
+  game = changed(sample_game(), it => make_move(edit it, 0, 0, 1, "at"))
+  expect game_refusal(each("ann", "bo"), game, with_stomachs(game, "/c/")) == rule
+
+  raked = changed(game, it => make_move(edit it, 1, 3, 1, "do"))
+  expect game_refusal("bo", game, raked) is none
+  for cheat in [
+    with_stomachs(raked, "cg//"),
+    with_stomachs(raked, "g/c/"),
+    with_stomachs(with_word(raked, 1, "cod"), "/g/"),
+  ] {
+    expect game_refusal("bo", game, cheat) == rule
+  }
+
+  struck = changed(disputed_game(), it => it.settle(0, 1, :strike, start))
+  misplaced = with_stomachs(struck, "//odg")
+  expect game_refusal("ann", disputed_game(), misplaced) == rule
+}
+
 fn with_dispute(game: Game, number: Size, challenger: Size, verdict: Verdict) -> Game {
-  changed(game, it => force_dispute(edit it, number, Dispute { challenger, verdict }))
+  changed(game, it => force_play(edit it, number, play => {
+    play.dispute = Dispute { challenger, verdict }
+  }))
+}
+
+fn without_dispute(game: Game, number: Size) -> Game {
+  changed(game, it => force_play(edit it, number, play => { play.dispute = none }))
 }
 
 test "a rival challenges a word, in their own name and until its speller rakes again" {
@@ -190,7 +263,7 @@ test "a dispute only lapses once the host's time is up, and not by the host's do
 test "a dispute isn't withdrawn, put in another's name, opened again or settled again" {
   (game, caller) = (disputed_game(), each("ann", "cy"))
   upheld = with_dispute(game, 1, 2, :upheld(0))
-  erased = changed(game, it => force_dispute(edit it, 1, none))
+  erased = without_dispute(game, 1)
   expect game_refusal(caller, game, erased) == ruling_rule
   expect game_refusal(caller, game, with_dispute(game, 1, 0, :pending)) == ruling_rule
   expect game_refusal(caller, upheld, erased) == ruling_rule
@@ -205,7 +278,7 @@ test "no rake is made while a word is in dispute" {
   expect game_refusal("cy", game, raked) == rule
 
   // Nor can one change do both.
-  expect game_refusal("cy", changed(game, it => force_dispute(edit it, 1, none)), raked) == rule
+  expect game_refusal("cy", without_dispute(game, 1), raked) == rule
   expect game_refusal("cy", game, with_dispute(raked, 1, 2, :lapsed), deadline) == rule
 }
 

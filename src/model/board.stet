@@ -44,6 +44,21 @@ pub fn Board.new(tree: Tree, player_count: Size) -> Board {
   Board { planted: tree, tree, stomachs: List.filled(player_count, List<Leaf>()), plays: [] }
 }
 
+// How many leaves with this letter are in a player's stomach, or in their words that stand.
+pub fn Board.eaten(self, seat: Size, letter: Leaf) -> i128 {
+  require seat < @stomachs.size
+
+  in_words =
+    @plays.sum(play => i128(if play.seat == seat { tally(play.held(), letter) } else { 0 }))
+  in_words + tally(@stomachs[seat], letter)
+}
+
+spec fn Board.has_eaten_the_same(self, other: Board) -> Bool {
+  @stomachs.size == other.stomachs.size and every seat in 0..@stomachs.size {
+    every letter: Leaf { @eaten(seat, letter) == other.eaten(seat, letter) }
+  }
+}
+
 pub data TooDeep {}
 
 // Rakes the tree and spells `word`, or else does neither.
@@ -65,6 +80,12 @@ pub fn Board.play(edit self, seat: Size, rake: Rake, word: [Leaf]) fails TooDeep
 
   // Nobody's turn takes a leaf from a rival, or feeds them one.
   claim every other, stomach in old @stomachs { other == seat or @stomachs[other] == stomach }
+  claim every eater in 0..old @stomachs.size {
+    every letter: Leaf {
+      raked = old @tree.tally(letter) - @tree.tally(letter)
+      @eaten(eater, letter) == old @eaten(eater, letter) + if eater == seat { raked } else { 0 }
+    }
+  }
 
   if not @tree.allows(rake) { fail TooDeep {} }
   var tree = copy @tree
@@ -85,6 +106,7 @@ pub fn Board.is_latest(self, number: Size) -> Bool {
 
 pub fn Board.challenge(edit self, number: Size, challenger: Size) {
   require number < @plays.size and @plays[number].dispute is none
+  claim @has_eaten_the_same(old self)
 
   @plays[number].dispute = Dispute { challenger, verdict: :pending }
 }
@@ -92,6 +114,7 @@ pub fn Board.challenge(edit self, number: Size, challenger: Size) {
 // A word that's struck out goes back to its speller's stomach.
 pub fn Board.settle(edit self, number: Size, verdict: Verdict) {
   require number < @plays.size and @plays[number].is_disputed()
+  claim @has_eaten_the_same(old self)
   claim every seat, stomach in old @stomachs {
     gets_word = verdict is :struck(_) and seat == @plays[number].seat
     @stomachs[seat] == if gets_word { stomach + @plays[number].word } else { stomach }
@@ -104,6 +127,7 @@ pub fn Board.settle(edit self, number: Size, verdict: Verdict) {
 }
 
 pub fn Board.lapse_disputes(edit self) {
+  claim @has_eaten_the_same(old self)
   claim @plays.size == old @plays.size
   claim every number, was in old @plays {
     if was.dispute is some(dispute) and dispute.verdict is :pending {

@@ -29,8 +29,6 @@ test "leftovers only count once no rake is possible" {
 
 // ## Changes that no method makes, for state.tests
 
-pub fn with_dispute(board: Board, number: Size, dispute: Dispute?) -> Board {
-  var plays = copy board.plays
-  plays[number].dispute = dispute
-  Board { ..board, plays }
+pub fn forged(board: Board, tree: Tree, stomachs: List<List<Leaf>>, plays: List<Play>) -> Board {
+  Board { ..board, tree, stomachs, plays }
 }

@@ -31,7 +31,8 @@ pub type Game {
   claim if @players.any(player => player.status != :left) {
     @players[@turn].status != :left and @players[@host].status != :left
   }
-  // Only final scores are accepted, so a game can't finish while there's a rake or a ruling to come.
+  // Only final scores are accepted, so a game can't finish while there's a rake or a ruling to
+  // come.
   claim if @players.any(player => player.status == :accepted) {
     @board.tree.is_spent() and not @board.plays.any(play => play.is_disputed())
   }

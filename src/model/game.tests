@@ -1,5 +1,5 @@
 import /share/tree { spelled, tree_of }
-import ./board { Dispute, with_dispute }
+import ./board { forged }
 
 // Ann is the host, and goes first. The tips of the branches spell CAT and DOG.
 pub fn sample_game(tree: Tree = tree_of("sc/ea/rt/xd/yo/zg")) -> Game {
@@ -228,8 +228,21 @@ pub fn force_player(edit game: Game, seat: Size, id: Str) {
   game = Game { ..game, players }
 }
 
-pub fn force_dispute(edit game: Game, number: Size, dispute: Dispute?) {
-  game = Game { ..game, board: with_dispute(game.board, number, dispute) }
+pub fn force_tree(edit game: Game, tree: Str) {
+  board = forged(game.board, tree_of(tree), game.board.stomachs, game.board.plays)
+  game = Game { ..game, board }
+}
+
+// The stomachs are by seat, with a slash after all but the last.
+pub fn force_stomachs(edit game: Game, stomachs: Str) {
+  by_seat = stomachs.split('/').list().map(stomach => spelled(stomach))
+  game = Game { ..game, board: forged(game.board, game.board.tree, by_seat, game.board.plays) }
+}
+
+pub fn force_play(edit game: Game, number: Size, change: fn(edit Play)) {
+  var plays = copy game.board.plays
+  change(edit plays[number])
+  game = Game { ..game, board: forged(game.board, game.board.tree, game.board.stomachs, plays) }
 }
 
 // Swallows a rake for whoever's turn it is, whatever the game is waiting for.
