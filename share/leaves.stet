@@ -10,8 +10,17 @@ pub fn is_vowel(leaf: Leaf) -> Bool { leaf is 'A' | 'E' | 'I' | 'O' | 'U' }
 
 pub fn to_text(leaves: [Leaf]) -> Text { leaves.map(leaf => "{Char(leaf)}").join("") }
 
+// Whether these leaves are the text's letters, in either case.
+pub spec fn spells(text: Str, leaves: [Leaf]) -> Bool {
+  leaves.size == text.size
+    and every i, leaf in leaves { text[i] == leaf or text[i] == leaf + ('a' - 'A') }
+}
+
 // Returns none if the text has anything but the letters from A to Z, in either case.
 pub fn from_text(text: Str) -> List<Leaf>? {
+  claim (result is not none) == text.bytes.all(byte => byte is 'A'..='Z' | 'a'..='z')
+  claim if result is some(found) { spells(text, found) }
+
   var leaves = List<Leaf>()
   for byte in text.upper_ascii().bytes { leaves.push(try Leaf.of(byte)) }
   leaves

@@ -3,6 +3,7 @@ import calls
 import server/backend { Now, User }
 import /share/leaves
 import /share/tree { Rake, Tree }
+import ./model/board { Verdict }
 import ./model/game { Move, Phase, Ruling }
 import ./state { State }
 
@@ -16,6 +17,15 @@ export mutation play(
   rake: Rake,
   word: Text,
 ) {
+  claim if succeeds { (old db).saved_game(id)?.board.tree == tree }
+  claim if succeeds {
+    db.saved_game(id) is some(saved)
+      and saved.board.plays.last() is some(last)
+      and (old db).saved_game(id)?.board.plays.size == saved.board.plays.size - 1
+      and last.rake == rake
+      and leaves.spells(word, last.word)
+  }
+
   var (game, seat) = db.own_game(user, id)
   letters = leaves.from_text(word) else fail calls.invalid("Use only the letters from A to Z.")
   game.play(seat, Move { tree, rake, word: letters }, now)
@@ -24,6 +34,8 @@ export mutation play(
 
 // `number` is the play's place in the game, from 0.
 export mutation challenge(user: User, now: Now, edit db: State, id: Text, number: Size) {
+  claim if succeeds { verdict_on(db, id, number) == :pending }
+
   var (game, seat) = db.own_game(user, id)
   game.challenge(seat, number, now)
   db.put_game(id, game)
@@ -37,6 +49,9 @@ export mutation settle(
   number: Size,
   ruling: Ruling,
 ) {
+  claim if succeeds and ruling == :uphold { verdict_on(db, id, number) is some(:upheld(_)) }
+  claim if succeeds and ruling == :strike { verdict_on(db, id, number) is some(:struck(_)) }
+
   var (game, seat) = db.own_game(user, id)
   game.settle(seat, number, ruling, now)
   db.put_game(id, game)
@@ -44,6 +59,10 @@ export mutation settle(
 
 // `scores` are the ones that the player saw, by seat.
 export mutation accept(user: User, now: Now, edit db: State, id: Text, scores: List<Int>) {
+  claim if succeeds {
+    (old db).saved_game(id) is some(seen) and seen.scores() == scores
+  }
+
   var (game, seat) = db.own_game(user, id)
   game.accept(seat, scores, now)
   db.put_game(id, game)
@@ -57,7 +76,15 @@ export mutation leave(user: User, now: Now, edit db: State, id: Text) {
 
 // Moves on a game that has waited too long. `phase` is the one that the player saw.
 export mutation hurry(user: User, now: Now, edit db: State, id: Text, phase: Phase) {
+  claim if succeeds {
+    (old db).saved_game(id) is some(seen) and seen.phase() == phase
+  }
+
   var (game, seat) = db.own_game(user, id)
   game.hurry(seat, phase, now)
   db.put_game(id, game)
+}
+
+spec fn verdict_on(db: State, id: Str, number: Size) -> Verdict? {
+  db.saved_game(id)?.board.plays.get(number)?.dispute?.verdict
 }

@@ -6,11 +6,11 @@ part game_waiting
 
 import calls
 import server/store
-import /share/leaves { Leaf }
+import /share/leaves { Leaf, tally }
 import /share/pace { Pace }
 import /share/tree { Rake, Tree }
 import /share/words { Shortage, min_word_size }
-import ./board { Board, Play, TooDeep }
+import ./board { Board, Dispute, Play, TooDeep, Verdict }
 
 // `accepted` is for someone who has agreed to the final scores.
 pub type Status = playing | accepted | left
@@ -54,9 +54,23 @@ pub fn Game.seat_of(self, user_id: Str) -> Size? {
 pub type Phase = raking(seat: Size) | dispute | last_call | over
 
 pub fn Game.phase(self) -> Phase {
+  spec is_open = any player in @players { player.status == :playing }
+  spec needs_ruling = any play in @board.plays { play.dispute?.verdict == :pending }
+  spec can_rake = any rake: Rake { @board.tree.allows(rake) }
+  claim match result {
+    :raking(seat) => is_open and not needs_ruling and can_rake and seat == @turn
+    :dispute => is_open and needs_ruling
+    :last_call => is_open and not needs_ruling and not can_rake
+    :over => not is_open
+  }
+
   if @players.all(player => player.status != :playing) { return :over }
   if @board.plays.any(play => play.is_disputed()) { return :dispute }
   if @board.tree.is_spent() { :last_call } else { :raking(@turn) }
+}
+
+spec fn Game.has_say(self, seat: Size) -> Bool {
+  @phase() != :over and @players.get(seat) is some(player) and player.status != :left
 }
 
 // Returns why the player in `seat` has no more say in the game, or none if they still have.
@@ -108,6 +122,15 @@ pub fn Game.play(edit self, seat: Size, move: Move, now: Moment) {
   // Whoever's turn it is can always swallow a rake that the tree allows, so nobody gets stuck.
   claim if old @phase() == :raking(seat) and move.tree == old @board.tree {
     if move.tree.allows(move.rake) and move.word.is_empty() { succeeds }
+  }
+
+  // They can also play any word that the rake and their leftovers can spell.
+  claim if old @phase() == :raking(seat) and move.tree == old @board.tree and move.word.size >= 2 {
+    if move.tree.preview(move.rake) is some(raked) and every letter: Leaf {
+      tally(move.word, letter) <= tally(raked, letter) + tally(old @board.stomachs[seat], letter)
+    } {
+      succeeds
+    }
   }
 
   if move.tree != @board.tree {

@@ -13,6 +13,18 @@ pub fn Game.challenge_refusal(self, seat: Size, number: Size) -> Str? {
 }
 
 pub fn Game.challenge(edit self, seat: Size, number: Size, now: Moment) {
+  spec plays = old @board.plays
+  claim succeeds
+    == (old @has_say(seat)
+      and plays.get(number) is some(play)
+      and play.seat != seat
+      and play.word.size > 0
+      and play.dispute is none
+      and every later in number + 1..plays.size { plays[later].seat != play.seat })
+  claim if succeeds {
+    @board.plays[number].dispute == Dispute { challenger: seat, verdict: :pending }
+  }
+
   if @challenge_refusal(seat, number) is some(reason) { fail calls.invalid(reason) }
   @board.challenge(number, seat)
   @waiting_since = now
@@ -28,6 +40,12 @@ pub fn Game.settle(edit self, seat: Size, number: Size, ruling: Ruling, now: Mom
     == (seat == old @host
       and old @phase() == :dispute
       and (old @board.plays).get(number)?.is_disputed() == true)
+  claim if succeeds {
+    @board.plays[number].dispute?.verdict == some(match ruling {
+      :uphold => Verdict.upheld(seat)
+      :strike => Verdict.struck(seat)
+    })
+  }
 
   @check_taking_part(seat)
   if seat != @host { fail calls.forbidden("Only the host settles disputes.") }

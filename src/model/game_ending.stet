@@ -9,6 +9,10 @@ pub fn Game.scores(self) -> List<Int> {
 }
 
 pub fn Game.accept(edit self, seat: Size, seen_scores: [Int], now: Moment) {
+  claim succeeds
+    == (old @has_say(seat) and old @phase() == :last_call and seen_scores == old @scores())
+  claim if succeeds { @players[seat].status == :accepted }
+
   @check_taking_part(seat)
   if @phase() != :last_call { fail calls.invalid("The scores aren't final yet.") }
   if seen_scores != @scores() {
@@ -20,6 +24,10 @@ pub fn Game.accept(edit self, seat: Size, seen_scores: [Int], now: Moment) {
 }
 
 pub fn Game.leave(edit self, seat: Size, now: Moment) {
+  claim succeeds == old @has_say(seat)
+  claim if succeeds { @players[seat].status == :left }
+  claim @board == old @board
+
   @check_taking_part(seat)
   held_up_play = @is_awaited(seat) and @phase() != :last_call
   @players[seat].status = :left

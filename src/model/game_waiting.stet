@@ -25,6 +25,11 @@ pub fn Game.hurry(edit self, seat: Size, seen: Phase, now: Moment) {
     now >= old @waiting_since + old @pace.patience and not old @is_awaited(seat)
   }
 
+  // Nobody can hold a game up for longer than that.
+  claim if old @has_say(seat) and not old @is_awaited(seat) and seen == old @phase() {
+    if now >= old @waiting_since + old @pace.patience { succeeds and @phase() != seen }
+  }
+
   // Being slow never costs anyone a word, or feeds them a leaf.
   claim @board.stomachs == old @board.stomachs and @board.tree == old @board.tree
 
