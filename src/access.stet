@@ -4,8 +4,17 @@ part of state
 // For claims, which can't give anything away.
 pub spec fn State.saved_game(self, id: Str) -> Game? { @games.row(id) }
 
+// Whether the user isn't in a game with this id, whether it has started or not.
+pub spec fn State.is_stranger(self, user: User, id: Str) -> Bool {
+  (if @lobbies.row(id) is some(lobby) {
+    lobby.host_id != user.id and not lobby.guest_ids.has(user.id)
+  }) and (if @games.row(id) is some(game) { game.players.all(player => player.id != user.id) })
+}
+
 // The games that this user is waiting to start, by id, newest first.
 pub fn State.own_lobbies(self, user: User) -> List<(Text, Lobby)> {
+  claim every (_, lobby) in result { lobby.host_id == user.id or lobby.guest_ids.has(user.id) }
+
   @lobbies.all_with_key(it => it.player, user.id).reversed().map(row => (row.key(), row.value()))
 }
 
@@ -36,6 +45,8 @@ pub fn State.hosted_lobby(self, user: User, id: Str) -> Lobby {
 
 // Knowing its code is enough to see a lobby. Returns the game's id too.
 pub fn State.lobby_with_code(self, typed_code: Str) -> (Text, Lobby) {
+  claim if succeeds { result.1.code == invitation_codes.tidy(typed_code) }
+
   @lobbies.find(it => it.code, invitation_codes.tidy(typed_code))
     else fail calls.not_found("No game is waiting under that code. It may have started already.")
 }
@@ -52,17 +63,27 @@ pub fn State.own_game(self, user: User, id: Str) -> (Game, Size) {
 
 // The games that this user is playing, by id, newest first.
 pub fn State.current_games(self, user: User) -> List<(Text, Game)> {
+  claim every (_, game) in result { game.players.any(player => player.id == user.id) }
+
   @games.all_with_key(it => it.current, user.id).reversed().map(row => (row.key(), row.value()))
 }
 
 // The newest of the games that this user has finished or left.
 pub fn State.past_games(self, user: User, count: Size) -> List<(Text, Game)> {
+  claim every (_, game) in result { game.players.any(player => player.id == user.id) }
+
   newest_first = @games.all_with_key(it => it.past, user.id).reversed()
   newest_first.limit(count).map(row => (row.key(), row.value()))
 }
 
 // The lobby that's gathering for a rematch of one of the user's games, and its id.
 pub fn State.rematch_of(self, user: User, id: Str) -> (Text, Lobby)? {
+  claim if succeeds {
+    @saved_game(id) is some(game) and game.players.any(player => player.id == user.id)
+  }
+
+  claim if succeeds and result is some((_, lobby)) { lobby.rematch_of == id }
+
   _ = @own_game(user, id)
   @lobbies.find(it => it.rematch_of, id)
 }
@@ -73,11 +94,16 @@ pub fn State.latest_messages(self, user: User, id: Str, count: Size) -> List<(Te
     @games.row(id) is some(game) and game.players.any(player => player.id == user.id)
   }
 
+  claim if succeeds {
+    every (message_id, _) in result { @messages.row((id, message_id)) is not none }
+  }
+
   _ = @own_game(user, id)
   reader = private_rows.read_as(id)
   newest_first = @messages.all().under(id).reversed().limit(count).map(row => {
     (row.key().1, copy (row.value().read(reader) else panic("a message's owner is its game")))
   })
 
+  prove every (message_id, _) in newest_first { @messages.row((id, message_id)) is not none }
   newest_first.reversed()
 }

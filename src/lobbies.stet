@@ -64,9 +64,9 @@ export mutation remove_guest(_: User, id: Text, guest_id: Text) -> After<Removal
   After(Removal { id, guest_id, new_code: invitation_codes.random_code() })
 }
 
-data Removal { id: Text, guest_id: Text, new_code: Text }
+pub data Removal { id: Text, guest_id: Text, new_code: Text }
 
-Removal is backend.Change {
+pub Removal is backend.Change {
   fn save(self, user: User, edit db: State, edit _tx: Tx) {
     lobby = db.hosted_lobby(user, @id)
     if not lobby.guest_ids.has(@guest_id) { fail calls.invalid("They have already left.") }
@@ -84,9 +84,9 @@ export mutation start(_: User, id: Text) -> After<Start, ()> {
   After(Start { id, seed: Random.bytes(8).load_le64(0) })
 }
 
-data Start { id: Text, seed: u64 }
+pub data Start { id: Text, seed: u64 }
 
-Start is backend.Change {
+pub Start is backend.Change {
   fn save(self, user: User, edit db: State, edit tx: Tx) {
     game = db.hosted_lobby(user, @id).start(@seed, tx.now)
     db.remove_lobby(@id)
@@ -139,9 +139,9 @@ export mutation rematch(_: User, id: Text) -> After<Rematch, Text> {
   After(Rematch { id, code: invitation_codes.random_code() })
 }
 
-data Rematch { id: Text, code: Text }
+pub data Rematch { id: Text, code: Text }
 
-Rematch is backend.Change {
+pub Rematch is backend.Change {
   fn save(self, user: User, edit db: State, edit tx: Tx) -> Text {
     (game, _) = db.own_game(user, @id)
     if game.phase() != :over { fail calls.invalid("Finish this game first.") }

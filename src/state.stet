@@ -31,6 +31,18 @@ pub data LobbyIndexes {
 
 pub LobbyIndexes is store.Indexes<Text, Lobby> {
   fn add_keys(edit self, _id: Text, lobby: Lobby) {
+    claim every id: Text {
+      @player.has(id) == (old @player.has(id) or lobby.host_id == id or lobby.guest_ids.has(id))
+    }
+
+    claim every code: Text {
+      @code.has(code) == (old @code.has(code) or lobby.code == code)
+    }
+
+    claim every id: Text {
+      @rematch_of.has(id) == (old @rematch_of.has(id) or lobby.rematch_of == id)
+    }
+
     @code.add_unique(lobby.code)
     if lobby.rematch_of is some(game_id) { @rematch_of.add_unique(game_id) }
     for player_id in lobby.player_ids() { @player.add(player_id) }
@@ -42,6 +54,13 @@ pub data GameIndexes { current: store.Index<Text>, past: store.Index<Text> }
 
 pub GameIndexes is store.Indexes<Text, Game> {
   fn add_keys(edit self, _id: Text, game: Game) {
+    claim every id: Text {
+      (@current.has(id) or @past.has(id))
+        == (old @current.has(id)
+          or old @past.has(id)
+          or game.players.any(player => player.id == id))
+    }
+
     is_over = game.phase() is :over
     for player in game.players {
       if is_over or player.status is :left { @past.add(player.id) } else { @current.add(player.id) }
@@ -59,7 +78,7 @@ pub type State {
   games: store.Table<Text, Game, store.InMemory, GameIndexes> = store.Table(),
 
   // By the game's id and then the message's. Each row's owner is its game.
-  pub messages: store.Table<(Text, Text), Private<Message>> = store.Table(),
+  messages: store.Table<(Text, Text), Private<Message>> = store.Table(),
 }
 
 pub State is store.Tables
@@ -210,3 +229,7 @@ pub fn State.put_lobby(edit self, id: Str, take lobby: Lobby) { @lobbies.put(id,
 pub fn State.remove_lobby(edit self, id: Str) { @lobbies.remove(id) }
 pub fn State.add_game(edit self, id: Str, take game: Game) { @games.insert(id, game) }
 pub fn State.put_game(edit self, id: Str, take game: Game) { @games.put(id, game) }
+
+pub fn State.add_message(edit self, game_id: Str, id: Str, take message: Message) {
+  @messages.insert((game_id, id), Private(game_id, message))
+}

@@ -1,6 +1,5 @@
 // What the players say to each other, which is where a word gets defended.
 import server/backend { Tx, User }
-import server/private_rows { Private }
 import ./account
 import ./state { Message, State }
 
@@ -25,5 +24,5 @@ export query messages(user: User, db: State, id: Text) -> List<MessageView> {
 export mutation say(user: User, edit db: State, edit tx: Tx, id: Text, text: MessageText) {
   _ = db.own_game(user, id)
   message = Message { author_id: user.id, text, sent_at: tx.now }
-  db.messages.insert((id, tx.new_id()), Private(id, message))
+  db.add_message(id, tx.new_id(), message)
 }
