@@ -1,10 +1,11 @@
 import server/access_test { Customer }
-import server/scenarios { TestClient, anonymous, wait }
+import server/scenarios { TestClient, anonymous, checkpoint, wait }
 import server/two_worlds
-import ./account { joined, signed_in }
+import ./account { joined, mailed_code, signed_in }
 import ./lobbies { gathered, lobby_of }
 import ./main { play }
-import ./people { invited }
+import ./people { id_of, invited }
+import ./reset
 import ./table { new_table, table_for }
 import ./talk
 import ./turns
@@ -40,15 +41,31 @@ test "only staff can tell what a member's email address is" with scenarios {
 test "only its players can tell what's spelled or said in a game" with scenarios {
   set_time_limit(5m)
   two_worlds.run(play, worlds => {
-    (table, outsider) = (new_table(["ann", "bo"]), joined("mal"))
-    _ = worlds.secretly(owner: table.players[0], outsiders: [outsider, anonymous()], () => {
+    (table, admin) = (new_table(["ann", "bo"]), signed_in("admin"))
+    outsiders = [joined("mal"), copy admin, anonymous()]
+    _ = worlds.secretly(owner: table.players[0], outsiders: outsiders, () => {
       table.play(0, 0, 2, 5)
       table.players[0].post_call(Server.talk.say(table.id, "Beat that"))
     })
 
-    // The test can't make this call up by itself.
-    _ = outsider.post_call(Server.lobbies.rematch(table.id))
+    // The test can't make these calls up by itself.
+    for number, outsider in outsiders {
+      _ = outsider.post_call(Server.lobbies.rematch(table.id))
+      _ = outsider.post_call(Server.reset.set_password(table.id, "a-new-password"))
+      set_a_password(outsider, "spare-{number}")
+    }
+
+    admin.send(Server.people.invite("Cy", "cy@example.com", :member))
+    admin.send(Server.people.withdraw(id_of(admin, "cy")))
   })
+}
+
+// This uses a new account, since setting their own password would sign the caller out.
+fn set_a_password(caller: TestClient, name: Str) {
+  _ = joined(name)
+  since = checkpoint()
+  caller.send(Server.reset.send_link("{name}@example.com"))
+  caller.send(Server.reset.set_password(mailed_code(name, since), "a-new-password"))
 }
 
 // List what a lower role may use after `except`, so that a route that's added later is refused too.
