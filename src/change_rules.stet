@@ -25,6 +25,11 @@ fn leaves_others_alone(user_id: Str, before: Lobby, after: Lobby) -> Bool {
     and before.guest_ids.all(id => id == user_id or after.guest_ids.has(id))
 }
 
+// A game's players are offered its rematch, so a stranger mustn't be able to open one.
+pub fn may_offer_rematch(user_id: Str, played: Game?) -> Bool {
+  played is some(game) and not is_open(game) and game.players.any(player => player.id == user_id)
+}
+
 pub fn may_start(user_id: Str, gathered: Lobby?, started: Game?) -> Bool {
   (some(lobby), some(game)) = (gathered, started) else return false
   lobby.host_id == user_id

@@ -120,6 +120,18 @@ pub State is saved_state.Stored {
       tx.keeps_rule("a host runs a lobby, and guests just come and go", lobbies_are_fair)
     proved require kept_lobbies
 
+    rematches_are_fair = lobbies.all_new_values(
+      before.lobbies,
+      lobby => lobby.rematch_of,
+      played => {
+        played is not some(id) or change_rules.may_offer_rematch(tx.user_id, before.games.get(id))
+      },
+    )
+
+    kept_rematches =
+      tx.keeps_rule("only its players offer a rematch, once a game is over", rematches_are_fair)
+    proved require kept_rematches
+
     starts_are_fair = games.all_changes(before.games, (id, was, now) => {
       was is not none or change_rules.may_start(tx.user_id, before.lobbies.get(id), now)
     })

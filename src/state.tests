@@ -18,6 +18,7 @@ fn sample_state() -> State {
   var sample = State {}
   sample.lobbies.insert("waiting", sample_lobby())
   sample.games.insert("playing", sample_game())
+  sample.games.insert("finished", finished_game())
   say(edit sample, "playing", "first", "ann")
   sample
 }
@@ -94,6 +95,17 @@ test "only the host removes another guest, changes the code or calls a game off"
   expect refusal("bo", db => db.lobbies.put("waiting", recoded)) is not none
   expect refusal("ann", db => db.lobbies.remove("waiting")) is none
   expect refusal("bo", db => db.lobbies.remove("waiting")) is not none
+}
+
+fn offer_rematch(edit db: State, host_id: Str, game_id: Str) {
+  db.lobbies.put("new", Lobby { host_id, pace: :live, code: "B", rematch_of: game_id })
+}
+
+test "only its players offer a rematch, once a game is over" {
+  expect refusal("bo", db => offer_rematch(edit db, "bo", "finished")) is none
+  (caller, game_id) = each(("mal", "finished"), ("bo", "playing"), ("bo", "missing"))
+  expect refusal(caller, db => offer_rematch(edit db, caller, game_id))
+    == "only its players offer a rematch, once a game is over"
 }
 
 fn start_game(edit db: State, id: Str, game: Game) {
