@@ -2,7 +2,7 @@
 // would notice if a rule were weakened or removed. Where several rules cover a table, a test names
 // the one that it expects, or another could hide its loss.
 
-import /share/tree { spelled, tree_of }
+import /share/tree { Rake, spelled, tree_of }
 import ./model/board { Dispute, Verdict }
 import ./model/game {
   Status, disputed_game, finished_game, force_play, force_stomachs, force_tree, force_clock,
@@ -12,6 +12,7 @@ import ./model/game {
 
 const start = Moment.epoch()
 const deadline = start + 3m
+const whole_tree = "sc/ea/rt/xd/yo/zg"  // that of `sample_game`
 
 // Ann is hosting a game that hasn't started, and Bo is her guest. Both are also playing with Cy.
 fn sample_state() -> State {
@@ -60,6 +61,16 @@ fn with_stomachs(game: Game, stomachs: Str) -> Game {
   changed(game, it => force_stomachs(edit it, stomachs))
 }
 
+fn with_tree(game: Game, tree: Str) -> Game { changed(game, it => force_tree(edit it, tree)) }
+
+fn with_seat(game: Game, number: Size, seat: Size) -> Game {
+  changed(game, it => force_play(edit it, number, play => { play.seat = seat }))
+}
+
+fn with_rake(game: Game, number: Size, rake: Rake) -> Game {
+  changed(game, it => force_play(edit it, number, play => { play.rake = rake }))
+}
+
 fn with_word(game: Game, number: Size, word: Str) -> Game {
   changed(game, it => force_play(edit it, number, play => { play.word = spelled(word) }))
 }
@@ -85,14 +96,22 @@ fn set_guests(edit db: State, guest_ids: List<Text>) {
 test "nobody is made a guest by someone else" {
   expect refusal("cy", db => set_guests(edit db, ["bo", "cy"])) is none
   expect refusal(each("ann", "bo"), db => set_guests(edit db, ["bo", "cy"])) is not none
+  expect refusal("ann", db => db.lobbies.put("new", Lobby { ..sample_lobby(), code: "B" }))
+    is not none
 }
 
-test "only the host removes another guest, changes the code or calls a game off" {
+test "only the host removes another guest, changes the settings or calls a game off" {
   expect refusal(each("ann", "bo"), db => set_guests(edit db, [])) is none
   expect refusal("cy", db => set_guests(edit db, ["cy"])) is not none
-  recoded = Lobby { ..sample_lobby(), code: "B" }
-  expect refusal("ann", db => db.lobbies.put("waiting", recoded)) is none
-  expect refusal("bo", db => db.lobbies.put("waiting", recoded)) is not none
+  for altered in [
+    Lobby { ..sample_lobby(), code: "B" },
+    Lobby { ..sample_lobby(), pace: :leisurely },
+    Lobby { ..sample_lobby(), rematch_of: "finished" },
+  ] {
+    expect refusal("ann", db => db.lobbies.put("waiting", altered)) is none
+    expect refusal("bo", db => db.lobbies.put("waiting", altered)) is not none
+  }
+
   expect refusal("ann", db => db.lobbies.remove("waiting")) is none
   expect refusal("bo", db => db.lobbies.remove("waiting")) is not none
 }
@@ -119,6 +138,12 @@ test "only its host starts a game, and with just its players" {
   expect refusal("ann", db => start_game(edit db, "waiting", started)) is none
   expect refusal("bo", db => db.games.put("waiting", started)) == rule
   expect refusal("ann", db => start_game(edit db, "new", started)) == rule
+  usurped = Game(["ann", "bo"], 1, :live, started.board.tree, start)
+  expect refusal("bo", db => db.games.put("waiting", usurped)) == rule
+  expect refusal(
+    "bo",
+    db => db.games.put("waiting", Game(["bo", "bo"], 0, :live, started.board.tree, start)),
+  ) == rule
 
   (ids, host): (List<Text>, Size) = each(
     (["ann"], 0),
@@ -140,8 +165,8 @@ test "a game starts afresh, and closes its lobby" {
 
   rigged = each(
     with_stomachs(fresh, "/qq"),
-    changed(fresh, it => force_tree(edit it, "s/e/r/x/y/z")),
-    changed(fresh, it => make_move(edit it, 0, 0, 1, "cat")),
+    with_tree(fresh, "s/e/r/x/y/z"),
+    with_tree(changed(fresh, it => make_move(edit it, 0, 0, 1, "cat")), whole_tree),
     changed(fresh, it => it.leave(1, start)),
     changed(fresh, it => force_clock(edit it, start - 3m)),
     changed(fresh, it => force_clock(edit it, start, pace: :leisurely)),
@@ -153,6 +178,8 @@ test "only its players change a game" {
   (rule, game) = ("only its players change a game", sample_game())
   expect game_refusal("mal", game, changed(game, it => make_move(edit it, 0, 0, 1, ""))) == rule
   expect game_refusal("bo", game, changed(game, it => force_player(edit it, 2, "mal"))) == rule
+  gatecrashed = Game(["ann", "bo", "cy", "mal"], 0, :live, game.board.tree, start)
+  expect game_refusal("ann", game, gatecrashed) == rule
   expect refusal("ann", db => db.games.remove("playing")) == rule
 }
 
@@ -171,7 +198,7 @@ test "a rake is made in turn, and saved with its word" {
   raked = changed(game, it => make_move(edit it, 0, 0, 1, "cat"))
   expect game_refusal("ann", game, raked) is none
   expect game_refusal("bo", game, raked) == rule
-  expect game_refusal("ann", game, changed(raked, it => make_move(edit it, 1, 3, 1, ""))) == rule
+  expect game_refusal("ann", game, with_seat(raked, 0, 1)) == rule
 
   one_letter = with_stomachs(with_word(raked, 0, "a"), "ct//")
   expect game_refusal("ann", game, one_letter) == rule
@@ -183,11 +210,30 @@ test "a rake is made in turn, and saved with its word" {
   expect game_refusal("ann", game, changed(other, it => make_move(edit it, 0, 0, 1, ""))) == rule
 }
 
+test "the tree loses just the rake that's saved, and only one is saved at a time" {
+  (rule, game) = ("a rake is made in turn, and saved with its word", sample_game())
+  raked = changed(game, it => make_move(edit it, 0, 0, 1, ""))
+  twice = changed(raked, it => make_move(edit it, 1, 3, 1, ""))
+  cheat = each(
+    with_stomachs(with_tree(game, "s/e/r/xd/yo/zg"), "cat//"),
+    with_rake(raked, 0, Rake { top: 3, depth: 1 }),
+    with_rake(raked, 0, Rake { top: 0, depth: 2 }),
+    with_stomachs(with_tree(raked, "c/a/t/xd/yo/zg"), "ser//"),
+    with_stomachs(with_tree(twice, "s/e/r/xd/yo/zg"), "cat//"),
+    with_tree(sample_game(tree_of("qsc/ea/rt/xd/yo/zg")), whole_tree),
+  )
+  expect game_refusal("ann", game, cheat) == rule
+}
+
 test "a word stands unless the host strikes it out" {
   (rule, game) = ("a word stands unless the host strikes it out", disputed_game())
   struck = changed(game, it => it.settle(0, 1, :strike, start))
   expect game_refusal("ann", game, struck) is none
   expect game_refusal(each("bo", "cy"), game, struck) == rule
+
+  expect game_refusal("ann", with_dispute(game, 1, 2, :upheld(0)), struck) == rule
+  expect game_refusal("ann", game, with_seat(game, 1, 0)) == rule
+  expect game_refusal("ann", game, with_rake(game, 1, Rake { top: 2, depth: 1 })) == rule
 
   var rewritten = sample_game()
   make_move(edit rewritten, 0, 0, 1, "act")
@@ -345,6 +391,13 @@ test "a turn is only skipped by a rival, while its rake is overdue" {
   }
 }
 
+test "a leisurely turn isn't overdue for a day" {
+  game = changed(sample_game(), it => force_clock(edit it, start, pace: :leisurely))
+  skipped = changed(game, it => it.hurry(1, :raking(0), start + 24h))
+  expect game_refusal("bo", game, skipped, start + 24h) is none
+  expect game_refusal("bo", game, skipped, start + 24h - 1ms) == turn_rule
+}
+
 const time_rule = "each wait gets its whole time, and no more"
 
 test "nobody brings a deadline forward, or puts one off" {
@@ -420,4 +473,9 @@ test "only a player speaks in a game, in their own name and for good" {
   expect refusal("mal", db => say(edit db, "playing", "new", "mal")) is not none
   expect refusal("bo", db => say(edit db, "playing", "first", "bo")) is not none
   expect refusal("ann", db => db.messages.remove(("playing", "first"))) is not none
+}
+
+test "a message belongs to the game that it's saved under" {
+  misfiled = Private("finished", Message { author_id: "bo", text: "Roar", sent_at: start })
+  expect refusal("bo", db => db.messages.put(("playing", "new"), misfiled)) is not none
 }
