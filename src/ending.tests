@@ -84,6 +84,20 @@ test "someone who leaves with the best score comes last, and sets no record" wit
   })
 }
 
+test "if a challenge races the last acceptance, the game either ends or waits for the ruling" {
+  play(() => {
+    table = new_table(["ann", "bo"])
+    table.play_out([7, 7], [7, 7])
+    table.accept(0)
+    racing = [Server.turns.challenge(table.id, 3), Server.turns.accept(table.id, [12, 12])]
+    simulate(only: [], () => {
+      replies = tasks.map_index(2, seat => table.players[seat].post_call(racing[seat]))
+      expect replies.count(reply => reply.status() == 200) == 1
+      expect table.game().phase == if replies[0].status() == 200 { :dispute } else { :over }
+    })
+  })
+}
+
 // ## Rematches
 
 fn finished_table() -> Table {

@@ -33,3 +33,12 @@ test "the games that wait for a player come first, and past ones last" with test
       == ["Your move", "Your move", "Gathering", "Finished"]
   })
 }
+
+test "only the five newest past games are listed" {
+  play(() => {
+    ann = joined("ann")
+    ids = List.filled_by(6, _ => table_for([copy ann]).id)
+    for id in ids { ann.send(Server.turns.leave(id)) }
+    expect ann.send(Server.home.my_games()).map(game => game.id) == ids[1..].reversed()
+  })
+}

@@ -3,6 +3,7 @@ import server/scenarios { becomes_true }
 import ./account { joined, signed_in }
 import ./main { play }
 import ./table { new_table, table_for }
+import ./turns
 
 with scenarios
 
@@ -34,6 +35,16 @@ test "a game shows its own latest hundred messages" {
     ann.send(Server.talk.say(other.id, "elsewhere"))
     shown = ann.send(Server.talk.messages(table.id))
     expect shown.size == 100 and shown[0].text == "3" and shown[99].text == "102"
+  })
+}
+
+test "someone who has left a game can still read and join its chatter" {
+  play(() => {
+    table = new_table(["ann", "bo"])
+    table.players[0].send(Server.turns.leave(table.id))
+    for seat, text in ["Sorry", "Bye"] { table.players[seat].send(Server.talk.say(table.id, text)) }
+    expect table.players[0].send(Server.talk.messages(table.id)).map(it => it.text)
+      == ["Sorry", "Bye"]
   })
 }
 

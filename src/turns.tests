@@ -115,6 +115,39 @@ test "if a challenge races its speller's next rake, just one of them is made" {
   })
 }
 
+test "if a late rake races two rivals who skip it, the turn moves on once" {
+  main.play(() => {
+    table = new_table(["ann", "bo", "cy"])
+    skipping = Server.turns.hurry(table.id, :raking(0))
+    racing = [table.move(0, 1, 3), copy skipping, skipping]
+    wait(3m)
+    simulate(only: [], () => {
+      replies = tasks.map_index(3, seat => table.players[seat].post_call(racing[seat]))
+      expect replies.count(reply => reply.status() == 200) == 1
+      game = table.game()
+      expect game.phase == :raking(1) and (game.plays.size == 1) == (replies[0].status() == 200)
+    })
+  })
+}
+
+test "if a late ruling races a guest who moves the game on, the dispute is settled once" {
+  main.play(() => {
+    table = new_table(["ann", "bo"])
+    table.play(0, 0, 1, 3)
+    table.players[1].send(Server.turns.challenge(table.id, 0))
+    seats = [table.host, 1 - table.host]
+    racing = [Server.turns.settle(table.id, 0, :strike), Server.turns.hurry(table.id, :dispute)]
+    wait(3m)
+    simulate(only: [], () => {
+      replies = tasks.map_index(2, i => table.players[seats[i]].post_call(racing[i]))
+      expect replies.count(reply => reply.status() == 200) == 1
+      speller = copy table.game().players[0]
+      expect (speller.score, speller.stomach.size)
+        == if replies[0].status() == 200 { (0, 3) } else { (3, 0) }
+    })
+  })
+}
+
 test "a caller who skips the page can't rake off the tree, or deeper than three" {
   main.play(() => {
     table = new_table(["ann"])
