@@ -95,15 +95,23 @@ pub fn State.latest_messages(self, user: User, id: Str, count: Size) -> List<(Te
   }
 
   claim if succeeds {
-    every (message_id, _) in result { @messages.row((id, message_id)) is not none }
+    every (message_id, message) in result {
+      @messages.row((id, message_id)) == Private(id, message)
+    }
   }
 
   _ = @own_game(user, id)
   reader = private_rows.read_as(id)
   newest_first = @messages.all().under(id).reversed().limit(count).map(row => {
-    (row.key().1, copy (row.value().read(reader) else panic("a message's owner is its game")))
+    message = copy (row.value().read(reader) else panic("a message's owner is its game"))
+    prove row.value() == Private(id, message)
+    prove row.key().0 == id and @messages.row(row.key()) == row.value()
+    (row.key().1, message)
   })
 
-  prove every (message_id, _) in newest_first { @messages.row((id, message_id)) is not none }
+  prove every (message_id, message) in newest_first {
+    @messages.row((id, message_id)) == Private(id, message)
+  }
+
   newest_first.reversed()
 }

@@ -3,6 +3,11 @@ part of game
 
 // Whether the game is waiting for this player.
 pub fn Game.is_awaited(self, seat: Size) -> Bool {
+  // The claims of `hurry` call this, so they wouldn't notice a mistake in it.
+  claim if @phase() is :raking(_) { result == (seat == @turn) }
+  claim if @phase() is :dispute { result == (seat == @host) }
+  claim if @phase() is :last_call | :over { result == (@players.get(seat)?.status == :playing) }
+
   match @phase() {
     :raking(turn) => seat == turn
     :dispute => seat == @host
