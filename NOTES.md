@@ -11,6 +11,8 @@
 4. **Is there a dictionary?** No. A word stands unless it's challenged and struck out.
 5. **How much is a length worth?** A point a letter, and two for each letter after the fourth. A
    leftover costs two points, which makes a deep rake a gamble.
+6. **What can someone still do after leaving a game?** They can watch it, chat and take part in its
+   rematch. They can't change the game itself.
 
 ## Rules that must always hold
 
@@ -20,8 +22,10 @@ Who may see and do what:
 - Anyone who is signed in can host a game, or join one with its invitation code before it starts.
 - Only a game's players see it, or what's said in it. Staff and admins manage accounts, and have no
   more say in a game than anyone else.
-- Only the host starts a game, calls it off, removes a guest or strikes out a word.
-- Nobody takes a turn for someone else, or speaks in their name.
+- Only the host starts a game, calls it off, removes a guest or rules on a word.
+- Nobody takes a turn for someone else, or challenges or speaks in their name.
+- Nobody loses a turn, a ruling or their say on the scores before their time is up.
+- Someone who has left a game can't change it.
 
 The game:
 
@@ -31,7 +35,9 @@ The game:
 - A rake and its word are saved together, or neither is. A rake that's swallowed has an empty word.
 - A move is only made on the tree that its player saw, and only on their turn.
 - A word is spelled from the leaves just raked and the player's own leftovers, each used once.
+- No rake is made while a word is in dispute, and a dispute that's settled stays settled.
 - Leftovers count against a player once no rake is possible, and not before.
+- A game only ends once no rake is possible, unless everyone leaves it.
 - A game that's over never changes.
 
 ## Other rules that a player would notice

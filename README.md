@@ -11,29 +11,43 @@ It needs no settings, and Node 22.15 or later. Create an account with the code t
 The tests of the records screen, and test/play.sh, need Chromium.
 
 ## What's proved
-For every mutation, including any that's added later:
-- Every leaf is on a branch, in one stomach or in one word. This is counted letter by letter.
-- The tree only changes by a rake that's saved along with its word, made by the player whose turn it is. The rake takes the same number of leaves from the tips of three neighboring branches, and goes no deeper than the shortest.
-- A saved rake or word is never rewritten. A word is only struck out by the host, while it's in dispute.
-- Only its host starts a game, calls it off or removes a guest. It starts with just the people who joined, and only they can change it.
-- Nobody is put out of a started game by someone else, and the turn and the hosting never rest with a player who has left while another remains.
-- A game that's over never changes.
-- Only a game's players speak in it, each in their own name, and no message is edited or removed.
+### For every mutation, including any that's added later
+These are `State.rules`, which the server also checks at each change, and the claims on a saved game.
+- **Leaves.** Every leaf is on a branch, in one stomach or in one word, counted letter by letter. A rake's leaves go to whoever made it, and then only move between that player's stomach and words. So a word is spelled from the rake and its speller's own leftovers.
+- **Rakes.** The tree only changes by a rake that's saved along with its word, made by the player whose turn it is. The rake takes the same number of leaves from the tips of three neighboring branches, and goes no deeper than the shortest. No word has just one letter, and a saved rake or word is never rewritten.
+- **Disputes.** A word is challenged at most once, by a rival in their own name, before its speller rakes again. Only the host upholds it or strikes it out, and the ruling names them. Without a ruling, a dispute can only lapse, once the host's time is up. A settled dispute never changes, and no rake is made while one is open.
+- **Turns.** The turn goes to the next player who hasn't left, after a rake or when its holder leaves. Otherwise it only moves when a rival skips a rake that's overdue. Each wait gets the whole of the game's time, and nobody can shorten it, put it off or change the pace.
+- **Endings.** A player accepts the scores for themselves, unless their time is up and a rival who has accepted does it for them. Scores are only accepted once no rake is possible and no word is in dispute, and only a challenge undoes that. So a game only ends then, or when everyone has left. A game that's over never changes.
+- **Starts.** Only its host starts a game, calls it off or removes a guest. It starts with just the people who joined, at its lobby's pace, with a whole tree and empty stomachs, and its lobby closes. Only its players offer a rematch, once it's over.
+- **Players.** Only a player who hasn't left can change a game. Nobody is put out of one by someone else. The hosting only moves when the host leaves, and then to the next player. Neither it nor the turn rests with a player who has left while another remains.
+- **Chatter.** Only a game's players speak in it, each in their own name, and no message is edited or removed. That includes those who have left.
 
-For the functions that decide. That the server passes them what the player sent is only tested:
-- A move is only made on the tree that its player saw. One that's refused changes nothing.
-- A word is spelled from the rake and the player's own leftovers, and no rival's stomach changes. The player whose turn it is can always swallow any rake that the tree allows.
+### For today's routes
+- A move is only made on the tree that its player saw, and the rake and the word that are saved are the ones that they sent. So are a challenge and a ruling. Scores are only accepted as they were seen, and a game is only moved on from the wait that was seen.
+- A stranger who names a game in any query or mutation is refused, in the same words whether or not it exists and whatever is in it. Other people's started games make no difference to a game that someone opens. Both are in src/privacy.stet, which covers the exports that it lists, and says nothing of how long a reply takes. For starting a game, removing a guest and a rematch, it begins at the change that the export asks for.
+- A lookup by id, or for the list of games or the records, returns only the user's own games and lobbies. The chatter's returns only that game's messages. Anyone else's lobby is only found by its code, or as the rematch of one of the user's games. The compiler checks that only the chatter's lookup and the store's rules can open a message.
+
+### For the functions that decide
+That the server calls these for a fair request, and shows their answers, is only tested.
+- Every fair move, challenge, ruling and acceptance is allowed, and so is leaving, or moving on a game that's overdue. The player whose turn it is can always swallow any rake that the tree allows. A move that's refused changes nothing, and moving a game on changes no stomach and no branch.
 - A score is the points for the player's words that weren't struck out, less two for each leftover once no rake is possible.
-- A game isn't moved on before its deadline, and moving it on changes no stomach and no branch.
-- A game, or its messages, are only looked up by id for one of its players. The compiler checks that only that lookup and the store's rules can open a message.
+- The winners are those with the highest score among the players who stayed. Nobody wins before the game is over, and a game that's played to its end has a winner.
+
+### Where the proofs stop
+They take Stet's store and sign-in on trust, and say nothing of a call that panics. The rules are about the changes that this build makes, and not about rows that another release saved. Whether a joining guest had the code is up to the route, since a rule can't see a request.
+
+## What's checked at run time
+That only staff can set someone else's name is checked at each change, and isn't proved.
 
 ## What's only tested
-Who wins, the order of turns, when a word may be challenged, how a tree is grown, invitation codes, rematches, the list of games, the records, and all that the page shows. So is that no route shows a stranger anything of a game, and what happens when calls race, a reply is lost or the server crashes.
+How long each pace waits, how a tree is grown, the draw for the order of play, invitation codes, who may join a rematch, the limit on waiting games, accounts and roles, and all that the page shows. So is that the list of games, the records and the chatter are complete, in order and correctly added up, and what happens when calls race, a reply is lost or the server crashes.
+
+Two tests run the whole server with a secret and without it, and compare all that outsiders are sent. One hides a move and a message from a stranger, an admin and a visitor, and the other hides an email address. src/state.tests makes the changes that the rules have to refuse, since a rule that allowed too much would still be proved.
 
 ## Where things are
 - share/ has the tree, the rake and the scoring, which the page and the server both use.
 - src/model/ has the game itself. Start at board.stet and game.stet.
-- src/state.stet is what's saved, src/change_rules.stet is how it may change, and src/access.stet is who may see it. The other files in src/ export what the page calls.
+- src/state.stet is what's saved, src/change_rules.stet is how it may change, and src/access.stet is who may see it. src/privacy.stet is a proof, and never runs. The other files in src/ export what the page calls.
 - site/ is the page, which starts in site/src/app.stet.
 
 The page uses Stet's look, icons, dialogs, toasts, avatar, relative times and data table. It leaves out these:
