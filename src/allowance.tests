@@ -1,0 +1,50 @@
+// No game or message is ever deleted, so one account mustn't be able to fill the server.
+import server/scenarios { kill, start, wait }
+import ./account { joined }
+import ./lobbies { gathered }
+import ./main { play }
+import ./table { new_table, table_for }
+import ./talk
+import ./turns
+
+with scenarios
+
+test "someone can send 2,000 messages in a day, and no more, whatever their games" {
+  set_time_limit(5m)
+  play(() => {
+    table = new_table(["ann", "bo"])
+    (talker, listener) = (table.players[0], table.players[1])
+    ids = [table.id, table_for([copy talker]).id]
+    for number in 0..2_000 { talker.send(Server.talk.say(ids[number % 2], "Roar")) }
+    kill()
+    start([])
+    one_more = Server.talk.say(table.id, "Roar")
+    expect talker.send(one_more) fails e and e.message.contains("2,000 messages today")
+
+    // It stops nobody else, and doesn't stop them playing.
+    listener.send(one_more)
+    table.play(0, 0, 1, 3)
+    wait(24h)
+    talker.send(one_more)
+  })
+}
+
+test "someone can start 200 games in a day, and no more, even if they leave them" {
+  set_time_limit(5m)
+  play(() => {
+    (ann, bo) = (joined("ann"), joined("bo"))
+    for _ in 0..200 {
+      id = gathered(ann, [])
+      ann.send(Server.lobbies.start(id))
+      ann.send(Server.turns.leave(id))
+    }
+
+    one_more = Server.lobbies.start(gathered(ann, []))
+    expect ann.send(one_more) fails e and e.message.contains("200 games today")
+
+    // They can still be a guest, and their lobby waits for the next day.
+    _ = table_for([bo, copy ann])
+    wait(24h)
+    ann.send(one_more)
+  })
+}
