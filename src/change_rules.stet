@@ -1,11 +1,13 @@
 // How a saved row may change, which `State.rules` asks after every mutation. Each function compares
 // the row as it `was` with what it is `now`. None of them calls the code that makes the changes, so
 // that a slip there isn't repeated here.
+import time
 import /share/leaves { Leaf, alphabet }
 import /share/tree { branch_count }
 import ./model/board { Board, Dispute, Verdict }
 import ./model/game { Game }
 import ./model/lobby { Lobby }
+import ./model/usage { Usage, max_daily_games, max_daily_messages }
 
 pub fn may_change_lobby(user_id: Str, was: Lobby?, now: Lobby?) -> Bool {
   match (was, now) {
@@ -58,6 +60,18 @@ pub fn is_by_a_player(user_id: Str, was: Game, now: Game?) -> Bool {
   was.players.any(player => player.id == user_id and player.status != :left)
     and game.players.size == was.players.size
     and every seat, player in was.players { game.players[seat].id == player.id }
+}
+
+// The `games` and `messages` that a change adds are counted for its caller, and fit in their day.
+pub fn counts_usage(moment: Moment, was: Usage?, now: Usage?, games: Int, messages: Int) -> Bool {
+  (before, after) = (counts_on(time.date(moment), was), counts_on(time.date(moment), now))
+  after == (before.0 + games, before.1 + messages)
+    and (games <= 0 or after.0 <= max_daily_games)
+    and (messages <= 0 or after.1 <= max_daily_messages)
+}
+
+fn counts_on(day: time.Date, saved: Usage?) -> (Int, Int) {
+  if saved is some(used) and used.day == day { (used.games, used.messages) } else { (0, 0) }
 }
 
 // What one mutation did to a game. `seat` is that of the player who called it.

@@ -90,7 +90,7 @@ pub Start is backend.Change {
   fn save(self, user: User, edit db: State, edit tx: Tx) {
     game = db.hosted_lobby(user, @id).start(@seed, tx.now)
     db.remove_lobby(@id)
-    db.add_game(@id, game)
+    db.add_game(tx, @id, game)
   }
 }
 

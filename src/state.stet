@@ -12,6 +12,7 @@ import ./change_rules { GameEdit }
 import ./invitation_codes
 import ./model/game { Game }
 import ./model/lobby { Lobby }
+import ./model/usage { Usage }
 import ./roles { Role }
 
 // A form shows the message that follows each `where`.
@@ -79,6 +80,8 @@ pub type State {
 
   // By the game's id and then the message's. Each row's owner is its game.
   messages: store.Table<(Text, Text), Private<Message>> = store.Table(),
+
+  usages: store.Table<Text, Usage> = store.Table(),  // by user id
 }
 
 pub State is store.Tables
@@ -104,7 +107,7 @@ pub State is saved_state.Stored {
   // This runs after every change, whichever mutation, job or sign-up made it. If a rule is broken,
   // nothing is saved. state.tests breaks each one on purpose.
   fn rules(before: State, after: State, edit tx: saved_state.Tx) {
-    State { names, lobbies, games, messages } = after
+    State { names, lobbies, games, messages, usages } = after
 
     only_own_name = names.all_changes(before.names, (member_id, _, _) => member_id == tx.user_id)
     tx.guard_rule(
@@ -219,6 +222,18 @@ pub State is saved_state.Stored {
       speaks_for_self,
     )
     proved require kept_messages
+
+    is_within_limits = usages.all_changes(before.usages, (id, _, _) => id == tx.user_id)
+      and change_rules.counts_usage(
+        tx.now,
+        before.usages.get(tx.user_id),
+        usages.get(tx.user_id),
+        games.size() - before.games.size(),
+        messages.size() - before.messages.size(),
+      )
+
+    kept_limits = tx.keeps_rule("nobody adds more than a day's games or messages", is_within_limits)
+    proved require kept_limits
   }
 }
 
@@ -239,9 +254,16 @@ fn all_edits(
 pub fn State.add_lobby(edit self, id: Str, take lobby: Lobby) { @lobbies.insert(id, lobby) }
 pub fn State.put_lobby(edit self, id: Str, take lobby: Lobby) { @lobbies.put(id, lobby) }
 pub fn State.remove_lobby(edit self, id: Str) { @lobbies.remove(id) }
-pub fn State.add_game(edit self, id: Str, take game: Game) { @games.insert(id, game) }
 pub fn State.put_game(edit self, id: Str, take game: Game) { @games.put(id, game) }
 
-pub fn State.add_message(edit self, game_id: Str, id: Str, take message: Message) {
-  @messages.insert((game_id, id), Private(game_id, message))
+pub fn State.add_game(edit self, tx: saved_state.Tx, id: Str, take game: Game) {
+  used = usage.today(@usages.get(tx.user_id), tx.now)
+  @usages.put(tx.user_id, Usage { ..used, games: used.games + 1 })
+  @games.insert(id, game)
+}
+
+pub fn State.add_message(edit self, edit tx: saved_state.Tx, game_id: Str, take message: Message) {
+  used = usage.today(@usages.get(tx.user_id), tx.now)
+  @usages.put(tx.user_id, Usage { ..used, messages: used.messages + 1 })
+  @messages.insert((game_id, tx.new_id()), Private(game_id, message))
 }

@@ -2,6 +2,7 @@
 // would notice if a rule were weakened or removed. Where several rules cover a table, a test names
 // the one that it expects, or another could hide its loss.
 
+import time
 import /share/tree { Rake, spelled, tree_of }
 import ./model/board { Dispute, Verdict }
 import ./model/game {
@@ -130,6 +131,8 @@ test "only its players offer a rematch, once a game is over" {
 fn start_game(edit db: State, id: Str, game: Game) {
   db.lobbies.remove(id)
   db.games.put(id, game)
+  used = usage.today(db.usages.get("ann"), start)
+  db.usages.put("ann", Usage { ..used, games: used.games + 1 })
 }
 
 test "only its host starts a game, and with just its players" {
@@ -465,6 +468,8 @@ test "a game that's over never changes" {
 fn say(edit db: State, game_id: Str, message_id: Str, author_id: Str) {
   message = Message { author_id, text: "Roar", sent_at: Moment.epoch() }
   db.messages.put((game_id, message_id), Private(game_id, message))
+  used = usage.today(db.usages.get(author_id), start)
+  db.usages.put(author_id, Usage { ..used, messages: used.messages + 1 })
 }
 
 test "only a player speaks in a game, in their own name and for good" {
@@ -478,4 +483,46 @@ test "only a player speaks in a game, in their own name and for good" {
 test "a message belongs to the game that it's saved under" {
   misfiled = Private("finished", Message { author_id: "bo", text: "Roar", sent_at: start })
   expect refusal("bo", db => db.messages.put(("playing", "new"), misfiled)) is not none
+}
+
+const usage_rule = "nobody adds more than a day's games or messages"
+
+// The same as `refusal`, for an edit by Ann when she has already `used` this much.
+fn usage_refusal(used: Usage, make_edit: fn(edit State)) -> Text? {
+  var before = sample_state(), tx = saved_state.fake_tx("ann", start)
+  before.usages.put("ann", used)
+  var after = copy before
+  make_edit(edit after)
+  broken_rule(before, after, edit tx)
+}
+
+test "the last game or message of a day is saved, and the one after it isn't" {
+  (day, started) = (time.date(start), sample_lobby().start(1, start))
+  for (used, may_start, may_say) in [
+    (Usage { day, games: 199, messages: 2_000 }, true, false),
+    (Usage { day, games: 200, messages: 1_999 }, false, true),
+    (Usage { day: time.date(start + 24h), games: 200, messages: 2_000 }, true, true),
+  ] {
+    starting = usage_refusal(used, db => start_game(edit db, "waiting", started))
+    expect if may_start { starting is none } else { starting == usage_rule }
+    saying = usage_refusal(used, db => say(edit db, "playing", "new", "ann"))
+    expect if may_say { saying is none } else { saying == usage_rule }
+  }
+}
+
+test "a game or a message isn't left uncounted, and nobody's count is wiped or run up" {
+  used = Usage { day: time.date(start), games: 5, messages: 5 }
+  adds_game = each(true, false)
+  expect usage_refusal(used, db => {
+    if adds_game {
+      start_game(edit db, "waiting", sample_lobby().start(1, start))
+    } else {
+      say(edit db, "playing", "new", "ann")
+    }
+
+    db.usages.put("ann", used)
+  }) == usage_rule
+
+  expect usage_refusal(used, db => db.usages.remove("ann")) == usage_rule
+  expect usage_refusal(used, db => db.usages.put("bo", used)) == usage_rule
 }

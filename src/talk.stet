@@ -24,5 +24,5 @@ export query messages(user: User, db: State, id: Text) -> List<MessageView> {
 export mutation say(user: User, edit db: State, edit tx: Tx, id: Text, text: MessageText) {
   _ = db.own_game(user, id)
   message = Message { author_id: user.id, text, sent_at: tx.now }
-  db.add_message(id, tx.new_id(), message)
+  db.add_message(edit tx, id, message)
 }

@@ -1,0 +1,15 @@
+// How much someone has added to the store in a day. Games and messages are kept for good, so
+// without a limit one account could fill the server.
+import time
+
+pub const max_daily_games = 200
+pub const max_daily_messages = 2_000
+
+// `day` is in UTC. A game counts for the host who starts it.
+pub data Usage { day: time.Date, games: Size = 0, messages: Size = 0 }
+
+// What's been used on the day of `now`. Only someone's latest day is saved.
+pub fn today(saved: Usage?, now: Moment) -> Usage {
+  day = time.date(now)
+  if saved is some(used) and used.day == day { used } else { Usage { day } }
+}
