@@ -26,6 +26,8 @@ Who may see and do what:
 - Nobody takes a turn for someone else, or challenges or speaks in their name.
 - Nobody loses a turn, a ruling or their say on the scores before their time is up.
 - Someone who has left a game can't change it.
+- Nobody starts more than 200 games or sends more than 2,000 messages in a day, which ends at
+  midnight UTC. That never stops them from joining a game or playing one.
 
 The game:
 

@@ -21,6 +21,7 @@ These are `State.rules`, which the server also checks at each change, and the cl
 - **Starts.** Only its host starts a game, calls it off or removes a guest. It starts with just the people who joined, at its lobby's pace, with a whole tree and empty stomachs, and its lobby closes. Only its players offer a rematch, once it's over.
 - **Players.** Only a player who hasn't left can change a game. Nobody is put out of one by someone else. The hosting only moves when the host leaves, and then to the next player. Neither it nor the turn rests with a player who has left while another remains.
 - **Chatter.** Only a game's players speak in it, each in their own name, and no message is edited or removed. That includes those who have left.
+- **Limits.** Each new game and message is counted for whoever saved it, and nobody saves more than 200 games or 2,000 messages in a day.
 
 ### For today's routes
 - A move is only made on the tree that its player saw, and the rake and the word that are saved are the ones that they sent. So are a challenge and a ruling. Scores are only accepted as they were seen, and a game is only moved on from the wait that was seen.

@@ -258,12 +258,12 @@ pub fn State.put_game(edit self, id: Str, take game: Game) { @games.put(id, game
 
 pub fn State.add_game(edit self, tx: saved_state.Tx, id: Str, take game: Game) {
   used = usage.today(@usages.get(tx.user_id), tx.now)
-  @usages.put(tx.user_id, Usage { ..used, games: used.games + 1 })
+  @usages.put(tx.user_id, used.with_game())
   @games.insert(id, game)
 }
 
 pub fn State.add_message(edit self, edit tx: saved_state.Tx, game_id: Str, take message: Message) {
   used = usage.today(@usages.get(tx.user_id), tx.now)
-  @usages.put(tx.user_id, Usage { ..used, messages: used.messages + 1 })
+  @usages.put(tx.user_id, used.with_message())
   @messages.insert((game_id, tx.new_id()), Private(game_id, message))
 }

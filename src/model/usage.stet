@@ -1,5 +1,6 @@
 // How much someone has added to the store in a day. Games and messages are kept for good, so
 // without a limit one account could fill the server.
+import calls
 import time
 
 pub const max_daily_games = 200
@@ -12,4 +13,25 @@ pub data Usage { day: time.Date, games: Size = 0, messages: Size = 0 }
 pub fn today(saved: Usage?, now: Moment) -> Usage {
   day = time.date(now)
   if saved is some(used) and used.day == day { used } else { Usage { day } }
+}
+
+pub fn Usage.with_game(self) -> Usage {
+  claim succeeds == (@games < 200)
+
+  if @games >= max_daily_games { fail used_up("started {max_daily_games} games") }
+  Usage { ..self, games: @games + 1 }
+}
+
+pub fn Usage.with_message(self) -> Usage {
+  claim succeeds == (@messages < 2_000)
+
+  if @messages >= max_daily_messages {
+    fail used_up("sent {max_daily_messages.with_commas()} messages")
+  }
+
+  Usage { ..self, messages: @messages + 1 }
+}
+
+fn used_up(what: Str) -> calls.CallError {
+  calls.invalid("You have {what} today, which is the limit. It starts again at midnight UTC.")
 }
