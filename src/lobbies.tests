@@ -1,6 +1,6 @@
 import tasks
 import test_tabs { css }
-import server/scenarios { TestClient, anonymous, becomes_true, kill, start }
+import server/scenarios { TestClient, anonymous, becomes_true, kill, start, wait }
 import ./account { joined }
 import ./games
 import ./home
@@ -152,5 +152,24 @@ test "a full game's invitation says so, until a seat comes free" with test_tabs 
     host = ann.open_tab("/games/{id}")
     host.click("Remove cy")
     expect host.texts(css(".herd strong")) == ["ann", "di"]
+  })
+}
+
+test "a game doesn't start with someone who slipped in as its host pressed Start" with test_tabs {
+  play(() => {
+    (ann, bo, mal) = (joined("ann"), joined("bo"), joined("mal"))
+    id = gathered(ann, [bo])
+    tab = ann.open_tab("/games/{id}")
+    tab.set_network(:late_request(1500ms))
+    tab.click("Start the game")
+    _ = mal.send(Server.lobbies.join(lobby_of(ann, id).code))
+    wait(5s)
+    expect tab.has_text(css("body"), "Someone has joined or left")
+    expect tab.texts(css(".herd strong")) == ["ann", "bo", "mal"]
+
+    tab.click("Remove mal")
+    wait(1s)
+    tab.click("Start the game")
+    expect tab.texts(css(".player .name")).sorted() == ["ann", "bo"]
   })
 }

@@ -57,6 +57,9 @@ pub fn Table.accept(self, seat: Int) {
   @players[seat].send(Server.turns.accept(@id, @game().players.map(player => player.score)))
 }
 
+// The call that moves the game on from what it's waiting for now.
+pub fn Table.hurrying(self) -> ExportCall<()> { Server.turns.hurry(@id, @game().phase) }
+
 // Strips the second to the fourth branches of a game for two, after which no rake is possible. Each
 // player rakes nine leaves twice, and spells words of these sizes.
 pub fn Table.play_out(self, first: [Int; 2], second: [Int; 2]) {

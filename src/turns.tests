@@ -182,3 +182,15 @@ test "a leisurely game waits a day, through a restart, before a turn can be skip
     expect table.game().phase == :raking(1)
   })
 }
+
+test "a skip that was meant for one turn doesn't take the same player's next one" {
+  main.play(() => {
+    table = new_table(["ann", "bo"])
+    wait(3m)
+    stale = table.hurrying()
+    for seat in [0, 1] { table.play(seat, 0, 1, 3) }
+    wait(3m)
+    expect table.players[1].send(stale) fails e and e.message == "The game has moved on already."
+    expect table.game().phase == :raking(0)
+  })
+}
