@@ -106,7 +106,7 @@ fn use_game_routes(host: TestClient, guest: TestClient) {
   table.players[1].send(Server.turns.challenge(table.id, 0))
   host.send(Server.turns.settle(table.id, 0, :strike))
   wait(3m)
-  table.players[0].send(Server.turns.hurry(table.id, :raking(1)))
+  table.players[0].send(table.hurrying())
   for seat in [0, 1, 0] { table.play(seat, 1, 3, 5) }
   table.accept(0)
   table.players[1].send(Server.turns.leave(table.id))

@@ -35,11 +35,11 @@ test "someone can start 200 games in a day, and no more, even if they leave them
     (ann, bo) = (joined("ann"), joined("bo"))
     for _ in 0..200 {
       id = gathered(ann, [])
-      ann.send(Server.lobbies.start(id))
+      ann.send(Server.lobbies.start(id, []))
       ann.send(Server.turns.leave(id))
     }
 
-    one_more = Server.lobbies.start(gathered(ann, []))
+    one_more = Server.lobbies.start(gathered(ann, []), [])
     expect ann.send(one_more) fails e and e.message.contains("200 games today")
 
     // They can still be a guest, and their lobby waits for the next day.

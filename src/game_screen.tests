@@ -4,7 +4,6 @@ import server/scenarios { becomes_true, wait }
 import /share/leaves
 import ./main { play }
 import ./table { new_table }
-import ./turns
 
 with scenarios
 
@@ -198,7 +197,7 @@ test "after three minutes, a rival is offered the chance to skip a turn" with te
     skip = "Skip {table.names[0]}'s turn"
     wait(170s)
     expect not eager.is_visible(skip)
-    expect table.players[1].send(Server.turns.hurry(table.id, :raking(0))) fails e
+    expect table.players[1].send(table.hurrying()) fails e
       and e.message == "Their time isn't up yet."
 
     wait(15s)

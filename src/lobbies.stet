@@ -80,14 +80,22 @@ export mutation call_off(user: User, edit db: State, id: Text) {
   db.remove_lobby(id)
 }
 
-export mutation start(_: User, id: Text) -> After<Start, ()> {
-  After(Start { id, seed: Random.bytes(8).load_le64(0) })
+// `guest_ids` are the guests that the host saw.
+export mutation start(_: User, id: Text, guest_ids: List<Text>) -> After<Start, ()> {
+  After(Start { id, guest_ids, seed: Random.bytes(8).load_le64(0) })
 }
 
-pub data Start { id: Text, seed: u64 }
+pub data Start { id: Text, guest_ids: List<Text>, seed: u64 }
 
 pub Start is backend.Change {
   fn save(self, user: User, edit db: State, edit tx: Tx) {
+    // Nobody is seated that the host didn't see, and nobody that they saw is missing.
+    claim if succeeds {
+      db.saved_game(@id) is some(saved)
+        and saved.players.all(player => player.id == user.id or @guest_ids.has(player.id))
+        and @guest_ids.all(id => saved.players.any(player => player.id == id))
+    }
+
     game = db.hosted_lobby(user, @id).start(@seed, tx.now)
     db.remove_lobby(@id)
     db.add_game(tx, @id, game)

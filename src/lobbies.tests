@@ -1,3 +1,4 @@
+import calls { ExportCall }
 import tasks
 import test_tabs { css }
 import server/scenarios { TestClient, anonymous, becomes_true, kill, start, wait }
@@ -39,6 +40,11 @@ pub fn gathered(host: TestClient, guests: [TestClient]) -> Text {
 pub fn lobby_of(player: TestClient, id: Str) -> LobbyView {
   :gathering(lobby) = player.send(Server.games.get(id)) else panic("the game has started")
   lobby
+}
+
+// The call that starts a game with the guests that it has now.
+pub fn starting(player: TestClient, id: Str) -> ExportCall<()> {
+  Server.lobbies.start(id, lobby_of(player, id).guests.map(guest => guest.id))
 }
 
 test "a code works however it's typed, and seats someone once" {

@@ -5,7 +5,7 @@ import server/backend { Change, Now, Tx, User }
 import /share/tree { Rake, Tree }
 import ./games
 import ./lobbies { Rematch, Removal, Start }
-import ./model/game { Game, Phase, Ruling }
+import ./model/game { Game, Ruling, Wait }
 import ./state { MessageText, State }
 import ./talk
 import ./turns
@@ -21,10 +21,10 @@ pub type Call =
   | settle(number: Size, ruling: Ruling)
   | accept(scores: List<Int>)
   | leave_game
-  | hurry(phase: Phase)
+  | hurry(wait: Wait)
   | leave_lobby
   | call_off
-  | start(seed: u64)
+  | start(guest_ids: List<Text>, seed: u64)
   | remove_guest(guest_id: Text, new_code: Text)
   | rematch(code: Text)
 
@@ -38,10 +38,10 @@ fn send(user: User, now: Now, edit db: State, edit tx: Tx, id: Text, call: Call)
     :settle(number, ruling) => turns.settle(user, now, edit db, id, number, ruling)
     :accept(scores) => turns.accept(user, now, edit db, id, scores)
     :leave_game => turns.leave(user, now, edit db, id)
-    :hurry(phase) => turns.hurry(user, now, edit db, id, phase)
+    :hurry(wait) => turns.hurry(user, now, edit db, id, wait)
     :leave_lobby => lobbies.leave(user, edit db, id)
     :call_off => lobbies.call_off(user, edit db, id)
-    :start(seed) => Start { id, seed }.save(user, edit db, edit tx)
+    :start(guest_ids, seed) => Start { id, guest_ids, seed }.save(user, edit db, edit tx)
     :remove_guest(guest_id, new_code) =>
       Removal { id, guest_id, new_code }.save(user, edit db, edit tx)
     :rematch(code) => _ = Rematch { id, code }.save(user, edit db, edit tx)

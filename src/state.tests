@@ -315,7 +315,7 @@ test "only the host upholds a word, and a ruling names who made it" {
 
 test "a dispute only lapses once the host's time is up, and not by the host's doing" {
   game = disputed_game()
-  lapsed = changed(game, it => it.hurry(1, :dispute, deadline))
+  lapsed = changed(game, it => it.hurry(1, it.wait(), deadline))
   expect game_refusal("bo", game, lapsed, deadline) is none
   expect game_refusal("bo", game, lapsed, deadline - 1ms) == ruling_rule
   expect game_refusal("ann", game, lapsed, deadline) == ruling_rule
@@ -382,7 +382,7 @@ test "a rake, or leaving, passes the turn to the next player who is still there"
 
 test "a turn is only skipped by a rival, while its rake is overdue" {
   game = sample_game()
-  skipped = changed(game, it => it.hurry(1, :raking(0), deadline))
+  skipped = changed(game, it => it.hurry(1, it.wait(), deadline))
   expect game_refusal(each("bo", "cy"), game, skipped, deadline) is none
   expect game_refusal("bo", game, skipped, deadline - 1ms) == turn_rule
   expect game_refusal("ann", game, skipped, deadline) == turn_rule
@@ -396,7 +396,7 @@ test "a turn is only skipped by a rival, while its rake is overdue" {
 
 test "a leisurely turn isn't overdue for a day" {
   game = changed(sample_game(), it => force_clock(edit it, start, pace: :leisurely))
-  skipped = changed(game, it => it.hurry(1, :raking(0), start + 24h))
+  skipped = changed(game, it => it.hurry(1, it.wait(), start + 24h))
   expect game_refusal("bo", game, skipped, start + 24h) is none
   expect game_refusal("bo", game, skipped, start + 24h - 1ms) == turn_rule
 }
@@ -439,7 +439,7 @@ test "a player accepts the scores for themselves, or a rival who has accepted do
   expect game_refusal("ann", game, by_ann) is none
   expect game_refusal("bo", game, by_ann, each(start, deadline)) == consent_rule
 
-  finished = changed(by_ann, it => it.hurry(0, :last_call, deadline))
+  finished = changed(by_ann, it => it.hurry(0, it.wait(), deadline))
   expect game_refusal("ann", by_ann, finished, deadline) is none
   expect game_refusal("ann", by_ann, finished, deadline - 1ms) == consent_rule
   expect game_refusal("bo", by_ann, finished, deadline) == consent_rule

@@ -7,7 +7,8 @@ import /share/leaves
 import /share/tree { Rake }
 import ./account { joined }
 import ./games { GameView }
-import ./lobbies { gathered }
+import ./lobbies { gathered, starting }
+import ./model/game { Wait }
 import ./turns
 
 // `players` and `names` are by seat.
@@ -18,7 +19,7 @@ pub fn new_table(names: [Str]) -> Table { table_for(names.map(name => joined(nam
 
 pub fn table_for(friends: [TestClient]) -> Table {
   id = gathered(friends[0], friends[1..])
-  friends[0].send(Server.lobbies.start(id))
+  friends[0].send(starting(friends[0], id))
   seated_table(friends, id)
 }
 
@@ -58,7 +59,10 @@ pub fn Table.accept(self, seat: Int) {
 }
 
 // The call that moves the game on from what it's waiting for now.
-pub fn Table.hurrying(self) -> ExportCall<()> { Server.turns.hurry(@id, @game().phase) }
+pub fn Table.hurrying(self) -> ExportCall<()> {
+  game = @game()
+  Server.turns.hurry(@id, Wait { phase: game.phase, deadline: game.deadline })
+}
 
 // Strips the second to the fourth branches of a game for two, after which no rake is possible. Each
 // player rakes nine leaves twice, and spells words of these sizes.

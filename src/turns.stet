@@ -4,7 +4,7 @@ import server/backend { Now, User }
 import /share/leaves
 import /share/tree { Rake, Tree }
 import ./model/board { Verdict }
-import ./model/game { Move, Phase, Ruling }
+import ./model/game { Move, Ruling, Wait }
 import ./state { State }
 
 // `tree` is the one that the player saw. If `word` is empty, they swallow all that they rake.
@@ -74,14 +74,16 @@ export mutation leave(user: User, now: Now, edit db: State, id: Text) {
   db.put_game(id, game)
 }
 
-// Moves on a game that has waited too long. `phase` is the one that the player saw.
-export mutation hurry(user: User, now: Now, edit db: State, id: Text, phase: Phase) {
+// Moves on a game that has waited too long. `wait` is the one that the player saw.
+export mutation hurry(user: User, now: Now, edit db: State, id: Text, wait: Wait) {
   claim if succeeds {
-    (old db).saved_game(id) is some(seen) and seen.phase() == phase
+    (old db).saved_game(id) is some(seen)
+      and seen.phase() == wait.phase
+      and seen.waiting_since + seen.pace.patience == wait.deadline
   }
 
   var (game, seat) = db.own_game(user, id)
-  game.hurry(seat, phase, now)
+  game.hurry(seat, wait, now)
   db.put_game(id, game)
 }
 

@@ -1,7 +1,7 @@
 import tasks
 import server/scenarios { kill, start, wait }
 import ./account { joined, signed_in }
-import ./lobbies { gathered, lobby_of }
+import ./lobbies { gathered, lobby_of, starting }
 import ./main
 import ./table { game_of, new_table, seated_table }
 
@@ -76,15 +76,14 @@ test "only the host starts a game, which then closes its lobby" {
   main.play(() => {
     (ann, bo) = (joined("ann"), joined("bo"))
     id = gathered(ann, [bo])
-    code = lobby_of(ann, id).code
-    expect bo.send(Server.lobbies.start(id)) fails e and e.message == "Only the host can do that."
-    ann.send(Server.lobbies.start(id))
+    (code, start_call) = (lobby_of(ann, id).code, starting(ann, id))
+    expect bo.send(start_call) fails e and e.message == "Only the host can do that."
+    ann.send(start_call)
 
     game = game_of(bo, id)
     expect game.players[game.host].name == "ann" and game.players[game.my_seat].name == "bo"
     expect joined("cy").send(Server.lobbies.join(code)) fails e and e.kind is :not_found
-    late_call =
-      each(Server.lobbies.start(id), Server.lobbies.call_off(id), Server.lobbies.leave(id))
+    late_call = each(start_call, Server.lobbies.call_off(id), Server.lobbies.leave(id))
     expect ann.send(late_call) fails e and e.message == "The game has already started."
   })
 }
@@ -118,7 +117,7 @@ test "if a challenge races its speller's next rake, just one of them is made" {
 test "if a late rake races two rivals who skip it, the turn moves on once" {
   main.play(() => {
     table = new_table(["ann", "bo", "cy"])
-    skipping = Server.turns.hurry(table.id, :raking(0))
+    skipping = table.hurrying()
     racing = [table.move(0, 1, 3), copy skipping, skipping]
     wait(3m)
     simulate(only: [], () => {
@@ -136,7 +135,7 @@ test "if a late ruling races a guest who moves the game on, the dispute is settl
     table.play(0, 0, 1, 3)
     table.players[1].send(Server.turns.challenge(table.id, 0))
     seats = [table.host, 1 - table.host]
-    racing = [Server.turns.settle(table.id, 0, :strike), Server.turns.hurry(table.id, :dispute)]
+    racing = [Server.turns.settle(table.id, 0, :strike), table.hurrying()]
     wait(3m)
     simulate(only: [], () => {
       replies = tasks.map_index(2, i => table.players[seats[i]].post_call(racing[i]))
@@ -170,9 +169,9 @@ test "a leisurely game waits a day, through a restart, before a turn can be skip
     friends = [joined("ann"), joined("bo")]
     id = friends[0].send(Server.lobbies.host(:leisurely))
     _ = friends[1].send(Server.lobbies.join(lobby_of(friends[0], id).code))
-    friends[0].send(Server.lobbies.start(id))
+    friends[0].send(starting(friends[0], id))
     table = seated_table(friends, id)
-    skipping = Server.turns.hurry(id, :raking(0))
+    skipping = table.hurrying()
     kill()
     wait(24h - 1m)
     start([])

@@ -18,7 +18,10 @@ pub view Lobby(lobby: LobbyView) {
     <InvitationCard code={lobby.code}/>
     <div class="row actions">
       if lobby.is_host {
-        <button class="primary" on.click={await Server.lobbies.start(lobby.id)}>
+        <button
+          class="primary"
+          on.click={await Server.lobbies.start(lobby.id, lobby.guests.map(guest => guest.id))}
+        >
           if lobby.guests.is_empty() { "Practice alone" } else { "Start the game" }
         </button>
         <button class="ghost" on.click={await call_off(lobby.id)}>"Call it off"</button>

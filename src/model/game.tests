@@ -161,11 +161,12 @@ const late = Moment.epoch() + 3m
 
 test "a turn can be skipped by a rival once its time is up, and only once" {
   var game = sample_game()
-  expect game.hurry(1, :raking(0), late - 1ms) fails e and e.message == "Their time isn't up yet."
-  expect game.hurry(0, :raking(0), late) fails e and e.message == "The game is waiting for you."
-  game.hurry(2, :raking(0), late)
+  first_turn = Wait { phase: :raking(0), deadline: late }
+  expect game.hurry(1, first_turn, late - 1ms) fails e and e.message == "Their time isn't up yet."
+  expect game.hurry(0, first_turn, late) fails e and e.message == "The game is waiting for you."
+  game.hurry(2, first_turn, late)
   expect game.phase() == :raking(1) and game.deadline() == late + 3m
-  expect game.hurry(2, :raking(0), late + 1h) fails e and e.message.contains("moved on already")
+  expect game.hurry(2, first_turn, late + 1h) fails e and e.message.contains("moved on already")
 }
 
 test "a late move is still good if nobody has skipped it" {
@@ -181,16 +182,17 @@ test "a late move is still good if nobody has skipped it" {
 test "if the host doesn't rule in time, the words stand and nobody loses a turn" {
   var game = disputed_game()
   game.challenge(1, 0, Moment.epoch())
-  game.hurry(1, :dispute, late)
+  game.hurry(1, Wait { phase: :dispute, deadline: late }, late)
   expect game.phase() == :raking(2) and game.scores() == [3, 3, 0]
 }
 
 test "whoever has accepted the scores can finish without those who haven't" {
   var game = last_call_game()
   game.leave(2, Moment.epoch())
-  expect game.hurry(1, :last_call, late) fails e and e.message == "The game is waiting for you."
+  expect game.hurry(1, Wait { phase: :last_call, deadline: late }, late) fails e
+    and e.message == "The game is waiting for you."
   accept_all(edit game, [1])
-  game.hurry(1, :last_call, late)
+  game.hurry(1, Wait { phase: :last_call, deadline: late }, late)
   expect game.players.map(player => player.status) == [:accepted, :accepted, :left]
   expect winners(game) == [0]
 }

@@ -18,6 +18,11 @@ pub fn Game.is_awaited(self, seat: Size) -> Bool {
 
 pub fn Game.deadline(self) -> Moment { @waiting_since + @pace.patience }
 
+// A phase comes round again, so it takes the deadline to tell one wait from another.
+pub data Wait { phase: Phase, deadline: Moment }
+
+pub fn Game.wait(self) -> Wait { Wait { phase: @phase(), deadline: @deadline() } }
+
 // Returns why the player in `seat` can't move the game on, even once its deadline has passed.
 pub fn Game.hurry_refusal(self, seat: Size) -> Str? {
   if @is_awaited(seat) { "The game is waiting for you." } else { @exclusion(seat) }
@@ -25,24 +30,24 @@ pub fn Game.hurry_refusal(self, seat: Size) -> Str? {
 
 // Moves on without whoever has kept the game waiting. `seen` is what the player thought it was
 // waiting for.
-pub fn Game.hurry(edit self, seat: Size, seen: Phase, now: Moment) {
+pub fn Game.hurry(edit self, seat: Size, seen: Wait, now: Moment) {
   claim if succeeds {
     now >= old @waiting_since + old @pace.patience and not old @is_awaited(seat)
   }
 
   // Nobody can hold a game up for longer than that.
-  claim if old @has_say(seat) and not old @is_awaited(seat) and seen == old @phase() {
-    if now >= old @waiting_since + old @pace.patience { succeeds and @phase() != seen }
+  claim if old @has_say(seat) and not old @is_awaited(seat) and seen == old @wait() {
+    if now >= old @waiting_since + old @pace.patience { succeeds and @phase() != seen.phase }
   }
 
   // Being slow never costs anyone a word, or feeds them a leaf.
   claim @board.stomachs == old @board.stomachs and @board.tree == old @board.tree
 
-  if seen != @phase() { fail calls.invalid("The game has moved on already.") }
+  if seen.phase != @phase() { fail calls.invalid("The game has moved on already.") }
   if @hurry_refusal(seat) is some(reason) { fail calls.invalid(reason) }
   if now < @deadline() { fail calls.invalid("Their time isn't up yet.") }
 
-  match seen {
+  match seen.phase {
     :raking(_) => @turn = next_seat(@players, @turn)
     :dispute => @board.lapse_disputes()
     :last_call | :over => replace_status(edit @players, :playing, :accepted)

@@ -36,7 +36,7 @@ fn take_step(edit game: Game, seat: Size, step: Step) {
     :uphold => game.settle(game.host, disputed, :uphold, now)
     :strike => game.settle(game.host, disputed, :strike, now)
     :accept => game.accept(seat, game.scores(), now)
-    :hurry => game.hurry(seat, game.phase(), now)
+    :hurry => game.hurry(seat, game.wait(), now)
     :leave => game.leave(seat, now)
   }
 }

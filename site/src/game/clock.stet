@@ -1,6 +1,7 @@
 // How long the game will wait for someone, and moving it on when that time is up.
 import icons { Icon }
 import /src/games { GameView }
+import /src/model/game { Wait }
 import /src/turns
 
 pub view WaitingClock(game: GameView) {
@@ -22,7 +23,13 @@ pub view WaitingClock(game: GameView) {
       "{countdown(game.deadline - @now)} left"
     </span>
   } else if game.may_hurry {
-    <button class="clock" on.click={await Server.turns.hurry(game.id, game.phase)}>
+    <button
+      class="clock"
+      on.click={await Server.turns.hurry(game.id, Wait {
+        phase: game.phase,
+        deadline: game.deadline,
+      })}
+    >
       <Icon name={icons.fast_forward}/>
       {hurry_label(game)}
     </button>
