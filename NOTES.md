@@ -57,6 +57,7 @@ The game:
   accepts the scores for them. Nothing happens by itself.
 - A player can leave a game for good. Their leaves stay where they are, and they can't win. If the
   host leaves, the next player in order becomes the host. If everyone leaves, nobody wins.
+- A game doesn't start if someone has joined or left since its host's screen showed the guests.
 - An invitation code stops working when its game starts, and is replaced when the host removes a
   guest. Its case and spacing don't matter.
 - Someone can host at most ten games that haven't started.

@@ -24,7 +24,7 @@ These are `State.rules`, which the server also checks at each change, and the cl
 - **Limits.** Each new game and message is counted for whoever saved it, and nobody saves more than 200 games or 2,000 messages in a day.
 
 ### For today's routes
-- A move is only made on the tree that its player saw, and the rake and the word that are saved are the ones that they sent. So are a challenge and a ruling. Scores are only accepted as they were seen, and a game is only moved on from the wait that was seen.
+- A move is only made on the tree that its player saw, and the rake and the word that are saved are the ones that they sent. So are a challenge and a ruling. Scores are only accepted as they were seen, a game only starts with the guests that its host saw, and it's only moved on from the wait that was seen.
 - A stranger who names a game in any query or mutation is refused, in the same words whether or not it exists and whatever is in it. Other people's started games make no difference to a game that someone opens. Both are in src/privacy.stet, which covers the exports that it lists, and says nothing of how long a reply takes. For starting a game, removing a guest and a rematch, it begins at the change that the export asks for.
 - A lookup by id, or for the list of games or the records, returns only the user's own games and lobbies. The chatter's returns only that game's messages. Anyone else's lobby is only found by its code, or as the rematch of one of the user's games. The compiler checks that only the chatter's lookup and the store's rules can open a message.
 

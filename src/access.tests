@@ -81,11 +81,12 @@ fn set_up_users(name: Str) -> Customer {
   expect signed_out.post("/_calls/sign_out", "").status() == 204
   ((clerk, _), (leaver, leaver_id)) =
     (invited("clerk-{name}", :staff), invited("left-{name}", :staff))
-  guest = joined("guest-{name}")
+  (guest, other_guest) = (joined("guest-{name}"), joined("other-{name}"))
+  _ = table_for([copy user, copy guest, copy other_guest])
   use_lobby_routes(user, guest)
   use_game_routes(user, guest)
   Customer {
-    people: [user, guest],
+    people: [user, guest, other_guest],
     staff: [copy admin, copy clerk],  // They may see every user's data.
     staff_only: ["/_calls/people/*"],
     refused: [(signed_out, "/_calls/account/my_name"), (clerk, only_for_admins)],

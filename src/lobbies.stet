@@ -96,9 +96,13 @@ pub Start is backend.Change {
         and @guest_ids.all(id => saved.players.any(player => player.id == id))
     }
 
-    game = db.hosted_lobby(user, @id).start(@seed, tx.now)
+    lobby = db.hosted_lobby(user, @id)
+    if lobby.guest_ids != @guest_ids {
+      fail calls.invalid("Someone has joined or left, so the game hasn't started. Look again.")
+    }
+
     db.remove_lobby(@id)
-    db.add_game(tx, @id, game)
+    db.add_game(tx, @id, lobby.start(@seed, tx.now))
   }
 }
 

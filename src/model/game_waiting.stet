@@ -43,7 +43,7 @@ pub fn Game.hurry(edit self, seat: Size, seen: Wait, now: Moment) {
   // Being slow never costs anyone a word, or feeds them a leaf.
   claim @board.stomachs == old @board.stomachs and @board.tree == old @board.tree
 
-  if seen.phase != @phase() { fail calls.invalid("The game has moved on already.") }
+  if seen != @wait() { fail calls.invalid("The game has moved on already.") }
   if @hurry_refusal(seat) is some(reason) { fail calls.invalid(reason) }
   if now < @deadline() { fail calls.invalid("Their time isn't up yet.") }
 
