@@ -234,3 +234,14 @@ test "a plan is dropped if a rival's rake makes it too deep" with test_tabs {
     expect tab.count(css(".scene .raked")) == 0 and tab.is_disabled("Swallow without a word")
   })
 }
+
+test "a tab that's behind another says in its title that the turn has come" with test_tabs {
+  play(() => {
+    table = new_table(["ann", "bo"])
+    tab = table.open(1)
+    tab.hide()
+    wait(1s)
+    table.play(0, 0, 1, 3)
+    expect becomes_true(15s, () => tab.title() == "Your turn · Three Claws Full")
+  })
+}
