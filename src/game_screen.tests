@@ -1,9 +1,12 @@
 // What a game's screen shows, and taking a turn on it.
 import test_tabs { BrowserTab, css }
-import server/scenarios { becomes_true, wait }
+import server/scenarios { TestClient, becomes_true, wait }
 import /share/leaves
+import ./account { joined }
+import ./lobbies { gathered, starting }
 import ./main { play }
-import ./table { new_table }
+import ./table { new_table, seated_table }
+import ./turns
 
 with scenarios
 
@@ -244,4 +247,33 @@ test "a tab that's behind another says in its title that the turn has come" with
     table.play(0, 0, 1, 3)
     expect becomes_true(15s, () => tab.title() == "Your turn · Three Claws Full")
   })
+}
+
+test "at each stage of a game, a hidden tab has the title that a new one would" with test_tabs {
+  set_time_limit(120s)
+  play(() => {
+    friends = [joined("ann"), joined("bo")]
+    id = gathered(friends[0], friends[1..])
+    (watcher, address) = (friends[each(0, 1)], each("/", "/games/{id}"))
+    hidden = watcher.open_tab(address)
+    hidden.hide()
+    friends[0].send(starting(friends[0], id))
+    expect_fresh_title(watcher, hidden)
+
+    table = seated_table(friends, id)
+    table.play_out([9, 9], [9, 8])
+    expect_fresh_title(watcher, hidden)
+    table.players[0].send(Server.turns.challenge(id, 3))
+    expect_fresh_title(watcher, hidden)
+    friends[0].send(Server.turns.settle(id, 3, :uphold))
+    for seat in [0, 1] { table.accept(seat) }
+    expect_fresh_title(watcher, hidden)
+  })
+}
+
+fn expect_fresh_title(player: TestClient, hidden: BrowserTab) {
+  wait(15s)
+  fresh = player.open_tab(hidden.address(), browser: "another")
+  expect hidden.title() == fresh.title()
+  fresh.close()
 }
