@@ -65,6 +65,8 @@ The game:
   its host has removed a guest.
 - The list of games has those that are waiting for you first, and ends with your five newest past
   games.
+- A tab that's behind another checks for news every ten seconds, or as often as the browser lets it,
+  so that its title can say whose turn it is.
 - A game shows its latest 100 messages, of up to 300 characters each.
 - Records count the finished games among your latest 500. A game played alone counts toward best
   score and longest word, but not toward games or wins. A game that someone left is no best score.

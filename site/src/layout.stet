@@ -2,6 +2,7 @@
 import avatar { Avatar }
 import icons { Icon }
 import router
+import tab
 import widgets/dialog
 import widgets/toasts
 import /src/account
@@ -25,6 +26,16 @@ pub view Shell(children: view()) in Layout {
   live name = await Server.account.my_name()
 
   task live { await Server.follow_changes() }
+
+  // That rests while the tab is hidden, which is when its title has to say that a turn has come.
+  task refresh_while_hidden {
+    run while not tab.visible
+
+    loop {
+      await sleep(10s)
+      Server.refresh()
+    }
+  }
 
   <div class="shell">
     <header>
