@@ -38,3 +38,19 @@ test "a device whose clock is ten minutes slow shows the time that's really left
   wait(10500ms)
   expect tab.texts(css(".clock")) == ["2:50 left"]
 }
+
+type Minutes = Int where -2_000 <= it <= 2_000
+type Seconds = Int where 2 <= it <= 20
+
+test "whatever a device's clock says, a skip is offered just when the server would allow it" (
+  ahead: Minutes,
+  left: Seconds,
+) with test_tabs, Server = FakeServer {} {
+  Server.ahead = 1m * ahead
+  Server.deadline = Clock.now() + 1m * ahead + 1s * left
+  tab = open_tab("/games/1")
+  wait(1s * left - 500ms)
+  expect tab.texts(css(".clock")) == ["0:01 left"]
+  wait(1s)
+  expect tab.texts(css(".clock")) == ["Skip Bo's turn"]
+}
