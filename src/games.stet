@@ -1,5 +1,5 @@
 // What a player is shown of a game.
-import server/backend { User }
+import server/backend { Now, User }
 import /share/leaves { Leaf }
 import /share/tree { Rake, Tree }
 import /share/words
@@ -62,6 +62,9 @@ export query get(user: User, db: State, id: Text) -> Stage {
     rematch_host: db.rematch_of(user, id).map(((_, lobby)) => account.name_of(db, lobby.host_id)),
   })
 }
+
+// A deadline is by this clock, which may not agree with a player's device.
+export query server_time(_: User, now: Now) -> Moment { now }
 
 fn shown_player(db: State, game: Game, seat: Size) -> PlayerView {
   PlayerView {

@@ -5,14 +5,28 @@ import /src/model/game { Wait }
 import /src/turns
 
 pub view WaitingClock(game: GameView) {
-  // This only decides what's shown. The server goes by its own clock.
-  var now = Clock.now()
+  var device_time = Clock.now()
+  var server_lead = 0s
+
+  // The deadline is by the server's clock, and the device's may be minutes or hours out.
+  live now = @device_time + @server_lead
+
+  task compare_clocks {
+    loop {
+      // If there's no answer, the last comparison will do until the next.
+      _ = {
+        @server_lead = await Server.games.server_time() - Clock.now()
+      } catch _ {}
+
+      await sleep(30s)
+    }
+  }
 
   task tick {
     restart on game.deadline
 
     loop {
-      @now = Clock.now()
+      @device_time = Clock.now()
       await sleep(1s)
     }
   }

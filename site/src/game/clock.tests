@@ -10,6 +10,7 @@ FakeServer is Server {
     body: Text = match request.path {
       "/_calls/account/my_name" => `"Ann"`
       "/_calls/games/get" => game_json.replace("DEADLINE", "{@deadline}")
+      "/_calls/games/server_time" => "\"{Clock.now() + @ahead}\""
       "/_calls/talk/messages" => "[]"
       else => return none
     }
