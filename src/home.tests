@@ -1,5 +1,5 @@
 import test_tabs { css }
-import server/scenarios
+import server/scenarios { wait }
 import ./account { joined }
 import ./lobbies { gathered }
 import ./main { play }
@@ -40,5 +40,21 @@ test "only the five newest past games are listed" {
     ids = List.filled_by(6, _ => table_for([copy ann]).id)
     for id in ids { ann.send(Server.turns.leave(id)) }
     expect ann.send(Server.home.my_games()).map(game => game.id) == ids[1..].reversed()
+  })
+}
+
+test "a slow game is listed when it ends, though five others began and ended meanwhile" {
+  play(() => {
+    friends = [joined("ann"), joined("bo")]
+    slow = table_for(friends)
+    for _ in 0..5 {
+      friends[0].send(Server.turns.leave(table_for(friends[..1]).id))
+    }
+
+    wait(1m)
+    slow.play_out([9, 9], [9, 9])
+    for seat in [0, 1] { slow.accept(seat) }
+    latest = copy friends[0].send(Server.home.my_games())[0]
+    expect latest.id == slow.id and latest.standing == :won
   })
 }
