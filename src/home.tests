@@ -1,3 +1,4 @@
+import random
 import test_tabs { css }
 import server/scenarios { wait }
 import ./account { joined }
@@ -56,5 +57,19 @@ test "a slow game is listed when it ends, though five others began and ended mea
     for seat in [0, 1] { slow.accept(seat) }
     latest = copy friends[0].send(Server.home.my_games())[0]
     expect latest.id == slow.id and latest.standing == :won
+  })
+}
+
+test "whatever order games end in, the five that ended last are listed, latest first" (seed: Int) {
+  play(() => {
+    ann = joined("ann")
+    var ids = List.filled_by(7, _ => table_for([copy ann]).id), rng = random.new(seed)
+    rng.shuffle(edit ids)
+    for id in ids {
+      wait(1s)
+      ann.send(Server.turns.leave(id))
+    }
+
+    expect ann.send(Server.home.my_games()).map(game => game.id) == ids[2..].reversed()
   })
 }
