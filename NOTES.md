@@ -63,8 +63,8 @@ The game:
 - Someone can host at most ten games that haven't started.
 - A finished game has one rematch at a time, which any of its players can open or join, unless
   its host has removed a guest.
-- The list of games has those that are waiting for you first, and ends with your five newest past
-  games.
+- The list of games has those that are waiting for you first, and ends with the five past games
+  that were played last. One that you left counts as played for as long as the others play on.
 - A tab that's behind another checks for news every ten seconds, or as often as the browser lets it,
   so that its title can say whose turn it is.
 - A game shows its latest 100 messages, of up to 300 characters each.

@@ -26,7 +26,7 @@ These are `State.rules`, which the server also checks at each change, and the cl
 ### For today's routes
 - A move is only made on the tree that its player saw, and the rake and the word that are saved are the ones that they sent. So are a challenge and a ruling. Scores are only accepted as they were seen, a game only starts with the guests that its host saw, and it's only moved on from the wait that was seen.
 - A stranger who names a game in any query or mutation is refused, in the same words whether or not it exists and whatever is in it. Other people's started games make no difference to a game that someone opens. Both are in src/privacy.stet, which covers the exports that it lists, and says nothing of how long a reply takes. For starting a game, removing a guest and a rematch, it begins at the change that the export asks for.
-- A lookup by id, or for the list of games or the records, returns only the user's own games and lobbies. The chatter's returns only that game's messages. Anyone else's lobby is only found by its code, or as the rematch of one of the user's games. The compiler checks that only the chatter's lookup and the store's rules can open a message.
+- A lookup by id, or of someone's current games and lobbies, returns only the user's own. The chatter's returns only that game's messages. Anyone else's lobby is only found by its code, or as the rematch of one of the user's games. The compiler checks that only the chatter's lookup and the store's rules can open a message.
 
 ### For the functions that decide
 That the server calls these for a fair request, and shows their answers, is only tested.
@@ -38,7 +38,7 @@ That the server calls these for a fair request, and shows their answers, is only
 They take Stet's store and sign-in on trust, and say nothing of a call that panics. The rules are about the changes that this build makes, and not about rows that another release saved. Whether a joining guest had the code is up to the route, since a rule can't see a request.
 
 ## What's checked at run time
-That only staff can set someone else's name is checked at each change, and isn't proved.
+That only staff can set someone else's name is checked at each change, and isn't proved. That a lookup of past games, for the list or the records, returns only the user's own is checked on every call.
 
 ## What's only tested
 How long each pace waits, how a tree is grown, the draw for the order of play, invitation codes, who may join a rematch, the limit on waiting games, accounts and roles, and all that the page shows. So is that the list of games, the records and the chatter are complete, in order and correctly added up, and what happens when calls race, a reply is lost or the server crashes.

@@ -68,12 +68,18 @@ pub fn State.current_games(self, user: User) -> List<(Text, Game)> {
   @games.all_with_key(it => it.current, user.id).reversed().map(row => (row.key(), row.value()))
 }
 
-// The newest of the games that this user has finished or left.
+// The games that this user has finished or left, from the one that was played last.
 pub fn State.past_games(self, user: User, count: Size) -> List<(Text, Game)> {
   claim every (_, game) in result { game.players.any(player => player.id == user.id) }
 
-  newest_first = @games.all_with_key(it => it.past, user.id).reversed()
-  newest_first.limit(count).map(row => (row.key(), row.value()))
+  latest_first = @games.all_by(it => it.past).under(user.id).reversed()
+  latest_first.limit(count).map(row => {
+    game = row.value()
+
+    // A proof can't follow `all_by` through an `add_keys` that has a loop.
+    if game.seat_of(user.id) is none { panic("a game is only filed under its players") }
+    (row.key(), game)
+  })
 }
 
 // The lobby that's gathering for a rematch of one of the user's games, and its id.

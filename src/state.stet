@@ -50,21 +50,32 @@ pub LobbyIndexes is store.Indexes<Text, Lobby> {
   }
 }
 
-// Both are by player. A game is in someone's past once it's over, or once they've left it.
-pub data GameIndexes { current: store.Index<Text>, past: store.Index<Text> }
+// Both are by player. A game is in someone's past once it's over, or once they've left it, and
+// those go by when they were last played.
+pub data GameIndexes { current: store.Index<Text>, past: store.Index<(Text, Moment)> }
 
 pub GameIndexes is store.Indexes<Text, Game> {
   fn add_keys(edit self, _id: Text, game: Game) {
     claim every id: Text {
-      (@current.has(id) or @past.has(id))
+      (@current.has(id) or @past.has((id, game.waiting_since)))
         == (old @current.has(id)
-          or old @past.has(id)
+          or old @past.has((id, game.waiting_since))
           or game.players.any(player => player.id == id))
+    }
+
+    claim every key: (Text, Moment) {
+      if @past.has(key) {
+        old @past.has(key) or game.players.any(player => player.id == key.0)
+      }
     }
 
     is_over = game.phase() is :over
     for player in game.players {
-      if is_over or player.status is :left { @past.add(player.id) } else { @current.add(player.id) }
+      if is_over or player.status is :left {
+        @past.add((player.id, game.waiting_since))
+      } else {
+        @current.add(player.id)
+      }
     }
   }
 }
