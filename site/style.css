@@ -25,6 +25,10 @@
 .seat-3 { --seat: #d94f7c; --seat-shade: #a02d55 }
 
 h1, h2, .brand { font-family: var(--font-heading); font-weight: 700 }
+
+/* These may hold someone's name, which can be long and have no spaces. */
+hgroup, .poster p, [role=status] { overflow-wrap: anywhere }
+
 .brand { --dinosaur-size: 2.1rem; font-size: 1.15rem }
 .panel { display: grid; gap: .6rem; padding: .8rem 1rem }
 .panel > * { margin-block: 0 }
