@@ -21,6 +21,7 @@ These are `State.rules`, which the server also checks at each change, and the cl
 - **Starts.** Only its host starts a game, calls it off or removes a guest. It starts with just the people who joined, at its lobby's pace, with a whole tree and empty stomachs, and its lobby closes. Only its players offer a rematch, once it's over.
 - **Players.** Only a player who hasn't left can change a game. Nobody is put out of one by someone else. The hosting only moves when the host leaves, and then to the next player. Neither it nor the turn rests with a player who has left while another remains.
 - **Chatter.** Only a game's players speak in it, each in their own name, and no message is edited or removed. That includes those who have left.
+- **Names.** Only staff set someone else's name.
 - **Limits.** Each new game and message is counted for whoever saved it, and nobody saves more than 200 games or 2,000 messages in a day.
 
 ### For today's routes
@@ -38,7 +39,7 @@ That the server calls these for a fair request, and shows their answers, is only
 They take Stet's store and sign-in on trust, and say nothing of a call that panics. The rules are about the changes that this build makes, and not about rows that another release saved. Whether a joining guest had the code is up to the route, since a rule can't see a request.
 
 ## What's checked at run time
-That only staff can set someone else's name is checked at each change, and isn't proved. That a lookup of past games, for the list or the records, returns only the user's own is checked on every call.
+That a lookup of past games, for the list or the records, returns only the user's own is checked on every call.
 
 ## What's only tested
 How long each pace waits, how a tree is grown, the draw for the order of play, invitation codes, who may join a rematch, the limit on waiting games, accounts and roles, and all that the page shows. So is that the list of games, the records and the chatter are complete, in order and correctly added up, and what happens when calls race, a reply is lost or the server crashes.

@@ -121,10 +121,11 @@ pub State is saved_state.Stored {
     State { names, lobbies, games, messages, usages } = after
 
     only_own_name = names.all_changes(before.names, (member_id, _, _) => member_id == tx.user_id)
-    tx.guard_rule(
+    kept_names = tx.keeps_rule(
       "only staff can set someone else's name",
       only_own_name or tx.role >= Role.staff.rank(),
     )
+    proved require kept_names
 
     lobbies_are_fair = lobbies.all_changes(before.lobbies, (_, was, now) => {
       change_rules.may_change_lobby(tx.user_id, was, now)
