@@ -18,7 +18,7 @@ These are `State.rules`, which the server also checks at each change, and the cl
 - **Disputes.** A word is challenged at most once, by a rival in their own name, before its speller rakes again. Only the host upholds it or strikes it out, and the ruling names them. Without a ruling, a dispute can only lapse, once the host's time is up. A settled dispute never changes, and no rake is made while one is open.
 - **Turns.** The turn goes to the next player who hasn't left, after a rake or when its holder leaves. Otherwise it only moves when a rival skips a rake that's overdue. Each wait gets the whole of the game's time, and nobody can shorten it, put it off or change the pace.
 - **Endings.** A player accepts the scores for themselves, unless their time is up and a rival who has accepted does it for them. Scores are only accepted once no rake is possible and no word is in dispute, and only a challenge undoes that. So a game only ends then, or when everyone has left. A game that's over never changes.
-- **Starts.** Only its host starts a game, calls it off or removes a guest. It starts with just the people who joined, at its lobby's pace, with a whole tree and empty stomachs, and its lobby closes. Only its players offer a rematch, once it's over.
+- **Starts.** Only its host starts a game, calls it off or removes a guest. Nobody takes two seats in a lobby. A game starts with just the people who joined, at its lobby's pace, with a whole tree and empty stomachs, and its lobby closes. Only its players offer a rematch, once it's over.
 - **Players.** Only a player who hasn't left can change a game. Nobody is put out of one by someone else. The hosting only moves when the host leaves, and then to the next player. Neither it nor the turn rests with a player who has left while another remains.
 - **Chatter.** Only a game's players speak in it, each in their own name, and no message is edited or removed. That includes those who have left.
 - **Names.** Only staff set someone else's name.

@@ -16,8 +16,18 @@ pub fn may_change_lobby(user_id: Str, was: Lobby?, now: Lobby?) -> Bool {
     (some(closed), none) => closed.host_id == user_id
     (some(before), some(after)) => after.host_id == before.host_id
       and after.guest_ids.all(id => id == user_id or before.guest_ids.has(id))
+      and seats_nobody_twice(before, after)
       and (before.host_id == user_id or leaves_others_alone(user_id, before, after))
   }
+}
+
+// A game would wait for a second seat that its player can't play from.
+fn seats_nobody_twice(before: Lobby, after: Lobby) -> Bool {
+  has_repeat(before) or not has_repeat(after)
+}
+
+fn has_repeat(lobby: Lobby) -> Bool {
+  any place, id in lobby.guest_ids { id == lobby.host_id or lobby.guest_ids[..place].has(id) }
 }
 
 fn leaves_others_alone(user_id: Str, before: Lobby, after: Lobby) -> Bool {

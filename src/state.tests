@@ -101,6 +101,13 @@ test "nobody is made a guest by someone else" {
     is not none
 }
 
+test "nobody takes two seats" {
+  (caller, guest_ids): (Str, List<Text>) =
+    each(("bo", ["bo", "bo"]), ("ann", ["bo", "ann"]), ("cy", ["cy", "bo", "cy"]))
+  expect refusal(caller, db => set_guests(edit db, guest_ids))
+    == "a host runs a lobby, and guests just come and go"
+}
+
 test "only the host removes another guest, changes the settings or calls a game off" {
   expect refusal(each("ann", "bo"), db => set_guests(edit db, [])) is none
   expect refusal("cy", db => set_guests(edit db, ["cy"])) is not none
