@@ -7,12 +7,26 @@
 2. **What happens to a word that the host strikes out?** Its leaves go back to the speller's
    stomach, and it scores nothing. The rake stands, since rivals have seen what it exposed.
 3. **May the host rule on their own word, or their own challenge?** Yes, since the spec names no
-   other judge. Everyone in the game sees who ruled.
+   other judge. Everyone in the game sees who ruled. So a host can challenge a rival's last word and
+   strike it out, which may decide the game. The alternative is for the next player to rule then.
 4. **Is there a dictionary?** No. A word stands unless it's challenged and struck out.
 5. **How much is a length worth?** A point a letter, and two for each letter after the fourth. A
    leftover costs two points, which makes a deep rake a gamble.
 6. **What can someone still do after leaving a game?** They can watch it, chat and take part in its
-   rematch. They can't change the game itself.
+   rematch. They can't change the game itself. Nobody can mute them, and they can host the rematch.
+   The alternative is to let them only watch.
+7. **Should a skipped turn cost anything?** It costs nothing. So a player who would have to swallow
+   a bad last rake can wait, and a rival has to skip them and swallow it, or else wait for ever. The
+   alternative is a penalty, or putting someone out after a few skips.
+8. **Should a challenge restart the clock?** It does, so someone who is overdue can gain time by
+   challenging a word, once for each word. The alternative is to pause the clock and resume it.
+9. **Is an eight-character code enough?** Wrong guesses aren't limited, and a lobby never expires.
+   One connection tried 14,000 codes a second, which would find one of 100 waiting games in about a
+   week. The host sees whoever joins. The alternative is a longer code, or a limit on guesses.
+10. **How much may people save, and for how long?** Games and messages are kept for good, and the
+    daily limits below let an account add about 3 MB a day. Since anyone may join, someone with many
+    addresses could still fill the server. The alternatives are to delete old chatter, or to turn
+    off `anyone_may_join`.
 
 ## Rules that must always hold
 

@@ -16,7 +16,7 @@ These are `State.rules`, which the server also checks at each change, and the cl
 - **Leaves.** Every leaf is on a branch, in one stomach or in one word, counted letter by letter. A rake's leaves go to whoever made it, and then only move between that player's stomach and words. So a word is spelled from the rake and its speller's own leftovers.
 - **Rakes.** The tree only changes by a rake that's saved along with its word, made by the player whose turn it is. The rake takes the same number of leaves from the tips of three neighboring branches, and goes no deeper than the shortest. No word has just one letter, and a saved rake or word is never rewritten.
 - **Disputes.** A word is challenged at most once, by a rival in their own name, before its speller rakes again. Only the host upholds it or strikes it out, and the ruling names them. Without a ruling, a dispute can only lapse, once the host's time is up. A settled dispute never changes, and no rake is made while one is open.
-- **Turns.** The turn goes to the next player who hasn't left, after a rake or when its holder leaves. Otherwise it only moves when a rival skips a rake that's overdue. Each wait gets the whole of the game's time, and nobody can shorten it, put it off or change the pace.
+- **Turns.** The turn goes to the next player who hasn't left, after a rake or when its holder leaves. Otherwise it only moves when a rival skips a rake that's overdue. Each wait gets the whole of the game's time, and nobody can shorten it or change the pace. The clock only starts again at a rake, a skip, a challenge or the end of a dispute, or when a player leaves who owed a rake or a ruling.
 - **Endings.** A player accepts the scores for themselves, unless their time is up and a rival who has accepted does it for them. Scores are only accepted once no rake is possible and no word is in dispute, and only a challenge undoes that. So a game only ends then, or when everyone has left. A game that's over never changes.
 - **Starts.** Only its host starts a game, calls it off or removes a guest. Nobody takes two seats in a lobby. A game starts with just the people who joined, at its lobby's pace, with a whole tree and empty stomachs, and its lobby closes. Only its players offer a rematch, once it's over.
 - **Players.** Only a player who hasn't left can change a game. Nobody is put out of one by someone else. The hosting only moves when the host leaves, and then to the next player. Neither it nor the turn rests with a player who has left while another remains.
@@ -32,6 +32,7 @@ These are `State.rules`, which the server also checks at each change, and the cl
 ### For the functions that decide
 That the server calls these for a fair request, and shows their answers, is only tested.
 - Every fair move, challenge, ruling and acceptance is allowed, and so is leaving, or moving on a game that's overdue. The player whose turn it is can always swallow any rake that the tree allows. A move that's refused changes nothing, and moving a game on changes no stomach and no branch.
+- A game or a message that's within the day's limit isn't refused for it.
 - A score is the points for the player's words that weren't struck out, less two for each leftover once no rake is possible.
 - The winners are those with the highest score among the players who stayed. Nobody wins before the game is over, and a game that's played to its end has a winner.
 
@@ -42,7 +43,7 @@ They take Stet's store and sign-in on trust, and say nothing of a call that pani
 That a lookup of past games, for the list or the records, returns only the user's own is checked on every call.
 
 ## What's only tested
-How long each pace waits, how a tree is grown, the draw for the order of play, invitation codes, who may join a rematch, the limit on waiting games, accounts and roles, and all that the page shows. So is that the list of games, the records and the chatter are complete, in order and correctly added up, and what happens when calls race, a reply is lost or the server crashes.
+How long each pace waits, how a tree is grown, the draw for the order of play, invitation codes, who may join a rematch, the limit on waiting games, which is all that bounds the lobbies, accounts and roles, and all that the page shows. So is that the list of games, the records and the chatter are complete, in order and correctly added up, and what happens when calls race, a reply is lost or the server crashes.
 
 Two tests run the whole server with a secret and without it, and compare all that outsiders are sent. One hides a move and a message from a stranger, an admin and a visitor, and the other hides an email address. src/state.tests makes the changes that the rules have to refuse, since a rule that allowed too much would still be proved.
 
@@ -63,6 +64,8 @@ Anyone can join, with a code that's mailed to their address, unless share/joinin
 
 ## Putting it online
 Stet's pages are experimental, and `stet doc KNOWN.pages` lists their known bugs.
+
+Games and messages are never deleted, and are held in memory. Each account has a daily limit, but anyone can make more accounts (NOTES.md, question 10).
 
 After a change to the saved types, run `stet accept`. For a hosting service, run `stet release --verify --target x86_64-linux-gnu` and then `stet deploy docker`, which adds a Dockerfile and out/backup. Ship everything in out/, and give it these settings. `stet doc DEPLOY BACKUPS` has the rest.
 - HOST=0.0.0.0 serves other machines, and PORT is 8080 by default. HOSTS lists the names that people call it by, separated by commas, such as notes.example.com or a router's nas.lan or nas.fritz.box. The server refuses any other, apart from an address or a local name such as localhost.
