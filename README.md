@@ -22,7 +22,7 @@ These are `State.rules`, which the server also checks at each change, and the cl
 - **Players.** Only a player who hasn't left can change a game. Nobody is put out of one by someone else. The hosting only moves when the host leaves, and then to the next player. Neither it nor the turn rests with a player who has left while another remains.
 - **Chatter.** Only a game's players speak in it, each in their own name, and no message is edited or removed. That includes those who have left.
 - **Names.** Only staff set someone else's name.
-- **Limits.** Each new game and message is counted for whoever saved it, and nobody saves more than 200 games or 2,000 messages in a day.
+- **Limits.** Each new game and message is counted for whoever saved it, and nobody saves more than 200 games or 2,000 messages in a day. That doesn't count games that haven't started.
 
 ### For today's routes
 - A move is only made on the tree that its player saw, and the rake and the word that are saved are the ones that they sent. So are a challenge and a ruling. Scores are only accepted as they were seen, a game only starts with the guests that its host saw, and it's only moved on from the wait that was seen.
@@ -43,7 +43,7 @@ They take Stet's store and sign-in on trust, and say nothing of a call that pani
 That a lookup of past games, for the list or the records, returns only the user's own is checked on every call.
 
 ## What's only tested
-How long each pace waits, how a tree is grown, the draw for the order of play, invitation codes, who may join a rematch, the limit on waiting games, which is all that bounds the lobbies, accounts and roles, and all that the page shows. So is that the list of games, the records and the chatter are complete, in order and correctly added up, and what happens when calls race, a reply is lost or the server crashes.
+How long each pace waits, how a tree is grown, the draw for the order of play, invitation codes, who may join a rematch, the limit on waiting games, accounts and roles, and all that the page shows. So is that the list of games, the records and the chatter are complete, in order and correctly added up, and what happens when calls race, a reply is lost or the server crashes.
 
 Two tests run the whole server with a secret and without it, and compare all that outsiders are sent. One hides a move and a message from a stranger, an admin and a visitor, and the other hides an email address. src/state.tests makes the changes that the rules have to refuse, since a rule that allowed too much would still be proved.
 

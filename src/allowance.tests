@@ -1,4 +1,5 @@
 // No game or message is ever deleted, so one account mustn't be able to fill the server.
+import tasks
 import server/scenarios { kill, start, wait }
 import ./account { joined }
 import ./lobbies { gathered }
@@ -15,7 +16,9 @@ test "someone can send 2,000 messages in a day, and no more, whatever their game
     table = new_table(["ann", "bo"])
     (talker, listener) = (table.players[0], table.players[1])
     ids = [table.id, table_for([copy talker]).id]
-    for number in 0..2_000 { talker.send(Server.talk.say(ids[number % 2], "Roar")) }
+    for number in 0..1_999 { talker.send(Server.talk.say(ids[number % 2], "Roar")) }
+    racing = tasks.map_index(4, i => talker.post_call(Server.talk.say(ids[i % 2], "Me last")))
+    expect racing.count(reply => reply.status() == 200) == 1
     kill()
     start([])
     one_more = Server.talk.say(table.id, "Roar")

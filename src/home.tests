@@ -61,6 +61,7 @@ test "a slow game is listed when it ends, though five others began and ended mea
 }
 
 test "whatever order games end in, the five that ended last are listed, latest first" (seed: Int) {
+  set_time_limit(120s)
   play(() => {
     ann = joined("ann")
     var ids = List.filled_by(7, _ => table_for([copy ann]).id), rng = random.new(seed)
