@@ -2,31 +2,12 @@
 
 ## Open questions about the spec
 
-1. **What if a player can't spell anything?** The spec has a word after every rake. So that a game
-   can't get stuck, a player may also rake and swallow the lot, which scores nothing.
-2. **What happens to a word that the host strikes out?** Its leaves go back to the speller's
-   stomach, and it scores nothing. The rake stands, since rivals have seen what it exposed.
-3. **May the host rule on their own word, or their own challenge?** Yes, since the spec names no
-   other judge. Everyone in the game sees who ruled. So a host can challenge a rival's last word and
-   strike it out, which may decide the game. The alternative is for the next player to rule then.
-4. **Is there a dictionary?** No. A word stands unless it's challenged and struck out.
-5. **How much is a length worth?** A point a letter, and two for each letter after the fourth. A
-   leftover costs two points, which makes a deep rake a gamble.
-6. **What can someone still do after leaving a game?** They can watch it, chat and take part in its
-   rematch. They can't change the game itself. Nobody can mute them, and they can host the rematch.
-   The alternative is to let them only watch.
 7. **Should a skipped turn cost anything?** It costs nothing. So a player who would have to swallow
    a bad last rake can wait, and a rival has to skip them and swallow it, or else wait for ever. The
    alternative is a penalty, or putting someone out after a few skips.
-8. **Should a challenge restart the clock?** It does, so someone who is overdue can gain time by
-   challenging a word, once for each word. The alternative is to pause the clock and resume it.
 9. **Is an eight-character code enough?** Wrong guesses aren't limited, and a lobby never expires.
    One connection tried 14,000 codes a second, which would find one of 100 waiting games in about a
    week. The host sees whoever joins. The alternative is a longer code, or a limit on guesses.
-10. **How much may people save, and for how long?** Games and messages are kept for good, and the
-    daily limits below let an account add about 3 MB a day. Since anyone may join, someone with many
-    addresses could still fill the server. The alternatives are to delete old chatter, or to turn
-    off `anyone_may_join`.
 
 ## Rules that must always hold
 
@@ -39,7 +20,8 @@ Who may see and do what:
 - Only the host starts a game, calls it off, removes a guest or rules on a word.
 - Nobody takes a turn for someone else, or challenges or speaks in their name.
 - Nobody loses a turn, a ruling or their say on the scores before their time is up.
-- Someone who has left a game can't change it.
+- Someone who has left a game can't change it. They may still watch it, chat in it, and join or host
+  its rematch.
 - Nobody starts more than 200 games or sends more than 2,000 messages in a day, which ends at
   midnight UTC. That never stops them from joining a game or playing one.
 
@@ -61,8 +43,16 @@ The game:
 - A game seats one to four. Its branches start with 12 leaves each for one or two players, 15 for
   three and 18 for four. The order of play is drawn at random.
 - A word has at least two letters, from A to Z, in either case. No tree grows a Q.
+- A player may rake and swallow the lot without a word, which scores nothing.
+- A word scores a point a letter, and two for each letter after the fourth. A leftover costs two.
 - Everyone in a game can see every stomach.
+- There's no dictionary. A word stands unless it's challenged and struck out.
 - A rival can challenge a word once, until its speller rakes again. Play waits for the host's ruling.
+- The host judges every word, even their own or one that they challenged. Everyone in the game sees
+  who ruled.
+- A word that's struck out scores nothing, and its leaves go back to its speller's stomach. The rake
+  stands.
+- A challenge restarts the clock, even if it's made by someone who is overdue.
 - When no rake is possible, the last words can still be challenged. The game is over once everyone
   has accepted the scores, and a new challenge has everyone accept again.
 - The highest score wins, and equal scores share the win.
@@ -81,6 +71,7 @@ The game:
   that were played last. One that you left counts as played for as long as the others play on.
 - A tab that's behind another checks for news every ten seconds, or as often as the browser lets it,
   so that its title can say whose turn it is.
+- No game that has started is ever deleted, and nor is a message.
 - A game shows its latest 100 messages, of up to 300 characters each.
 - Records count the finished games among your latest 500. A game played alone counts toward best
   score and longest word, but not toward games or wins. A game that someone left is no best score.

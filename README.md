@@ -65,7 +65,7 @@ Anyone can join, with a code that's mailed to their address, unless share/joinin
 ## Putting it online
 Stet's pages are experimental, and `stet doc KNOWN.pages` lists their known bugs.
 
-Games and messages are never deleted, and are held in memory. Each account has a daily limit, but anyone can make more accounts (NOTES.md, question 10).
+Games and messages are never deleted, and are held in memory. Each account has a daily limit, but anyone can make more accounts, unless you turn off `anyone_may_join` in share/joining.stet.
 
 After a change to the saved types, run `stet accept`. For a hosting service, run `stet release --verify --target x86_64-linux-gnu` and then `stet deploy docker`, which adds a Dockerfile and out/backup. Ship everything in out/, and give it these settings. `stet doc DEPLOY BACKUPS` has the rest.
 - HOST=0.0.0.0 serves other machines, and PORT is 8080 by default. HOSTS lists the names that people call it by, separated by commas, such as notes.example.com or a router's nas.lan or nas.fritz.box. The server refuses any other, apart from an address or a local name such as localhost.
