@@ -1,0 +1,2 @@
+
+981290430 10200 7 3 8602
