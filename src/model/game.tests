@@ -169,6 +169,32 @@ test "a turn can be skipped by a rival once its time is up, and only once" {
   expect game.hurry(2, first_turn, late + 1h) fails e and e.message.contains("moved on already")
 }
 
+// Ann leads Bo by 56 to 50, and both have empty stomachs. It's her turn, and only P, D and W are
+// left.
+fn bad_last_rake() -> Game {
+  rows = ["p", "d", "w", "e", "e", "e"].map(first => first + "e".repeat(11))
+  var game = Game(["ann", "bo"], 0, :live, tree_of(rows.join("/")), Moment.epoch())
+  for depth in [3, 3, 3, 2] {
+    make_move(edit game, 0, 3, 3, "e".repeat(9))
+    make_move(edit game, 1, 0, depth, "e".repeat(3 * depth))
+  }
+
+  game
+}
+
+test "a player who lets their time run out swallows the last rake, and their rival doesn't" {
+  var game = bad_last_rake()
+  expect game.scores() == [56, 50]
+  expect game.hurry(1, game.wait(), late - 1ms) fails e and e.message == "Their time isn't up yet."
+  expect game == bad_last_rake()
+
+  game.hurry(1, game.wait(), late)
+  expect game.board.tree == tree_of("/////") and game.board.stomachs == [spelled("pdw"), []]
+  expect game.phase() == :last_call and game.scores() == [50, 50]
+  accept_all(edit game, [0, 1])
+  expect game.is_winner(0) and game.is_winner(1)
+}
+
 test "a late move is still good if nobody has skipped it" {
   var game = sample_game()
   game.play(
