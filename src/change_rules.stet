@@ -190,13 +190,14 @@ pub fn GameEdit.waits_for_rulings(self) -> Bool {
 
 // ## Turns and time
 
-// The turn goes to the next player after a rake, or when its holder leaves. Otherwise it stays,
-// unless a rival skips a rake that's overdue.
+// The turn goes to the next player after a rake, or when its holder leaves. Otherwise it stays, so
+// nobody who is still in the game can get out of a rake.
 pub fn GameEdit.passes_turn_fairly(self) -> Bool {
-  has_passed = goes_to_next(@now, @was.turn, @now.turn)
-  if @adds_play() or has_left(@now, @was.turn) { return has_passed }
-  @now.turn == @was.turn
-    or (has_passed and awaits_rake(@was) and @seat != @was.turn and @is_overdue())
+  if @adds_play() or has_left(@now, @was.turn) {
+    goes_to_next(@now, @was.turn, @now.turn)
+  } else {
+    @now.turn == @was.turn
+  }
 }
 
 // Whether going round the table from one seat to the other only passes over those who have left.

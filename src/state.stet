@@ -214,8 +214,7 @@ pub State is saved_state.Stored {
     proved require kept_endings
 
     turns_are_fair = all_edits(before, after, tx, it => it.passes_turn_fairly())
-    kept_turns =
-      tx.keeps_rule("the turn goes round in order, and isn't taken early", turns_are_fair)
+    kept_turns = tx.keeps_rule("the turn goes round in order, and is never skipped", turns_are_fair)
     proved require kept_turns
 
     time_is_kept = all_edits(before, after, tx, it => it.keeps_time())

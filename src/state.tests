@@ -363,7 +363,7 @@ test "nobody is put out of a game, or out of hosting it" {
   expect game_refusal("ann", game, changed(without_host, it => force_host(edit it, 2))) == rule
 }
 
-const turn_rule = "the turn goes round in order, and isn't taken early"
+const turn_rule = "the turn goes round in order, and is never skipped"
 
 fn with_turn(game: Game, turn: Size) -> Game { changed(game, it => force_turn(edit it, turn)) }
 
@@ -387,15 +387,12 @@ test "a rake, or leaving, passes the turn to the next player who is still there"
   ) == turn_rule
 }
 
-test "a turn is only skipped by a rival, while its rake is overdue" {
-  game = sample_game()
-  skipped = changed(game, it => it.hurry(1, it.wait(), deadline))
-  expect game_refusal(each("bo", "cy"), game, skipped, deadline) is none
-  expect game_refusal("bo", game, skipped, deadline - 1ms) == turn_rule
-  expect game_refusal("ann", game, skipped, deadline) == turn_rule
-  expect game_refusal("cy", game, with_turn(skipped, 2), deadline) == turn_rule
+test "a turn is never skipped, however late it is" {
+  (caller, time) = (each("ann", "bo", "cy"), each(deadline - 1ms, deadline, deadline + 99h))
+  skipped = changed(with_turn(sample_game(), each(1, 2)), it => force_clock(edit it, time))
+  expect game_refusal(caller, sample_game(), skipped, time) == turn_rule
 
-  // These are waiting for a ruling and for the scores, so nobody's rake is late.
+  // These are waiting for a ruling and for the scores.
   for waiting in [disputed_game(), with_turn(last_call_game(), 2)] {
     expect game_refusal("bo", waiting, with_turn(waiting, 0), deadline) == turn_rule
   }

@@ -55,3 +55,23 @@ pub fn Game.hurry(edit self, seat: Size, seen: Wait, now: Moment) {
 
   @waiting_since = now
 }
+
+// Letting a turn's time run out leaves the game as a move of that player's own could have, so
+// stalling never pays. Nothing calls this.
+pub fn stalling_gains_nothing(game: Game, rival: Size, now: Moment) -> ProofOnly<Bool> fails nothing {
+  claim result
+
+  var stalled = copy game, own = copy game
+  if game.phase() is not :raking(_) { return proof_only(true) }
+  stalled.hurry(rival, game.wait(), now) catch _ { return proof_only(true) }
+
+  last = stalled.board.plays.last() else return proof_only(false)
+  move = Move { tree: game.board.tree, rake: last.rake, word: [] }
+  own.play(game.turn, move, now) catch _ { return proof_only(false) }
+  proof_only(
+    stalled.board.tree == own.board.tree
+      and stalled.board.stomachs == own.board.stomachs
+      and stalled.scores() == own.scores()
+      and stalled.wait() == own.wait()
+  )
+}

@@ -15,6 +15,11 @@ test "no leaf is lost or made, and the scores add up" (seed: Int, steps: List<(u
     take_step(edit game, who % 3, step) catch _ { expect game == before }
     expect all_leaves(game) == game.board.planted.branches.flat_map(branch => branch).sorted()
     expect game.scores() == [0, 1, 2].map(seat => counted_score(game, seat))
+
+    // Whoever stays in the game only gets rid of the turn by raking.
+    if game.turn != before.turn and game.players[before.turn].status != :left {
+      expect game.board.plays[before.board.plays.size..].map(play => play.seat) == [before.turn]
+    }
   }
 
   // However it has gone so far, the game can be played to its end.
