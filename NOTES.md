@@ -2,9 +2,6 @@
 
 ## Open questions about the spec
 
-7. **Should a skipped turn cost anything?** It costs nothing. So a player who would have to swallow
-   a bad last rake can wait, and a rival has to skip them and swallow it, or else wait for ever. The
-   alternative is a penalty, or putting someone out after a few skips.
 9. **Is an eight-character code enough?** Wrong guesses aren't limited, and a lobby never expires.
    One connection tried 14,000 codes a second, which would find one of 100 waiting games in about a
    week. The host sees whoever joins. The alternative is a longer code, or a limit on guesses.
@@ -18,8 +15,10 @@ Who may see and do what:
 - Only a game's players see it, or what's said in it. Staff and admins manage accounts, and have no
   more say in a game than anyone else.
 - Only the host starts a game, calls it off, removes a guest or rules on a word.
-- Nobody takes a turn for someone else, or challenges or speaks in their name.
-- Nobody loses a turn, a ruling or their say on the scores before their time is up.
+- Nobody takes a turn for someone else, except for the one fixed rake that's made when their time
+  has run out. Nobody ever picks another player's rake, spells their word, or challenges or speaks
+  in their name.
+- Nobody is made to rake, or loses a ruling or their say on the scores, before their time is up.
 - Someone who has left a game can't change it. They may still watch it, chat in it, and join or host
   its rematch.
 - Nobody starts more than 200 games or sends more than 2,000 messages in a day, which ends at
@@ -31,7 +30,10 @@ The game:
 - A rake takes one, two or three leaves from the tips of three neighboring branches, the same number
   from each, and never goes deeper than its shortest branch.
 - A rake and its word are saved together, or neither is. A rake that's swallowed has an empty word.
-- A move is only made on the tree that its player saw, and only on their turn.
+- A player's own move is only made on the tree that they saw, and only on their turn.
+- No turn is skipped. Letting its time run out leaves the tree, the stomachs and the scores just as
+  a move of the player's own could have.
+- Moving on an overdue ruling or acceptance changes no stomach and no branch.
 - A word is spelled from the leaves just raked and the player's own leftovers, each used once.
 - No rake is made while a word is in dispute, and a dispute that's settled stays settled.
 - Leftovers count against a player once no rake is possible, and not before.
@@ -57,8 +59,10 @@ The game:
   has accepted the scores, and a new challenge has everyone accept again.
 - The highest score wins, and equal scores share the win.
 - The host picks a pace, of three minutes or a day. Once the game has waited that long for someone,
-  any other player can move it on. That skips their turn, lets the challenged words stand, or
-  accepts the scores for them. Nothing happens by itself.
+  any other player can move it on. That rakes for them, lets the challenged words stand, or accepts
+  the scores for them. Nothing happens by itself.
+- A player whose turn is moved on swallows one leaf from each of the topmost three neighboring
+  branches that allow a rake, with no word. It counts as their rake in every way.
 - A player can leave a game for good. Their leaves stay where they are, and they can't win. If the
   host leaves, the next player in order becomes the host. If everyone leaves, nobody wins.
 - A game doesn't start if someone has joined or left since its host's screen showed the guests.

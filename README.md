@@ -13,10 +13,10 @@ The tests of the records screen and of long names, and test/play.sh, need Chromi
 ## What's proved
 ### For every mutation, including any that's added later
 These are `State.rules`, which the server also checks at each change, and the claims on a saved game.
-- **Leaves.** Every leaf is on a branch, in one stomach or in one word, counted letter by letter. A rake's leaves go to whoever made it, and then only move between that player's stomach and words. So a word is spelled from the rake and its speller's own leftovers.
-- **Rakes.** The tree only changes by a rake that's saved along with its word, made by the player whose turn it is. The rake takes the same number of leaves from the tips of three neighboring branches, and goes no deeper than the shortest. No word has just one letter, and a saved rake or word is never rewritten.
+- **Leaves.** Every leaf is on a branch, in one stomach or in one word, counted letter by letter. A rake's leaves go to the player whose turn it was, and then only move between that player's stomach and words. So a word is spelled from the rake and its speller's own leftovers.
+- **Rakes.** The tree only changes by a rake that's saved along with its word, for the player whose turn it is. They make it themselves, unless their time is up and a rival moves the game on. It's then marked as timed out, has no word, and is one leaf deep on the topmost three branches that allow it, so nobody else ever picks a rake or spells a word. Every rake takes the same number of leaves from the tips of three neighboring branches, and goes no deeper than the shortest. No word has just one letter, and a saved rake or word is never rewritten.
 - **Disputes.** A word is challenged at most once, by a rival in their own name, before its speller rakes again. Only the host upholds it or strikes it out, and the ruling names them. Without a ruling, a dispute can only lapse, once the host's time is up. A settled dispute never changes, and no rake is made while one is open.
-- **Turns.** The turn goes to the next player who hasn't left, after a rake or when its holder leaves. Otherwise it only moves when a rival skips a rake that's overdue. Each wait gets the whole of the game's time, and nobody can shorten it or change the pace. The clock only starts again at a rake, a skip, a challenge or the end of a dispute, or when a player leaves who owed a rake or a ruling.
+- **Turns.** The turn goes to the next player who hasn't left, after a rake or when its holder leaves. Otherwise it stays, so no turn is skipped. Each wait gets the whole of the game's time, and nobody can shorten it or change the pace. The clock only starts again at a rake, a challenge or the end of a dispute, or when a player leaves who owed a rake or a ruling.
 - **Endings.** A player accepts the scores for themselves, unless their time is up and a rival who has accepted does it for them. Scores are only accepted once no rake is possible and no word is in dispute, and only a challenge undoes that. So a game only ends then, or when everyone has left. A game that's over never changes.
 - **Starts.** Only its host starts a game, calls it off or removes a guest. Nobody takes two seats in a lobby. A game starts with just the people who joined, at its lobby's pace, with a whole tree and empty stomachs, and its lobby closes. Only its players offer a rematch, once it's over.
 - **Players.** Only a player who hasn't left can change a game. Nobody is put out of one by someone else. The hosting only moves when the host leaves, and then to the next player. Neither it nor the turn rests with a player who has left while another remains.
@@ -25,13 +25,14 @@ These are `State.rules`, which the server also checks at each change, and the cl
 - **Limits.** Each new game and message is counted for whoever saved it, and nobody saves more than 200 games or 2,000 messages in a day. That doesn't count games that haven't started.
 
 ### For today's routes
-- A move is only made on the tree that its player saw, and the rake and the word that are saved are the ones that they sent. So are a challenge and a ruling. Scores are only accepted as they were seen, a game only starts with the guests that its host saw, and it's only moved on from the wait that was seen.
+- A player's own move is only made on the tree that they saw, and the rake and the word that are saved are the ones that they sent. So are a challenge and a ruling. Scores are only accepted as they were seen, a game only starts with the guests that its host saw, and it's only moved on from the wait that was seen.
 - A stranger who names a game in any query or mutation is refused, in the same words whether or not it exists and whatever is in it. Other people's started games make no difference to a game that someone opens. Both are in src/privacy.stet, which covers the exports that it lists, and says nothing of how long a reply takes. For starting a game, removing a guest and a rematch, it begins at the change that the export asks for.
 - A lookup by id, or of someone's current games and lobbies, returns only the user's own. The chatter's returns only that game's messages. Anyone else's lobby is only found by its code, or as the rematch of one of the user's games. The compiler checks that only the chatter's lookup and the store's rules can open a message.
 
 ### For the functions that decide
 That the server calls these for a fair request, and shows their answers, is only tested.
-- Every fair move, challenge, ruling and acceptance is allowed, and so is leaving, or moving on a game that's overdue. The player whose turn it is can always swallow any rake that the tree allows. A move that's refused changes nothing, and moving a game on changes no stomach and no branch.
+- Every fair move, challenge, ruling and acceptance is allowed, and so is leaving, or moving on a game that's overdue. The player whose turn it is can always swallow any rake that the tree allows. A move that's refused changes nothing, and moving on a ruling or an acceptance changes no stomach and no branch.
+- Moving on a turn leaves the tree, the stomachs, the scores, the turn and the clock just as they'd be if its player had swallowed that rake themselves.
 - A game or a message that's within the day's limit isn't refused for it.
 - A score is the points for the player's words that weren't struck out, less two for each leftover once no rake is possible.
 - The winners are those with the highest score among the players who stayed. Nobody wins before the game is over, and a game that's played to its end has a winner.

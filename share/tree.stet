@@ -37,11 +37,24 @@ fn Tree.shortest_from(self, top: TopBranch) -> Int {
 pub fn Tree.is_spent(self) -> Bool {
   claim result == every rake: Rake { not @allows(rake) }
 
-  for top in 0..=branch_count - claw_count {
-    if @allows(Rake { top, depth: 1 }) { return false }
+  @topmost_rake() is none
+}
+
+// One leaf from each of the topmost three neighboring branches that allow a rake, if any do.
+pub fn Tree.topmost_rake(self) -> Rake? {
+  claim match result {
+    some(found) => found.depth == 1
+      and @allows(found)
+      and every rake: Rake { rake.top >= found.top or not @allows(rake) }
+    none => every rake: Rake { not @allows(rake) }
   }
 
-  true
+  for top in 0..=branch_count - claw_count {
+    rake = Rake { top, depth: 1 }
+    if @allows(rake) { return rake }
+  }
+
+  none
 }
 
 // Takes a rake's leaves off the tree, and returns them.

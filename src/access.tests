@@ -108,7 +108,8 @@ fn use_game_routes(host: TestClient, guest: TestClient) {
   host.send(Server.turns.settle(table.id, 0, :strike))
   wait(3m)
   table.players[0].send(table.hurrying())
-  for seat in [0, 1, 0] { table.play(seat, 1, 3, 5) }
+  for (seat, depth) in [(0, 3), (1, 3), (0, 2)] { table.play(seat, 1, depth, 5) }
+  table.play(1, 3, 1, 3)
   table.accept(0)
   table.players[1].send(Server.turns.leave(table.id))
   _ = host.send(Server.lobbies.rematch(table.id))

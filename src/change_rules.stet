@@ -4,7 +4,7 @@
 import time
 import /share/leaves { Leaf, alphabet }
 import /share/tree { branch_count }
-import ./model/board { Board, Dispute, Verdict }
+import ./model/board { Board, Dispute, Play, Verdict }
 import ./model/game { Game }
 import ./model/lobby { Lobby }
 import ./model/usage { Usage, max_daily_games, max_daily_messages }
@@ -103,7 +103,7 @@ fn is_open(game: Game) -> Bool { game.players.any(player => player.status is :pl
 
 // ## Rakes and words
 
-// Either the tree is as it was, or the player whose turn it was has added one play, and the tree
+// Either the tree is as it was, or the player whose turn it was has one more play, and the tree
 // has lost just that play's rake. Its word is empty, or has at least two letters.
 pub fn GameEdit.rakes_fairly(self) -> Bool {
   (before, after) = (@was.board, @now.board)
@@ -113,12 +113,25 @@ pub fn GameEdit.rakes_fairly(self) -> Bool {
 
   play = after.plays[before.plays.size]
   play.seat == @was.turn
-    and @seat == @was.turn
+    and (if play.is_timed_out { @may_time_out(play) } else { @seat == @was.turn })
     and play.word.size != 1
     and every branch in 0..branch_count {
       row = before.tree.branches[branch]
       taken = if play.rake.top <= branch <= play.rake.top + 2 { play.rake.depth } else { 0 }
       taken <= row.size and after.tree.branches[branch] == row[..row.size - taken]
+    }
+}
+
+// A rival only rakes for a player whose time is up, and has no choice in it. There's no word, the
+// rake is one leaf deep, and every three branches that begin higher up include a bare one.
+fn GameEdit.may_time_out(self, play: Play) -> Bool {
+  branches = @was.board.tree.branches
+  @seat != @was.turn
+    and @is_overdue()
+    and play.word.is_empty()
+    and play.rake.depth == 1
+    and every top in 0..play.rake.top {
+      branches[top].is_empty() or branches[top + 1].is_empty() or branches[top + 2].is_empty()
     }
 }
 
@@ -129,15 +142,17 @@ pub fn GameEdit.keeps_words(self) -> Bool {
     @now.board.plays.get(number) is some(after)
       and (after.seat, after.rake) == (before.seat, before.rake)
       and after.word == before.word
+      and after.is_timed_out == before.is_timed_out
       and (after.is_struck() == before.is_struck() or (@seat == @was.host and before.is_disputed()))
   }
 }
 
-// Whoever rakes gets what the tree has lost, and otherwise a player's leaves only move between
-// their own stomach and their own words. So a word comes from the rake and its speller's leftovers.
+// The player whose turn it was gets what the tree has lost, and otherwise a player's leaves only
+// move between their own stomach and their own words. So a word comes from the rake and its
+// speller's leftovers.
 pub fn GameEdit.keeps_leaves(self) -> Bool {
   @now.board.stomachs.size == @was.board.stomachs.size
-    and alphabet.all(letter => keeps_letter(@was.board, @now.board, @seat, letter))
+    and alphabet.all(letter => keeps_letter(@was.board, @now.board, @was.turn, letter))
 }
 
 fn keeps_letter(before: Board, after: Board, raker: Size, letter: Leaf) -> Bool {

@@ -35,7 +35,9 @@ test "a game in which a turn was skipped opens as it was, and can be played on" 
     expect game.phase == :raking(1)
 
     table.play(1, 0, 1, 3)
-    expect table.game().players.map(player => player.score) == [4, 3]
+    wait(3m)
+    table.players[1].send(table.hurrying())
+    expect table.game().players.map(it => (it.score, it.stomach.size)) == [(4, 5), (3, 3)]
   })
 }
 

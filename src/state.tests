@@ -3,12 +3,13 @@
 // the one that it expects, or another could hide its loss.
 
 import time
+import /share/pace { Pace }
 import /share/tree { Rake, spelled, tree_of }
 import ./model/board { Dispute, Verdict }
 import ./model/game {
   Status, disputed_game, finished_game, force_play, force_stomachs, force_tree, force_clock,
   force_host, force_player, force_rake, force_status, force_turn, last_call_game, make_move,
-  sample_game,
+  sample_game, uneven_game,
 }
 
 const start = Moment.epoch()
@@ -203,8 +204,10 @@ test "someone who has left a game is no longer one of its players" {
   expect game_refusal("cy", game, challenged) == "only its players change a game"
 }
 
+const rake_rule = "a rake is made in turn, and saved with its word"
+
 test "a rake is made in turn, and saved with its word" {
-  (rule, game) = ("a rake is made in turn, and saved with its word", sample_game())
+  (rule, game) = (rake_rule, sample_game())
   raked = changed(game, it => make_move(edit it, 0, 0, 1, "cat"))
   expect game_refusal("ann", game, raked) is none
   expect game_refusal("bo", game, raked) == rule
@@ -221,7 +224,7 @@ test "a rake is made in turn, and saved with its word" {
 }
 
 test "the tree loses just the rake that's saved, and only one is saved at a time" {
-  (rule, game) = ("a rake is made in turn, and saved with its word", sample_game())
+  (rule, game) = (rake_rule, sample_game())
   raked = changed(game, it => make_move(edit it, 0, 0, 1, ""))
   twice = changed(raked, it => make_move(edit it, 1, 3, 1, ""))
   cheat = each(
@@ -235,6 +238,34 @@ test "the tree loses just the rake that's saved, and only one is saved at a time
   expect game_refusal("ann", game, cheat) == rule
 }
 
+fn with_time_out(game: Game, number: Size, is_timed_out: Bool) -> Game {
+  changed(game, it => force_play(edit it, number, play => { play.is_timed_out = is_timed_out }))
+}
+
+test "a rake is only made for a player by a rival, once their time is up, and it says so" {
+  (pace, due): (Pace, Moment) = each((:live, deadline), (:leisurely, start + 24h))
+  game = changed(sample_game(), it => force_clock(edit it, start, pace: pace))
+  timed_out = changed(game, it => it.hurry(1, it.wait(), due))
+  expect game_refusal(each("bo", "cy"), game, timed_out, due) is none
+  expect game_refusal("bo", game, timed_out, due - 1ms) == rake_rule
+  expect game_refusal("ann", game, timed_out, due) == rake_rule
+  expect game_refusal("bo", game, with_time_out(timed_out, 0, false), due) == rake_rule
+  expect game_refusal("bo", game, with_seat(timed_out, 0, 1), due) == rake_rule
+}
+
+// What a rival would save if they could choose the move of a player whose time is up.
+fn timed_out_with(game: Game, top: Int, depth: Int, word: Str) -> Game {
+  moved = changed(game, it => make_move(edit it, it.turn, top, depth, word))
+  changed(with_time_out(moved, game.board.plays.size, true), it => force_clock(edit it, deadline))
+}
+
+test "a rival never picks an overdue player's rake, or spells their word" {
+  game = uneven_game()
+  expect game_refusal("bo", game, timed_out_with(game, 2, 1, ""), deadline) is none
+  (top, depth, word) = each((3, 1, ""), (2, 2, ""), (2, 1, "dog"))
+  expect game_refusal("bo", game, timed_out_with(game, top, depth, word), deadline) == rake_rule
+}
+
 test "a word stands unless the host strikes it out" {
   (rule, game) = ("a word stands unless the host strikes it out", disputed_game())
   struck = changed(game, it => it.settle(0, 1, :strike, start))
@@ -244,6 +275,7 @@ test "a word stands unless the host strikes it out" {
   expect game_refusal("ann", with_dispute(game, 1, 2, :upheld(0)), struck) == rule
   expect game_refusal("ann", game, with_seat(game, 1, 0)) == rule
   expect game_refusal("ann", game, with_rake(game, 1, Rake { top: 2, depth: 1 })) == rule
+  expect game_refusal("ann", game, with_time_out(game, 1, true)) == rule
 
   var rewritten = sample_game()
   make_move(edit rewritten, 0, 0, 1, "act")
@@ -267,6 +299,11 @@ test "a leaf stays with the player who raked it" {
   ] {
     expect game_refusal("bo", game, cheat) == rule
   }
+
+  // What Bo has to swallow is his, and not Cy's, who moved the game on.
+  timed_out = changed(game, it => it.hurry(2, it.wait(), deadline))
+  expect game_refusal("cy", game, timed_out, deadline) is none
+  expect game_refusal("cy", game, with_stomachs(timed_out, "c//ser"), deadline) == rule
 
   struck = changed(disputed_game(), it => it.settle(0, 1, :strike, start))
   misplaced = with_stomachs(struck, "//odg")
@@ -344,6 +381,7 @@ test "no rake is made while a word is in dispute" {
   (rule, game) = ("no rake is made while a word is in dispute", disputed_game())
   raked = changed(game, it => force_rake(edit it, 0))
   expect game_refusal("cy", game, raked) == rule
+  expect game_refusal("bo", game, with_time_out(raked, 2, true), deadline) == rule
 
   // Nor can one change do both.
   expect game_refusal("cy", without_dispute(game, 1), raked) == rule
@@ -396,13 +434,6 @@ test "a turn is never skipped, however late it is" {
   for waiting in [disputed_game(), with_turn(last_call_game(), 2)] {
     expect game_refusal("bo", waiting, with_turn(waiting, 0), deadline) == turn_rule
   }
-}
-
-test "a leisurely turn isn't overdue for a day" {
-  game = changed(sample_game(), it => force_clock(edit it, start, pace: :leisurely))
-  skipped = changed(game, it => it.hurry(1, it.wait(), start + 24h))
-  expect game_refusal("bo", game, skipped, start + 24h) is none
-  expect game_refusal("bo", game, skipped, start + 24h - 1ms) == turn_rule
 }
 
 const time_rule = "each wait gets its whole time, and no more"

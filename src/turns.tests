@@ -114,18 +114,37 @@ test "if a challenge races its speller's next rake, just one of them is made" {
   })
 }
 
-test "if a late rake races two rivals who skip it, the turn moves on once" {
+test "if a late rake races two rivals who move the game on, just one rake is saved" {
   main.play(() => {
     table = new_table(["ann", "bo", "cy"])
-    skipping = table.hurrying()
-    racing = [table.move(0, 1, 3), copy skipping, skipping]
+    hurrying = table.hurrying()
+    racing = [table.move(0, 1, 3), copy hurrying, hurrying]
     wait(3m)
     simulate(only: [], () => {
       replies = tasks.map_index(3, seat => table.players[seat].post_call(racing[seat]))
       expect replies.count(reply => reply.status() == 200) == 1
       game = table.game()
-      expect game.phase == :raking(1) and (game.plays.size == 1) == (replies[0].status() == 200)
+      expect game.phase == :raking(1) and game.plays.map(play => play.seat) == [0]
+      expect (game.players[0].score, game.players[0].stomach.size)
+        == if replies[0].status() == 200 { (3, 0) } else { (0, 3) }
     })
+  })
+}
+
+test "an overdue turn isn't moved on by its own player, a stranger or someone who has left" {
+  main.play(() => {
+    table = new_table(["ann", "bo", "cy"])
+    table.players[2].send(Server.turns.leave(table.id))
+    wait(3m)
+    before = table.game()
+    for (caller, reason) in [
+      (copy table.players[0], "The game is waiting for you."),
+      (joined("mal"), "That game has been called off, or you aren't one of its players."),
+      (copy table.players[2], "You have left this game."),
+    ] {
+      expect caller.send(table.hurrying()) fails e and e.message == reason
+      expect table.game() == before
+    }
   })
 }
 
@@ -164,25 +183,25 @@ test "a caller who skips the page can't rake off the tree, or deeper than three"
   })
 }
 
-test "a leisurely game waits a day, through a restart, before a turn can be skipped" {
+test "a leisurely game waits a day, through a restart, before a turn can be moved on" {
   main.play(() => {
     friends = [joined("ann"), joined("bo")]
     id = friends[0].send(Server.lobbies.host(:leisurely))
     _ = friends[1].send(Server.lobbies.join(lobby_of(friends[0], id).code))
     friends[0].send(starting(friends[0], id))
     table = seated_table(friends, id)
-    skipping = table.hurrying()
+    hurrying = table.hurrying()
     kill()
     wait(24h - 1m)
     start([])
-    expect table.players[1].send(skipping) fails e and e.message == "Their time isn't up yet."
+    expect table.players[1].send(hurrying) fails e and e.message == "Their time isn't up yet."
     wait(1m)
-    table.players[1].send(skipping)
+    table.players[1].send(hurrying)
     expect table.game().phase == :raking(1)
   })
 }
 
-test "a skip that was meant for one turn doesn't take the same player's next one" {
+test "a call to move on from one turn doesn't take the same player's next one" {
   main.play(() => {
     table = new_table(["ann", "bo"])
     wait(3m)

@@ -5,7 +5,13 @@ import /share/tree { Rake, Tree }
 import /share/words { Shortage }
 
 // One turn's rake and its word, which is empty if the player swallowed the lot.
-pub data Play { seat: Size, rake: Rake, word: List<Leaf>, dispute: Dispute? = none }
+pub data Play {
+  seat: Size,
+  rake: Rake,
+  word: List<Leaf>,
+  dispute: Dispute? = none,
+  is_timed_out: Bool = false,  // The player's time ran out, and a rival moved the game on.
+}
 
 // `challenger` and `judge` are seats.
 pub data Dispute { challenger: Size, verdict: Verdict }
@@ -62,7 +68,8 @@ spec fn Board.has_eaten_the_same(self, other: Board) -> Bool {
 pub data TooDeep {}
 
 // Rakes the tree and spells `word`, or else does neither.
-pub fn Board.play(edit self, seat: Size, rake: Rake, word: [Leaf]) fails TooDeep | Shortage {
+pub fn Board.play(edit self, seat: Size, rake: Rake, word: [Leaf], is_timed_out: Bool = false)
+    fails TooDeep | Shortage {
   require seat < @stomachs.size
   claim if fails { identical(self, old self) }
   claim if succeeds {
@@ -70,7 +77,10 @@ pub fn Board.play(edit self, seat: Size, rake: Rake, word: [Leaf]) fails TooDeep
   }
 
   claim if succeeds and @plays.last() is some(last) {
-    last.seat == seat and last.rake == rake and last.word == word
+    last.seat == seat
+      and last.rake == rake
+      and last.word == word
+      and last.is_timed_out == is_timed_out
   }
 
   claim succeeds
@@ -94,7 +104,7 @@ pub fn Board.play(edit self, seat: Size, rake: Rake, word: [Leaf]) fails TooDeep
 
   @tree = tree
   @stomachs[seat] = leftovers
-  @plays.push(Play { seat, rake, word })
+  @plays.push(Play { seat, rake, word, is_timed_out })
 }
 
 // Whether this play's speller hasn't raked since.

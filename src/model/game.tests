@@ -159,7 +159,7 @@ test "turns and hosting pass over those who have left, until nobody is left to w
 
 const late = Moment.epoch() + 3m
 
-test "a turn can be skipped by a rival once its time is up, and only once" {
+test "a turn can be moved on by a rival once its time is up, and only once" {
   var game = sample_game()
   first_turn = Wait { phase: :raking(0), deadline: late }
   expect game.hurry(1, first_turn, late - 1ms) fails e and e.message == "Their time isn't up yet."
@@ -167,6 +167,41 @@ test "a turn can be skipped by a rival once its time is up, and only once" {
   game.hurry(2, first_turn, late)
   expect game.phase() == :raking(1) and game.deadline() == late + 3m
   expect game.hurry(2, first_turn, late + 1h) fails e and e.message.contains("moved on already")
+}
+
+// Ann has spelled CAT, and it's her turn again. The branches have 5, 0, 4, 4, 2 and 6 leaves, and
+// the tips of the third to the fifth spell DOG.
+pub fn uneven_game() -> Game {
+  var game = sample_game(tree_of("aaaaac/a/bbbdt/eeeoxx/fgxx/hhhhhhxx"))
+  make_move(edit game, 0, 0, 1, "cat")
+  for seat in [1, 2] { make_move(edit game, seat, 3, 1, "") }
+  game
+}
+
+test "an overdue player swallows the topmost rake, which counts as their own" {
+  var game = uneven_game()
+  expect game.board.tree.branches.map(branch => branch.size) == [5, 0, 4, 4, 2, 6]
+  expect game.challenge_refusal(1, 0) is none
+
+  game.hurry(2, game.wait(), late)
+  expect game.board.tree.branches.map(branch => branch.size) == [5, 0, 3, 3, 1, 6]
+  expect game.board.stomachs == [spelled("dog"), spelled("xxx"), spelled("xxx")]
+  expect game.scores() == [3, 0, 0]
+  expect game.wait() == Wait { phase: :raking(1), deadline: late + 3m }
+  expect game.board.plays.map(play => play.is_timed_out) == [false, false, false, true]
+  expect game.challenge_refusal(each(1, 2), 0)
+    == "It's too late, since its speller has raked again."
+  expect game.challenge_refusal(1, 3) == "There is no such word."
+}
+
+// The game above has just one rake left, so its turn wouldn't come round again.
+test "the leaves that a player had to swallow can be spelled on their next turn" {
+  var game = sample_game(tree_of("xxc/xxa/xxt/d/o/g"))
+  game.hurry(1, game.wait(), late)
+  make_move(edit game, 1, 3, 1, "")
+  make_move(edit game, 2, 0, 1, "")
+  make_move(edit game, 0, 0, 1, "cat")
+  expect game.board.word_points(0) == 3 and game.board.stomachs[0] == spelled("xxx")
 }
 
 // Ann leads Bo by 56 to 50, and both have empty stomachs. It's her turn, and only P, D and W are
@@ -195,7 +230,7 @@ test "a player who lets their time run out swallows the last rake, and their riv
   expect game.is_winner(0) and game.is_winner(1)
 }
 
-test "a late move is still good if nobody has skipped it" {
+test "a late move is still good if nobody has moved the game on" {
   var game = sample_game()
   game.play(
     0,
@@ -210,6 +245,7 @@ test "if the host doesn't rule in time, the words stand and nobody loses a turn"
   game.challenge(1, 0, Moment.epoch())
   game.hurry(1, Wait { phase: :dispute, deadline: late }, late)
   expect game.phase() == :raking(2) and game.scores() == [3, 3, 0]
+  expect game.board.tree == tree_of("s/e/r/x/y/z") and game.board.stomachs == [[], [], []]
 }
 
 test "whoever has accepted the scores can finish without those who haven't" {

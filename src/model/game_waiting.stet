@@ -40,15 +40,24 @@ pub fn Game.hurry(edit self, seat: Size, seen: Wait, now: Moment) {
     if now >= old @waiting_since + old @pace.patience { succeeds and @phase() != seen.phase }
   }
 
-  // Being slow never costs anyone a word, or feeds them a leaf.
-  claim @board.stomachs == old @board.stomachs and @board.tree == old @board.tree
+  // A turn that's overdue is played with the topmost rake and no word, whoever moves it on.
+  claim if succeeds and seen.phase is :raking(overdue) {
+    (old @board.tree).topmost_rake() is some(rake)
+      and @board.plays
+        == old @board.plays + [Play { seat: overdue, rake, word: [], is_timed_out: true }]
+  }
+
+  // Being slow to rule or to accept never costs anyone a word, or feeds them a leaf.
+  claim if fails or seen.phase is not :raking(_) {
+    @board.stomachs == old @board.stomachs and @board.tree == old @board.tree
+  }
 
   if seen != @wait() { fail calls.invalid("The game has moved on already.") }
   if @hurry_refusal(seat) is some(reason) { fail calls.invalid(reason) }
   if now < @deadline() { fail calls.invalid("Their time isn't up yet.") }
 
   match seen.phase {
-    :raking(_) => @turn = next_seat(@players, @turn)
+    :raking(_) => @time_out_turn(now)
     :dispute => @board.lapse_disputes()
     :last_call | :over => replace_status(edit @players, :playing, :accepted)
   }
@@ -56,9 +65,18 @@ pub fn Game.hurry(edit self, seat: Size, seen: Wait, now: Moment) {
   @waiting_since = now
 }
 
+fn Game.time_out_turn(edit self, now: Moment) {
+  proved require not @board.tree.is_spent()
+
+  rake = @board.tree.topmost_rake() else panic("the tree isn't spent")
+  @board.play(@turn, rake, [], is_timed_out: true) catch _ { panic("any rake can be swallowed") }
+  @pass_turn(now)
+}
+
 // Letting a turn's time run out leaves the game as a move of that player's own could have, so
 // stalling never pays. Nothing calls this.
-pub fn stalling_gains_nothing(game: Game, rival: Size, now: Moment) -> ProofOnly<Bool> fails nothing {
+pub fn stalling_gains_nothing(game: Game, rival: Size, now: Moment) -> ProofOnly<Bool>
+    fails nothing {
   claim result
 
   var stalled = copy game, own = copy game
@@ -68,10 +86,11 @@ pub fn stalling_gains_nothing(game: Game, rival: Size, now: Moment) -> ProofOnly
   last = stalled.board.plays.last() else return proof_only(false)
   move = Move { tree: game.board.tree, rake: last.rake, word: [] }
   own.play(game.turn, move, now) catch _ { return proof_only(false) }
+  (stalled_scores, own_scores) = (stalled.scores(), own.scores())
   proof_only(
     stalled.board.tree == own.board.tree
       and stalled.board.stomachs == own.board.stomachs
-      and stalled.scores() == own.scores()
+      and stalled_scores == own_scores
       and stalled.wait() == own.wait()
   )
 }
