@@ -32,7 +32,7 @@ test "a game in which a turn was skipped opens as it was, and can be played on" 
       == tree_of("heipdkwone/odctaiidrr/cleahigefr/ztehicforao/ovusmlxerae/ywluaiemlso")
     expect game.players.map(player => player.stomach) == [spelled("et"), spelled("aan")]
     expect game.plays.map(it => (it.seat, it.word, it.points)) == [(0, "MASA", 4), (1, "", 0)]
-    expect game.phase == :raking(1)
+    expect game.phase == :raking(1) and not game.plays.any(it => it.is_timed_out)
 
     table.play(1, 0, 1, 3)
     wait(3m)

@@ -192,23 +192,42 @@ test "a word is challenged, and only the host is asked to rule on it" with test_
   })
 }
 
-test "after three minutes, a rival is offered the chance to skip a turn" with test_tabs {
+test "after three minutes, a rival can make a player swallow, and both screens say so"
+    with test_tabs {
   set_time_limit(120s)
   play(() => {
     table = new_table(["ann", "bo"])
     (slow, eager) = (table.open(0), table.open(1))
-    skip = "Skip {table.names[0]}'s turn"
+    (name, tips) = (table.names[0], table.letters(0, 1))
+    move_on = "Make {name} swallow 3 leaves"
     wait(170s)
-    expect not eager.is_visible(skip)
+    expect not eager.is_visible(move_on)
     expect table.players[1].send(table.hurrying()) fails e
       and e.message == "Their time isn't up yet."
 
     wait(15s)
     expect slow.is_visible("Overdue, so the others may move on")
-    eager.click(skip)
+    eager.click(move_on)
     expect eager.texts(css("h1")) == ["Your turn"]
     wait(10500ms)
     expect eager.texts(css(".clock")) == ["2:50 left"]
+    for tab in [slow, eager] {
+      expect tab.is_visible("{name}'s time ran out, so they swallowed 3 leaves.")
+      expect tab.texts(css(".words .word")) == ["Time ran out"]
+      expect tab.texts(css(".words small")) == ["{name} raked 3"]
+      expect tab.count(css(".words button")) == 0
+      expect letters(tab, ".player.seat-0 .stomach .leaf") == tips
+      expect tab.count(css(".stub.seat-0")) == 3
+    }
+  })
+}
+
+test "the choice of pace and the help say what running out of time costs" with test_tabs {
+  play(() => {
+    tab = joined("ann").open_tab("/")
+    expect tab.is_visible("After that long, the others may make you swallow three leaves.")
+    tab.visit("/how-to-play")
+    expect tab.has_text(css(".steps"), "If your time runs out, a rival can make you swallow")
   })
 }
 

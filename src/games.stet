@@ -28,6 +28,7 @@ pub data PlayView {
   word: Text,
   points: Int,
   dispute: Dispute?,
+  is_timed_out: Bool,
   may_challenge: Bool,
 }
 
@@ -89,6 +90,7 @@ fn shown_play(game: Game, my_seat: Size, number: Size) -> PlayView {
     word: leaves.to_text(play.word),
     points: play.points(),
     dispute: play.dispute,
+    is_timed_out: play.is_timed_out,
     may_challenge: game.challenge_refusal(my_seat, number) is none,
   }
 }

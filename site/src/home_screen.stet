@@ -92,7 +92,7 @@ view HostForm() {
           <option value={pace}>"{pace.label}: {pace.patience_text} a turn"</option>
         }
       </select>
-      <small>"After that long, the others may skip a turn."</small>
+      <small>"After that long, the others may make you swallow three leaves."</small>
     </label>
     <button class="primary">"Host a game"</button>
   </form>

@@ -35,6 +35,9 @@ pub view HowToPlay() {
         <p>
           "Take one, two or three leaves from the tips of three neighboring branches, the same number from each. You can't go deeper than the shortest of them."
         </p>
+        <p>
+          "If your time runs out, a rival can make you swallow one leaf from each of the topmost three that allow a rake."
+        </p>
       </li>
       <li>
         <h2>"Spell"</h2>

@@ -53,6 +53,10 @@ fn advice(game: GameView) -> Text {
 
 fn news_of(game: GameView, play: PlayView) -> Text {
   name = game.players[play.seat].name
+  if play.is_timed_out {
+    return "{name}'s time ran out, so they swallowed {3 * play.rake.depth} leaves."
+  }
+
   if play.word.is_empty() {
     return "{name} swallowed {3 * play.rake.depth} leaves without a word."
   }

@@ -54,7 +54,7 @@ pub view WaitingClock(game: GameView) {
 
 fn hurry_label(game: GameView) -> Text {
   match game.phase {
-    :raking(seat) => "Skip {game.players[seat].name}'s turn"
+    :raking(seat) => "Make {game.players[seat].name} swallow 3 leaves"
     :dispute => "Play on without a ruling"
     :last_call | :over => "Finish without them"
   }

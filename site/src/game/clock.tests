@@ -43,7 +43,7 @@ test "a device whose clock is ten minutes slow shows the time that's really left
 type Minutes = Int where -2_000 <= it <= 2_000
 type Seconds = Int where 2 <= it <= 20
 
-test "whatever a device's clock says, a skip is offered just when the server would allow it" (
+test "whatever a device's clock says, moving on is offered just when the server would allow it" (
   ahead: Minutes,
   left: Seconds,
 ) with test_tabs, Server = FakeServer {} {
@@ -53,5 +53,5 @@ test "whatever a device's clock says, a skip is offered just when the server wou
   wait(1s * left - 500ms)
   expect tab.texts(css(".clock")) == ["0:01 left"]
   wait(1s)
-  expect tab.texts(css(".clock")) == ["Skip Bo's turn"]
+  expect tab.texts(css(".clock")) == ["Make Bo swallow 3 leaves"]
 }

@@ -15,7 +15,9 @@ pub view WordList(game: GameView) {
 view PlayRow(game: GameView, play: PlayView) {
   <li class="seat-{play.seat}" class.struck={play.dispute?.verdict is some(:struck(_))}>
     <div>
-      if play.word.is_empty() {
+      if play.is_timed_out {
+        <span class="word muted">"Time ran out"</span>
+      } else if play.word.is_empty() {
         <span class="word muted">"No word"</span>
       } else {
         <strong class="word">{play.word}</strong>
