@@ -59,6 +59,18 @@ test "a code works however it's typed, and seats someone once" {
   })
 }
 
+test "a new code has three groups of four, and its first two don't find the game" {
+  play(() => {
+    (ann, bo) = (joined("ann"), joined("bo"))
+    id = gathered(ann, [])
+    code = lobby_of(ann, id).code
+    expect code.split('-').list().map(group => group.size) == [4, 4, 4]
+    expect bo.send(Server.lobbies.invitation(code[..9])) fails e and e.kind is :not_found
+    expect bo.send(Server.lobbies.join(code[..9])) fails e and e.kind is :not_found
+    expect bo.send(Server.lobbies.join("{code[..4]} {code[5..9]}{code[10..]}".lower_ascii())) == id
+  })
+}
+
 test "five people race for three seats, and exactly three get one" {
   play(() => {
     ann = joined("ann")
