@@ -4,6 +4,14 @@
 const alphabet = "ABCDEFGHJKMNPQRSTUVWXYZ23456789"
 const half_size = 4
 
+// Whether this is twelve of those characters, in three groups of four. Nothing limits guesses, so
+// a new code needs all 59 of its bits.
+pub fn is_full_length(code: Str) -> Bool {
+  code.size == 14 and every at, byte in code.bytes {
+    if at is 4 | 9 { byte == '-' } else { alphabet.has(byte) }
+  }
+}
+
 pub fn random_code() -> Text {
   var characters = ""
   for _ in 0..2 * half_size {
@@ -26,3 +34,9 @@ pub fn tidy(typed: Str) -> Text {
 }
 
 expect tidy(each("K7QM-2X9D", "k7qm2x9d", " k7 qm – 2x9d ")) == "K7QM-2X9D"
+
+test "codes don't repeat, and each of their twelve places takes all 31 characters" {
+  codes = List.filled_by(1_000, _ => random_code().replace("-", ""))
+  expect Set.of(codes).size == 1_000 and codes.all(code => code.size == 12)
+  for at in 0..12 { expect Set.of(codes.map(code => code[at])).size == 31 }
+}

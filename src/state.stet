@@ -135,6 +135,15 @@ pub State is saved_state.Stored {
       tx.keeps_rule("a host runs a lobby, and guests just come and go", lobbies_are_fair)
     proved require kept_lobbies
 
+    codes_are_long = lobbies.all_new_values(
+      before.lobbies,
+      lobby => lobby.code,
+      code => invitation_codes.is_full_length(code),
+    )
+
+    kept_codes = tx.keeps_rule("a new code has twelve characters", codes_are_long)
+    proved require kept_codes
+
     rematches_are_fair = lobbies.all_new_values(
       before.lobbies,
       lobby => lobby.rematch_of,

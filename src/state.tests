@@ -15,6 +15,7 @@ import ./model/game {
 const start = Moment.epoch()
 const deadline = start + 3m
 const whole_tree = "sc/ea/rt/xd/yo/zg"  // that of `sample_game`
+const new_code = "K7QM-2X9D-HR4T"
 
 // Ann is hosting a game that hasn't started, and Bo is her guest. Both are also playing with Cy.
 fn sample_state() -> State {
@@ -27,7 +28,7 @@ fn sample_state() -> State {
 }
 
 fn sample_lobby() -> Lobby {
-  Lobby { host_id: "ann", guest_ids: ["bo"], pace: :live, code: "A" }
+  Lobby { host_id: "ann", guest_ids: ["bo"], pace: :live, code: "K7QM-2X9D" }
 }
 
 // Returns the name of the rule that refuses this edit by `user_id`, if one does.
@@ -84,7 +85,7 @@ test "only staff can set someone else's name" {
 }
 
 test "nobody hosts a game in someone else's name" {
-  alone = Lobby { host_id: "ann", pace: :live, code: "B" }
+  alone = Lobby { host_id: "ann", pace: :live, code: new_code }
   expect refusal("ann", db => db.lobbies.put("new", alone)) is none
   expect refusal("bo", db => db.lobbies.put("new", alone)) is not none
   taken_over = Lobby { ..sample_lobby(), host_id: "bo", guest_ids: [] }
@@ -98,7 +99,7 @@ fn set_guests(edit db: State, guest_ids: List<Text>) {
 test "nobody is made a guest by someone else" {
   expect refusal("cy", db => set_guests(edit db, ["bo", "cy"])) is none
   expect refusal(each("ann", "bo"), db => set_guests(edit db, ["bo", "cy"])) is not none
-  expect refusal("ann", db => db.lobbies.put("new", Lobby { ..sample_lobby(), code: "B" }))
+  expect refusal("ann", db => db.lobbies.put("new", Lobby { ..sample_lobby(), code: new_code }))
     is not none
 }
 
@@ -113,7 +114,7 @@ test "only the host removes another guest, changes the settings or calls a game 
   expect refusal(each("ann", "bo"), db => set_guests(edit db, [])) is none
   expect refusal("cy", db => set_guests(edit db, ["cy"])) is not none
   for altered in [
-    Lobby { ..sample_lobby(), code: "B" },
+    Lobby { ..sample_lobby(), code: new_code },
     Lobby { ..sample_lobby(), pace: :leisurely },
     Lobby { ..sample_lobby(), rematch_of: "finished" },
   ] {
@@ -125,8 +126,18 @@ test "only the host removes another guest, changes the settings or calls a game 
   expect refusal("bo", db => db.lobbies.remove("waiting")) is not none
 }
 
+test "a new code has twelve characters, though a waiting game can keep an older one" {
+  rule = "a new code has twelve characters"
+  expect refusal("ann", db => set_guests(edit db, [])) is none
+  code: Text =
+    each("", "HR4T-2X9D", "K7QM-2X9D-HR4", "K7QM2X9DHR4TAB", "K7QM-2X9D-----", "K7QM-2X9D-HR4O")
+  expect refusal("ann", db => db.lobbies.put("new", Lobby { host_id: "ann", pace: :live, code }))
+    == rule
+  expect refusal("ann", db => db.lobbies.put("waiting", Lobby { ..sample_lobby(), code })) == rule
+}
+
 fn offer_rematch(edit db: State, host_id: Str, game_id: Str) {
-  db.lobbies.put("new", Lobby { host_id, pace: :live, code: "B", rematch_of: game_id })
+  db.lobbies.put("new", Lobby { host_id, pace: :live, code: new_code, rematch_of: game_id })
 }
 
 test "only its players offer a rematch, once a game is over" {
