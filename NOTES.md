@@ -1,17 +1,13 @@
 # Notes
 
-## Open questions about the spec
-
-9. **Is an eight-character code enough?** Wrong guesses aren't limited, and a lobby never expires.
-   One connection tried 14,000 codes a second, which would find one of 100 waiting games in about a
-   week. The host sees whoever joins. The alternative is a longer code, or a limit on guesses.
-
 ## Rules that must always hold
 
 Who may see and do what:
 
 - A visitor sees only the sign-in screen and how to play.
 - Anyone who is signed in can host a game, or join one with its invitation code before it starts.
+- Every new invitation code has twelve random characters, in three groups of four, including one
+  that replaces another. Guesses aren't limited.
 - Only a game's players see it, or what's said in it. Staff and admins manage accounts, and have no
   more say in a game than anyone else.
 - Only the host starts a game, calls it off, removes a guest or rules on a word.
@@ -67,7 +63,8 @@ The game:
   host leaves, the next player in order becomes the host. If everyone leaves, nobody wins.
 - A game doesn't start if someone has joined or left since its host's screen showed the guests.
 - An invitation code stops working when its game starts, and is replaced when the host removes a
-  guest. Its case and spacing don't matter.
+  guest. Its case and spacing don't matter. A waiting game that has an eight-character code keeps it
+  until then.
 - Someone can host at most ten games that haven't started.
 - A finished game has one rematch at a time, which any of its players can open or join, unless
   its host has removed a guest.

@@ -41,11 +41,17 @@ test "a game in which a turn was skipped opens as it was, and can be played on" 
   })
 }
 
-test "a waiting game keeps its eight-character code" {
+test "a waiting game keeps its eight-character code, until a guest is removed" {
   play(() => {
     restart_on_earlier_data()
-    ann = signed_in("ann")
+    (ann, cy) = (signed_in("ann"), joined("cy"))
     expect lobby_of(ann, waiting_id).code == "K7QM-2X9D"
-    expect joined("cy").send(Server.lobbies.join(each("K7QM-2X9D", "k7qm 2x9d"))) == waiting_id
+    expect cy.send(Server.lobbies.join(each("K7QM-2X9D", "k7qm 2x9d"))) == waiting_id
+
+    ann.send(Server.lobbies.remove_guest(waiting_id, lobby_of(ann, waiting_id).guests[0].id))
+    code = lobby_of(ann, waiting_id).code
+    expect code.split('-').list().map(group => group.size) == [4, 4, 4]
+    expect cy.send(Server.lobbies.join("K7QM-2X9D")) fails e and e.kind is :not_found
+    expect cy.send(Server.lobbies.join(code)) == waiting_id
   })
 }

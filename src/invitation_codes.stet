@@ -1,8 +1,10 @@
-// The codes that let someone join a game, such as K7QM-2X9D.
+// The codes that let someone join a game, such as K7QM-2X9D-HR4T.
+import clock { random_id }
 
 // This leaves out the characters that are easily mistaken for others, such as O and 0.
 const alphabet = "ABCDEFGHJKMNPQRSTUVWXYZ23456789"
-const half_size = 4
+const group_size = 4
+const group_count = 3
 
 // Whether this is twelve of those characters, in three groups of four. Nothing limits guesses, so
 // a new code needs all 59 of its bits.
@@ -12,27 +14,31 @@ pub fn is_full_length(code: Str) -> Bool {
   }
 }
 
-pub fn random_code() -> Text {
+pub type NewCode = Text where is_full_length(it)
+
+pub fn random_code() -> NewCode {
   var characters = ""
-  for _ in 0..2 * half_size {
-    characters.push_char(Char(alphabet[Random.below(alphabet.size)]))
+  for _ in 0..group_count * group_size {
+    characters.push_char(Char(alphabet[random_id(alphabet.size)]))
   }
 
   tidy(characters)
 }
 
-// Puts a code that someone typed into the form in which it's saved.
+// Puts a code that someone typed into the form in which it's saved. A game that was hosted before
+// codes had three groups may still be waiting under one that has two.
 pub fn tidy(typed: Str) -> Text {
   var code = ""
   for character in typed.upper_ascii().chars {
     if character is not 'A'..='Z' | '0'..='9' { continue }
-    if code.size == half_size { code.add("-") }
+    if code.size % (group_size + 1) == group_size { code.add("-") }
     code.push_char(character)
   }
 
   code
 }
 
+expect tidy(each("K7QM-2X9D-HR4T", "k7qm 2x9dhr4t", "k-7qm2x9dhr4t-")) == "K7QM-2X9D-HR4T"
 expect tidy(each("K7QM-2X9D", "k7qm2x9d", " k7 qm – 2x9d ")) == "K7QM-2X9D"
 
 test "codes don't repeat, and each of their twelve places takes all 31 characters" {

@@ -3,7 +3,7 @@ import calls
 import server/backend { After, Tx, User }
 import /share/pace { Pace }
 import ./account
-import ./invitation_codes
+import ./invitation_codes { NewCode }
 import ./model/lobby { Lobby }
 import ./state { State }
 
@@ -41,7 +41,7 @@ export mutation host(_: User, pace: Pace) -> After<Opening, Text> {
   After(Opening { pace, code: invitation_codes.random_code() })
 }
 
-data Opening { pace: Pace, code: Text }
+data Opening { pace: Pace, code: NewCode }
 
 Opening is backend.Change {
   fn save(self, user: User, edit db: State, edit tx: Tx) -> Text {
@@ -64,7 +64,7 @@ export mutation remove_guest(_: User, id: Text, guest_id: Text) -> After<Removal
   After(Removal { id, guest_id, new_code: invitation_codes.random_code() })
 }
 
-pub data Removal { id: Text, guest_id: Text, new_code: Text }
+pub data Removal { id: Text, guest_id: Text, new_code: NewCode }
 
 pub Removal is backend.Change {
   fn save(self, user: User, edit db: State, edit _tx: Tx) {
@@ -151,7 +151,7 @@ export mutation rematch(_: User, id: Text) -> After<Rematch, Text> {
   After(Rematch { id, code: invitation_codes.random_code() })
 }
 
-pub data Rematch { id: Text, code: Text }
+pub data Rematch { id: Text, code: NewCode }
 
 pub Rematch is backend.Change {
   fn save(self, user: User, edit db: State, edit tx: Tx) -> Text {

@@ -4,6 +4,7 @@
 import server/backend { Change, Now, Tx, User }
 import /share/tree { Rake, Tree }
 import ./games
+import ./invitation_codes { NewCode }
 import ./lobbies { Rematch, Removal, Start }
 import ./model/game { Game, Ruling, Wait }
 import ./state { MessageText, State }
@@ -25,8 +26,8 @@ pub type Call =
   | leave_lobby
   | call_off
   | start(guest_ids: List<Text>, seed: u64)
-  | remove_guest(guest_id: Text, new_code: Text)
-  | rematch(code: Text)
+  | remove_guest(guest_id: Text, new_code: NewCode)
+  | rematch(code: NewCode)
 
 fn send(user: User, now: Now, edit db: State, edit tx: Tx, id: Text, call: Call) {
   match call {
