@@ -8,7 +8,7 @@ A word game for one to four long-clawed dinosaurs. Each turn you rake leaves fro
 
 It needs no settings, and Node 22.15 or later. Create an account with the code that it prints in place of sending mail, then host a game. You can start one alone to practice. A built server starts with no settings too, but nobody can join until it can send mail (see below), or has `SMTP=log` to print it.
 
-The tests of the records screen and of long names, and test/play.sh, need Chromium.
+The tests of the records screen and of what fits a phone, and test/play.sh, need Chromium.
 
 ## What's proved
 ### For every mutation, including any that's added later

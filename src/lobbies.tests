@@ -142,6 +142,22 @@ test "friends join by a link and by a code, and the host sees them arrive" with 
   })
 }
 
+test "the whole of a code and of its link can be read and copied on a phone" with test_tabs {
+  play(() => {
+    ann = joined("ann")
+    id = gathered(ann, [])
+    (tab, code) = (ann.open_tab("/games/{id}"), lobby_of(ann, id).code)
+    tab.resize(390, 800)
+    tab.click("Copy an invitation link")
+    link = tab.copied() else panic("nothing was copied")
+    expect link.ends_with("/join/{code}")
+    expect tab.texts(css(".code")) == [code] and tab.texts(css(".invitation .link")) == [link]
+    expect not tab.overflows_horizontally(css("html"))
+    expect not tab.overflows_horizontally(css(".invitation"))
+    expect tab.bounding_box(css(".code")).height < 45.0  // It's all on one line.
+  })
+}
+
 test "a game is listed for its players until it's called off" with test_tabs {
   play(() => {
     (ann, bo) = (joined("ann"), joined("bo"))

@@ -5,7 +5,8 @@
 .vacant :global(svg) { opacity: .18; filter: grayscale(1) }
 .invitation { display: grid; gap: .5rem; justify-items: center }
 .invitation p { margin: 0 }
-.code { font: 700 2.25rem/1.2 ui-monospace, monospace; letter-spacing: .08em; user-select: all }
+.code { font: 700 min(2.25rem, 7.5vw)/1.2 ui-monospace, monospace; letter-spacing: .08em; user-select: all }
+.link { overflow-wrap: anywhere; user-select: all }
 .actions { justify-content: center }
 
 @media (max-width: 40rem) {

@@ -62,15 +62,19 @@ view Herd(lobby: LobbyView) {
 }
 
 view InvitationCard(code: Str) {
+  var origin = window.origin
+  live link = "{@origin}/join/{code}"
+
   <div class="card invitation">
     <p class="muted">"Friends join with this code"</p>
     <p class="code">{code}</p>
-    <button on.click={await copy_link(code)}>"Copy an invitation link"</button>
+    <p class="link muted">{@link}</p>
+    <button on.click={await copy_link(@link)}>"Copy an invitation link"</button>
   </div>
 }
 
-fn copy_link(code: Str) {
-  if await Clipboard.write("{window.origin}/join/{code}") {
+fn copy_link(link: Str) {
+  if await Clipboard.write(link) {
     toasts.show("The link is copied. Send it to your friends.", kind: :success)
   } else {
     toasts.show("Your browser wouldn't copy the link, so send the code instead.", kind: :error)
