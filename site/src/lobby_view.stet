@@ -62,8 +62,11 @@ view Herd(lobby: LobbyView) {
 }
 
 view InvitationCard(code: Str) {
-  var origin = window.origin
+  var origin = ""
   live link = "{@origin}/join/{code}"
+
+  // The server draws this screen first, and it has no window to ask.
+  task find_origin { @origin = window.origin }
 
   <div class="card invitation">
     <p class="muted">"Friends join with this code"</p>
