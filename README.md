@@ -18,7 +18,7 @@ These are `State.rules`, which the server also checks at each change, and the cl
 - **Disputes.** A word is challenged at most once, by a rival in their own name, before its speller rakes again. Only the host upholds it or strikes it out, and the ruling names them. Without a ruling, a dispute can only lapse, once the host's time is up. A settled dispute never changes, and no rake is made while one is open.
 - **Turns.** The turn goes to the next player who hasn't left, after a rake or when its holder leaves. Otherwise it stays, so no turn is skipped. Each wait gets the whole of the game's time, and nobody can shorten it or change the pace. The clock only starts again at a rake, a challenge or the end of a dispute, or when a player leaves who owed a rake or a ruling.
 - **Endings.** A player accepts the scores for themselves, unless their time is up and a rival who has accepted does it for them. Scores are only accepted once no rake is possible and no word is in dispute, and only a challenge undoes that. So a game only ends then, or when everyone has left. A game that's over never changes.
-- **Starts.** Only its host starts a game, calls it off or removes a guest. Nobody takes two seats in a lobby. A game starts with just the people who joined, at its lobby's pace, with a whole tree and empty stomachs, and its lobby closes. Only its players offer a rematch, once it's over.
+- **Starts.** Only its host starts a game, calls it off or removes a guest. Nobody takes two seats in a lobby, and no game has more than four. A game starts with just the people who joined, at its lobby's pace, with a whole tree and empty stomachs, and its lobby closes. Only its players offer a rematch, once it's over.
 - **Codes.** Every code that's given to a lobby, new or as a replacement, is twelve characters in three groups of four.
 - **Players.** Only a player who hasn't left can change a game. Nobody is put out of one by someone else. The hosting only moves when the host leaves, and then to the next player. Neither it nor the turn rests with a player who has left while another remains.
 - **Chatter.** Only a game's players speak in it, each in their own name, and no message is edited or removed. That includes those who have left.
@@ -28,7 +28,7 @@ These are `State.rules`, which the server also checks at each change, and the cl
 ### For today's routes
 - A player's own move is only made on the tree that they saw, and the rake and the word that are saved are the ones that they sent. So are a challenge and a ruling. Scores are only accepted as they were seen, a game only starts with the guests that its host saw, and it's only moved on from the wait that was seen.
 - A stranger who names a game in any query or mutation is refused, in the same words whether or not it exists and whatever is in it. Other people's started games make no difference to a game that someone opens. Both are in src/privacy.stet, which covers the exports that it lists, and says nothing of how long a reply takes. For starting a game, removing a guest and a rematch, it begins at the change that the export asks for.
-- A lookup by id, or of someone's current games and lobbies, returns only the user's own. The chatter's returns only that game's messages. Anyone else's lobby is only found by its code, or as the rematch of one of the user's games. The compiler checks that only the chatter's lookup and the store's rules can open a message.
+- A lookup by id, or of someone's lobbies, current games or past games, returns only the user's own. The chatter's returns only that game's messages. Anyone else's lobby is only found by its code, or as the rematch of one of the user's games. The compiler checks that only the chatter's lookup and the store's rules can open a message.
 
 ### For the functions that decide
 That the server calls these for a fair request, and shows their answers, is only tested.
@@ -42,7 +42,7 @@ That the server calls these for a fair request, and shows their answers, is only
 They take Stet's store and sign-in on trust, and say nothing of a call that panics. The rules are about the changes that this build makes, and not about rows that another release saved. Whether a joining guest had the code is up to the route, since a rule can't see a request.
 
 ## What's checked at run time
-That a code which has just been drawn has that form is checked on every call, before it can be saved. That a lookup of past games, for the list or the records, returns only the user's own is checked on every call.
+That a code which has just been drawn has that form is checked on every call, before it can be saved.
 
 ## What's only tested
 How long each pace waits, how a tree is grown, the draw for the order of play, that invitation codes are random and can be typed in any case or spacing, who may join a rematch, the limit on waiting games, accounts and roles, and all that the page shows. So is that the list of games, the records and the chatter are complete, in order and correctly added up, and what happens when calls race, a reply is lost or the server crashes.

@@ -73,13 +73,7 @@ pub fn State.past_games(self, user: User, count: Size) -> List<(Text, Game)> {
   claim every (_, game) in result { game.players.any(player => player.id == user.id) }
 
   latest_first = @games.all_by(it => it.past).under(user.id).reversed()
-  latest_first.limit(count).map(row => {
-    game = row.value()
-
-    // A proof can't follow `all_by` through an `add_keys` that has a loop.
-    if game.seat_of(user.id) is none { panic("a game is only filed under its players") }
-    (row.key(), game)
-  })
+  latest_first.limit(count).map(row => (row.key(), row.value()))
 }
 
 // The lobby that's gathering for a rematch of one of the user's games, and its id.

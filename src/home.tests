@@ -4,6 +4,7 @@ import server/scenarios { wait }
 import ./account { joined }
 import ./lobbies { gathered }
 import ./main { play }
+import ./records
 import ./table { table_for }
 import ./turns
 
@@ -32,6 +33,26 @@ test "the games that wait for a player come first, and past ones last" with test
     expect tab.title() == "Your move (1) · Three Claws Full"
     expect friends[1].open_tab("/").texts(css(".games .badge"))
       == ["Your move", "Your move", "Gathering", "Finished"]
+  })
+}
+
+test "a past game is listed for those who finished or left it, and for nobody else" {
+  play(() => {
+    (ann, bo, cy, mal) = (joined("ann"), joined("bo"), joined("cy"), joined("mal"))
+    finished = table_for([copy ann, copy bo])
+    finished.play_out([9, 9], [9, 9])
+    for seat in [0, 1] { finished.accept(seat) }
+    wait(1s)
+    left = table_for([copy ann, copy cy])
+    ann.send(Server.turns.leave(left.id))
+
+    expect ann.send(Server.home.my_games()).map(game => (game.id, game.standing))
+      == [(copy left.id, :left), (copy finished.id, :won)]
+    expect bo.send(Server.home.my_games()).map(game => game.id) == [copy finished.id]
+    expect cy.send(Server.home.my_games()).map(game => game.standing) == [:your_move]
+    expect mal.send(Server.home.my_games()).is_empty()
+    expect [ann, bo, cy, mal].map(user => user.send(Server.records.get()).games.size)
+      == [1, 1, 0, 0]
   })
 }
 

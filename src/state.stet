@@ -69,14 +69,22 @@ pub GameIndexes is store.Indexes<Text, Game> {
       }
     }
 
+    // The proof of `past_games` couldn't follow a loop here. If `max_players` goes up, the first
+    // claim above fails until each new seat has a line.
     is_over = game.phase() is :over
-    for player in game.players {
-      if is_over or player.status is :left {
-        @past.add((player.id, game.waiting_since))
-      } else {
-        @current.add(player.id)
-      }
-    }
+    @add_seat(game, 0, is_over)
+    @add_seat(game, 1, is_over)
+    @add_seat(game, 2, is_over)
+    @add_seat(game, 3, is_over)
+  }
+}
+
+fn GameIndexes.add_seat(edit self, game: Game, seat: Size, is_over: Bool) {
+  player = game.players.get(seat) else return
+  if is_over or player.status is :left {
+    @past.add((player.id, game.waiting_since))
+  } else {
+    @current.add(player.id)
   }
 }
 

@@ -8,6 +8,7 @@ import calls
 import server/store
 import /share/leaves { Leaf, tally }
 import /share/pace { Pace }
+import /share/seats { max_players }
 import /share/tree { Rake, Tree }
 import /share/words { Shortage, min_word_size }
 import ./board { Board, Dispute, Play, TooDeep, Verdict }
@@ -27,6 +28,7 @@ pub type Game {
   pub readonly board: Board,
   pub readonly waiting_since: Moment,  // Once the game is over, this is when it ended.
 } where host < players.size and turn < players.size and board.stomachs.size == players.size
+  claim @players.size <= max_players
   // The game never waits for the turn or the ruling of someone who has left.
   claim if @players.any(player => player.status != :left) {
     @players[@turn].status != :left and @players[@host].status != :left
@@ -40,7 +42,7 @@ pub type Game {
 pub Game is store.Row
 
 pub fn Game.new(player_ids: [Text], host: Size, pace: Pace, tree: Tree, now: Moment) -> Game {
-  require host < player_ids.size
+  require host < player_ids.size <= max_players
 
   players = player_ids.map(id => Player { id })
   Game { players, host, turn: 0, pace, board: Board(tree, players.size), waiting_since: now }

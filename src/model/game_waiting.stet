@@ -47,6 +47,23 @@ pub fn Game.hurry(edit self, seat: Size, seen: Wait, now: Moment) {
         == old @board.plays + [Play { seat: overdue, rake, word: [], is_timed_out: true }]
   }
 
+  // It puts nobody out of the game or out of hosting it, and only passes a turn that it has played.
+  claim @host == old @host and @players.size == old @players.size
+  claim if succeeds { @players[@host].status != :left }
+  claim every other, was in old @players {
+    (@players[other].status == :left) == (was.status == :left)
+  }
+
+  claim @turn
+    == if succeeds and seen.phase is :raking(_) {
+      next_seat(@players, old @turn)
+    } else {
+      old @turn
+    }
+
+  // Nobody counts as having accepted scores that it has changed.
+  claim @board == old @board or @players.all(player => player.status != :accepted)
+
   // Being slow to rule or to accept never costs anyone a word, or feeds them a leaf.
   claim if fails or seen.phase is not :raking(_) {
     @board.stomachs == old @board.stomachs and @board.tree == old @board.tree
