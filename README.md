@@ -18,7 +18,7 @@ These are `State.rules`, which the server also checks at each change, and the cl
 - **Disputes.** A word is challenged at most once, by a rival in their own name, before its speller rakes again. Only the host upholds it or strikes it out, and the ruling names them. Without a ruling, a dispute can only lapse, once the host's time is up. A settled dispute never changes, and no rake is made while one is open.
 - **Turns.** The turn goes to the next player who hasn't left, after a rake or when its holder leaves. Otherwise it stays, so no turn is skipped. Each wait gets the whole of the game's time, and nobody can shorten it or change the pace. The clock only starts again at a rake, a challenge or the end of a dispute, or when a player leaves who owed a rake or a ruling.
 - **Endings.** A player accepts the scores for themselves, unless their time is up and a rival who has accepted does it for them. Scores are only accepted once no rake is possible and no word is in dispute, and only a challenge undoes that. So a game only ends then, or when everyone has left. A game that's over never changes.
-- **Starts.** Only its host starts a game, calls it off or removes a guest. Nobody takes two seats in a lobby, and no game has more than four. A game starts with just the people who joined, at its lobby's pace, with a whole tree and empty stomachs, and its lobby closes. Only its players offer a rematch, once it's over.
+- **Starts.** Only its host starts a game, calls it off or removes a guest. Nobody takes two seats in a lobby, and no game has more than four players. A game starts with just the people who joined, at its lobby's pace, with a whole tree and empty stomachs, and its lobby closes. Only its players offer a rematch, once it's over.
 - **Codes.** Every code that's given to a lobby, new or as a replacement, is twelve characters in three groups of four.
 - **Players.** Only a player who hasn't left can change a game. Nobody is put out of one by someone else. The hosting only moves when the host leaves, and then to the next player. Neither it nor the turn rests with a player who has left while another remains.
 - **Chatter.** Only a game's players speak in it, each in their own name, and no message is edited or removed. That includes those who have left.
@@ -42,17 +42,17 @@ That the server calls these for a fair request, and shows their answers, is only
 They take Stet's store and sign-in on trust, and say nothing of a call that panics. The rules are about the changes that this build makes, and not about rows that another release saved. Whether a joining guest had the code is up to the route, since a rule can't see a request.
 
 ## What's checked at run time
-That a code which has just been drawn has that form is checked on every call, before it can be saved.
+That a newly drawn invitation code has twelve characters is checked on every call. The proof about codes rests on that check.
 
 ## What's only tested
 How long each pace waits, how a tree is grown, the draw for the order of play, that invitation codes are random and can be typed in any case or spacing, who may join a rematch, the limit on waiting games, accounts and roles, and all that the page shows. So is that the list of games, the records and the chatter are complete, in order and correctly added up, and what happens when calls race, a reply is lost or the server crashes.
 
-Two tests run the whole server with a secret and without it, and compare all that outsiders are sent. One hides a move and a message from a stranger, an admin and a visitor, and the other hides an email address. src/state.tests makes the changes that the rules have to refuse, since a rule that allowed too much would still be proved.
+Two tests run the whole server with a secret and without it, and compare all that outsiders are sent. One hides a move and a message from a stranger, an admin and a visitor, and the other hides an email address. src/state.tests makes the changes that the rules have to refuse, since a rule that allowed too much would still be proved. src/earlier_data.tests opens a data folder that an earlier release saved, and plays on.
 
 ## Where things are
 - share/ has the tree, the rake and the scoring, which the page and the server both use.
 - src/model/ has the game itself. Start at board.stet and game.stet.
-- src/state.stet is what's saved, src/change_rules.stet is how it may change, and src/access.stet is who may see it. src/privacy.stet is a proof, and never runs. The other files in src/ export what the page calls.
+- src/state.stet is what's saved, src/change_rules.stet is how it may change, and src/access.stet is who may see it. src/privacy.stet is a proof, and never runs. `GameIndexes.add_keys` has a line for each seat, since the proof about past games can't follow a loop there. The other files in src/ export what the page calls.
 - site/ is the page, which starts in site/src/app.stet.
 
 The page uses Stet's look, icons, dialogs, toasts, avatar, relative times and data table. It leaves out these:
