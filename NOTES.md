@@ -1,5 +1,11 @@
 # Notes
 
+## Open questions
+
+- If a game's leader leaves before their first rake, has the next player led it? The turn passes to
+  them as in any game, so they rake first. For now a game's leader is whoever had the first turn
+  when it started. So that player still leads a game of their own, and rakes first twice.
+
 ## Rules that must always hold
 
 Who may see and do what:
@@ -10,15 +16,20 @@ Who may see and do what:
   that replaces another. Guesses aren't limited.
 - Only a game's players see it, or what's said in it. Staff and admins manage accounts, and have no
   more say in a game than anyone else.
-- Only the host starts a game, calls it off, removes a guest or rules on a word.
+- Only the host starts a game from its lobby, calls it off, removes a guest or rules on a word. The
+  only other way for a game to start is as a match's next game.
 - Nobody takes a turn for someone else, except for the one fixed rake that's made when their time
   has run out. Nobody ever picks another player's rake, spells their word, or challenges or speaks
   in their name.
 - Nobody is made to rake, or loses a ruling or their say on the scores, before their time is up.
 - Someone who has left a game can't change it. They may still watch it, chat in it, and join or host
-  its rematch.
+  its rematch, if it has one.
+- Someone who has left a game has left its match. They have no seat in its later games, and see
+  nothing of them.
+- Nobody can see a tree before its game starts.
 - Nobody starts more than 200 games or sends more than 2,000 messages in a day, which ends at
-  midnight UTC. That never stops them from joining a game or playing one.
+  midnight UTC. That never stops them from joining a game or playing one. A match counts as a game
+  for each of its players, all for its host and when it starts, and no limit stops it after that.
 
 The game:
 
@@ -35,6 +46,13 @@ The game:
 - Leftovers count against a player once no rake is possible, and not before.
 - A game only ends once no rake is possible, unless everyone leaves it.
 - A game that's over never changes.
+
+A match:
+
+- Until it's over, a match has exactly one game in play, and nobody leads two.
+- A game's ending and the next one's start are saved together, or neither is.
+- A total is always the sum of that player's scores in the match's games.
+- Games and lobbies that were saved before there were matches open as single games.
 
 ## Other rules that a player would notice
 
@@ -67,7 +85,22 @@ The game:
   until then.
 - Someone can host at most ten games that haven't started.
 - A finished game has one rematch at a time, which any of its players can open or join, unless
-  its host has removed a guest.
+  its host has removed a guest. In a match only the last game has one, and it's a match.
+- The host chooses a single game, which is the default, or a match. A match needs two players to
+  start, and has one game for each of them to lead, which means to rake first.
+- A match's order is drawn once. Each later game keeps that circle, and is led by the next player in
+  it. It has a new tree that's sized for those who are in it, empty stomachs, the same pace and its
+  own chatter. Its host is whoever was host when the last game ended.
+- The next game starts the moment that one is over, and its leader gets a whole clock. Its players
+  who had the old game open are taken to it, and it says who won the game before.
+- A game that a leaver would have led is dropped, and isn't given back to the host's day. A match
+  ends with the current game if nobody who remains has yet to lead, or if fewer than two remain.
+- Each game of a match shows it up to and including that game, and counts a game in play as it
+  stands. That goes for "Game 2 of 3" and for who has left too. It links to the match's other games
+  that you were in.
+- The highest total among those who stayed wins a match, and equal totals share it. If everyone
+  leaves, nobody wins. A leaver's row keeps their score in the game that they left, as it ended.
+- On a phone, everyone's score, and any total, is shown with the tree.
 - The list of games has those that are waiting for you first, and ends with the five past games
   that were played last. One that you left counts as played for as long as the others play on.
 - A tab that's behind another checks for news every ten seconds, or as often as the browser lets it,
@@ -76,3 +109,4 @@ The game:
 - A game shows its latest 100 messages, of up to 300 characters each.
 - Records count the finished games among your latest 500. A game played alone counts toward best
   score and longest word, but not toward games or wins. A game that someone left is no best score.
+  Each game of a match counts as any other does, and a match won counts if its last game does.
