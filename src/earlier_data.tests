@@ -14,9 +14,9 @@ const earlier_files = embed "earlier_data/"
 const started_id = "0668a13e0bb938da2be33ad405f4ad12"
 const waiting_id = "0668a148c79a40d517c544099587bc4b"
 
-fn restart_on_earlier_data() {
+pub fn restart_on(files: [(Str, [u8])]) {
   kill()
-  for (name, contents) in earlier_files { write_file("data/{name}", contents) }
+  for (name, contents) in files { write_file("data/{name}", contents) }
 
   // Scenes number their calls alike, so the saved calls' idempotency keys have to expire first.
   wait(48h)
@@ -25,7 +25,7 @@ fn restart_on_earlier_data() {
 
 test "a game in which a turn was skipped opens as it was, and can be played on" {
   play(() => {
-    restart_on_earlier_data()
+    restart_on(earlier_files)
     table = seated_table([signed_in("ann"), signed_in("bo")], started_id)
     game = table.game()
     expect game.tree
@@ -43,7 +43,7 @@ test "a game in which a turn was skipped opens as it was, and can be played on" 
 
 test "a waiting game keeps its eight-character code, until a guest is removed" {
   play(() => {
-    restart_on_earlier_data()
+    restart_on(earlier_files)
     (ann, cy) = (signed_in("ann"), joined("cy"))
     expect lobby_of(ann, waiting_id).code == "K7QM-2X9D"
     expect cy.send(Server.lobbies.join(each("K7QM-2X9D", "k7qm 2x9d"))) == waiting_id

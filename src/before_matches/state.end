@@ -1,0 +1,2 @@
+
+40746427 18800 30 2 5043
