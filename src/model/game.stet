@@ -2,9 +2,11 @@
 // why in words for the player.
 part game_disputes
 part game_ending
+part game_match
 part game_waiting
 
 import calls
+import random
 import server/store
 import /share/leaves { Leaf, tally }
 import /share/pace { Pace }
@@ -12,6 +14,7 @@ import /share/seats { max_players }
 import /share/tree { Rake, Tree }
 import /share/words { Shortage, min_word_size }
 import ./board { Board, Dispute, Play, TooDeep, Verdict }
+import ./planting
 
 // `accepted` is for someone who has agreed to the final scores.
 pub type Status = playing | accepted | left
@@ -27,6 +30,7 @@ pub type Game {
   pub readonly pace: Pace,
   pub readonly board: Board,
   pub readonly waiting_since: Moment,  // Once the game is over, this is when it ended.
+  pub readonly round: Round? = none,  // A single game has none.
 } where host < players.size and turn < players.size and board.stomachs.size == players.size
   claim @players.size <= max_players
   // The game never waits for the turn or the ruling of someone who has left.
@@ -41,11 +45,11 @@ pub type Game {
 
 pub Game is store.Row
 
-pub fn Game.new(player_ids: [Text], host: Size, pace: Pace, tree: Tree, now: Moment) -> Game {
+pub fn Game.new(player_ids: [Text], host: Size, pace: Pace, tree: Tree, now: Moment, round: Round? = none) -> Game {
   require host < player_ids.size <= max_players
 
   players = player_ids.map(id => Player { id })
-  Game { players, host, turn: 0, pace, board: Board(tree, players.size), waiting_since: now }
+  Game { players, host, turn: 0, pace, board: Board(tree, players.size), waiting_since: now, round }
 }
 
 pub fn Game.seat_of(self, user_id: Str) -> Size? {
