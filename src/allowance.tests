@@ -1,8 +1,8 @@
 // No game or message is ever deleted, so one account mustn't be able to fill the server.
 import tasks
-import server/scenarios { kill, start, wait }
+import server/scenarios { TestClient, kill, start, wait }
 import ./account { joined }
-import ./lobbies { gathered }
+import ./lobbies { gathered, lobby_of, starting }
 import ./main { play }
 import ./table { new_table, table_for }
 import ./talk
@@ -32,16 +32,19 @@ test "someone can send 2,000 messages in a day, and no more, whatever their game
   })
 }
 
+fn start_and_leave(host: TestClient, count: Int) {
+  for _ in 0..count {
+    id = gathered(host, [])
+    host.send(Server.lobbies.start(id, []))
+    host.send(Server.turns.leave(id))
+  }
+}
+
 test "someone can start 200 games in a day, and no more, even if they leave them" {
   set_time_limit(5m)
   play(() => {
     (ann, bo) = (joined("ann"), joined("bo"))
-    for _ in 0..200 {
-      id = gathered(ann, [])
-      ann.send(Server.lobbies.start(id, []))
-      ann.send(Server.turns.leave(id))
-    }
-
+    start_and_leave(ann, 200)
     one_more = Server.lobbies.start(gathered(ann, []), [])
     expect ann.send(one_more) fails e and e.message.contains("200 games today")
 
@@ -49,5 +52,23 @@ test "someone can start 200 games in a day, and no more, even if they leave them
     _ = table_for([bo, copy ann])
     wait(24h)
     ann.send(one_more)
+  })
+}
+
+test "a match counts all of its games for its host when it starts" {
+  set_time_limit(5m)
+  play(() => {
+    (ann, bo, cy, di) = (joined("ann"), joined("bo"), joined("cy"), joined("di"))
+    start_and_leave(ann, 197)
+    start_and_leave(bo, 200)
+    id = gathered(ann, [copy bo, copy cy, copy di], contest: :full_match)
+    expect ann.send(starting(ann, id)) fails e
+      and e.message.starts_with("This match has 4 games, and you can only start 3 more today.")
+    expect lobby_of(ann, id).guests.size == 3
+
+    di.send(Server.lobbies.leave(id))
+    ann.send(starting(ann, id))
+    one_more = Server.lobbies.start(gathered(ann, []), [])
+    expect ann.send(one_more) fails e and e.message.contains("200 games today")
   })
 }

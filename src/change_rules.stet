@@ -5,7 +5,7 @@ import time
 import /share/leaves { Leaf, alphabet }
 import /share/tree { branch_count }
 import ./model/board { Board, Dispute, Play, Verdict }
-import ./model/game { Game }
+import ./model/game { Game, Round }
 import ./model/lobby { Lobby }
 import ./model/usage { Usage, max_daily_games, max_daily_messages }
 
@@ -33,6 +33,7 @@ fn has_repeat(lobby: Lobby) -> Bool {
 fn leaves_others_alone(user_id: Str, before: Lobby, after: Lobby) -> Bool {
   after.code == before.code
     and after.pace == before.pace
+    and after.contest == before.contest
     and after.rematch_of == before.rematch_of
     and before.guest_ids.all(id => id == user_id or after.guest_ids.has(id))
 }
@@ -51,11 +52,18 @@ pub fn may_start(user_id: Str, gathered: Lobby?, started: Game?) -> Bool {
     and game.players.all(player => player.id == user_id or lobby.guest_ids.has(player.id))
 }
 
-// A game starts at its lobby's pace, with the whole of its tree, and with nothing eaten or
-// accepted.
+// A game starts at its lobby's pace. If that's for a match, it's the first game, and has rivals.
 pub fn starts_afresh(time: Moment, gathered: Lobby?, started: Game?) -> Bool {
   (some(lobby), some(game)) = (gathered, started) else return false
-  game.pace == lobby.pace
+  game.pace == lobby.pace and is_fresh(time, game) and match lobby.contest {
+    :single_game => game.round is none
+    :full_match => game.round == Round {} and game.players.size >= 2
+  }
+}
+
+// The first seat has a whole clock, the tree is whole, and nothing is eaten or accepted.
+fn is_fresh(time: Moment, game: Game) -> Bool {
+  game.turn == 0
     and game.waiting_since == time
     and game.players.all(player => player.status is :playing)
     and game.board.tree == game.board.planted
@@ -72,10 +80,17 @@ pub fn is_by_a_player(user_id: Str, was: Game, now: Game?) -> Bool {
     and every seat, player in was.players { game.players[seat].id == player.id }
 }
 
+// How many of its host's games for the day this one uses. A match's first counts for them all.
+pub fn counts_as(game: Game) -> Int {
+  round = game.round else return 1
+  if round.earlier.is_empty() { game.players.size } else { 0 }
+}
+
 // The `games` and `messages` that a change adds are counted for its caller, and fit in their day.
-pub fn counts_usage(moment: Moment, was: Usage?, now: Usage?, games: Int, messages: Int) -> Bool {
+pub fn counts_usage(moment: Moment, was: Usage?, now: Usage?, games: i128, messages: Int) -> Bool {
   (before, after) = (counts_on(time.date(moment), was), counts_on(time.date(moment), now))
-  after == (before.0 + games, before.1 + messages)
+  after.0 == before.0 + games
+    and after.1 == before.1 + messages
     and (games <= 0 or after.0 <= max_daily_games)
     and (messages <= 0 or after.1 <= max_daily_messages)
 }

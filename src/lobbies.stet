@@ -1,6 +1,7 @@
 // Gathering the players for a game.
 import calls
 import server/backend { After, Tx, User }
+import /share/contest { Contest }
 import /share/pace { Pace }
 import ./account
 import ./invitation_codes { NewCode }
@@ -15,6 +16,7 @@ pub data LobbyView {
   id: Text,
   code: Text,
   pace: Pace,
+  contest: Contest,
   host_name: Text,
   guests: List<Guest>,
   is_host: Bool,
@@ -25,6 +27,7 @@ pub fn shown(db: State, user: User, id: Str, lobby: Lobby) -> LobbyView {
     id,
     code: lobby.code,
     pace: lobby.pace,
+    contest: lobby.contest,
     host_name: account.name_of(db, lobby.host_id),
     guests: lobby.guest_ids.map(guest_id => Guest {
       id: guest_id,
@@ -37,15 +40,16 @@ pub fn shown(db: State, user: User, id: Str, lobby: Lobby) -> LobbyView {
 // ## What the host does
 
 // Returns the new game's id.
-export mutation host(_: User, pace: Pace) -> After<Opening, Text> {
-  After(Opening { pace, code: invitation_codes.random_code() })
+export mutation host(_: User, pace: Pace, contest: Contest = :single_game) -> After<Opening, Text> {
+  After(Opening { pace, contest, code: invitation_codes.random_code() })
 }
 
-data Opening { pace: Pace, code: NewCode }
+data Opening { pace: Pace, contest: Contest, code: NewCode }
 
 Opening is backend.Change {
   fn save(self, user: User, edit db: State, edit tx: Tx) -> Text {
-    open_lobby(user, edit db, edit tx, Lobby { host_id: user.id, pace: @pace, code: @code })
+    lobby = Lobby { host_id: user.id, pace: @pace, contest: @contest, code: @code }
+    open_lobby(user, edit db, edit tx, lobby)
   }
 }
 
@@ -101,6 +105,10 @@ pub Start is backend.Change {
       fail calls.invalid("Someone has joined or left, so the game hasn't started. Look again.")
     }
 
+    if lobby.contest is :full_match and lobby.guest_ids.is_empty() {
+      fail calls.invalid("A match needs at least two players.")
+    }
+
     db.remove_lobby(@id)
     db.add_game(tx, @id, lobby.start(@seed, tx.now))
   }
@@ -108,7 +116,14 @@ pub Start is backend.Change {
 
 // ## What a guest does
 
-pub data Invitation { id: Text, players: List<Text>, pace: Pace, is_full: Bool, has_joined: Bool }
+pub data Invitation {
+  id: Text,
+  players: List<Text>,
+  pace: Pace,
+  contest: Contest,
+  is_full: Bool,
+  has_joined: Bool,
+}
 
 export query invitation(user: User, db: State, code: Text) -> Invitation {
   (id, lobby) = db.lobby_with_code(code)
@@ -116,6 +131,7 @@ export query invitation(user: User, db: State, code: Text) -> Invitation {
     id,
     players: lobby.player_ids().map(player_id => account.name_of(db, player_id)),
     pace: lobby.pace,
+    contest: lobby.contest,
     is_full: lobby.is_full(),
     has_joined: lobby.has_player(user.id),
   }

@@ -31,8 +31,8 @@ test "someone can have ten games waiting, and no more" {
 }
 
 // Has `host` open a game that the `guests` join. Returns its id.
-pub fn gathered(host: TestClient, guests: [TestClient]) -> Text {
-  id = host.send(Server.lobbies.host(:live))
+pub fn gathered(host: TestClient, guests: [TestClient], contest: Contest = :single_game) -> Text {
+  id = host.send(Server.lobbies.host(:live, contest))
   for guest in guests { _ = guest.send(Server.lobbies.join(lobby_of(host, id).code)) }
   id
 }
@@ -204,6 +204,36 @@ test "a game doesn't start with someone who slipped in as its host pressed Start
     tab.click("Remove mal")
     wait(1s)
     tab.click("Start the game")
+    expect tab.texts(css(".player .name")).sorted() == ["ann", "bo"]
+  })
+}
+
+test "the host chooses a single game or a match, and the lobby and invitation say which"
+    with test_tabs {
+  play(() => {
+    host = joined("ann").open_tab("/")
+    (is_match, said) =
+      each((false, "Single game: one tree"), (true, "Match: everyone rakes first once"))
+    if is_match { host.type("Contest", said) }
+    host.click("Host a game")
+    guest = joined("bo").open_tab("/join/{host.texts(css(".code"))[0]}")
+    expect host.texts(css(".contest")) == [said] and guest.texts(css(".contest")) == [said]
+  })
+}
+
+test "a host who is alone can't start a match, and its lobby stays" with test_tabs {
+  play(() => {
+    ann = joined("ann")
+    id = gathered(ann, [], contest: :full_match)
+    expect ann.send(starting(ann, id)) fails e
+      and e.message == "A match needs at least two players."
+    tab = ann.open_tab("/games/{id}")
+    expect tab.is_disabled("Start the match")
+      and tab.is_visible("A match needs at least two players.")
+
+    _ = joined("bo").send(Server.lobbies.join(lobby_of(ann, id).code))
+    wait(2s)
+    tab.click("Start the match")
     expect tab.texts(css(".player .name")).sorted() == ["ann", "bo"]
   })
 }

@@ -256,7 +256,7 @@ pub State is saved_state.Stored {
         tx.now,
         before.usages.get(tx.user_id),
         usages.get(tx.user_id),
-        games.size() - before.games.size(),
+        games.total_change(before.games, change_rules.counts_as),
         messages.size() - before.messages.size(),
       )
 
@@ -284,9 +284,10 @@ pub fn State.put_lobby(edit self, id: Str, take lobby: Lobby) { @lobbies.put(id,
 pub fn State.remove_lobby(edit self, id: Str) { @lobbies.remove(id) }
 pub fn State.put_game(edit self, id: Str, take game: Game) { @games.put(id, game) }
 
+// For a game that starts from its lobby. A match has a game for each player, and all count now.
 pub fn State.add_game(edit self, tx: saved_state.Tx, id: Str, take game: Game) {
   used = usage.today(@usages.get(tx.user_id), tx.now)
-  @usages.put(tx.user_id, used.with_game())
+  @usages.put(tx.user_id, used.with_games(if game.round is none { 1 } else { game.players.size }))
   @games.insert(id, game)
 }
 

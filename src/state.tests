@@ -7,7 +7,7 @@ import /share/pace { Pace }
 import /share/tree { Rake, spelled, tree_of }
 import ./model/board { Dispute, Verdict }
 import ./model/game {
-  Status, disputed_game, finished_game, force_play, force_stomachs, force_tree, force_clock,
+  Round, Status, disputed_game, finished_game, force_play, force_stomachs, force_tree, force_clock,
   force_host, force_player, force_rake, force_status, force_turn, last_call_game, make_move,
   sample_game, uneven_game,
 }
@@ -116,6 +116,7 @@ test "only the host removes another guest, changes the settings or calls a game 
   for altered in [
     Lobby { ..sample_lobby(), code: new_code },
     Lobby { ..sample_lobby(), pace: :leisurely },
+    Lobby { ..sample_lobby(), contest: :full_match },
     Lobby { ..sample_lobby(), rematch_of: "finished" },
   ] {
     expect refusal("ann", db => db.lobbies.put("waiting", altered)) is none
@@ -147,11 +148,11 @@ test "only its players offer a rematch, once a game is over" {
     == "only its players offer a rematch, once a game is over"
 }
 
-fn start_game(edit db: State, id: Str, game: Game) {
+fn start_game(edit db: State, id: Str, game: Game, counted: Size = 1) {
   db.lobbies.remove(id)
   db.games.put(id, game)
   used = usage.today(db.usages.get("ann"), start)
-  db.usages.put("ann", Usage { ..used, games: used.games + 1 })
+  db.usages.put("ann", Usage { ..used, games: used.games + counted })
 }
 
 test "only its host starts a game, and with just its players" {
@@ -190,10 +191,34 @@ test "a game starts afresh, and closes its lobby" {
     with_tree(fresh, "s/e/r/x/y/z"),
     with_tree(changed(fresh, it => make_move(edit it, 0, 0, 1, "cat")), whole_tree),
     changed(fresh, it => it.leave(1, start)),
+    with_turn(fresh, 1),
     changed(fresh, it => force_clock(edit it, start - 3m)),
     changed(fresh, it => force_clock(edit it, start, pace: :leisurely)),
   )
   expect refusal("ann", db => start_game(edit db, "waiting", rigged)) == rule
+}
+
+// The same as `refusal`, for Ann's start of a game from this lobby.
+fn start_refusal(lobby: Lobby, game: Game, counted: Size, games_today: Size = 0) -> Text? {
+  var before = State {}, tx = saved_state.fake_tx("ann", start)
+  before.lobbies.insert("waiting", lobby)
+  before.usages.put("ann", Usage { day: time.date(start), games: games_today })
+  var after = copy before
+  start_game(edit after, "waiting", game, counted)
+  broken_rule(before, after, edit tx)
+}
+
+test "a match only starts from a match's lobby, at its first game and with two players" {
+  rule = "a game starts afresh, and closes its lobby"
+  lobby = Lobby { ..sample_lobby(), contest: :full_match }
+  expect start_refusal(lobby, lobby.start(1, start), 2) is none
+  expect start_refusal(sample_lobby(), lobby.start(1, start), 2) == rule
+  expect start_refusal(lobby, sample_lobby().start(1, start), 1) == rule
+
+  alone = Lobby { ..lobby, guest_ids: [] }
+  expect start_refusal(alone, alone.start(1, start), 1) == rule
+  linked = Game(["ann", "bo"], 0, :live, tree_of(whole_tree), start, round: Round { next_id: "x" })
+  expect start_refusal(lobby, linked, 2) == rule
 }
 
 test "only its players change a game" {
@@ -571,4 +596,12 @@ test "a game or a message isn't left uncounted, and nobody's count is wiped or r
 
   expect usage_refusal(used, db => db.usages.remove("ann")) == usage_rule
   expect usage_refusal(used, db => db.usages.put("bo", used)) == usage_rule
+}
+
+test "a match is counted as a game for each player, and they all have to fit" {
+  lobby = Lobby { ..sample_lobby(), contest: :full_match }
+  first = lobby.start(1, start)
+  expect start_refusal(lobby, first, 2, games_today: 198) is none
+  expect start_refusal(lobby, first, 2, games_today: 199) == usage_rule
+  expect start_refusal(lobby, first, each(1, 3)) == usage_rule
 }

@@ -1,6 +1,7 @@
 // The first screen, with someone's games and the ways to begin another.
 import router
 import widgets/relative_time { RelativeTime }
+import /share/contest { Contest }
 import /share/pace { Pace }
 import /src/home { ListedGame, Standing }
 import /src/lobbies
@@ -85,6 +86,14 @@ view HostForm() {
     }
   >
     <h2>"Plant a new tree"</h2>
+    <label>
+      "Contest"
+      <select name="contest">
+        for contest in Contest.all {
+          <option value={contest}>"{contest.label}: {contest.explanation}"</option>
+        }
+      </select>
+    </label>
     <label>
       "Pace"
       <select name="pace">

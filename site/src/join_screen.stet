@@ -15,6 +15,7 @@ view JoinScreen(code: Text) at "/join/{code}" in Shell {
       </div>
       <h1>"You're invited"</h1>
       <p>"Gathered at the tree: {@invitation.players.join(", ")}."</p>
+      <p class="contest">"{@invitation.contest.label}: {@invitation.contest.explanation}"</p>
       <p class="muted">
         "{@invitation.pace.label} pace, with {@invitation.pace.patience_text} for each turn"
       </p>

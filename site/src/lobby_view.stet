@@ -8,21 +8,32 @@ import /src/lobbies { LobbyView }
 import ./dinosaur { Dinosaur }
 
 pub view Lobby(lobby: LobbyView) {
+  live needs_rival = lobby.contest is :full_match and lobby.guests.is_empty()
+
   <title>"{lobby.host_name}'s game"</title>
   <main class="flow lobby">
     <hgroup>
       <h1>"{lobby.host_name}'s game"</h1>
+      <p class="contest">"{lobby.contest.label}: {lobby.contest.explanation}"</p>
       <p>"{lobby.pace.label} pace, with {lobby.pace.patience_text} for each turn"</p>
     </hgroup>
     <Herd lobby={lobby}/>
     <InvitationCard code={lobby.code}/>
+    if @needs_rival { <p class="muted">"A match needs at least two players."</p> }
     <div class="row actions">
       if lobby.is_host {
         <button
           class="primary"
+          disabled={@needs_rival}
           on.click={await Server.lobbies.start(lobby.id, lobby.guests.map(guest => guest.id))}
         >
-          if lobby.guests.is_empty() { "Practice alone" } else { "Start the game" }
+          if lobby.contest is :full_match {
+            "Start the match"
+          } else if lobby.guests.is_empty() {
+            "Practice alone"
+          } else {
+            "Start the game"
+          }
         </button>
         <button class="ghost" on.click={await call_off(lobby.id)}>"Call it off"</button>
       } else {

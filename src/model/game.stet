@@ -30,7 +30,7 @@ pub type Game {
   pub readonly pace: Pace,
   pub readonly board: Board,
   pub readonly waiting_since: Moment,  // Once the game is over, this is when it ended.
-  pub readonly round: Round? = none,  // A single game has none.
+  pub readonly round: Round? = none,   // A single game has none.
 } where host < players.size and turn < players.size and board.stomachs.size == players.size
   claim @players.size <= max_players
   // The game never waits for the turn or the ruling of someone who has left.
@@ -45,7 +45,14 @@ pub type Game {
 
 pub Game is store.Row
 
-pub fn Game.new(player_ids: [Text], host: Size, pace: Pace, tree: Tree, now: Moment, round: Round? = none) -> Game {
+pub fn Game.new(
+  player_ids: [Text],
+  host: Size,
+  pace: Pace,
+  tree: Tree,
+  now: Moment,
+  round: Round? = none,
+) -> Game {
   require host < player_ids.size <= max_players
 
   players = player_ids.map(id => Player { id })

@@ -1,5 +1,6 @@
 // A game as one of a match: who leads the next, and the totals so far. Each game carries the
-// results of those before it, so it shows the match as it stood then, and nothing of what came later.
+// results of those before it, so it shows the match as it stood then, and nothing of what came
+// later.
 part of game
 
 // A game's place in its match. It gets `next_id` as it ends, unless it's the last.
@@ -102,5 +103,7 @@ pub fn Game.is_match_winner(self, seat: Size) -> Bool {
     and @phase() is :over
     and @next_leader() is none
     and @players[seat].status != :left
-    and @players.all(rival => rival.status is :left or @total(rival.id) <= @total(@players[seat].id))
+    and @players.all(
+      rival => rival.status is :left or @total(rival.id) <= @total(@players[seat].id)
+    )
 }

@@ -1,9 +1,10 @@
 // A game that is still gathering its players.
 import random
+import /share/contest { Contest }
 import /share/pace { Pace }
 import /share/seats { max_players }
 import ./board { Board }
-import ./game { Game }
+import ./game { Game, Round }
 import ./planting
 
 // Anyone who knows `code` may join, and so may the players of the game that it's a rematch of.
@@ -13,6 +14,7 @@ pub data Lobby {
   pace: Pace,
   code: Text,
   rematch_of: Text? = none,
+  contest: Contest = :single_game,
 } where guest_ids.size < max_players
 
 // The host comes first, and then the guests in the order that they joined.
@@ -34,5 +36,6 @@ pub fn Lobby.start(self, seed: u64, now: Moment) -> Game {
   var ids = @player_ids()
   rng.shuffle(edit ids)
   host = ids.find(@host_id) else panic("the host is a player")
-  Game(ids, host, @pace, planting.plant(edit rng, ids.size), now)
+  round = if @contest is :full_match { Round {} } else { none }
+  Game(ids, host, @pace, planting.plant(edit rng, ids.size), now, round: round)
 }
