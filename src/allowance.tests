@@ -4,7 +4,7 @@ import server/scenarios { TestClient, kill, start, wait }
 import ./account { joined }
 import ./lobbies { gathered, lobby_of, starting }
 import ./main { play }
-import ./table { new_table, table_for }
+import ./table { match_for, new_table, seated_table, table_for }
 import ./talk
 import ./turns
 
@@ -55,7 +55,7 @@ test "someone can start 200 games in a day, and no more, even if they leave them
   })
 }
 
-test "a match counts all of its games for its host when it starts" {
+test "a match counts all of its games for its host when it starts, and no limit stops it then" {
   set_time_limit(5m)
   play(() => {
     (ann, bo, cy, di) = (joined("ann"), joined("bo"), joined("cy"), joined("di"))
@@ -70,5 +70,31 @@ test "a match counts all of its games for its host when it starts" {
     ann.send(starting(ann, id))
     one_more = Server.lobbies.start(gathered(ann, []), [])
     expect ann.send(one_more) fails e and e.message.contains("200 games today")
+
+    // The last to accept is first Bo and then Ann, who have both reached the limit.
+    var table = seated_table([ann, bo, cy], id)
+    for last in ["bo", "ann"] {
+      table.strip()
+      for seat in [0, 1, 2].sorted_by(seat => table.names[seat] == last) { table.accept(seat) }
+      table = table.next()
+    }
+  })
+}
+
+test "a match's later games count for nobody, and a dropped one isn't given back" {
+  set_time_limit(5m)
+  play(() => {
+    (ann, bo, cy) = (joined("ann"), joined("bo"), joined("cy"))
+    start_and_leave(ann, 196)
+    first = match_for([copy ann, bo, cy])
+    first.players[if first.host == 2 { 1 } else { 2 }].send(Server.turns.leave(first.id))
+    first.strip()
+    for player in first.game().players.sorted_by(it => it.seat == first.host) {
+      if player.is_awaited { first.accept(player.seat) }
+    }
+
+    first.next().finish()
+    start_and_leave(ann, 1)
+    expect start_and_leave(ann, 1) fails e and e.message.contains("200 games today")
   })
 }

@@ -5,7 +5,7 @@ import time
 import /share/leaves { Leaf, alphabet }
 import /share/tree { branch_count }
 import ./model/board { Board, Dispute, Play, Verdict }
-import ./model/game { Game, Round }
+import ./model/game { Game, Player, Round, Score }
 import ./model/lobby { Lobby }
 import ./model/usage { Usage, max_daily_games, max_daily_messages }
 
@@ -38,10 +38,17 @@ fn leaves_others_alone(user_id: Str, before: Lobby, after: Lobby) -> Bool {
     and before.guest_ids.all(id => id == user_id or after.guest_ids.has(id))
 }
 
-// A game's players are offered its rematch, so a stranger mustn't be able to open one.
+// A game's players are offered its rematch, so a stranger mustn't be able to open one. In a match,
+// only the last game has one.
 pub fn may_offer_rematch(user_id: Str, played: Game?) -> Bool {
-  played is some(game) and not is_open(game) and game.players.any(player => player.id == user_id)
+  played is some(game)
+    and not is_open(game)
+    and game.round?.next_id is none
+    and game.players.any(player => player.id == user_id)
 }
+
+// Every new game does, apart from a match's next one, which `follows` is for.
+pub fn needs_lobby(was: Game?, now: Game?) -> Bool { was is none and now?.previous_id() is none }
 
 pub fn may_start(user_id: Str, gathered: Lobby?, started: Game?) -> Bool {
   (some(lobby), some(game)) = (gathered, started) else return false
@@ -288,3 +295,55 @@ pub fn GameEdit.ends_fairly(self) -> Bool {
 }
 
 pub fn GameEdit.was_open(self) -> Bool { is_open(@was) }
+
+// ## Matches
+
+// A game stays in its match, or out of any, and the results before it are never rewritten. It names
+// a next game just when it's over with two players left, of whom one has yet to lead.
+pub fn GameEdit.goes_on_fairly(self) -> Bool {
+  before = @was.round else return @now.round is none
+  after = @now.round else return false
+  goes_on = not is_open(@now)
+    and @now.players.count(player => player.status != :left) >= 2
+    and @now.players.any(player => may_lead(@now, player))
+  after.earlier == before.earlier and (after.next_id is not none) == goes_on
+}
+
+// Nobody leads a game after leaving, or leads two.
+fn may_lead(ended: Game, player: Player) -> Bool {
+  player.status != :left
+    and player.id != ended.players[0].id
+    and not ended.earlier().any(game => game.scores.first()?.player_id == player.id)
+}
+
+// A match's next game starts afresh, with the pace and the host that the last one ended with.
+pub fn follows(time: Moment, ended: Game, next: Game) -> Bool {
+  is_fresh(time, next)
+    and next.round?.next_id is none
+    and next.pace == ended.pace
+    and next.players[next.host].id == ended.players[ended.host].id
+    and keeps_circle(ended, next)
+    and carries_results(ended, next)
+}
+
+// It seats just those who stayed, in the same circle, from the first of them who has yet to lead.
+fn keeps_circle(ended: Game, next: Game) -> Bool {
+  leader = ended.players.find_where(player => may_lead(ended, player)) else return false
+  stayed = (ended.players[leader..] + ended.players[..leader]).filter(it => it.status != :left)
+  next.players.size == stayed.size
+    and every seat, player in next.players { player.id == stayed[seat].id }
+}
+
+// Totals are added up from these results, so each has to be what its game ended with.
+fn carries_results(ended: Game, next: Game) -> Bool {
+  (before, after) = (ended.earlier(), next.earlier())
+  if after.size != before.size + 1 or after[..before.size] != before { return false }
+  scores = after[before.size].scores
+  scores.size == ended.players.size and every seat, player in ended.players {
+    scores[seat] == Score {
+      player_id: player.id,
+      points: ended.board.score(seat),
+      has_won: ended.is_winner(seat),
+    }
+  }
+}

@@ -6,6 +6,7 @@ import /share/pace { Pace }
 import ./account
 import ./invitation_codes { NewCode }
 import ./model/lobby { Lobby }
+import ./model/planting
 import ./state { State }
 
 const max_hosted = 10
@@ -86,7 +87,7 @@ export mutation call_off(user: User, edit db: State, id: Text) {
 
 // `guest_ids` are the guests that the host saw.
 export mutation start(_: User, id: Text, guest_ids: List<Text>) -> After<Start, ()> {
-  After(Start { id, guest_ids, seed: Random.bytes(8).load_le64(0) })
+  After(Start { id, guest_ids, seed: planting.new_seed() })
 }
 
 pub data Start { id: Text, guest_ids: List<Text>, seed: u64 }
@@ -173,12 +174,17 @@ pub Rematch is backend.Change {
   fn save(self, user: User, edit db: State, edit tx: Tx) -> Text {
     (game, _) = db.own_game(user, @id)
     if game.phase() != :over { fail calls.invalid("Finish this game first.") }
+    if game.round?.next_id is not none {
+      fail calls.invalid("Only the last game of a match has a rematch.")
+    }
+
     if db.rematch_of(user, @id) is some((rematch_id, gathering)) {
       take_seat(user, edit db, rematch_id, gathering)
       return rematch_id
     }
 
-    lobby = Lobby { host_id: user.id, pace: game.pace, code: @code, rematch_of: @id }
+    contest: Contest = if game.round is none { :single_game } else { :full_match }
+    lobby = Lobby { host_id: user.id, pace: game.pace, contest, code: @code, rematch_of: @id }
     open_lobby(user, edit db, edit tx, lobby)
   }
 }

@@ -9,7 +9,7 @@ import ./lobbies { Rematch, Removal, Start }
 import ./model/game { Game, Ruling, Wait }
 import ./state { MessageText, State }
 import ./talk
-import ./turns
+import ./turns { Acceptance, Departure, Hurry }
 
 // Every export that takes a game's id, with its other arguments. Add a case for each new one. For
 // an export that returns `After`, this has the change that it asks for, with any random values.
@@ -20,9 +20,9 @@ pub type Call =
   | play(tree: Tree, rake: Rake, word: Text)
   | challenge(number: Size)
   | settle(number: Size, ruling: Ruling)
-  | accept(scores: List<Int>)
-  | leave_game
-  | hurry(wait: Wait)
+  | accept(scores: List<Int>, seed: u64)
+  | leave_game(seed: u64)
+  | hurry(wait: Wait, seed: u64)
   | leave_lobby
   | call_off
   | start(guest_ids: List<Text>, seed: u64)
@@ -37,9 +37,9 @@ fn send(user: User, now: Now, edit db: State, edit tx: Tx, id: Text, call: Call)
     :play(tree, rake, word) => turns.play(user, now, edit db, id, tree, rake, word)
     :challenge(number) => turns.challenge(user, now, edit db, id, number)
     :settle(number, ruling) => turns.settle(user, now, edit db, id, number, ruling)
-    :accept(scores) => turns.accept(user, now, edit db, id, scores)
-    :leave_game => turns.leave(user, now, edit db, id)
-    :hurry(wait) => turns.hurry(user, now, edit db, id, wait)
+    :accept(scores, seed) => Acceptance { id, scores, seed }.save(user, edit db, edit tx)
+    :leave_game(seed) => Departure { id, seed }.save(user, edit db, edit tx)
+    :hurry(wait, seed) => Hurry { id, wait, seed }.save(user, edit db, edit tx)
     :leave_lobby => lobbies.leave(user, edit db, id)
     :call_off => lobbies.call_off(user, edit db, id)
     :start(guest_ids, seed) => Start { id, guest_ids, seed }.save(user, edit db, edit tx)

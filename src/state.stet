@@ -165,7 +165,8 @@ pub State is saved_state.Stored {
     proved require kept_rematches
 
     starts_are_fair = games.all_changes(before.games, (id, was, now) => {
-      was is not none or change_rules.may_start(tx.user_id, before.lobbies.get(id), now)
+      not change_rules.needs_lobby(was, now)
+        or change_rules.may_start(tx.user_id, before.lobbies.get(id), now)
     })
 
     kept_starts =
@@ -173,7 +174,7 @@ pub State is saved_state.Stored {
     proved require kept_starts
 
     starts_are_fresh = games.all_changes(before.games, (id, was, now) => {
-      was is not none
+      not change_rules.needs_lobby(was, now)
         or (not lobbies.has(id) and change_rules.starts_afresh(tx.now, before.lobbies.get(id), now))
     })
 
@@ -238,6 +239,33 @@ pub State is saved_state.Stored {
     kept_time = tx.keeps_rule("each wait gets its whole time, and no more", time_is_kept)
     proved require kept_time
 
+    matches_go_on = all_edits(before, after, tx, it => it.goes_on_fairly())
+    kept_matches = tx.keeps_rule("a match goes on until everyone has led", matches_go_on)
+    proved require kept_matches
+
+    endings_start_games = games.all_changes(before.games, (id, _, now) => {
+      next_id = now?.round?.next_id else return true
+      not before.games.has(next_id)
+        and games.get(next_id) is some(next)
+        and next.previous_id() == id
+    })
+
+    kept_links = tx.keeps_rule("a game's ending is saved with the next one", endings_start_games)
+    proved require kept_links
+
+    next_games_follow = games.all_changes(before.games, (id, was, now) => {
+      (none, some(next)) = (was, now) else return true
+      previous_id = next.previous_id() else return true
+      ended = games.get(previous_id) else return false
+      before.games.get(previous_id) is some(played)
+        and played.round?.next_id is none
+        and ended.round?.next_id == id
+        and change_rules.follows(tx.now, ended, next)
+    })
+
+    kept_order = tx.keeps_rule("a match's next game follows from the last", next_games_follow)
+    proved require kept_order
+
     speaks_for_self = messages.all_changes(before.messages, (key, was, now) => {
       (none, some(added)) = (was, now) else return false
       added.read(private_rows.read_as(key.0))?.author_id == tx.user_id
@@ -283,6 +311,22 @@ pub fn State.add_lobby(edit self, id: Str, take lobby: Lobby) { @lobbies.insert(
 pub fn State.put_lobby(edit self, id: Str, take lobby: Lobby) { @lobbies.put(id, lobby) }
 pub fn State.remove_lobby(edit self, id: Str) { @lobbies.remove(id) }
 pub fn State.put_game(edit self, id: Str, take game: Game) { @games.put(id, game) }
+
+// For a change that may have ended the game. If its match goes on, the seed decides the next tree.
+pub fn State.put_game_and_next(
+  edit self,
+  edit tx: saved_state.Tx,
+  id: Str,
+  take game: Game,
+  seed: u64,
+) {
+  if game.needs_next() {
+    next_id = tx.new_id()
+    @games.insert(next_id, game.start_next(id, next_id, seed, tx.now))
+  }
+
+  @games.put(id, game)
+}
 
 // For a game that starts from its lobby. A match has a game for each player, and all count now.
 pub fn State.add_game(edit self, tx: saved_state.Tx, id: Str, take game: Game) {

@@ -7,10 +7,11 @@ import /share/pace { Pace }
 import /share/tree { Rake, spelled, tree_of }
 import ./model/board { Dispute, Verdict }
 import ./model/game {
-  Round, Status, disputed_game, finished_game, force_play, force_stomachs, force_tree, force_clock,
-  force_host, force_player, force_rake, force_status, force_turn, last_call_game, make_move,
-  sample_game, uneven_game,
+  Result, Round, Status, disputed_game, finished_game, force_play, force_stomachs, force_tree,
+  force_clock, force_host, force_player, force_rake, force_round, force_status, force_turn,
+  last_call_game, make_move, sample_game, uneven_game,
 }
+import ./model/matches { finish, first_game, rake_out }
 
 const start = Moment.epoch()
 const deadline = start + 3m
@@ -604,4 +605,119 @@ test "a match is counted as a game for each player, and they all have to fit" {
   expect start_refusal(lobby, first, 2, games_today: 198) is none
   expect start_refusal(lobby, first, 2, games_today: 199) == usage_rule
   expect start_refusal(lobby, first, each(1, 3)) == usage_rule
+}
+
+// ## Matches
+
+// The first game of a match for Ann, Bo and Cy. Di has left it, and only Ann has yet to accept.
+fn closing_game() -> Game {
+  ids: List<Text> = ["ann", "bo", "di", "cy"]
+  changed(Game(ids, 1, :live, tree_of(whole_tree), start, round: Round {}), it => {
+    make_move(edit it, 0, 0, 2, "crate")
+    it.leave(2, start)
+    rake_out(edit it)
+    for seat in [1, 3] { it.accept(seat, it.scores(), start) }
+  })
+}
+
+// That game once Ann has accepted, and the one that follows it.
+fn handover() -> (Game, Game) {
+  var ended = changed(closing_game(), it => finish(edit it))
+  next = ended.start_next("first", "second", 1, start)
+  (ended, next)
+}
+
+// The same as `refusal`, for Ann's saving of these games when only "first" has been saved.
+fn match_refusal(saved: [(Str, Game)], was: Game = closing_game()) -> Text? {
+  var before = State {}, tx = saved_state.fake_tx("ann", start)
+  before.games.insert("first", was)
+  var after = copy before
+  for (id, game) in saved { after.games.put(id, game) }
+  broken_rule(before, after, edit tx)
+}
+
+fn with_round(game: Game, round: Round?) -> Game {
+  changed(game, it => force_round(edit it, round))
+}
+
+const going_on_rule = "a match goes on until everyone has led"
+const link_rule = "a game's ending is saved with the next one"
+const next_rule = "a match's next game follows from the last"
+
+test "a game's ending and the next one's start are saved together, and there's one next game" {
+  (ended, next) = handover()
+  expect match_refusal([("first", ended), ("second", next)]) is none
+  expect match_refusal([("first", with_round(ended, Round {}))]) == going_on_rule
+  expect match_refusal([("first", ended)]) == link_rule
+  expect match_refusal([("first", with_round(ended, Round { next_id: "first" }))]) == link_rule
+  expect match_refusal([("second", next)]) == next_rule
+  expect match_refusal([("second", next)], was: ended) == next_rule
+  expect match_refusal([("first", ended), ("second", next), ("another", next)]) == next_rule
+
+  early = with_round(closing_game(), ended.round)
+  expect match_refusal([("first", early), ("second", next)]) == going_on_rule
+}
+
+test "a game doesn't join or quit a match, rewrite its results or go on after the last" {
+  (first, (_, second)) = (first_game(), handover())
+  expect game_refusal("ann", first, with_round(first, none)) == going_on_rule
+  expect game_refusal("ann", with_round(first, none), first) == going_on_rule
+  expect game_refusal("ann", second, with_round(second, Round {})) == going_on_rule
+
+  var closing = changed(second, it => finish(edit it))
+  last = changed(closing.start_next("second", "third", 1, start), it => it.leave(0, start))
+  over = with_round(changed(last, it => finish(edit it)), Round {
+    earlier: last.earlier(),
+    next_id: "x",
+  })
+
+  expect game_refusal("ann", with_status(with_round(over, last.round), [1], :playing), over)
+    == going_on_rule
+}
+
+test "the next game seats those who stayed in their circle, and nobody leads two" {
+  (ended, next) = handover()
+  fair = Game(["bo", "cy", "ann"], 0, :live, next.board.tree, start, round: next.round)
+  expect match_refusal([("first", ended), ("second", fair)]) is none
+  (ids, host): (List<Text>, Size) = each(
+    (["ann", "bo", "cy"], 1),
+    (["cy", "ann", "bo"], 2),
+    (["bo", "ann", "cy"], 0),
+    (["bo", "cy"], 0),
+    (["bo", "di", "cy", "ann"], 0),
+    (["bo", "cy", "mal"], 0),
+    (["bo", "cy", "ann"], 2),
+  )
+  other = Game(ids, host, :live, next.board.tree, start, round: next.round)
+  expect match_refusal([("first", ended), ("second", other)]) == next_rule
+}
+
+fn with_results(game: Game, change: fn(edit List<Result>)) -> Game {
+  var earlier: List<Result> = copy game.earlier()
+  change(edit earlier)
+  with_round(game, Round { earlier })
+}
+
+test "the next game starts afresh, with the results that the last one ended with" {
+  (ended, next) = handover()
+  rigged = each(
+    with_stomachs(next, "qq//"),
+    with_turn(next, 1),
+    changed(next, it => force_clock(edit it, start - 1m)),
+    changed(next, it => force_clock(edit it, start, pace: :leisurely)),
+    with_results(next, it => { it[0].scores[1].points += 1 }),
+    with_results(next, it => { it[0].scores[1].has_won = true }),
+    with_results(next, it => { _ = it[0].scores.pop() }),
+    with_results(next, it => it.push(copy it[0])),
+  )
+  expect match_refusal([("first", ended), ("second", rigged)]) == next_rule
+}
+
+test "only a match's last game has a rematch" {
+  var before = State {}, tx = saved_state.fake_tx("bo", start)
+  before.games.insert("first", handover().0)
+  var after = copy before
+  offer_rematch(edit after, "bo", "first")
+  expect broken_rule(before, after, edit tx)
+    == "only its players offer a rematch, once a game is over"
 }

@@ -1,10 +1,11 @@
 // What the players do once a game has started.
 import calls
-import server/backend { Now, User }
+import server/backend { After, Now, Tx, User }
 import /share/leaves
 import /share/tree { Rake, Tree }
 import ./model/board { Verdict }
 import ./model/game { Move, Ruling, Wait }
+import ./model/planting
 import ./state { State }
 
 // `tree` is the one that the player saw. If `word` is empty, they swallow all that they rake.
@@ -57,36 +58,63 @@ export mutation settle(
   db.put_game(id, game)
 }
 
-// `scores` are the ones that the player saw, by seat.
-export mutation accept(user: User, now: Now, edit db: State, id: Text, scores: List<Int>) {
-  claim if succeeds {
-    (old db).saved_game(id) is some(seen) and seen.scores() == scores
-  }
-
-  var (game, seat) = db.own_game(user, id)
-  game.accept(seat, scores, now)
-  db.put_game(id, game)
+spec fn verdict_on(db: State, id: Str, number: Size) -> Verdict? {
+  db.saved_game(id)?.board.plays.get(number)?.dispute?.verdict
 }
 
-export mutation leave(user: User, now: Now, edit db: State, id: Text) {
-  var (game, seat) = db.own_game(user, id)
-  game.leave(seat, now)
-  db.put_game(id, game)
+// ## What can end a game
+// Each of these brings a seed, in case a match's next game has to start in the same change.
+
+// `scores` are the ones that the player saw, by seat.
+export mutation accept(_: User, id: Text, scores: List<Int>) -> After<Acceptance, ()> {
+  After(Acceptance { id, scores, seed: planting.new_seed() })
+}
+
+pub data Acceptance { id: Text, scores: List<Int>, seed: u64 }
+
+pub Acceptance is backend.Change {
+  fn save(self, user: User, edit db: State, edit tx: Tx) {
+    claim if succeeds {
+      (old db).saved_game(@id) is some(seen) and seen.scores() == @scores
+    }
+
+    var (game, seat) = db.own_game(user, @id)
+    game.accept(seat, @scores, tx.now)
+    db.put_game_and_next(edit tx, @id, game, @seed)
+  }
+}
+
+export mutation leave(_: User, id: Text) -> After<Departure, ()> {
+  After(Departure { id, seed: planting.new_seed() })
+}
+
+pub data Departure { id: Text, seed: u64 }
+
+pub Departure is backend.Change {
+  fn save(self, user: User, edit db: State, edit tx: Tx) {
+    var (game, seat) = db.own_game(user, @id)
+    game.leave(seat, tx.now)
+    db.put_game_and_next(edit tx, @id, game, @seed)
+  }
 }
 
 // Moves on a game that has waited too long. `wait` is the one that the player saw.
-export mutation hurry(user: User, now: Now, edit db: State, id: Text, wait: Wait) {
-  claim if succeeds {
-    (old db).saved_game(id) is some(seen)
-      and seen.phase() == wait.phase
-      and seen.waiting_since + seen.pace.patience == wait.deadline
-  }
-
-  var (game, seat) = db.own_game(user, id)
-  game.hurry(seat, wait, now)
-  db.put_game(id, game)
+export mutation hurry(_: User, id: Text, wait: Wait) -> After<Hurry, ()> {
+  After(Hurry { id, wait, seed: planting.new_seed() })
 }
 
-spec fn verdict_on(db: State, id: Str, number: Size) -> Verdict? {
-  db.saved_game(id)?.board.plays.get(number)?.dispute?.verdict
+pub data Hurry { id: Text, wait: Wait, seed: u64 }
+
+pub Hurry is backend.Change {
+  fn save(self, user: User, edit db: State, edit tx: Tx) {
+    claim if succeeds {
+      (old db).saved_game(@id) is some(seen)
+        and seen.phase() == @wait.phase
+        and seen.waiting_since + seen.pace.patience == @wait.deadline
+    }
+
+    var (game, seat) = db.own_game(user, @id)
+    game.hurry(seat, @wait, tx.now)
+    db.put_game_and_next(edit tx, @id, game, @seed)
+  }
 }

@@ -320,3 +320,5 @@ pub fn force_status(edit game: Game, seats: [Size], status: Status) {
   for seat in seats { players[seat].status = status }
   game = Game { ..game, players }
 }
+
+pub fn force_round(edit game: Game, round: Round?) { game = Game { ..game, round } }

@@ -26,6 +26,8 @@ pub fn Game.earlier(self) -> [Result] {
   if @round is some(round) { round.earlier } else { [] }
 }
 
+pub fn Game.previous_id(self) -> Text? { @earlier().last()?.game_id }
+
 // ## Going on
 
 fn Game.is_yet_to_lead(self, player: Player) -> Bool {

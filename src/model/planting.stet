@@ -17,6 +17,9 @@ pub table branch_size(player_count: Int) -> Size {
   else   => 18
 }
 
+// Each tree has a seed of its own, drawn as its game starts, so none can be foreseen from another.
+pub fn new_seed() -> u64 { Random.bytes(8).load_le64(0) }
+
 pub fn plant(edit rng: Rng, player_count: Int) -> Tree {
   var vowel_bag = Bag(vowels), consonant_bag = Bag(consonants)
   var tree = Tree { branches: [[], [], [], [], [], []] }
