@@ -61,6 +61,25 @@ pub fn State.own_game(self, user: User, id: Str) -> (Game, Size) {
   (game, seat)
 }
 
+// The games of its match that follow this one, for as long as the user was in them. A match has at
+// most four, and the proof in privacy.stet can't follow a loop here.
+pub fn State.later_game_ids(self, user: User, id: Str) -> List<Text> {
+  claim every later in result {
+    @games.row(later) is some(game) and game.players.any(player => player.id == user.id)
+  }
+
+  second = @next_game_id(user, id) else return []
+  third = @next_game_id(user, second) else return [second]
+  fourth = @next_game_id(user, third) else return [second, third]
+  [second, third, fourth]
+}
+
+fn State.next_game_id(self, user: User, id: Str) -> Text? {
+  next_id = try @games.get(id)?.round?.next_id
+  _ = try @games.get(next_id)?.seat_of(user.id)
+  next_id
+}
+
 // The games that this user is playing, by id, newest first.
 pub fn State.current_games(self, user: User) -> List<(Text, Game)> {
   claim every (_, game) in result { game.players.any(player => player.id == user.id) }

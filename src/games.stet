@@ -5,6 +5,7 @@ import /share/tree { Rake, Tree }
 import /share/words
 import ./account
 import ./lobbies { LobbyView }
+import ./match_view { MatchView }
 import ./model/board { Dispute }
 import ./model/game { Game, Phase, Status }
 import ./state { State }
@@ -16,6 +17,7 @@ pub data PlayerView {
   word_points: Int,
   penalty: Int,
   score: Int,
+  total: Int?,  // in a match
   status: Status,
   is_awaited: Bool,
   is_winner: Bool,
@@ -43,6 +45,7 @@ pub data GameView {
   players: List<PlayerView>,
   plays: List<PlayView>,
   rematch_host: Text?,  // the name of whoever is gathering one
+  in_match: MatchView?,
 }
 
 pub type Stage = gathering(LobbyView) | started(GameView)
@@ -61,6 +64,7 @@ export query get(user: User, db: State, id: Text) -> Stage {
     players: List.filled_by(game.players.size, seat => shown_player(db, game, seat)),
     plays: List.filled_by(game.board.plays.size, number => shown_play(game, my_seat, number)),
     rematch_host: db.rematch_of(user, id).map(((_, lobby)) => account.name_of(db, lobby.host_id)),
+    in_match: match_view.shown(db, user, id, game),
   })
 }
 
@@ -75,6 +79,7 @@ fn shown_player(db: State, game: Game, seat: Size) -> PlayerView {
     word_points: game.board.word_points(seat),
     penalty: game.board.penalty(seat),
     score: game.board.score(seat),
+    total: if game.round is none { none } else { game.total(game.players[seat].id) },
     status: game.players[seat].status,
     is_awaited: game.is_awaited(seat),
     is_winner: game.is_winner(seat),

@@ -6,6 +6,7 @@ import ./chatter { Chatter }
 import ./composer { Composer }
 import ./disputes { OpenDisputes }
 import ./ending { LastCall, LeaveButton, Podium }
+import ./match_table { MatchLinks, MatchTable }
 import ./players { Players }
 import ./tree_view { TreeView }
 import ./word_list { WordList }
@@ -22,6 +23,7 @@ pub view Game(game: GameView) {
   <main class="game">
     <div class="stack">
       <Banner game={game}/>
+      if game.phase is :over and game.in_match is some(shown) { <MatchLinks shown={shown}/> }
       match game.phase {
         :raking(_) => {}
         :dispute => <OpenDisputes game={game}/>
@@ -41,6 +43,7 @@ pub view Game(game: GameView) {
     </div>
     <aside class="stack">
       <Players game={game}/>
+      if game.in_match is some(shown) { <MatchTable shown={shown}/> }
       <WordList game={game}/>
       if game.players.size > 1 { <Chatter game_id={game.id}/> }
       if @is_taking_part { <LeaveButton game_id={game.id}/> }

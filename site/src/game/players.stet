@@ -37,6 +37,7 @@ view PlayerCard(game: GameView, player: PlayerView) {
       if player.penalty > 0 {
         <small class="sum muted">"{player.word_points} − {player.penalty}"</small>
       }
+      if player.total is some(total) { <small class="total muted">"Total {total}"</small> }
     </p>
   </li>
 }

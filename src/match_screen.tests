@@ -1,0 +1,111 @@
+// What a game's screen shows of its match. The draw is random, so Ann, Bo, Cy and Di stand for
+// whoever it puts in the first game's seats.
+import test_tabs { BrowserTab, css }
+import server/scenarios { becomes_true, wait }
+import ./main { play }
+import ./table { Table, game_of, new_match, new_table }
+import ./turns
+
+with scenarios
+
+// The rows of the match's table, each with spaces between its cells.
+fn rows(tab: BrowserTab) -> List<Text> {
+  width = tab.count(css(".match-table thead th"))
+  tab.texts(css(".match-table tbody td")).chunks(width).map(row => row.join(" "))
+}
+
+fn links(tab: BrowserTab) -> List<Text> { tab.texts(css(".match-links a")) }
+
+// Plays a match for three that Cy hosts. Ann wins the first game and Cy the others, and Bo wins the
+// match. Returns its games.
+pub fn played_match() -> List<Table> {
+  var games: List<Table> = [new_match(["cy", "ann", "bo"], host_seat: 2)]
+  for number, scores in [[20, 14, -2], [15, 18, 9], [21, 10, 12]] {
+    if number > 0 { games.push(games[number - 1].next()) }
+    games[number].score(scores)
+    games[number].finish()
+  }
+
+  games
+}
+
+test "each game's table adds up the match as far as that game, and links to the others"
+    with test_tabs {
+  set_time_limit(120s)
+  play(() => {
+    games = played_match()
+    (ann, bo) = (games[0].names[0], games[0].names[1])
+    tab = games[2].open(0)
+    expect tab.texts(css(".match-table thead th"))
+      == ["Player", "Game 1", "Game 2", "Game 3", "Total"]
+    expect rows(tab) == ["{ann} 20 9 10 39", "{bo} 14 15 12 41", "cy -2 18 21 37"]
+    expect tab.texts(css(".match-table td:has(.crown)")) == [bo]
+    expect tab.texts(css(".player .total")) == ["Total 37", "Total 39", "Total 41"]
+    expect links(tab) == ["Game 1", "Game 2"]
+
+    tab.click(css(".match-links a", text: "Game 1"))
+    expect rows(tab) == ["{ann} 20 20", "{bo} 14 14", "cy -2 -2"]
+    expect tab.count(css(".match-table .crown")) == 0 and links(tab) == ["Game 2", "Game 3"]
+
+    tab.click(css(".match-links a", text: "Game 2"))
+    expect tab.address() == "/games/{games[1].id}" and links(tab) == ["Game 1", "Game 3"]
+    expect rows(tab) == ["{ann} 20 9 29", "{bo} 14 15 29", "cy -2 18 16"]
+  })
+}
+
+// Has everyone swallow the second to the fourth branches, and accept the scores.
+fn finish_badly(table: Table) {
+  table.strip(word_size: 0)
+  table.finish()
+}
+
+test "a leaver keeps their row but can't win, and has no link onward" with test_tabs {
+  set_time_limit(120s)
+  play(() => {
+    first = new_match(["bo", "ann", "cy", "di"], host_seat: 1)
+    [ann, _, cy, di] = first.names else never
+    first.play(0, 1, 3, 0)
+    first.play(1, 1, 3, 9)
+    first.players[1].send(Server.turns.leave(first.id))
+    finish_badly(first)
+    second = first.next()
+    second.play(0, 1, 3, 9)
+    tab = second.open(0)
+    expect rows(tab) == ["{ann} -36 0 -36", "bo Left 14 – 14", "{cy} -36 14 -22", "{di} -18 0 -18"]
+
+    finish_badly(second)
+    third = second.next()
+    finish_badly(third)
+    shown = third.game().in_match else panic("it's in a match")
+    expect shown.rows.map(row => row.total) == [-90, 14, -58, -90]
+    expect shown.rows.map(row => row.is_winner) == [false, false, true, false]
+
+    watching = first.open(1)
+    expect links(watching).is_empty() and rows(watching)[1] == "bo Left 14 14"
+    expect links(first.open(0)) == ["Game 2", "Game 3"]
+  })
+}
+
+test "someone who leaves the second game is linked as far as that, and shown as there in the first" {
+  play(() => {
+    first = new_match(["ann", "bo", "cy", "di"])
+    first.finish()
+    second = first.next()
+    second.players[3].send(Server.turns.leave(second.id))
+    second.finish()
+    third = second.next()
+    third.finish()
+
+    shown = first.game().in_match else panic("it's in a match")
+    expect shown.later_ids == [copy second.id] and not shown.rows[0].has_left
+    expect game_of(first.players[1], first.id).in_match?.later_ids
+      == [copy second.id, copy third.id, third.next().id]
+  })
+}
+
+test "a single game has no table and no totals" with test_tabs {
+  play(() => {
+    tab = new_table(["ann", "bo"]).open(0)
+    expect tab.count(css(".match-table")) == 0 and tab.count(css(".total")) == 0
+  })
+}
