@@ -21,6 +21,7 @@ pub data PlayerView {
   status: Status,
   is_awaited: Bool,
   is_winner: Bool,
+  is_match_winner: Bool,
 }
 
 pub data PlayView {
@@ -83,6 +84,7 @@ fn shown_player(db: State, game: Game, seat: Size) -> PlayerView {
     status: game.players[seat].status,
     is_awaited: game.is_awaited(seat),
     is_winner: game.is_winner(seat),
+    is_match_winner: game.is_match_winner(seat),
   }
 }
 

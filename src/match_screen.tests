@@ -109,3 +109,116 @@ test "a single game has no table and no totals" with test_tabs {
     expect tab.count(css(".match-table")) == 0 and tab.count(css(".total")) == 0
   })
 }
+
+// ## Going on, leaving and the end
+
+fn banner(tab: BrowserTab) -> List<Text> { tab.texts(css(".banner h1, .banner .progress")) }
+
+test "an open page goes on to the next game and says who won, and equal totals share the match"
+    with test_tabs {
+  set_time_limit(120s)
+  play(() => {
+    first = new_match(["ann", "bo"])
+    (ann, bo) = (first.names[0], first.names[1])
+    first.score([12, 7])
+    first.accept(0)
+    tab = first.open(0)
+    expect banner(tab) == ["No rake is left", "Game 1 of 2"]
+    first.accept(1)
+    second = first.next()
+    expect becomes_true(5s, () => tab.address() == "/games/{second.id}")
+    expect banner(tab) == ["{bo}'s turn", "Game 2 of 2 · {ann} won game 1."]
+    expect tab.texts(css(".player .stomach")) == ["Empty stomach", "Empty stomach"]
+
+    later = first.open(0)
+    wait(5s)
+    expect banner(later) == ["You win!", "Game 1 of 2"] and not later.is_visible("Play again")
+
+    second.score([16, 11])
+    second.finish()
+    wait(2s)
+    expect banner(tab) == ["{bo} and {ann} share the match", "Game 2 of 2 · {bo} won this game."]
+    expect rows(tab) == ["{ann} 12 11 23", "{bo} 7 16 23"]
+  })
+}
+
+test "a page that was out of touch for a whole game goes on to the latest" with test_tabs {
+  set_time_limit(120s)
+  play(() => {
+    first = new_match(["ann", "bo", "cy"])
+    tab = first.open(0)
+    tab.set_network(:offline)
+    first.finish()
+    second = first.next()
+    second.finish()
+    third = second.next()
+    tab.set_network(:ok)
+    expect becomes_true(1m, () => tab.address() == "/games/{third.id}")
+  })
+}
+
+test "going back to a game that has ended since shows its result" with test_tabs {
+  set_time_limit(120s)
+  play(() => {
+    first = new_match(["ann", "bo"])
+    tab = first.open(0)
+    tab.click("Games")
+    first.finish()
+    wait(2s)
+    tab.back()
+    wait(5s)
+    expect tab.address() == "/games/{first.id}" and links(tab) == ["Game 2"]
+  })
+}
+
+test "the last game's ending puts the match's winner first, and offers a match again"
+    with test_tabs {
+  set_time_limit(120s)
+  play(() => {
+    games = played_match()
+    (ann, bo) = (games[0].names[0], games[0].names[1])
+    tab = games[2].open(0)
+    expect banner(tab) == ["{bo} wins the match!", "Game 3 of 3 · cy won this game."]
+    expect tab.texts(css(".podium strong")) == [bo, ann, "cy"]
+    expect tab.texts(css(".podium span"))
+      == ["41 points in all", "39 points in all", "37 points in all"]
+    expect tab.texts(css(".winner strong")) == [bo]
+    tab.click("Play again")
+    expect tab.texts(css(".contest")) == ["Match: everyone rakes first once"]
+  })
+}
+
+test "a player is told that leaving a game leaves the match, which then has one game fewer"
+    with test_tabs {
+  set_time_limit(120s)
+  play(() => {
+    first = new_match(["ann", "bo", "cy", "di"])
+    tab = first.open(1)
+    expect tab.texts(css(".progress")) == ["Game 1 of 4"]
+    tab.click("Leave this game")
+    expect tab.is_visible("Leave this game and the match?")
+    tab.click("Leave for good")
+    expect tab.texts(css(".progress")) == ["Game 1 of 3"]
+
+    first.finish()
+    wait(5s)
+    expect tab.address() == "/games/{first.id}" and not tab.is_visible("Play again")
+  })
+}
+
+test "the one player who stays wins the game and the match, and nobody does if they leave too"
+    with test_tabs {
+  set_time_limit(120s)
+  play(() => {
+    table = new_match(["ann", "bo"])
+    table.players[0].send(Server.turns.leave(table.id))
+    if each(true, false) {
+      finish_badly(table)
+      expect banner(table.open(1))
+        == ["You win the match!", "Game 1 of 1 · {table.names[1]} won this game."]
+    } else {
+      table.players[1].send(Server.turns.leave(table.id))
+      expect banner(table.open(1)) == ["Everyone has wandered off", "Game 1 of 1"]
+    }
+  })
+}

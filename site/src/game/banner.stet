@@ -1,5 +1,6 @@
 // What the game is waiting for.
 import /src/games { GameView, PlayView }
+import /src/match_view { MatchView }
 import ./clock { WaitingClock }
 import ./ending { RematchButton }
 
@@ -9,9 +10,15 @@ pub view Banner(game: GameView) {
     <hgroup role="status">
       <h1>{headline(game)}</h1>
       <p>{advice(game)}</p>
+      if game.in_match is some(shown) {
+        <p class="progress">
+          <strong>"Game {shown.progress.number} of {shown.progress.count}"</strong>
+          if latest_result(game, shown) is some(said) { " · {said}" }
+        </p>
+      }
     </hgroup>
     if game.phase is :over {
-      <RematchButton game={game}/>
+      if game.in_match?.is_over != false { <RematchButton game={game}/> }
     } else if game.players.count(player => player.status != :left) > 1 {
       <WaitingClock game={game}/>
     }
@@ -29,12 +36,40 @@ fn headline(game: GameView) -> Text {
 }
 
 fn verdict(game: GameView) -> Text {
+  if game.in_match is some(shown) and shown.is_over { return match_verdict(game) }
   match game.players.filter(player => player.is_winner) {
     [] => "Everyone has wandered off"
     [_] if game.players.size == 1 => "That's the last bite"
     [winner] if winner.seat == game.my_seat => "You win!"
     [winner] => "{winner.name} wins!"
     winners => "{winners.map(winner => winner.name).join(" and ")} share the win"
+  }
+}
+
+fn match_verdict(game: GameView) -> Text {
+  match game.players.filter(player => player.is_match_winner) {
+    [] => "Everyone has wandered off"
+    [winner] if winner.seat == game.my_seat => "You win the match!"
+    [winner] => "{winner.name} wins the match!"
+    winners => "{winners.map(winner => winner.name).join(" and ")} share the match"
+  }
+}
+
+// Who won the game before this one. At the end the headline is the match's, so it's who won this
+// one.
+fn latest_result(game: GameView, shown: MatchView) -> Text? {
+  (winners, which) = if shown.is_over {
+    (game.players.filter(player => player.is_winner).map(player => player.name), "this game")
+  } else if game.phase is :over {
+    return none
+  } else {
+    (copy shown.previous_winners, "game {shown.progress.number - 1}")
+  }
+
+  match winners {
+    [] => none
+    [winner] => "{winner} won {which}."
+    else => "{winners.join(" and ")} shared {which}."
   }
 }
 
@@ -47,6 +82,7 @@ fn advice(game: GameView) -> Text {
     :dispute if game.host == game.my_seat => "You're the host, so the ruling is yours."
     :dispute => "Play waits for {game.players[game.host].name} to rule on it."
     :last_call => "The game is over once everyone accepts the scores."
+    :over if game.in_match?.is_over == true => "The match is over."
     :over => "The game is over."
   }
 }

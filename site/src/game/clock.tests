@@ -25,9 +25,9 @@ const game_json = `
     "may_hurry": true, "tree": {"branches": [[65], [66], [67], [68], [69], [70]]}, "plays": [],
     "players": [
       {"seat": 0, "name": "Bo", "stomach": [], "word_points": 0, "penalty": 0, "score": 0,
-        "status": "playing", "is_awaited": true, "is_winner": false},
+        "status": "playing", "is_awaited": true, "is_winner": false, "is_match_winner": false},
       {"seat": 1, "name": "Ann", "stomach": [], "word_points": 0, "penalty": 0, "score": 0,
-        "status": "playing", "is_awaited": false, "is_winner": false}
+        "status": "playing", "is_awaited": false, "is_winner": false, "is_match_winner": false}
     ]
   }}
   `

@@ -3,7 +3,7 @@ import icons { Icon }
 import router
 import widgets/dialog
 import /share/words { leftover_cost }
-import /src/games { GameView }
+import /src/games { GameView, PlayerView }
 import /src/lobbies
 import /src/turns
 import ../dinosaur { Dinosaur }
@@ -29,15 +29,19 @@ pub view LastCall(game: GameView) {
   </div>
 }
 
-// The players from the highest score to the lowest, with those who left after the rest.
+// The players from the highest score to the lowest, with those who left after the rest. At the
+// end of a match, that goes by their totals.
 pub view Podium(game: GameView) {
-  live ranked = game.players.sorted_by(player => (player.status is :left, -player.score))
+  live ends_match = game.in_match?.is_over == true
+  live ranked =
+    game.players.sorted_by(player => (player.status is :left, -points(player, @ends_match)))
 
-  <ol class="card podium" aria-label="Final scores">
+  <ol class="card podium" aria-label={if @ends_match { "Final totals" } else { "Final scores" }}>
     for player in @ranked {
-      <li class.winner={player.is_winner}>
+      has_won = if @ends_match { player.is_match_winner } else { player.is_winner }
+      <li class.winner={has_won}>
         <div class="figure">
-          if player.is_winner { <Icon name={icons.crown} class="crown"/> }
+          if has_won { <Icon name={icons.crown} class="crown"/> }
           <Dinosaur seat={player.seat}/>
         </div>
         <strong>{player.name}</strong>
@@ -45,12 +49,17 @@ pub view Podium(game: GameView) {
           if player.status is :left {
             "Left the game"
           } else {
-            {player.score.with_noun("point", "points")}
+            {points(player, @ends_match).with_noun("point", "points")}
+            if @ends_match { " in all" }
           }
         </span>
       </li>
     }
   </ol>
+}
+
+fn points(player: PlayerView, ends_match: Bool) -> Int {
+  if ends_match and player.total is some(total) { total } else { player.score }
 }
 
 pub view RematchButton(game: GameView) {
@@ -65,13 +74,21 @@ pub view RematchButton(game: GameView) {
   </button>
 }
 
-pub view LeaveButton(game_id: Text) {
+pub view LeaveButton(game_id: Text, is_match: Bool) {
   <button
     class="ghost small muted"
     on.click={
-      detail = "The others play on without you. You can't come back, or win."
+      (question, detail) = if is_match {
+        (
+          "Leave this game and the match?",
+          "The others play on without you. You can't come back, win, or see the later games.",
+        )
+      } else {
+        ("Leave this game?", "The others play on without you. You can't come back, or win.")
+      }
+
       if await dialog.confirm(
-        "Leave this game?",
+        question,
         detail: detail,
         accept: "Leave for good",
         is_destructive: true,

@@ -46,7 +46,9 @@ pub view Game(game: GameView) {
       if game.in_match is some(shown) { <MatchTable shown={shown}/> }
       <WordList game={game}/>
       if game.players.size > 1 { <Chatter game_id={game.id}/> }
-      if @is_taking_part { <LeaveButton game_id={game.id}/> }
+      if @is_taking_part {
+        <LeaveButton game_id={game.id} is_match={game.in_match is not none}/>
+      }
     </aside>
   </main>
 }
