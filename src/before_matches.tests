@@ -4,7 +4,7 @@ import server/scenarios
 import ./account { signed_in }
 import ./earlier_data { restart_on }
 import ./home
-import ./lobbies { starting }
+import ./lobbies { lobby_of, starting }
 import ./main { play }
 import ./records
 import ./table { game_of, seated_table }
@@ -29,8 +29,13 @@ test "saved games and lobbies open as single games, and finishing one starts not
     table = seated_table([copy ann, copy bo], playing_id)
     for seat in [0, 1] { table.play(seat, 1, 3, 9) }
     for seat in [0, 1] { table.accept(seat) }
+    expect lobby_of(ann, waiting_id).contest == :single_game
     ann.send(starting(ann, waiting_id))
     expect ann.send(Server.home.my_games()).map(game => game.id)
       == [waiting_id, playing_id, finished_id]
+    for id in [waiting_id, playing_id, finished_id] { expect game_of(ann, id).in_match is none }
+    expect lobby_of(bo, bo.send(Server.lobbies.rematch(playing_id))).contest == :single_game
+    expect ann.send(Server.records.get()).players.map(it => (it.games, it.matches_won))
+      == [(2, 0), (2, 0)]
   })
 }

@@ -1,7 +1,7 @@
 // The list of someone's games.
 import server/backend { User }
 import ./account
-import ./model/game { Game }
+import ./model/game { Game, Progress }
 import ./model/lobby { Lobby }
 import ./state { State }
 
@@ -14,6 +14,7 @@ pub data ListedGame {
   standing: Standing,
   scores: List<Int> = [],
   last_active: Moment? = none,
+  progress: Progress? = none,  // in a match
 }
 
 const past_count = 5
@@ -38,6 +39,7 @@ fn listed_game(db: State, user: User, id: Str, game: Game) -> ListedGame {
     standing: standing_in(game, seat),
     scores: game.scores(),
     last_active: game.waiting_since,
+    progress: game.progress(),
   }
 }
 

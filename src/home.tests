@@ -5,7 +5,7 @@ import ./account { joined }
 import ./lobbies { gathered }
 import ./main { play }
 import ./records
-import ./table { table_for }
+import ./table { new_match, table_for }
 import ./turns
 
 with scenarios
@@ -93,5 +93,18 @@ test "whatever order games end in, the five that ended last are listed, latest f
     }
 
     expect ann.send(Server.home.my_games()).map(game => game.id) == ids[2..].reversed()
+  })
+}
+
+test "a match's games are listed with their numbers, as things stand in each" with test_tabs {
+  play(() => {
+    first = new_match(["ann", "bo", "cy", "di"])
+    first.finish()
+    second = first.next()
+    second.players[1].send(Server.turns.leave(second.id))
+    _ = table_for(first.players[..1])
+    tab = first.players[0].open_tab("/")
+    expect tab.count(css(".games a")) == 3
+    expect tab.texts(css(".games .progress")) == ["Game 2 of 3", "Game 1 of 4"]
   })
 }

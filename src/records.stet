@@ -12,6 +12,7 @@ pub data Record {
   name: Text,
   games: Int = 0,
   wins: Int = 0,
+  matches_won: Int = 0,
   best_score: Int? = none,
   longest_word: Text = "",
 }
@@ -49,6 +50,7 @@ fn Record.add(edit self, game: Game, seat: Size) {
     if game.is_winner(seat) { @wins += 1 }
   }
 
+  if game.is_match_winner(seat) { @matches_won += 1 }
   score = game.board.score(seat)
   if game.players[seat].status != :left { @best_score = max(score, @best_score else score) }
   for play in game.board.plays {

@@ -2,7 +2,8 @@ import test_tabs { css }
 import server/scenarios
 import ./account { joined }
 import ./main { play }
-import ./table { Table, table_for }
+import ./match_screen { played_match }
+import ./table { Table, new_match, table_for }
 import ./turns
 
 with scenarios
@@ -42,10 +43,10 @@ test "records count finished games, and leave out struck words and other people'
     ann.send(Server.turns.leave(unfinished.id))
 
     tab = ann.open_tab("/records")
-    expect tab.texts(css(".player-records tbody td")).chunks(5).map(row => row.join(" ")) == [
-      "ann 2 2 12 {word_of(first, first.host, 0)}",
-      "cy 1 1 12 {word_of(second, 1 - second.host, 0)}",
-      "bo 1 0 -16 {word_of(first, 1 - first.host, 0)}",
+    expect tab.texts(css(".player-records tbody td")).chunks(6).map(row => row.join(" ")) == [
+      "ann 2 2 0 12 {word_of(first, first.host, 0)}",
+      "cy 1 1 0 12 {word_of(second, 1 - second.host, 0)}",
+      "bo 1 0 0 -16 {word_of(first, 1 - first.host, 0)}",
     ]
     expect tab.texts(css(".finished-games td:nth-child(3)")) == [second.names.join(", "), "ann"]
     expect tab.texts(css(".finished-games td:nth-child(4)")) == ["12", "8"]
@@ -60,6 +61,51 @@ test "practice sets a best score, but isn't a game or a win" with test_tabs {
     for _ in 0..4 { table.play(0, 1, 3, 8) }
     table.accept(0)
     cells = ann.open_tab("/records").texts(css(".player-records tbody td"))
-    expect cells[..4] == ["ann", "0", "0", "40"]
+    expect cells[..5] == ["ann", "0", "0", "0", "40"]
+  })
+}
+
+test "each game of a match counts as a game, and only the best total is a match won"
+    with test_tabs {
+  set_time_limit(120s)
+  play(() => {
+    first = copy played_match()[0]
+    tab = first.players[0].open_tab("/records")
+    expect tab.texts(css(".player-records thead th"))[..4]
+      == ["Player", "Games", "Wins", "Matches won"]
+    expect tab.texts(css(".player-records tbody td")).chunks(6).map(row => row[..4].join(" "))
+      == ["cy 3 2 0", "{first.names[0]} 3 1 0", "{first.names[1]} 3 0 1"]
+  })
+}
+
+// How many matches each player has won, in the records of whoever has this seat.
+fn matches_won(table: Table, seat: Int) -> List<Int> {
+  found = table.players[seat].send(Server.records.get()).players
+  table.names.map(name => found.first_where(it => it.name == name)?.matches_won else never)
+}
+
+test "a match is won when its last game is over, by everyone who shares it" {
+  play(() => {
+    first = new_match(["ann", "bo"])
+    first.score([12, 7])
+    first.finish()
+    second = first.next()
+    second.score([16, 11])
+    expect matches_won(first, 0) == [0, 0]
+    second.finish()
+    expect matches_won(first, 0) == [1, 1]
+  })
+}
+
+test "a leaver's records don't tell who won the match" {
+  play(() => {
+    first = new_match(["ann", "bo", "cy"])
+    first.score([20, 14, -2])
+    first.players[0].send(Server.turns.leave(first.id))
+    first.finish()
+    second = first.next()
+    second.finish()
+    second.next().finish()
+    expect matches_won(first, 1) == [0, 1, 0] and matches_won(first, 0) == [0, 0, 0]
   })
 }

@@ -28,3 +28,11 @@ test "someone with no account follows an invitation, signs up and is seated" wit
     expect tab.address() == "/games/{id}" and tab.texts(css(".herd strong")) == ["ann", "bo"]
   })
 }
+
+test "the help explains matches" with test_tabs {
+  play(() => {
+    tab = joined("ann").open_tab("/how-to-play")
+    expect tab.has_text(css(".steps"), "It has a game for each player to lead")
+    expect tab.has_text(css(".steps"), "If you leave a game, you leave the match")
+  })
+}

@@ -48,6 +48,10 @@ view GameLink(game: ListedGame) {
       <span class="about">
         <strong>{game.players.join(", ")}</strong>
         <small class="muted">
+          if game.progress is some(progress) {
+            <span class="progress">"Game {progress.number} of {progress.count}"</span>
+            " · "
+          }
           if game.last_active is some(moment) {
             <span class="scores">{game.scores.map(score => "{score}").join(" / ")}</span>
             " · "

@@ -58,6 +58,15 @@ pub view HowToPlay() {
           "When no rake is possible, each leaf in your stomach costs {leftover_cost} points. The highest score wins."
         </p>
       </li>
+      <li>
+        <h2>"Make a match of it"</h2>
+        <p>
+          "The host can choose a match, for two or more. It has a game for each player to lead, which means to rake first, and each starts on a new tree as soon as the last is over. The highest total wins."
+        </p>
+        <p>
+          "If you leave a game, you leave the match and can't win it. A game that you would have led is dropped."
+        </p>
+      </li>
     </ol>
   </div>
 }

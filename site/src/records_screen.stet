@@ -35,6 +35,7 @@ view PlayerTable(players: List<Record>) {
     column("name", "Player"),
     column("games", "Games", numeric: true),
     column("wins", "Wins", numeric: true),
+    column("matches_won", "Matches won", numeric: true),
     column("best_score", "Best score", numeric: true),
     column("longest_word", "Longest word", sortable: false),
   ]
