@@ -100,7 +100,8 @@ A match:
   that you were in.
 - The highest total among those who stayed wins a match, and equal totals share it. If everyone
   leaves, nobody wins. A leaver's row keeps their score in the game that they left, as it ended.
-- On a phone, everyone's score, and any total, is shown with the tree.
+- On a phone, everyone's score, and any total, is shown with the tree. To make room during a turn,
+  very long names are cut short there and in the banner.
 - The list of games has those that are waiting for you first, and ends with the five past games
   that were played last. One that you left counts as played for as long as the others play on.
 - A tab that's behind another checks for news every ten seconds, or as often as the browser lets it,

@@ -130,6 +130,11 @@ test "an open page goes on to the next game and says who won, and equal totals s
     expect banner(tab) == ["{bo}'s turn", "Game 2 of 2 · {ann} won game 1."]
     expect tab.texts(css(".player .stomach")) == ["Empty stomach", "Empty stomach"]
 
+    tab.back()
+    wait(5s)
+    expect tab.address() == "/games/{first.id}"
+    tab.forward()
+
     later = first.open(0)
     wait(5s)
     expect banner(later) == ["You win!", "Game 1 of 2"] and not later.is_visible("Play again")

@@ -15,7 +15,7 @@ view GameScreen(id: Text) at "/games/{id}" in Shell {
     restart on latest_game_after(@stage)
 
     if @opened_in_play and latest_game_after(@stage) is some(latest_id) {
-      router.replace("/games/{latest_id}")
+      router.push("/games/{latest_id}")
     }
   }
 

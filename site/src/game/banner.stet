@@ -6,21 +6,21 @@ import ./ending { RematchButton }
 
 pub view Banner(game: GameView) {
   <title>"{headline(game)} · Three Claws Full"</title>
-  <header class="banner">
+  <header class="banner" class.in-turn={game.phase is :raking(_)}>
     <hgroup role="status">
       <h1>{headline(game)}</h1>
       <p>{advice(game)}</p>
-      if game.in_match is some(shown) {
-        <p class="progress">
-          <strong>"Game {shown.progress.number} of {shown.progress.count}"</strong>
-          if latest_result(game, shown) is some(said) { " · {said}" }
-        </p>
-      }
     </hgroup>
     if game.phase is :over {
       if game.in_match?.is_over != false { <RematchButton game={game}/> }
     } else if game.players.count(player => player.status != :left) > 1 {
       <WaitingClock game={game}/>
+    }
+    if game.in_match is some(shown) {
+      <p class="progress" role="status">
+        <strong>"Game {shown.progress.number} of {shown.progress.count}"</strong>
+        if latest_result(game, shown) is some(said) { " · {said}" }
+      </p>
     }
   </header>
 }

@@ -8,6 +8,7 @@ import ./disputes { OpenDisputes }
 import ./ending { LastCall, LeaveButton, Podium }
 import ./match_table { MatchLinks, MatchTable }
 import ./players { Players }
+import ./score_strip { ScoreStrip }
 import ./tree_view { TreeView }
 import ./word_list { WordList }
 
@@ -30,6 +31,7 @@ pub view Game(game: GameView) {
         :last_call => <LastCall game={game}/>
         :over => <Podium game={game}/>
       }
+      <ScoreStrip players={game.players}/>
       <TreeView
         tree={game.tree}
         plays={game.plays}

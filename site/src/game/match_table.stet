@@ -22,7 +22,7 @@ pub view MatchTable(shown: MatchView) {
     })
     + [column("total", "Total", sortable: false, numeric: true)]
 
-  live table = data_table.table(@lines, line => "{line.place}", @columns, is_paged: false)
+  live table = data_table.table(@lines, line => "{line.place}", @columns)
 
   <section class="card panel">
     <h2>"The match"</h2>
