@@ -75,9 +75,13 @@ pub fn State.later_game_ids(self, user: User, id: Str) -> List<Text> {
 }
 
 fn State.next_game_id(self, user: User, id: Str) -> Text? {
-  next_id = try @games.get(id)?.round?.next_id
-  _ = try @games.get(next_id)?.seat_of(user.id)
-  next_id
+  next_id = try @game_with(user, id)?.round?.next_id
+  if @game_with(user, next_id) is none { none } else { next_id }
+}
+
+pub fn State.game_with(self, user: User, id: Str) -> Game? {
+  game = try @games.get(id)
+  if game.seat_of(user.id) is none { none } else { game }
 }
 
 // The games that this user is playing, by id, newest first.

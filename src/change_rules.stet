@@ -69,7 +69,7 @@ pub fn starts_afresh(time: Moment, gathered: Lobby?, started: Game?) -> Bool {
 }
 
 // The first seat has a whole clock, the tree is whole, and nothing is eaten or accepted.
-fn is_fresh(time: Moment, game: Game) -> Bool {
+pub fn is_fresh(time: Moment, game: Game) -> Bool {
   game.turn == 0
     and game.waiting_since == time
     and game.players.all(player => player.status is :playing)
@@ -303,10 +303,14 @@ pub fn GameEdit.was_open(self) -> Bool { is_open(@was) }
 pub fn GameEdit.goes_on_fairly(self) -> Bool {
   before = @was.round else return @now.round is none
   after = @now.round else return false
-  goes_on = not is_open(@now)
-    and @now.players.count(player => player.status != :left) >= 2
-    and @now.players.any(player => may_lead(@now, player))
-  after.earlier == before.earlier and (after.next_id is not none) == goes_on
+  after.earlier == before.earlier and (after.next_id is not none) == must_go_on(@now)
+}
+
+pub fn must_go_on(game: Game) -> Bool {
+  game.round is not none
+    and not is_open(game)
+    and game.players.count(player => player.status != :left) >= 2
+    and game.players.any(player => may_lead(game, player))
 }
 
 // Nobody leads a game after leaving, or leads two.
@@ -327,7 +331,7 @@ pub fn follows(time: Moment, ended: Game, next: Game) -> Bool {
 }
 
 // It seats just those who stayed, in the same circle, from the first of them who has yet to lead.
-fn keeps_circle(ended: Game, next: Game) -> Bool {
+pub fn keeps_circle(ended: Game, next: Game) -> Bool {
   leader = ended.players.find_where(player => may_lead(ended, player)) else return false
   stayed = (ended.players[leader..] + ended.players[..leader]).filter(it => it.status != :left)
   next.players.size == stayed.size
@@ -335,7 +339,7 @@ fn keeps_circle(ended: Game, next: Game) -> Bool {
 }
 
 // Totals are added up from these results, so each has to be what its game ended with.
-fn carries_results(ended: Game, next: Game) -> Bool {
+pub fn carries_results(ended: Game, next: Game) -> Bool {
   (before, after) = (ended.earlier(), next.earlier())
   if after.size != before.size + 1 or after[..before.size] != before { return false }
   scores = after[before.size].scores

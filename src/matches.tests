@@ -96,6 +96,7 @@ test "a host who leaves has no seat in later games, leads none, and is a strange
     bo = first.players[1]
     bo.send(Server.turns.leave(first.id))
     first.finish()
+    last_seen = game_of(bo, first.id)
     second = first.next()
     expect second.names == named(first, [2, 3, 0]) and second.host == 0
     expect has_branches_of(second, 15)
@@ -105,6 +106,7 @@ test "a host who leaves has no seat in later games, leads none, and is a strange
     third.finish()
     expect games_in_play(first.players[0]).is_empty()
 
+    expect game_of(bo, first.id) == last_seen
     bo.send(Server.talk.say(first.id, "Who won?"))
     for id in [copy second.id, copy third.id, "no-such-game"] {
       expect game_of(bo, id) fails e

@@ -6,6 +6,7 @@ import /share/tree { Rake, Tree }
 import ./games
 import ./invitation_codes { NewCode }
 import ./lobbies { Rematch, Removal, Start }
+import ./match_view
 import ./model/game { Game, Ruling, Wait }
 import ./state { MessageText, State }
 import ./talk
@@ -86,7 +87,24 @@ pub fn hides_other_games(
 
   spec was_stranger = db.is_stranger(user, secret_id)
   before = outcome(() => games.get(user, db, id))
+  spec was = db
   db.put_game(secret_id, secret)
+  prove if was_stranger and db.is_stranger(user, secret_id) {
+    every any_id: Text {
+      identical(db.game_with(user, any_id), was.game_with(user, any_id))
+    }
+  }
+
+  prove if was_stranger and db.is_stranger(user, secret_id) {
+    db.later_game_ids(user, id) == was.later_game_ids(user, id)
+  }
+
+  prove if was_stranger and db.is_stranger(user, secret_id) {
+    every game: Game {
+      identical(match_view.shown(db, user, id, game), match_view.shown(was, user, id, game))
+    }
+  }
+
   after = outcome(() => games.get(user, db, id))
   proof_only(if was_stranger and db.is_stranger(user, secret_id) { identical(before, after) })
 }

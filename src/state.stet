@@ -243,6 +243,7 @@ pub State is saved_state.Stored {
     kept_matches = tx.keeps_rule("a match goes on until everyone has led", matches_go_on)
     proved require kept_matches
 
+    // A game that names a next one adds it, and a next game is added by the one that names it.
     endings_start_games = games.all_changes(before.games, (id, _, now) => {
       next_id = now?.round?.next_id else return true
       not before.games.has(next_id)
@@ -250,17 +251,23 @@ pub State is saved_state.Stored {
         and next.previous_id() == id
     })
 
-    kept_links = tx.keeps_rule("a game's ending is saved with the next one", endings_start_games)
-    proved require kept_links
-
-    next_games_follow = games.all_changes(before.games, (id, was, now) => {
-      (none, some(next)) = (was, now) else return true
-      previous_id = next.previous_id() else return true
-      ended = games.get(previous_id) else return false
+    starts_end_games = games.all_changes(before.games, (id, was, now) => {
+      (none, some(previous_id)) = (was, now?.previous_id()) else return true
       before.games.get(previous_id) is some(played)
         and played.round?.next_id is none
-        and ended.round?.next_id == id
-        and change_rules.follows(tx.now, ended, next)
+        and games.get(previous_id)?.round?.next_id == id
+    })
+
+    kept_links = tx.keeps_rule(
+      "a game's ending and the next one's start are saved together",
+      endings_start_games and starts_end_games,
+    )
+    proved require kept_links
+
+    next_games_follow = games.all_changes(before.games, (_, _, now) => {
+      ended = now else return true
+      next_id = ended.round?.next_id else return true
+      games.get(next_id) is some(next) and change_rules.follows(tx.now, ended, next)
     })
 
     kept_order = tx.keeps_rule("a match's next game follows from the last", next_games_follow)
@@ -320,9 +327,41 @@ pub fn State.put_game_and_next(
   take game: Game,
   seed: u64,
 ) {
+  // These claims are what the proofs of `State.rules` need to know of this function.
+  spec was = old @games
+  proved require @games.row(id) is some(played)
+    and played.round == game.round
+    and played.round?.next_id is none
+    and played.players.size == game.players.size
+  claim @games.sum_change(was, change_rules.counts_as) == 0
+  claim @games.row(id) is some(saved)
+    and saved.round?.earlier == game.round?.earlier
+    and (saved.round?.next_id is not none) == change_rules.must_go_on(saved)
+  claim if @games.row(id) is some(saved) and saved.round?.next_id is some(linked_id) {
+    was.row(linked_id) is none
+      and @games.row(linked_id) is some(linked)
+      and linked.previous_id() == id
+      and linked.round?.next_id is none
+      and change_rules.follows(tx.now, saved, linked)
+  }
+
+  claim every other: Text {
+    other == id or @games.row(id)?.round?.next_id == other or @games.row(other) == was.row(other)
+  }
+
+  prove game.needs_next() == change_rules.must_go_on(game)
   if game.needs_next() {
     next_id = tx.new_id()
-    @games.insert(next_id, game.start_next(id, next_id, seed, tx.now))
+    game.link_to(next_id)
+    prove change_rules.must_go_on(game)
+    next = game.next_game(id, seed, tx.now)
+    prove change_rules.is_fresh(tx.now, next)
+    prove next.players[next.host].id == game.players[game.host].id
+    prove change_rules.keeps_circle(game, next)
+    prove change_rules.carries_results(game, next)
+    prove change_rules.follows(tx.now, game, next)
+    prove change_rules.counts_as(next) == 0
+    @games.insert(next_id, next)
   }
 
   @games.put(id, game)

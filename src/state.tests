@@ -218,7 +218,7 @@ test "a match only starts from a match's lobby, at its first game and with two p
 
   alone = Lobby { ..lobby, guest_ids: [] }
   expect start_refusal(alone, alone.start(1, start), 1) == rule
-  linked = Game(["ann", "bo"], 0, :live, tree_of(whole_tree), start, round: Round { next_id: "x" })
+  linked = with_round(lobby.start(1, start), Round { next_id: "x" })
   expect start_refusal(lobby, linked, 2) == rule
 }
 
@@ -623,7 +623,8 @@ fn closing_game() -> Game {
 // That game once Ann has accepted, and the one that follows it.
 fn handover() -> (Game, Game) {
   var ended = changed(closing_game(), it => finish(edit it))
-  next = ended.start_next("first", "second", 1, start)
+  ended.link_to("second")
+  next = ended.next_game("first", 1, start)
   (ended, next)
 }
 
@@ -641,7 +642,7 @@ fn with_round(game: Game, round: Round?) -> Game {
 }
 
 const going_on_rule = "a match goes on until everyone has led"
-const link_rule = "a game's ending is saved with the next one"
+const link_rule = "a game's ending and the next one's start are saved together"
 const next_rule = "a match's next game follows from the last"
 
 test "a game's ending and the next one's start are saved together, and there's one next game" {
@@ -650,9 +651,9 @@ test "a game's ending and the next one's start are saved together, and there's o
   expect match_refusal([("first", with_round(ended, Round {}))]) == going_on_rule
   expect match_refusal([("first", ended)]) == link_rule
   expect match_refusal([("first", with_round(ended, Round { next_id: "first" }))]) == link_rule
-  expect match_refusal([("second", next)]) == next_rule
-  expect match_refusal([("second", next)], was: ended) == next_rule
-  expect match_refusal([("first", ended), ("second", next), ("another", next)]) == next_rule
+  expect match_refusal([("second", next)]) == link_rule
+  expect match_refusal([("second", next)], was: ended) == link_rule
+  expect match_refusal([("first", ended), ("second", next), ("another", next)]) == link_rule
 
   early = with_round(closing_game(), ended.round)
   expect match_refusal([("first", early), ("second", next)]) == going_on_rule
@@ -664,8 +665,8 @@ test "a game doesn't join or quit a match, rewrite its results or go on after th
   expect game_refusal("ann", with_round(first, none), first) == going_on_rule
   expect game_refusal("ann", second, with_round(second, Round {})) == going_on_rule
 
-  var closing = changed(second, it => finish(edit it))
-  last = changed(closing.start_next("second", "third", 1, start), it => it.leave(0, start))
+  closing = changed(second, it => finish(edit it))
+  last = changed(closing.next_game("second", 1, start), it => it.leave(0, start))
   over = with_round(changed(last, it => finish(edit it)), Round {
     earlier: last.earlier(),
     next_id: "x",

@@ -3,6 +3,7 @@ import calls
 import server/backend { After, Now, Tx, User }
 import /share/leaves
 import /share/tree { Rake, Tree }
+import ./change_rules { GameEdit }
 import ./model/board { Verdict }
 import ./model/game { Move, Ruling, Wait }
 import ./model/planting
@@ -67,6 +68,8 @@ spec fn verdict_on(db: State, id: Str, number: Size) -> Verdict? {
 
 // `scores` are the ones that the player saw, by seat.
 export mutation accept(_: User, id: Text, scores: List<Int>) -> After<Acceptance, ()> {
+  claim if succeeds { result.value.id == id and result.value.scores == scores }
+
   After(Acceptance { id, scores, seed: planting.new_seed() })
 }
 
@@ -93,13 +96,18 @@ pub data Departure { id: Text, seed: u64 }
 pub Departure is backend.Change {
   fn save(self, user: User, edit db: State, edit tx: Tx) {
     var (game, seat) = db.own_game(user, @id)
+    spec was = game
     game.leave(seat, tx.now)
+    prove GameEdit { seat, time: tx.now, was, now: game }.passes_turn_fairly()
+    prove GameEdit { seat, time: tx.now, was, now: game }.leaves_freely()
     db.put_game_and_next(edit tx, @id, game, @seed)
   }
 }
 
 // Moves on a game that has waited too long. `wait` is the one that the player saw.
 export mutation hurry(_: User, id: Text, wait: Wait) -> After<Hurry, ()> {
+  claim if succeeds { result.value.id == id and result.value.wait == wait }
+
   After(Hurry { id, wait, seed: planting.new_seed() })
 }
 
@@ -114,7 +122,10 @@ pub Hurry is backend.Change {
     }
 
     var (game, seat) = db.own_game(user, @id)
+    spec was = game
     game.hurry(seat, @wait, tx.now)
+    prove GameEdit { seat, time: tx.now, was, now: game }.passes_turn_fairly()
+    prove GameEdit { seat, time: tx.now, was, now: game }.leaves_freely()
     db.put_game_and_next(edit tx, @id, game, @seed)
   }
 }

@@ -42,6 +42,8 @@ pub type Game {
   claim if @players.any(player => player.status == :accepted) {
     @board.tree.is_spent() and not @board.plays.any(play => play.is_disputed())
   }
+  // A match's next game never starts while this one is in play.
+  claim if @round?.next_id is not none { @players.all(player => player.status != :playing) }
 
 pub Game is store.Row
 
@@ -53,7 +55,7 @@ pub fn Game.new(
   now: Moment,
   round: Round? = none,
 ) -> Game {
-  require host < player_ids.size <= max_players
+  require host < player_ids.size <= max_players and round?.next_id is none
 
   players = player_ids.map(id => Player { id })
   Game { players, host, turn: 0, pace, board: Board(tree, players.size), waiting_since: now, round }
@@ -100,6 +102,10 @@ fn Game.check_taking_part(self, seat: Size) {
 // The next seat round the table whose player hasn't left. It's `seat` again if there's no other.
 fn next_seat(players: [Player], seat: Size) -> Size {
   require seat < players.size
+  claim every other, player in players {
+    is_passed = if seat < result { seat < other < result } else { other > seat or other < result }
+    not is_passed or player.status == :left
+  }
 
   if players[seat + 1..].find_where(player => player.status != :left) is some(offset) {
     return seat + 1 + offset

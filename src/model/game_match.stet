@@ -54,17 +54,29 @@ pub fn Game.progress(self) -> Progress? {
 
 pub fn Game.needs_next(self) -> Bool { @phase() is :over and @next_leader() is not none }
 
-// Links this game, whose id is `id`, to the next, and returns that. The seed decides its tree.
-pub fn Game.start_next(edit self, id: Str, next_id: Str, seed: u64, now: Moment) -> Game {
+pub fn Game.link_to(edit self, next_id: Str) {
   require @needs_next()
+
+  @round = Round { earlier: @earlier(), next_id }
+}
+
+// The game that follows this one, whose id is `id`. The seed decides its tree.
+pub fn Game.next_game(self, id: Str, seed: u64, now: Moment) -> Game {
+  require @needs_next()
+  claim result.previous_id() == id and result.round?.next_id is none
+
+  // Nobody who has left is seated again, and nobody leads two games.
+  claim every seated in result.players {
+    @players.any(player => player.id == seated.id and player.status != :left)
+  }
+
+  claim every game in result.earlier() { game.scores.first()?.player_id != result.players[0].id }
 
   leader = @next_leader() else panic("a game is to come")
   circle = @players[leader..] + @players[..leader]
   ids = circle.filter(player => player.status != :left).map(player => player.id)
   host = ids.find(@players[@host].id) else panic("the host hasn't left")
   round = Round { earlier: @earlier() + [@result(id)] }
-  @round = Round { earlier: @earlier(), next_id }
-
   var rng = random.new(seed)
   Game(ids, host, @pace, planting.plant(edit rng, ids.size), now, round: round)
 }
@@ -96,11 +108,28 @@ pub fn Game.match_scores(self, player_id: Str) -> List<Int?> {
 }
 
 pub fn Game.total(self, player_id: Str) -> Int {
+  spec so_far = @earlier().sum(game => game.points_of(player_id) else 0)
+  claim result == so_far + if @seat_of(player_id) is some(seat) { @board.score(seat) } else { 0 }
+
   @match_scores(player_id).sum(score => score else 0)
 }
 
 // Once a match's last game is over, everyone who stayed and has the highest total wins it.
 pub fn Game.is_match_winner(self, seat: Size) -> Bool {
+  claim result
+    == (@round is not none
+      and every player in @players { player.status != :playing }
+      and not @needs_next()
+      and @players[seat].status != :left
+      and every rival in @players {
+        if rival.status != :left { @total(@players[seat].id) >= @total(rival.id) }
+      })
+
+  // Nobody wins a match while a rival who stayed is still owed their game to lead.
+  claim if result {
+    every other, rival in @players { other == seat or not @is_yet_to_lead(rival) }
+  }
+
   @round is not none
     and @phase() is :over
     and @next_leader() is none

@@ -48,7 +48,7 @@ pub fn Game.hurry(edit self, seat: Size, seen: Wait, now: Moment) {
   }
 
   // It puts nobody out of the game or out of hosting it, and only passes a turn that it has played.
-  claim @host == old @host and @players.size == old @players.size
+  claim @host == old @host and @players.size == old @players.size and @round == old @round
   claim if succeeds { @players[@host].status != :left }
   claim every other, was in old @players {
     (@players[other].status == :left) == (was.status == :left)

@@ -40,7 +40,7 @@ test "a game in play counts as it stands, and its leftovers once no rake is poss
   make_move(edit first, 0, 0, 2, "crate")
   expect first.total("ann") == 6 and not first.needs_next()
   finish(edit first)
-  var second = first.start_next("first", "second", 1, start)
+  var second = first.next_game("first", 1, start)
   expect ["ann", "bo", "cy"].map(id => second.total(id)) == [4, -6, -6]
 
   word = second.board.tree.preview(Rake { top: 0, depth: 1 }) else never
@@ -53,7 +53,7 @@ test "a leader who leaves before raking has led their game, and the next player 
   game.leave(0, start)
   expect game.progress() == Progress { number: 1, count: 3 }
   finish(edit game)
-  expect game.start_next("first", "second", 1, start).players.map(it => it.id) == ["bo", "cy"]
+  expect game.next_game("first", 1, start).players.map(it => it.id) == ["bo", "cy"]
 }
 
 type Headcount = Int where 2 <= it <= 4
@@ -93,7 +93,8 @@ test "a match goes as a plain account of it says" (
     expect game.needs_next() == not to_lead.is_empty()
     if to_lead.is_empty() { return }
 
-    next = game.start_next("{number}", "{number + 1}", u64(number), start + 1h)
+    game.link_to("{number + 1}")
+    next = game.next_game("{number}", u64(number), start + 1h)
     leader = to_lead.remove(0)
     while remaining[0] != leader { remaining.push(remaining.remove(0)) }
     expect next.players.map(player => player.id) == remaining and next.phase() == :raking(0)
