@@ -62,7 +62,7 @@ pub fn State.own_game(self, user: User, id: Str) -> (Game, Size) {
 }
 
 // The games of its match that follow this one, for as long as the user was in them. A match has at
-// most four, and the proof in privacy.stet can't follow a loop here.
+// most four. Spelling them out lets privacy.stet compare two calls, which a loop wouldn't.
 pub fn State.later_game_ids(self, user: User, id: Str) -> List<Text> {
   claim every later in result {
     @games.row(later) is some(game) and game.players.any(player => player.id == user.id)
@@ -79,7 +79,10 @@ fn State.next_game_id(self, user: User, id: Str) -> Text? {
   if @game_with(user, next_id) is none { none } else { next_id }
 }
 
+// Like `own_game`, but a stranger gets none.
 pub fn State.game_with(self, user: User, id: Str) -> Game? {
+  claim if result is some(game) { game.players.any(player => player.id == user.id) }
+
   game = try @games.get(id)
   if game.seat_of(user.id) is none { none } else { game }
 }
