@@ -75,6 +75,11 @@ test "each game of a match counts as a game, and only the best total is a match 
       == ["Player", "Games", "Wins", "Matches won"]
     expect tab.texts(css(".player-records tbody td")).chunks(6).map(row => row[..4].join(" "))
       == ["cy 3 2 0", "{first.names[0]} 3 1 0", "{first.names[1]} 3 0 1"]
+
+    // There's still room for the whole of a long word.
+    tab.resize(1100, 800)
+    word = copy tab.texts(css(".player-records tbody td"))[5]
+    expect word.size == 13 and not tab.overflows_horizontally(css(".player-records td", text: word))
   })
 }
 

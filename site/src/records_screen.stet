@@ -37,7 +37,7 @@ view PlayerTable(players: List<Record>) {
     column("wins", "Wins", numeric: true),
     column("matches_won", "Matches won", numeric: true),
     column("best_score", "Best score", numeric: true),
-    column("longest_word", "Longest word", sortable: false),
+    column("longest_word", "Longest word", sortable: false, width: 240),
   ]
 
   live table =
