@@ -2,9 +2,10 @@
 
 ## Open questions
 
-- If a game's leader leaves before their first rake, has the next player led it? The turn passes to
-  them as in any game, so they rake first. For now a game's leader is whoever had the first turn
-  when it started. So that player still leads a game of their own, and rakes first twice.
+- Should someone who has left a match read what's said in its later games? A match has one
+  conversation, but a leaver must see nothing of those games. For now that rule wins, so they only
+  see what's sent from the pages of the games that they were in. The others see all that the leaver
+  says, but an answer from a later game's page doesn't reach them.
 
 ## Rules that must always hold
 
@@ -25,7 +26,9 @@ Who may see and do what:
 - Someone who has left a game can't change it. They may still watch it, chat in it, and join or host
   its rematch, if it has one.
 - Someone who has left a game has left its match. They have no seat in its later games, and see
-  nothing of them.
+  nothing of them, not even the messages that are sent from them.
+- No message is edited, shown twice or put under someone else's name.
+- A match's messages never show in another match or in a single game.
 - Nobody can see a tree before its game starts.
 - Nobody starts more than 200 games or sends more than 2,000 messages in a day, which ends at
   midnight UTC. That never stops them from joining a game or playing one. A match counts as a game
@@ -87,10 +90,15 @@ A match:
 - A finished game has one rematch at a time, which any of its players can open or join, unless
   its host has removed a guest. In a match only the last game has one, and it's a match.
 - The host chooses a single game, which is the default, or a match. A match needs two players to
-  start, and has one game for each of them to lead, which means to rake first.
+  start, and has one game for each of them to lead.
+- A game's leader is whoever had the turn when it started. If they leave before raking, the next
+  player rakes first, and still leads a game of their own.
 - A match's order is drawn once. Each later game keeps that circle, and is led by the next player in
-  it. It has a new tree that's sized for those who are in it, empty stomachs, the same pace and its
-  own chatter. Its host is whoever was host when the last game ended.
+  it. It has a new tree that's sized for those who are in it, empty stomachs and the same pace. Its
+  host is whoever was host when the last game ended.
+- Colors go by seat: orange, blue, purple and pink. In a match, each player keeps their color from
+  the first game, on their dinosaur, claw, stubs, words, score and messages, and in the list of
+  games. So does a leaver, on their messages.
 - The next game starts the moment that one is over, and its leader gets a whole clock. Its players
   who had the old game open are taken to it, and it says who won the game before.
 - A game that a leaver would have led is dropped, and isn't given back to the host's day. A match
@@ -107,7 +115,11 @@ A match:
 - A tab that's behind another checks for news every ten seconds, or as often as the browser lets it,
   so that its title can say whose turn it is.
 - No game that has started is ever deleted, and nor is a message.
-- A game shows its latest 100 messages, of up to 300 characters each.
+- A single game shows its latest 100 messages, of up to 300 characters each.
+- A match has one conversation. Each of its games shows the latest 100 messages of them all, in the
+  order in which they were sent, and each says which game's page it came from, as in "Game 2". A
+  leaver gets the latest 100 of those that they may see. A message counts once toward its sender's
+  day, and a rematch begins with an empty chatter.
 - Records count the finished games among your latest 500. A game played alone counts toward best
   score and longest word, but not toward games or wins. A game that someone left is no best score.
   Each game of a match counts as any other does, and a match won counts if its last game does.
