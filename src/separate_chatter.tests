@@ -1,0 +1,25 @@
+// separate_chatter/ is a data folder that a scene saved when each game of a match had its own
+// chatter. Ann and Bo, drawn in that order, are in their second game. They each spoke in the first,
+// and Bo has spoken in the second.
+import server/scenarios
+import ./account { signed_in }
+import ./earlier_data { restart_on }
+import ./main { play }
+import ./talk
+
+with scenarios
+
+const saved_files = embed "separate_chatter/"
+const first_id = "0668a13e0c93f879134c22436194480c"
+const second_id = "0668a13e5bb9b06c97eef35aebf26c19"
+
+test "the messages that were saved in a match's games are still there" {
+  play(() => {
+    restart_on(saved_files)
+    ann = signed_in("ann")
+    expect ann.send(Server.talk.messages(first_id)).map(it => "{it.author}: {it.text}")
+      == ["bo: Was that a word?", "ann: Look it up"]
+    expect ann.send(Server.talk.messages(second_id)).map(it => "{it.author}: {it.text}")
+      == ["bo: So it was"]
+  })
+}
