@@ -18,7 +18,8 @@
   --ivory-edge: #6b5632;
 }
 
-/* Each seat has a color, which its dinosaur, its claw and its words share. */
+/* Each seat has a color, which its dinosaur, its claw and its words share. In a match, a player
+   keeps the color of their seat in the first game. */
 .seat-0 { --seat: #d9662b; --seat-shade: #a4431a }
 .seat-1 { --seat: #3389c4; --seat-shade: #1f5f8f }
 .seat-2 { --seat: #a15cc0; --seat-shade: #743a91 }

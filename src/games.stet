@@ -12,6 +12,7 @@ import ./state { State }
 
 pub data PlayerView {
   key seat: Size,
+  first_seat: Size,  // which gives their color
   name: Text,
   stomach: List<Leaf>,
   word_points: Int,
@@ -27,6 +28,7 @@ pub data PlayerView {
 pub data PlayView {
   key number: Size,
   seat: Size,
+  first_seat: Size,
   rake: Rake,
   word: Text,
   points: Int,
@@ -75,6 +77,7 @@ export query server_time(_: User, now: Now) -> Moment { now }
 fn shown_player(db: State, game: Game, seat: Size) -> PlayerView {
   PlayerView {
     seat,
+    first_seat: game.first_seat(game.players[seat].id),
     name: account.name_of(db, game.players[seat].id),
     stomach: game.board.stomachs[seat],
     word_points: game.board.word_points(seat),
@@ -93,6 +96,7 @@ fn shown_play(game: Game, my_seat: Size, number: Size) -> PlayView {
   PlayView {
     number,
     seat: play.seat,
+    first_seat: game.first_seat(game.players[play.seat].id),
     rake: play.rake,
     word: leaves.to_text(play.word),
     points: play.points(),

@@ -7,10 +7,12 @@ import ./state { State }
 
 pub type Standing = your_move | their_move | gathering | won | finished | left
 
-// `players` and `scores` are by seat. A game that's gathering has no scores, and no `last_active`.
+// `players`, `first_seats` and `scores` are by seat. A game that's gathering has no scores, and no
+// `last_active`.
 pub data ListedGame {
   key id: Text,
   players: List<Text>,
+  first_seats: List<Size>,  // which give their colors
   standing: Standing,
   scores: List<Int> = [],
   last_active: Moment? = none,
@@ -28,7 +30,8 @@ export query my_games(user: User, db: State) -> List<ListedGame> {
 
 fn listed_lobby(db: State, id: Str, lobby: Lobby) -> ListedGame {
   players = lobby.player_ids().map(player_id => account.name_of(db, player_id))
-  ListedGame { id, players, standing: :gathering }
+  first_seats: List<Size> = List.filled_by(players.size, seat => seat)
+  ListedGame { id, players, first_seats, standing: :gathering }
 }
 
 fn listed_game(db: State, user: User, id: Str, game: Game) -> ListedGame {
@@ -36,6 +39,7 @@ fn listed_game(db: State, user: User, id: Str, game: Game) -> ListedGame {
   ListedGame {
     id,
     players: game.players.map(player => account.name_of(db, player.id)),
+    first_seats: game.players.map(player => game.first_seat(player.id)),
     standing: standing_in(game, seat),
     scores: game.scores(),
     last_active: game.waiting_since,

@@ -5,6 +5,7 @@ import ./state { Message, State }
 
 pub type MessageText = state.MessageText
 
+// `seat` gives the author's color, so in a match it's the one that they had in the first game.
 pub data MessageView { key id: Text, seat: Size, author: Text, text: Text, sent_at: Moment }
 
 const shown_count = 100
@@ -14,7 +15,7 @@ export query messages(user: User, db: State, id: Text) -> List<MessageView> {
   (game, _) = db.own_game(user, id)
   db.latest_messages(user, id, shown_count).map(((message_id, message)) => MessageView {
     id: message_id,
-    seat: game.seat_of(message.author_id) else panic("only a player can speak"),
+    seat: game.first_seat(message.author_id),
     author: account.name_of(db, message.author_id),
     text: message.text,
     sent_at: message.sent_at,

@@ -43,7 +43,7 @@ view GameLink(game: ListedGame) {
   <li>
     <a class="card" href="/games/{game.id}">
       <span class="herd wide-only">
-        for seat in 0..game.players.size { <Dinosaur seat={seat}/> }
+        for seat in game.first_seats { <Dinosaur seat={seat}/> }
       </span>
       <span class="about">
         <strong>{game.players.join(", ")}</strong>

@@ -99,6 +99,12 @@ pub fn Game.entrants(self) -> List<Text> {
   first.scores.map(score => score.player_id)
 }
 
+// The seat that a player had in the match's first game, whose color they keep. In a single game,
+// it's just their seat.
+pub fn Game.first_seat(self, player_id: Str) -> Size {
+  @entrants().find(player_id) else panic("nobody joins a match once it has started")
+}
+
 // A player's score in each game up to this one, which counts as it stands. It's none for the games
 // after they left.
 pub fn Game.match_scores(self, player_id: Str) -> List<Int?> {

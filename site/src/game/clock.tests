@@ -24,10 +24,12 @@ const game_json = `
     "id": "1", "my_seat": 1, "host": 1, "phase": {"raking": 0}, "deadline": "DEADLINE",
     "may_hurry": true, "tree": {"branches": [[65], [66], [67], [68], [69], [70]]}, "plays": [],
     "players": [
-      {"seat": 0, "name": "Bo", "stomach": [], "word_points": 0, "penalty": 0, "score": 0,
-        "status": "playing", "is_awaited": true, "is_winner": false, "is_match_winner": false},
-      {"seat": 1, "name": "Ann", "stomach": [], "word_points": 0, "penalty": 0, "score": 0,
-        "status": "playing", "is_awaited": false, "is_winner": false, "is_match_winner": false}
+      {"seat": 0, "first_seat": 0, "name": "Bo", "stomach": [], "word_points": 0, "penalty": 0,
+        "score": 0, "status": "playing", "is_awaited": true, "is_winner": false,
+        "is_match_winner": false},
+      {"seat": 1, "first_seat": 1, "name": "Ann", "stomach": [], "word_points": 0, "penalty": 0,
+        "score": 0, "status": "playing", "is_awaited": false, "is_winner": false,
+        "is_match_winner": false}
     ]
   }}
   `

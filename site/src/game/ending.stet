@@ -42,7 +42,7 @@ pub view Podium(game: GameView) {
       <li class.winner={has_won}>
         <div class="figure">
           if has_won { <Icon name={icons.crown} class="crown"/> }
-          <Dinosaur seat={player.seat}/>
+          <Dinosaur seat={player.first_seat}/>
         </div>
         <strong>{player.name}</strong>
         <span>

@@ -35,7 +35,7 @@ pub view Game(game: GameView) {
       <TreeView
         tree={game.tree}
         plays={game.plays}
-        seat={if @can_aim { game.my_seat } else { none }}
+        seat={if @can_aim { game.players[game.my_seat].first_seat } else { none }}
         aim={@aim}
         on.aim={@chosen = value}
       />

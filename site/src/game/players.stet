@@ -11,11 +11,11 @@ pub view Players(game: GameView) {
 
 view PlayerCard(game: GameView, player: PlayerView) {
   <li
-    class="player seat-{player.seat}"
+    class="player seat-{player.first_seat}"
     class.current={player.is_awaited}
     class.left={player.status is :left}
   >
-    <Dinosaur seat={player.seat}/>
+    <Dinosaur seat={player.first_seat}/>
     <div class="about">
       <p class="row">
         <strong class="name">{player.name}</strong>

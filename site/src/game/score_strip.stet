@@ -5,7 +5,7 @@ import /src/games { PlayerView }
 pub view ScoreStrip(players: [PlayerView]) {
   <ul class="score-strip" aria-label="Scores">
     for player in players {
-      <li class="seat-{player.seat}" class.awaited={player.is_awaited}>
+      <li class="seat-{player.first_seat}" class.awaited={player.is_awaited}>
         <small class="who">{player.name}</small>
         <span class="figures">
           <strong>{player.score}</strong>
