@@ -114,6 +114,13 @@ pub fn State.rematch_of(self, user: User, id: Str) -> (Text, Lobby)? {
   @lobbies.find(it => it.rematch_of, id)
 }
 
+// The games that share a conversation with this one, from its match's first. Someone who has left
+// the match only gets those that they were in, since they may see nothing of the rest.
+pub fn State.conversation_ids(self, user: User, id: Str) -> List<Text> {
+  (game, _) = @own_game(user, id)
+  game.earlier().map(result => result.game_id) + [Text(id)] + @later_game_ids(user, id)
+}
+
 // Up to `count` of a game's latest messages, by id, oldest first.
 pub fn State.latest_messages(self, user: User, id: Str, count: Size) -> List<(Text, Message)> {
   claim if succeeds {

@@ -35,6 +35,7 @@ test "in game 2, everyone has their color from game 1 wherever it's shown" with 
   play(() => {
     first = new_match(["ann", "bo", "cy"])
     bo = first.players[1]
+    bo.send(Server.talk.say(first.id, "Roar"))
     first.finish()
     second = first.next()
     tab = second.open(0)
@@ -50,7 +51,7 @@ test "in game 2, everyone has their color from game 1 wherever it's shown" with 
     tab.reload()
     expect colors(tab, ".branch:nth-child(2) .stub") == ["purple", "blue", "blue", "blue"]
     expect colors(tab, ".words li") == ["purple", "blue"]
-    expect colors(tab, ".message") == ["blue"]
+    expect colors(tab, ".message") == ["blue", "blue"]
 
     second.strip(word_size: 0)
     second.finish()
@@ -80,7 +81,10 @@ test "if the leader leaves before raking, the others each lead a game, and keep 
     expect second.names == [bo, cy] and third.names == [cy, bo]
     expect colors(first.open(1), ".player") == ["orange", "blue", "purple"]
     expect colors(second.open(0), ".player") == ["blue", "purple"]
-    expect colors(third.open(0), ".player") == ["purple", "blue"]
+    for player in first.players { player.send(Server.talk.say(first.id, "Roar")) }
+    last = third.open(0)
+    expect colors(last, ".player") == ["purple", "blue"]
+    expect colors(last, ".message") == ["orange", "blue", "purple"]
   })
 }
 

@@ -37,7 +37,7 @@ test "everyone leads one game, on a new tree, and only the last has a rematch" {
     for number, seats in [[0, 1, 2], [1, 2, 0], [2, 0, 1]] {
       expect table.names == named(first, seats) and table.names[table.host] == "cy"
       expect has_branches_of(table, 15) and has_just_begun(table)
-      expect ann.send(Server.talk.messages(table.id)).size == if number == 0 { 1 } else { 0 }
+      expect ann.send(Server.talk.messages(table.id)).map(it => it.text) == ["Roar"]
       trees.add(table.game().tree.branches.flat_map(branch => branch))
       wait(1m)
       table.finish()

@@ -3,6 +3,7 @@
 // and Bo has spoken in the second.
 import server/scenarios
 import ./account { signed_in }
+import ./conversation { heard }
 import ./earlier_data { restart_on }
 import ./main { play }
 import ./talk
@@ -13,13 +14,13 @@ const saved_files = embed "separate_chatter/"
 const first_id = "0668a13e0c93f879134c22436194480c"
 const second_id = "0668a13e5bb9b06c97eef35aebf26c19"
 
-test "the messages that were saved in a match's games are still there" {
+test "the messages that were saved in a match's games are its conversation, which goes on" {
   play(() => {
     restart_on(saved_files)
-    ann = signed_in("ann")
-    expect ann.send(Server.talk.messages(first_id)).map(it => "{it.author}: {it.text}")
-      == ["bo: Was that a word?", "ann: Look it up"]
-    expect ann.send(Server.talk.messages(second_id)).map(it => "{it.author}: {it.text}")
-      == ["bo: So it was"]
+    (ann, id) = (signed_in("ann"), each(first_id, second_id))
+    saved: List<Text> = ["1 bo: Was that a word?", "1 ann: Look it up", "2 bo: So it was"]
+    expect heard(ann, id) == saved
+    ann.send(Server.talk.say(first_id, "Told you"))
+    expect heard(ann, id) == saved + ["1 ann: Told you"]
   })
 }

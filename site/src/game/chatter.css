@@ -4,5 +4,6 @@
 .messages p { margin: 0 }
 .message { padding: .3rem .6rem; border-radius: var(--radius); background: color-mix(in oklab, var(--seat) 13%, var(--card)); overflow-wrap: anywhere }
 .message small { display: flex; justify-content: space-between; gap: .5rem }
+.sent { flex: none }
 form { flex-wrap: nowrap; align-items: start }
 form > div { flex: 1; min-width: 0 }

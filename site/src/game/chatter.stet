@@ -41,7 +41,13 @@ view Message(message: talk.MessageView) {
   <div class="message seat-{message.seat}">
     <small>
       <strong>{message.author}</strong>
-      <RelativeTime at={message.sent_at} is_past={true} class="muted"/>
+      <span class="sent muted">
+        if message.game_number is some(number) {
+          <span class="from">"Game {number}"</span>
+          " · "
+        }
+        <RelativeTime at={message.sent_at} is_past={true}/>
+      </span>
     </small>
     <p>{message.text}</p>
   </div>

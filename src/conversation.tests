@@ -1,0 +1,141 @@
+// A match's one conversation. The draw is random, so Ann, Bo and Cy stand for whoever it puts in
+// the first game's seats.
+import test_tabs { BrowserTab, css }
+import server/scenarios { TestClient, becomes_true, kill, start }
+import ./account { joined }
+import ./lobbies { starting }
+import ./main { play }
+import ./table { match_for, new_match, seated_table, table_for }
+import ./talk
+import ./turns
+
+with scenarios
+
+// The chatter that a player gets in this game. Each line begins with its game's number, or a dash.
+pub fn heard(player: TestClient, id: Str) -> List<Text> {
+  player.send(Server.talk.messages(id)).map(message => {
+    number = message.game_number.map(number => "{number}") else "-"
+    "{number} {message.author}: {message.text}"
+  })
+}
+
+// The chatter on a page of a match.
+fn shown(tab: BrowserTab) -> List<Text> {
+  (games, authors) = (tab.texts(css(".message .from")), tab.texts(css(".message strong")))
+  texts = tab.texts(css(".message p"))
+  List.filled_by(texts.size, at => "{games[at]}, {authors[at]}: {texts[at]}")
+}
+
+fn send(tab: BrowserTab, text: Str) {
+  tab.type("Message", text)
+  tab.click("Send")
+}
+
+test "a conversation follows the players to game 2, and goes on from either game's page"
+    with test_tabs {
+  set_time_limit(120s)
+  play(() => {
+    first = new_match(["ann", "bo"])
+    [ann, bo] = first.names else never
+    lines: List<Text> = [
+      "Game 1, {bo}: Was that a word?",
+      "Game 2, {ann}: It was",
+      "Game 1, {bo}: Fair enough",
+    ]
+
+    tabs = [first.open(0), first.open(1)]
+    send(tabs[1], "Was that a word?")
+    first.finish()
+    second = first.next()
+    for tab in tabs {
+      expect becomes_true(5s, () => tab.address() == "/games/{second.id}")
+      expect shown(tab) == lines[..1]
+    }
+
+    send(tabs[0], "It was")
+    for tab in tabs { expect becomes_true(5s, () => shown(tab) == lines[..2]) }
+
+    old_page = first.open(1)
+    expect shown(old_page) == lines[..2]
+    send(old_page, "Fair enough")
+    expect becomes_true(5s, () => shown(tabs[0]) == lines)
+
+    kill()
+    start([])
+    expect shown(first.open(0)) == lines and shown(second.open(0)) == lines
+  })
+}
+
+test "a match shows its latest hundred messages in all, and each counts once toward the day" {
+  set_time_limit(5m)
+  play(() => {
+    first = new_match(["ann", "bo"])
+    (ann, name) = (first.players[0], first.names[0])
+    for number in 1..=60 { ann.send(Server.talk.say(first.id, "{number}")) }
+    first.finish()
+    second = first.next()
+    for number in 61..=110 { ann.send(Server.talk.say(second.id, "{number}")) }
+    latest = List.filled_by(100, at => "{if at < 50 { 1 } else { 2 }} {name}: {at + 11}")
+    expect heard(ann, first.id) == latest and heard(ann, second.id) == latest
+
+    // These all come from the older game, and still push out the newer one's.
+    for number in 111..=2_000 { ann.send(Server.talk.say(first.id, "{number}")) }
+    expect heard(ann, second.id) == List.filled_by(100, at => "1 {name}: {at + 1_901}")
+    expect ann.send(Server.talk.say(second.id, "2001")) fails e
+      and e.message.contains("2,000 messages today")
+  })
+}
+
+test "each match and single game has its own conversation, and a rematch begins with none"
+    with test_tabs {
+  set_time_limit(120s)
+  play(() => {
+    friends = [joined("ann"), joined("bo")]
+    (ann, bo) = (friends[0], friends[1])
+    (one, other, single) = (match_for(friends), match_for(friends), table_for(friends))
+    ann.send(Server.talk.say(one.id, "One"))
+    bo.send(Server.talk.say(other.id, "Other"))
+    ann.send(Server.talk.say(single.id, "Single"))
+    one.finish()
+    last = seated_table(friends, one.game().in_match?.later_ids.last() else never)
+    last.finish()
+    rematch_id = ann.send(Server.lobbies.rematch(last.id))
+    _ = bo.send(Server.lobbies.rematch(last.id))
+    ann.send(starting(ann, rematch_id))
+    expect heard(bo, rematch_id).is_empty()
+
+    bo.send(Server.talk.say(rematch_id, "Again"))
+    for player in friends {
+      expect heard(player, one.id) == ["1 ann: One"] and heard(player, last.id) == ["1 ann: One"]
+      expect heard(player, other.id) == ["1 bo: Other"]
+      expect heard(player, single.id) == ["- ann: Single"]
+      expect heard(player, rematch_id) == ["1 bo: Again"]
+    }
+
+    tab = single.open(0)
+    expect tab.texts(css(".message .sent")) == ["now"]
+    expect other.open(0).texts(css(".message .sent")) == ["Game 1 · now"]
+  })
+}
+
+test "someone who has left is heard in later games, but hears nothing that's said in them" {
+  set_time_limit(120s)
+  play(() => {
+    first = new_match(["ann", "bo", "cy"])
+    ([ann, bo, _], [ann_name, bo_name, _]) = (first.players, first.names) else never
+    ann.send(Server.turns.leave(first.id))
+    first.finish()
+    second = first.next()
+    ann.send(Server.talk.say(first.id, "Who won?"))
+    bo.send(Server.talk.say(first.id, "I did"))
+    in_first: List<Text> = ["1 {ann_name}: Who won?", "1 {bo_name}: I did"]
+    expect heard(bo, second.id) == in_first
+
+    // She can't even tell how much is said there by what it pushes out.
+    for _ in 0..100 { bo.send(Server.talk.say(second.id, "Secret")) }
+    expect heard(ann, first.id) == in_first
+    expect heard(bo, first.id) == List.filled(100, "2 {bo_name}: Secret")
+    expect heard(ann, second.id) fails e and e.kind is :not_found
+    expect ann.send(Server.talk.say(second.id, "Hello")) fails e and e.kind is :not_found
+  })
+}
