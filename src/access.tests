@@ -6,7 +6,7 @@ import ./lobbies { gathered, lobby_of }
 import ./main { play }
 import ./people { id_of, invited }
 import ./reset
-import ./table { new_table, table_for }
+import ./table { new_match, new_table, table_for }
 import ./talk
 import ./turns
 
@@ -57,6 +57,30 @@ test "only its players can tell what's spelled or said in a game" with scenarios
 
     admin.send(Server.people.invite("Cy", "cy@example.com", :member))
     admin.send(Server.people.withdraw(id_of(admin, "cy")))
+  })
+}
+
+test "someone who has left a match can't tell what's said in its later games" with scenarios {
+  set_time_limit(5m)
+  two_worlds.run(play, worlds => {
+    first = new_match(["ann", "bo", "cy"])
+    leaver = first.players[0]
+    leaver.send(Server.turns.leave(first.id))
+    first.finish()
+    second = first.next()
+    _ = worlds.secretly(owner: second.players[0], outsiders: [copy leaver], () => {
+      second.players[0].post_call(Server.talk.say(second.id, "She's gone"))
+    })
+
+    _ = leaver.send(Server.talk.messages(first.id))
+
+    // The test can't make these calls up by itself.
+    _ = leaver.post_call(Server.lobbies.rematch(second.id))
+    _ = leaver.post_call(Server.turns.challenge(second.id, 0))
+    _ = leaver.post_call(Server.turns.settle(second.id, 0, :strike))
+    _ = leaver.post_call(second.hurrying())
+    _ = leaver.post_call(Server.lobbies.remove_guest(second.id, second.names[0]))
+    set_a_password(leaver, "spare")
   })
 }
 

@@ -1,7 +1,8 @@
 // A match's one conversation. The draw is random, so Ann, Bo and Cy stand for whoever it puts in
 // the first game's seats.
+import tasks
 import test_tabs { BrowserTab, css }
-import server/scenarios { TestClient, becomes_true, kill, start }
+import server/scenarios { TestClient, becomes_true, kill, move_clock, start }
 import ./account { joined }
 import ./lobbies { starting }
 import ./main { play }
@@ -137,5 +138,81 @@ test "someone who has left is heard in later games, but hears nothing that's sai
     expect heard(bo, first.id) == List.filled(100, "2 {bo_name}: Secret")
     expect heard(ann, second.id) fails e and e.kind is :not_found
     expect ann.send(Server.talk.say(second.id, "Hello")) fails e and e.kind is :not_found
+  })
+}
+
+// ## Order
+
+test "messages keep the order of sending when the clock is put back, even across a restart" {
+  play(() => {
+    first = new_match(["ann", "bo"])
+    first.finish()
+    (ann, second) = (first.players[0], first.next())
+    for number, id in [second.id, first.id, second.id, first.id] {
+      ann.send(Server.talk.say(id, "{number}"))
+      move_clock(-1h)
+      if number == 1 {
+        kill()
+        start([])
+      }
+    }
+
+    expect ann.send(Server.talk.messages(first.id)).map(it => it.text) == ["0", "1", "2", "3"]
+  })
+}
+
+test "messages that race from two games, or are sent again, show once and in one order for all" {
+  set_time_limit(120s)
+  play(() => {
+    first = new_match(["ann", "bo"])
+    first.finish()
+    ids = [copy first.id, first.next().id]
+    simulate(only: [], () => {
+      // Each player speaks in each game, and each call is made twice.
+      _ = tasks.map_index(8, i => {
+        (seat, game) = (i % 2, i / 2 % 2)
+        same_call = first.players[seat].with_header("idempotency-key", "say-{seat}-{game}")
+        same_call.post_call(Server.talk.say(ids[game], "I'm {first.names[seat]}"))
+      })
+
+      lines = heard(first.players[0], ids[0])
+      expect lines.sorted() == ["1 ann: I'm ann", "1 bo: I'm bo", "2 ann: I'm ann", "2 bo: I'm bo"]
+      for player in first.players {
+        for id in ids { expect heard(player, id) == lines }
+      }
+    })
+  })
+}
+
+// In each game of a match for four, everyone sends eight messages from each page that they can
+// open. Whoever is drawn last leaves during the game numbered `exit`, if there is one.
+test "everyone hears what a plain log of the match says, from any of their games" {
+  set_time_limit(5m)
+  play(() => {
+    exit = each(1, 2, 3, 5)
+    first = new_match(["ann", "bo", "cy", "di"])
+    var table = copy first, ids = List<Text>(), log = List<(Int, Text)>()
+    for number in 1..=if exit == 5 { 4 } else { 3 } {
+      if number > 1 { table = table.next() }
+      ids.push(table.id)
+      if number == exit { first.players[3].send(Server.turns.leave(table.id)) }
+      game_counts = [number, number, number, min(number, exit)]
+      for _ in 0..8 {
+        for seat, player in first.players {
+          for game, id in ids[..game_counts[seat]] {
+            text = "{log.size}"
+            player.send(Server.talk.say(id, text))
+            log.push((game + 1, "{game + 1} {first.names[seat]}: {text}"))
+          }
+        }
+      }
+
+      table.finish()
+      for seat, player in first.players {
+        var lines = log.filter(it => it.0 <= game_counts[seat]).map(it => it.1)
+        while lines.size > 100 { _ = lines.remove(0) }
+        for id in ids[..game_counts[seat]] { expect heard(player, id) == lines }
+      }
+    }
   })
 }
