@@ -4,6 +4,23 @@ part of state
 // For claims, which can't give anything away.
 pub spec fn State.saved_game(self, id: Str) -> Game? { @games.row(id) }
 
+pub spec fn State.has_message(self, game_id: Str, message_id: Str, message: Message) -> Bool {
+  @messages.row((game_id, message_id)) == Private(game_id, message)
+}
+
+pub spec fn State.may_hear(self, user: User, id: Str) -> Bool {
+  @games.row(id) is some(game) and game.players.any(player => player.id == user.id)
+}
+
+// Whether the other game is this one, one of those whose results it carries, or one that follows.
+pub spec fn State.shares_match(self, id: Str, other_id: Text) -> Bool {
+  game = @games.row(id) else return false
+  if other_id == id or game.earlier().any(played => played.game_id == other_id) { return true }
+  second = game.round?.next_id else return false
+  third = @games.row(second)?.round?.next_id else return other_id == second
+  other_id == second or other_id == third or @games.row(third)?.round?.next_id == other_id
+}
+
 // Whether the user isn't in a game with this id, whether it has started or not.
 pub spec fn State.is_stranger(self, user: User, id: Str) -> Bool {
   (if @lobbies.row(id) is some(lobby) {
@@ -114,15 +131,46 @@ pub fn State.rematch_of(self, user: User, id: Str) -> (Text, Lobby)? {
   @lobbies.find(it => it.rematch_of, id)
 }
 
-// The games that share a conversation with this one, from its match's first. Someone who has left
-// the match only gets those that they were in, since they may see nothing of the rest.
-pub fn State.conversation_ids(self, user: User, id: Str) -> List<Text> {
+// A message, and the game whose page it was sent from. A match's first game is number 1.
+pub data Said { id: Text, message: Message, game_id: Text, game_number: Int }
+
+// Whether it was really said, in a game that the user was in and that shares a match with this one.
+spec fn State.may_show(self, user: User, id: Str, said: Said) -> Bool {
+  @has_message(said.game_id, said.id, said.message)
+    and @may_hear(user, said.game_id)
+    and @shares_match(id, said.game_id)
+}
+
+// Up to `count` of the latest messages in a game and the rest of its match, oldest first. Someone
+// who has left the match only gets those of the games that they were in.
+pub fn State.conversation(self, user: User, id: Str, count: Size) -> List<Said> {
+  claim if succeeds {
+    every said in result { @may_show(user, id, said) }
+  }
+
+  claim if succeeds {
+    result.size <= count and every at in 1..result.size { result[at - 1].id <= result[at].id }
+  }
+
   (game, _) = @own_game(user, id)
-  game.earlier().map(result => result.game_id) + [Text(id)] + @later_game_ids(user, id)
+  game_ids = game.earlier().map(played => played.game_id) + [Text(id)] + @later_game_ids(user, id)
+  prove every game_id in game_ids { @shares_match(id, game_id) }
+  var all = List<Said>()
+  for place, game_id in game_ids {
+    invariant every said in all { @may_show(user, id, said) }
+
+    all += @latest_messages(user, game_id, count).map(((message_id, message)) => {
+      Said { id: message_id, message, game_id, game_number: place + 1 }
+    })
+  }
+
+  // Ids sort in the order of sending, which times wouldn't if the clock was put back.
+  all.sort_by(said => said.id[..])
+  all[max(0, all.size - count)..]
 }
 
 // Up to `count` of a game's latest messages, by id, oldest first.
-pub fn State.latest_messages(self, user: User, id: Str, count: Size) -> List<(Text, Message)> {
+fn State.latest_messages(self, user: User, id: Str, count: Size) -> List<(Text, Message)> {
   claim if succeeds {
     @games.row(id) is some(game) and game.players.any(player => player.id == user.id)
   }

@@ -19,23 +19,32 @@ const shown_count = 100
 
 // Gives the latest messages of a single game, or of a whole match, oldest first.
 export query messages(user: User, db: State, id: Text) -> List<MessageView> {
-  (game, _) = db.own_game(user, id)
-  var said = List<(Text, Message, Int)>()
-  for place, game_id in db.conversation_ids(user, id) {
-    for (message_id, message) in take db.latest_messages(user, game_id, shown_count) {
-      said.push((message_id, message, place + 1))
+  // Each is a saved message of this game or its match, from a game that the user was in, with the
+  // words that were sent and the name of whoever sent them.
+  claim if succeeds {
+    every shown in result {
+      any game_id: Text, author_id: Text, text: MessageText {
+        db.has_message(game_id, shown.id, Message { author_id, text, sent_at: shown.sent_at })
+          and db.may_hear(user, game_id)
+          and db.shares_match(id, game_id)
+          and shown.text == text
+          and shown.author == account.name_of(db, author_id)
+      }
     }
   }
 
-  // Ids sort in the order of sending, which times wouldn't if the clock was put back.
-  said.sort_by(it => it.0[..])
-  said[max(0, said.size - shown_count)..].map(((message_id, message, number)) => MessageView {
-    id: message_id,
-    seat: game.first_seat(message.author_id),
-    author: account.name_of(db, message.author_id),
-    text: message.text,
-    sent_at: message.sent_at,
-    game_number: if game.round is none { none } else { number },
+  claim if succeeds {
+    every at in 1..result.size { result[at - 1].id <= result[at].id }
+  }
+
+  (game, _) = db.own_game(user, id)
+  db.conversation(user, id, shown_count).map(said => MessageView {
+    id: said.id,
+    seat: game.first_seat(said.message.author_id),
+    author: account.name_of(db, said.message.author_id),
+    text: said.message.text,
+    sent_at: said.message.sent_at,
+    game_number: if game.round is none { none } else { said.game_number },
   })
 }
 

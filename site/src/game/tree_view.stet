@@ -46,7 +46,8 @@ fn takes(aim: Rake?, branch: Int, depth: Int) -> Bool {
   aim is some(rake) and rake.covers(branch) and depth <= rake.depth
 }
 
-// For each leaf that's gone from a branch, the first seat of whoever raked it, from the trunk outward.
+// For each leaf that's gone from a branch, the first seat of whoever raked it, from the trunk
+// outward.
 fn rakers(plays: [PlayView], branch: Int) -> List<Int> {
   here = plays.filter(play => play.rake.covers(branch))
   here.reversed().flat_map(play => List.filled(play.rake.depth, Int(play.first_seat)))
