@@ -1,6 +1,6 @@
 # Three Claws Full
 
-A word game for one to four long-clawed dinosaurs. Each turn you rake leaves from three neighboring branches and spell one word, and whatever you don't use stays in your stomach. Friends join by a code or a link, play live or a turn a day, challenge each other's words, chat, and keep records. They can play a single game, or a match in which everyone gets to rake first. NOTES.md has the rules, and what was decided where SPEC.md is silent.
+A word game for one to four long-clawed dinosaurs. Each turn you rake leaves from three neighboring branches and spell one word, and whatever you don't use stays in your stomach. Friends join by a code or a link, play live or a turn a day, challenge each other's words, chat, and keep records. They can play a single game, or a match in which everyone gets to rake first, and which has one conversation and the same colors throughout. NOTES.md has the rules, and what was decided where SPEC.md is silent.
 
     stet run --watch    # serves it at http://127.0.0.1:8081
     stet test           # checks the code and runs its tests
@@ -29,7 +29,8 @@ These are `State.rules`, which the server also checks at each change, and the cl
 ### For today's routes
 - A player's own move is only made on the tree that they saw, and the rake and the word that are saved are the ones that they sent. So are a challenge and a ruling. Scores are only accepted as they were seen, a game only starts with the guests that its host saw, and it's only moved on from the wait that was seen.
 - A stranger who names a game in any query or mutation is refused, in the same words whether or not it exists and whatever is in it. Other people's started games make no difference to a game that someone opens. Both are in src/privacy.stet, which covers the exports that it lists, and says nothing of how long a reply takes. Someone who left a match is a stranger to its later games. For starting a game, removing a guest, a rematch, accepting the scores, leaving and moving on, it begins at the change that the export asks for.
-- A lookup by id, or of someone's lobbies, current games, past games or a match's later games, returns only the user's own. The chatter's returns only that game's messages. Anyone else's lobby is only found by its code, or as the rematch of one of the user's games. The compiler checks that only the chatter's lookup and the store's rules can open a message.
+- A lookup by id, or of someone's lobbies, current games, past games or a match's later games, returns only the user's own. Anyone else's lobby is only found by its code, or as the rematch of one of the user's games.
+- Each message in the chatter is one that was saved in that game or another of its match, with its own words and time, and under its author's name. It comes from a game that the user was in, so someone who left a match gets none from its later games. Messages come in the order of their ids, which the store hands out in the order of sending. That the chatter has the latest 100, and none of them twice, is only tested. The compiler checks that only the chatter's lookup and the store's rules can open a message.
 
 ### For the functions that decide
 That the server calls these for a fair request, and shows their answers, is only tested.
@@ -47,13 +48,13 @@ They take Stet's store and sign-in on trust, and say nothing of a call that pani
 That a newly drawn invitation code has twelve characters is checked on every call. The proof about codes rests on that check.
 
 ## What's only tested
-How long each pace waits, how a tree is grown and sized, that each has a new seed, the draw for the order of play, the numbers in "Game 2 of 3", that a match's rematch is a match, that invitation codes are random and can be typed in any case or spacing, who may join a rematch, the limit on waiting games, accounts and roles, and all that the page shows. So is that the list of games, the records and the chatter are complete, in order and correctly added up, and what happens when calls race, a reply is lost or the server crashes.
+How long each pace waits, how a tree is grown and sized, that each has a new seed, the draw for the order of play, the numbers in "Game 2 of 3" and beside a message, each player's color, that a match's rematch is a match, that invitation codes are random and can be typed in any case or spacing, who may join a rematch, the limit on waiting games, accounts and roles, and all that the page shows. So is that the list of games and the records are complete, in order and correctly added up, and what happens when calls race, a reply is lost or the server crashes.
 
-Two tests run the whole server with a secret and without it, and compare all that outsiders are sent. One hides a move and a message from a stranger, an admin and a visitor, and the other hides an email address. src/state.tests makes the changes that the rules have to refuse, since a rule that allowed too much would still be proved. src/earlier_data.tests and src/before_matches.tests each open a data folder that an earlier release saved, and play on.
+Three tests run the whole server with a secret and without it, and compare all that outsiders are sent. One hides a move and a message from a stranger, an admin and a visitor, one hides a later game's message from someone who left the match, and one hides an email address. src/state.tests makes the changes that the rules have to refuse, since a rule that allowed too much would still be proved. src/earlier_data.tests, src/before_matches.tests and src/separate_chatter.tests each open a data folder that an earlier release saved, and carry on from it.
 
 ## Where things are
 - share/ has the tree, the rake and the scoring, which the page and the server both use.
-- src/model/ has the game itself. Start at board.stet and game.stet. A match has no row of its own: each of its games carries the results before it, as game_match.stet explains.
+- src/model/ has the game itself. Start at board.stet and game.stet. A match has no row of its own: each of its games carries the results before it, as game_match.stet explains. Nor has its conversation: a message is saved under the game that it was sent from, and `State.conversation` merges them.
 - src/state.stet is what's saved, src/change_rules.stet is how it may change, and src/access.stet is who may see it. src/privacy.stet is a proof, and never runs. `GameIndexes.add_keys` has a line for each seat, since the proof about past games can't follow a loop there, and `State.later_game_ids` has one for each later game. The other files in src/ export what the page calls.
 - site/ is the page, which starts in site/src/app.stet.
 
