@@ -11,44 +11,83 @@ It needs no settings, and Node 22.15 or later. Create an account with the code t
 The tests of the records screen, of a match's screens and of what fits a phone, and test/play.sh, need Chromium.
 
 ## What's proved
-### For every mutation, including any that's added later
-These are `State.rules`, which the server also checks at each change, and the claims on a saved game.
-- **Leaves.** Every leaf is on a branch, in one stomach or in one word, counted letter by letter. A rake's leaves go to the player whose turn it was, and then only move between that player's stomach and words. So a word is spelled from the rake and its speller's own leftovers.
-- **Rakes.** The tree only changes by a rake that's saved along with its word, for the player whose turn it is. They make it themselves, unless their time is up and a rival moves the game on. It's then marked as timed out, has no word, and is one leaf deep on the topmost three branches that allow it, so nobody else ever picks a rake or spells a word. Every rake takes the same number of leaves from the tips of three neighboring branches, and goes no deeper than the shortest. No word has just one letter, and a saved rake or word is never rewritten.
-- **Disputes.** A word is challenged at most once, by a rival in their own name, before its speller rakes again. Only the host upholds it or strikes it out, and the ruling names them. Without a ruling, a dispute can only lapse, once the host's time is up. A settled dispute never changes, and no rake is made while one is open.
-- **Turns.** The turn goes to the next player who hasn't left, after a rake or when its holder leaves. Otherwise it stays, so no turn is skipped. Each wait gets the whole of the game's time, and nobody can shorten it or change the pace. The clock only starts again at a rake, a challenge or the end of a dispute, or when a player leaves who owed a rake or a ruling.
-- **Endings.** A player accepts the scores for themselves, unless their time is up and a rival who has accepted does it for them. Scores are only accepted once no rake is possible and no word is in dispute, and only a challenge undoes that. So a game only ends then, or when everyone has left. A game that's over never changes.
-- **Starts.** Only its host starts a game from its lobby, calls it off or removes a guest, and the only other new game is a match's next. Nobody takes two seats in a lobby, and no game has more than four players. A game starts with just the people who joined, at its lobby's pace, with a whole tree and empty stomachs, and its lobby closes. It's a match just if its lobby said so, and then has at least two players. Only its players offer a rematch, once it's over, and not if its match has a next game.
-- **Matches.** A game's ending and the next one's start are saved together, and there's just one next game, so a match has exactly one in play until it's over. It goes on just when two players remain and one of them has yet to lead. The next game seats those who stayed, in the same circle, from the first who hasn't led. So nobody leads two, where a game's leader is whoever has the turn as it starts. It has the same pace and host, a whole clock, a whole tree and empty stomachs. It carries the scores and winners that each earlier game ended with, and those are never rewritten.
-- **Codes.** Every code that's given to a lobby, new or as a replacement, is twelve characters in three groups of four.
-- **Players.** Only a player who hasn't left can change a game. Nobody is put out of one by someone else. The hosting only moves when the host leaves, and then to the next player. Neither it nor the turn rests with a player who has left while another remains.
-- **Chatter.** Only a game's players speak in it, each in their own name, and no message is edited or removed. That includes those who have left.
-- **Names.** Only staff set someone else's name.
-- **Limits.** Each new game and message is counted for whoever saved it, and nobody is counted for more than 200 games or 2,000 messages in a day. A match's first game counts once for each player, and its later ones count for nobody. Games that haven't started aren't counted.
+The proofs are about the server, and all that the page shows or sends is only tested. They take Stet's store and sign-in on trust, and say nothing of a call that panics, or of data that another release saved.
 
-### For today's routes
-- A player's own move is only made on the tree that they saw, and the rake and the word that are saved are the ones that they sent. So are a challenge and a ruling. Scores are only accepted as they were seen, a game only starts with the guests that its host saw, and it's only moved on from the wait that was seen.
-- A stranger who names a game in any query or mutation is refused, in the same words whether or not it exists and whatever is in it. Other people's started games make no difference to a game that someone opens. Both are in src/privacy.stet, which covers the exports that it lists, and says nothing of how long a reply takes. Someone who left a match is a stranger to its later games. For starting a game, removing a guest, a rematch, accepting the scores, leaving and moving on, it begins at the change that the export asks for.
-- A lookup by id, or of someone's lobbies, current games, past games or a match's later games, returns only the user's own. Anyone else's lobby is only found by its code, or as the rematch of one of the user's games.
-- Each message in the chatter is one that was saved in that game or another of its match, with its own words and time, and under its author's name. It comes from a game that the user was in, so someone who left a match gets none from its later games. Messages come in the order of their ids, which the store hands out in the order of sending. That the chatter has the latest 100, and none of them twice, is only tested. The compiler checks that only the chatter's lookup and the store's rules can open a message.
+### Whatever is saved
+These hold for every change that the server saves, even by code that's added later. Most are in `State.rules`, which the server also checks at each change.
 
-### For the functions that decide
-That the server calls these for a fair request, and shows their answers, is only tested.
-- Every fair move, challenge, ruling and acceptance is allowed, and so is leaving, or moving on a game that's overdue. The player whose turn it is can always swallow any rake that the tree allows. A move that's refused changes nothing, and moving on a ruling or an acceptance changes no stomach and no branch.
-- Moving on a turn leaves the tree, the stomachs, the scores, the turn and the clock just as they'd be if its player had swallowed that rake themselves.
-- A game, a match or a message that's within the day's limit isn't refused for it.
+**Leaves and rakes**
+- Every leaf is on a branch, in one stomach or in one word. A word is spelled from the rake and its speller's own leftovers, and never has just one letter.
+- The tree only changes by a rake, which is saved together with its word. Neither is ever rewritten.
+- A rake takes the same number of leaves from the tips of three neighboring branches, and goes no deeper than the shortest. They go to the player whose turn it is.
+- Nobody picks a rake or spells a word for someone else. Once a player's time is up, a rival can only make them swallow one leaf from each of the topmost three neighboring branches that allow it. That's marked as timed out.
+
+**Disputes**
+- A word is challenged at most once, by a rival in their own name, before its speller rakes again.
+- Only the host upholds it or strikes it out, and the ruling names them. Otherwise the dispute can only lapse, once the host's time is up.
+- No rake is made while a dispute is open, and a settled one never changes.
+
+**Turns and players**
+- No turn is skipped. It only passes after a rake or when its holder leaves, and then to the next player who hasn't left.
+- Nobody can shorten a wait or change the pace. The clock only starts again at a rake, a challenge or the end of a dispute, or when a player leaves who owed a rake or a ruling.
+- Only a player who hasn't left can change a game, and nobody is put out of one by someone else.
+- The hosting only moves when the host leaves, and then to the next player. A game never waits for someone who has left.
+
+**Endings**
+- Scores are only accepted once no rake is possible and no word is in dispute. Only a challenge makes a player accept again.
+- Each player accepts for themselves. Once their time is up, a rival who has accepted can do it for them.
+- A game only ends when everyone has accepted or left, and after that it never changes.
+
+**Starts**
+- Only its host starts a game from its lobby, calls it off or removes a guest. The only other new game is a match's next.
+- A game starts with just the people who joined, with one seat each and at most four. It has its lobby's pace, a whole tree and empty stomachs, and the lobby closes.
+- It's a match if its lobby said so, and not otherwise. A match starts with at least two players.
+- Only a game's players offer a rematch, once it's over. In a match, only the last game has one.
+- Every new invitation code has twelve characters, in three groups of four.
+
+**Matches**
+- A match has exactly one game in play until it's over. A game's ending and the next one's start are saved together.
+- It goes on for as long as at least two players remain and one of them has yet to lead. A game's leader is whoever has the turn as it starts, and nobody leads two.
+- The next game seats those who stayed, in the same circle, from the first who hasn't led. It has the same pace and host, a whole clock, a whole tree and empty stomachs.
+- The scores and winners that are kept for earlier games are the ones that they ended with.
+
+**Messages, names and limits**
+- Only a game's players speak in it, including those who have left, and each from their own account. No message is edited or removed.
+- Only staff set someone else's name. Two accounts can have the same one.
+- Nobody starts more than 200 games or sends more than 2,000 messages in a day. A match for three counts as three of its host's games, all when it starts.
+
+### What a player sends and sees
+These hold for the requests that the server has today.
+- A player's own move is only made on the tree that they saw, with the rake and the word that they sent. A challenge or a ruling is saved as it was sent.
+- Scores are only accepted as the player saw them, and a game is only moved on from the wait that they saw.
+- A game only starts with the guests that its host saw. That's proved of the step that saves it, and handing the host's list to that step is only tested.
+- A stranger who asks for a game, or tries to act in it, is refused in the same words whether or not it exists. Someone who left a match is a stranger to its later games. The proof, in src/privacy.stet, covers the requests that it lists, and not how long a reply takes. Where a request needs random numbers, it only covers the step that saves.
+- Other people's started games make no difference to a game that someone opens.
+- Looking up someone's games or lobbies finds only their own. Anyone else's lobby is only found by its code, or as the rematch of one of their games.
+- The chatter only shows messages that were saved in that game or its match, with their saved words and time. They only come from games that the reader was in, so a leaver gets none from later games.
+- The compiler checks that only the chatter's lookup and the store's rules can open a message.
+
+The rest of the chatter is only tested: that a message is saved as it was sent, that the name above it is its author's, and that the latest 100 are shown once each, in the order of sending.
+
+### Fair play, scores and winners
+These are proved of the game's own functions. That the server calls them for each fair request, and passes on their answers, is only tested.
+- Every fair move, challenge, ruling and acceptance is allowed, and so is leaving, or moving on a game that's overdue. The player whose turn it is can always swallow any rake that the tree allows.
+- A move that's refused changes nothing. Moving on a ruling or an acceptance changes no stomach and no branch.
+- Stalling gains nothing. A turn that times out leaves the tree, the stomachs, the scores, the turn and the clock as if its player had swallowed that rake themselves.
+- The daily limits never refuse a game, a match or a message that fits within them.
 - A score is the points for the player's words that weren't struck out, less two for each leftover once no rake is possible.
-- The winners are those with the highest score among the players who stayed. Nobody wins before the game is over, and a game that's played to its end has a winner.
-- A total is the sum of the player's scores in the match's earlier games, and in this one as it stands. A match's winners are those with the highest total among the players who stayed, and nobody wins it before its last game is over.
-
-### Where the proofs stop
-They take Stet's store and sign-in on trust, and say nothing of a call that panics. The rules are about the changes that this build makes, and not about rows that another release saved. Whether a joining guest had the code is up to the route, since a rule can't see a request.
+- Of the players who stayed, those with the highest score win. Nobody wins before the game is over, and a game that's played to its end has a winner.
+- A total is the sum of the player's scores in the match so far. Of the players who stayed, those with the highest total win the match, and not before its last game is over.
 
 ## What's checked at run time
 That a newly drawn invitation code has twelve characters is checked on every call. The proof about codes rests on that check.
 
 ## What's only tested
-How long each pace waits, how a tree is grown and sized, that each has a new seed, the draw for the order of play, the numbers in "Game 2 of 3" and beside a message, each player's color, that a match's rematch is a match, that invitation codes are random and can be typed in any case or spacing, who may join a rematch, the limit on waiting games, accounts and roles, and all that the page shows. So is that the list of games and the records are complete, in order and correctly added up, and what happens when calls race, a reply is lost or the server crashes.
+Besides the gaps that are named above:
+- **Setting up.** How long each pace waits, how a tree is grown and sized, that each has a new seed, the draw for the order of play, and that a match's rematch is a match.
+- **Joining.** That a guest needs the code or a seat in the game that's being rematched, that codes are random and can be typed in any case or spacing, the limit on waiting games, and accounts and roles.
+- **What's shown.** Each player's color, the numbers in "Game 2 of 3" and beside a message, and that the list of games and the records are complete, in order and correctly added up.
+- **Mishaps.** What happens when calls race, a reply is lost or the server crashes.
 
 Three tests run the whole server with a secret and without it, and compare all that outsiders are sent. One hides a move and a message from a stranger, an admin and a visitor, one hides a later game's message from someone who left the match, and one hides an email address. src/state.tests makes the changes that the rules have to refuse, since a rule that allowed too much would still be proved. src/earlier_data.tests, src/before_matches.tests and src/separate_chatter.tests each open a data folder that an earlier release saved, and carry on from it.
 
