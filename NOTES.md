@@ -2,10 +2,7 @@
 
 ## Open questions
 
-- Should someone who has left a match read what's said in its later games? A match has one
-  conversation, but a leaver must see nothing of those games. For now that rule wins, so they only
-  see what's sent from the pages of the games that they were in. The others see all that the leaver
-  says, but an answer from a later game's page doesn't reach them.
+None.
 
 ## Rules that must always hold
 
@@ -118,8 +115,9 @@ A match:
 - A single game shows its latest 100 messages, of up to 300 characters each.
 - A match has one conversation. Each of its games shows the latest 100 messages of them all, in the
   order in which they were sent, and each says which game's page it came from, as in "Game 2". A
-  leaver gets the latest 100 of those that they may see. A message counts once toward its sender's
-  day, and a rematch begins with an empty chatter.
+  message counts once toward its sender's day, and a rematch begins with an empty chatter.
+- Someone who has left a match reads the latest 100 messages from the games that they were in. The
+  others see all that the leaver says, but an answer from a later game's page doesn't reach them.
 - Records count the finished games among your latest 500. A game played alone counts toward best
   score and longest word, but not toward games or wins. A game that someone left is no best score.
   Each game of a match counts as any other does, and a match won counts if its last game does.
