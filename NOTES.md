@@ -59,7 +59,8 @@ A match:
 - A game seats one to four. Its branches start with 12 leaves each for one or two players, 15 for
   three and 18 for four. The order of play is drawn at random.
 - A word has at least two letters, from A to Z, in either case. No tree grows a Q.
-- A player may rake and swallow the lot without a word, which scores nothing.
+- A player may rake and swallow the lot without a word, which scores nothing. They're asked first.
+  If no rake would be left, the question gives the cost of all their leftovers, old and new.
 - A word scores a point a letter, and two for each letter after the fourth. A leftover costs two.
 - Everyone in a game can see every stomach.
 - There's no dictionary. A word stands unless it's challenged and struck out.

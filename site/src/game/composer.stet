@@ -60,7 +60,9 @@ pub view Composer(game: GameView, aim: Rake?, on.played) {
         disabled={not @is_my_turn or aim is none}
         on.click={
           (tree, rake) = (copy game.tree, aim else return)
-          if await agrees_to_swallow(@raked.size) { await send(tree, rake, "") }
+          if await agrees_to_swallow(@raked.size, @stomach.size, is_last_rake(tree, rake)) {
+            await send(tree, rake, "")
+          }
         }
       >
         "Swallow without a word"
@@ -69,12 +71,16 @@ pub view Composer(game: GameView, aim: Rake?, on.played) {
   </form>
 }
 
-fn agrees_to_swallow(count: Int) -> Bool {
-  await dialog.confirm(
-    "Swallow all {count} leaves?",
-    detail: "You score nothing this turn. They stay in your stomach for a later word.",
-    accept: "Swallow them",
-  )
+fn agrees_to_swallow(count: Int, stomach_size: Int, is_last: Bool) -> Bool {
+  detail: Text = if is_last {
+    leftovers = count + stomach_size
+    cost = "your {leftovers} leftovers cost you {leftovers * leftover_cost} points"
+    "This is the last rake. You score nothing this turn, and {cost}."
+  } else {
+    "You score nothing this turn. They stay in your stomach for a later word."
+  }
+
+  await dialog.confirm("Swallow all {count} leaves?", detail: detail, accept: "Swallow them")
 }
 
 // The raked leaves, and then the leftovers.
