@@ -1,0 +1,116 @@
+// What the list of games says of a match's result. The draw is random, so Ann, Bo and Cy stand for
+// whoever it seats in that order.
+import test_tabs { css }
+import server/scenarios { TestClient }
+import ./main { play }
+import ./table { Table, new_match }
+import ./turns
+
+with scenarios
+
+// A game's badge in a player's list, and then anything that its line says of who won the match.
+fn line(player: TestClient, game_id: Str) -> List<Text> {
+  (tab, link) = (player.open_tab("/"), ".games a[href='/games/{game_id}']")
+  shown = tab.texts(css("{link} .badge")) + tab.texts(css("{link} .match-result"))
+  tab.close()
+  shown
+}
+
+test "a match's last game gives the match's result, and an earlier one its own" with test_tabs {
+  play(() => {
+    first = new_match(["gus", "flo"])
+    (gus, flo) = (first.players[0], first.players[1])
+    first.score([30, -10])
+    first.finish()
+    second = first.next()
+    second.score([14, 8])
+    second.accept(0)
+    expect line(gus, second.id) == ["Your move"] and line(flo, second.id) == ["Their move"]
+
+    second.accept(1)
+    result = "{first.names[0]} won the match"
+    expect line(flo, second.id) == ["Match over", result]
+    expect line(gus, second.id) == ["You won the match", result]
+    expect line(gus, first.id) == ["You won"] and line(flo, first.id) == ["Finished"]
+  })
+}
+
+// Plays a match for three in which every score is the same. Returns its games.
+fn tied_match(names: [Str]) -> List<Table> {
+  var games: List<Table> = [new_match(names)]
+  for number in 0..3 {
+    if number > 0 { games.push(games[number - 1].next()) }
+    games[number].score([10, 10, 10])
+    games[number].finish()
+  }
+
+  games
+}
+
+fn in_words(names: [Text]) -> Text {
+  match names {
+    [a, b] => "{a} and {b}"
+    [a, b, c] => "{a}, {b} and {c}"
+    [a, b, c, d] => "{a}, {b}, {c} and {d}"
+    else => panic("two to four can share a win")
+  }
+}
+
+test "three winners read \"Ann, Bo and Cy\", in the list and in each game's banner" with test_tabs {
+  set_time_limit(120s)
+  play(() => {
+    [first, second, last] = tied_match(["ann", "bo", "cy"]) else never
+    all = in_words(last.names)
+    for player in last.players {
+      expect line(player, last.id) == ["You won the match", "{all} shared the match"]
+    }
+
+    tab = last.open(0)
+    expect tab.texts(css(".banner h1, .banner .progress"))
+      == ["{all} share the match", "Game 3 of 3 · {all} shared this game."]
+    expect tab.title() == "{all} share the match · Three Claws Full"
+    expect second.open(0).texts(css("h1")) == ["{in_words(second.names)} share the win"]
+    expect first.open(0).texts(css("h1")) == ["{in_words(first.names)} share the win"]
+  })
+}
+
+test "a list that names three winners of 50 letters fits a phone" with test_tabs {
+  set_time_limit(120s)
+  play(() => {
+    names = ["W", "M", "N"].map(letter => letter.repeat(50))
+    last = copy tied_match(names.map(name => name[..]))[2]
+    tab = last.players[0].open_tab("/")
+    tab.resize(360, 740)
+    expect tab.texts(css(".match-result")) == ["{in_words(last.names)} shared the match"]
+    for part in ["html", ".games li:first-child a", ".games li:first-child .badge"] {
+      expect not tab.overflows_horizontally(css(part))
+    }
+  })
+}
+
+test "someone who leaves a match's first game is told nothing of who won the match" with test_tabs {
+  play(() => {
+    first = new_match(["ann", "bo", "cy"])
+    cy = first.players[2]
+    first.score([20, 14, -2])
+    cy.send(Server.turns.leave(first.id))
+    first.finish()
+    last = first.next()
+    last.finish()
+    expect line(first.players[1], last.id) == ["Match over", "{first.names[0]} won the match"]
+    expect cy.open_tab("/").count(css(".games a")) == 1 and line(cy, first.id) == ["You left"]
+  })
+}
+
+test "someone who leaves a match's last game is told who won the match" with test_tabs {
+  play(() => {
+    first = new_match(["ann", "cy"])
+    cy = first.players[1]
+    first.finish()
+    last = first.next()
+    cy.send(Server.turns.leave(last.id))
+    expect line(cy, last.id) == ["You left"]
+    last.finish()
+    expect line(cy, last.id) == ["You left", "{first.names[0]} won the match"]
+  })
+}
