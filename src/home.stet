@@ -48,6 +48,11 @@ fn listed_game(db: State, user: User, id: Str, game: Game) -> ListedGame {
 }
 
 fn standing_in(game: Game, seat: Size) -> Standing {
+  // A match never ends by telling someone who lost it that they won.
+  claim if result is :won and game.round is not none {
+    game.needs_next() or game.is_match_winner(seat)
+  }
+
   if game.players[seat].status is :left { return :left }
   if game.phase() != :over {
     return if game.is_awaited(seat) { :your_move } else { :their_move }

@@ -1,9 +1,10 @@
 // What the list of games says of a match's result. The draw is random, so Ann, Bo and Cy stand for
 // whoever it seats in that order.
+import random
 import test_tabs { css }
 import server/scenarios { TestClient }
 import ./main { play }
-import ./table { Table, new_match }
+import ./table { Table, games_in_play, new_match }
 import ./turns
 
 with scenarios
@@ -113,4 +114,55 @@ test "someone who leaves a match's last game is told who won the match" with tes
     last.finish()
     expect line(cy, last.id) == ["You left", "{first.names[0]} won the match"]
   })
+}
+
+// The names of those who have the most points, in the order given.
+fn best_of(names: [Text], points: Map<Text, Int>) -> List<Text> {
+  names.filter(name => names.all(rival => points[rival] <= points[name]))
+}
+
+// Who leaves and what's spelled are drawn. After each game, every line so far is read again, so a
+// leaver's would fail if it told them anything of a later game.
+test "everyone's list says what a plain account of the match does" with test_tabs {
+  set_time_limit(120s)
+  play(() => {
+    seed = each(0..24)
+    var rng = random.new(seed), table = new_match(["ann", "bo", "cy", "di"][..2 + seed % 3])
+    var totals = Map<Text, Int>(), lines = List<(TestClient, Text, List<Text>)>()
+    loop {
+      table.strip(word_size: [0, 2, 3][rng.below(3)])
+      var stayed = List<Text>(), scores = Map<Text, Int>()
+      for seat, name in table.names {
+        scores[name] = table.game().players[seat].score
+        totals.get_or_insert(name, 0) += scores[name]
+        if rng.below(5) > 0 {
+          stayed.push(name)
+          table.accept(seat)
+        } else {
+          table.players[seat].send(Server.turns.leave(table.id))
+        }
+      }
+
+      is_last = table.players.all(player => games_in_play(player).is_empty())
+      winners = best_of(stayed, if is_last { totals } else { scores })
+      for seat, name in table.names {
+        var expected: List<Text> = [badge(stayed.has(name), is_last, winners.has(name))]
+        if is_last and winners is [winner] { expected.push("{winner} won the match") }
+        if is_last and winners.size > 1 { expected.push("{in_words(winners)} shared the match") }
+        lines.push((copy table.players[seat], copy table.id, expected))
+      }
+
+      for (player, id, expected) in lines { expect line(player, id) == expected }
+      if is_last { break }
+      table = table.next()
+    }
+  })
+}
+
+table badge(has_stayed: Bool, is_last: Bool, has_won: Bool) -> Str {
+  false | _     | _     => "You left"
+  true  | false | false => "Finished"
+  true  | false | true  => "You won"
+  true  | true  | false => "Match over"
+  true  | true  | true  => "You won the match"
 }
