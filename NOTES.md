@@ -110,6 +110,10 @@ A match:
   very long names are cut short there and in the banner.
 - The list of games has those that are waiting for you first, and ends with the five past games
   that were played last. One that you left counts as played for as long as the others play on.
+- Once a match is over, its last game's line in that list gives the match's result. The badge is "You
+  won the match", "Match over" or "You left", and the line names the match's winners, if it has any.
+  Other games' badges go by who won that game.
+- In that line and in a game's banner, winners are in the game's order, as in "Ann, Bo and Cy".
 - A tab that's behind another checks for news every ten seconds, or as often as the browser lets it,
   so that its title can say whose turn it is.
 - No game that has started is ever deleted, and nor is a message.

@@ -5,7 +5,15 @@ import ./model/game { Game, Progress }
 import ./model/lobby { Lobby }
 import ./state { State }
 
-pub type Standing = your_move | their_move | gathering | won | finished | left
+pub type Standing =
+  | your_move
+  | their_move
+  | gathering
+  | won
+  | finished
+  | won_match
+  | match_over
+  | left
 
 // `players`, `first_seats` and `scores` are by seat. A game that's gathering has no scores, and no
 // `last_active`.
@@ -16,7 +24,8 @@ pub data ListedGame {
   standing: Standing,
   scores: List<Int> = [],
   last_active: Moment? = none,
-  progress: Progress? = none,  // in a match
+  progress: Progress? = none,      // in a match
+  match_winners: List<Text> = [],  // if this game ended one
 }
 
 const past_count = 5
@@ -44,7 +53,17 @@ fn listed_game(db: State, user: User, id: Str, game: Game) -> ListedGame {
     scores: game.scores(),
     last_active: game.waiting_since,
     progress: game.progress(),
+    match_winners: match_winners(db, game),
   }
+}
+
+fn match_winners(db: State, game: Game) -> List<Text> {
+  var names = List<Text>()
+  for seat, player in game.players {
+    if game.is_match_winner(seat) { names.push(account.name_of(db, player.id)) }
+  }
+
+  names
 }
 
 fn standing_in(game: Game, seat: Size) -> Standing {
@@ -53,9 +72,15 @@ fn standing_in(game: Game, seat: Size) -> Standing {
     game.needs_next() or game.is_match_winner(seat)
   }
 
+  claim (result is :won_match) == game.is_match_winner(seat)
+
   if game.players[seat].status is :left { return :left }
   if game.phase() != :over {
     return if game.is_awaited(seat) { :your_move } else { :their_move }
+  }
+
+  if game.ends_match() {
+    return if game.is_match_winner(seat) { :won_match } else { :match_over }
   }
 
   if game.is_winner(seat) and game.players.size > 1 { :won } else { :finished }

@@ -22,7 +22,7 @@ pub fn shown(db: State, user: User, id: Str, game: Game) -> MatchView? {
   previous_scores = game.earlier().last()?.scores else []
   MatchView {
     progress,
-    is_over: game.phase() is :over and not game.needs_next(),
+    is_over: game.ends_match(),
     rows: game.entrants().map(player_id => shown_row(db, game, player_id)),
     previous_winners: previous_scores
       .filter(score => score.has_won)

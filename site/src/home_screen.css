@@ -13,3 +13,8 @@
 @media (max-width: 52rem) {
   .home { grid-template-columns: minmax(0, 1fr) }
 }
+
+/* On one line, "You won the match" would take half of a phone's width from the names. */
+@media (max-width: 30rem) {
+  .badge { flex: none; max-width: 7em; white-space: normal; text-align: center; text-wrap: balance }
+}

@@ -8,6 +8,7 @@ import /src/lobbies
 import ./dinosaur { Dinosaur }
 import ./join_screen { join }
 import ./layout { Field, Shell }
+import ./names { in_words }
 
 view HomeScreen() at "/" in Shell {
   live games = await Server.home.my_games()
@@ -60,11 +61,15 @@ view GameLink(game: ListedGame) {
             "Not started yet"
           }
         </small>
+        if not game.match_winners.is_empty() {
+          verb = if game.match_winners.size == 1 { "won" } else { "shared" }
+          <small class="match-result">"{in_words(game.match_winners)} {verb} the match"</small>
+        }
       </span>
       <span
         class="badge"
         class.urgent={game.standing is :your_move}
-        class.success={game.standing is :won}
+        class.success={game.standing is :won | :won_match}
       >
         {label(game.standing)}
       </span>
@@ -78,6 +83,8 @@ table label(standing: Standing) -> Str {
   :gathering  => "Gathering"
   :won        => "You won"
   :finished   => "Finished"
+  :won_match  => "You won the match"
+  :match_over => "Match over"
   :left       => "You left"
 }
 

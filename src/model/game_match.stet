@@ -54,6 +54,11 @@ pub fn Game.progress(self) -> Progress? {
 
 pub fn Game.needs_next(self) -> Bool { @phase() is :over and @next_leader() is not none }
 
+// Whether this is a match's last game, and is over.
+pub fn Game.ends_match(self) -> Bool {
+  @round is not none and @phase() is :over and @next_leader() is none
+}
+
 pub fn Game.link_to(edit self, next_id: Str) {
   require @needs_next()
 
@@ -136,9 +141,7 @@ pub fn Game.is_match_winner(self, seat: Size) -> Bool {
     every other, rival in @players { other == seat or not @is_yet_to_lead(rival) }
   }
 
-  @round is not none
-    and @phase() is :over
-    and @next_leader() is none
+  @ends_match()
     and @players[seat].status != :left
     and @players.all(
       rival => rival.status is :left or @total(rival.id) <= @total(@players[seat].id)

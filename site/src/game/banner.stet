@@ -1,6 +1,7 @@
 // What the game is waiting for.
 import /src/games { GameView, PlayView }
 import /src/match_view { MatchView }
+import ../names { in_words }
 import ./clock { WaitingClock }
 import ./ending { RematchButton }
 
@@ -42,7 +43,7 @@ fn verdict(game: GameView) -> Text {
     [_] if game.players.size == 1 => "That's the last bite"
     [winner] if winner.seat == game.my_seat => "You win!"
     [winner] => "{winner.name} wins!"
-    winners => "{winners.map(winner => winner.name).join(" and ")} share the win"
+    winners => "{in_words(winners.map(winner => winner.name))} share the win"
   }
 }
 
@@ -51,7 +52,7 @@ fn match_verdict(game: GameView) -> Text {
     [] => "Everyone has wandered off"
     [winner] if winner.seat == game.my_seat => "You win the match!"
     [winner] => "{winner.name} wins the match!"
-    winners => "{winners.map(winner => winner.name).join(" and ")} share the match"
+    winners => "{in_words(winners.map(winner => winner.name))} share the match"
   }
 }
 
@@ -69,7 +70,7 @@ fn latest_result(game: GameView, shown: MatchView) -> Text? {
   match winners {
     [] => none
     [winner] => "{winner} won {which}."
-    else => "{winners.join(" and ")} shared {which}."
+    else => "{in_words(winners)} shared {which}."
   }
 }
 
