@@ -3,7 +3,7 @@ import server/scenarios
 import ./account { joined }
 import ./main { play }
 import ./match_screen { played_match }
-import ./table { Table, new_match, table_for }
+import ./table { Table, new_match, new_table, table_for }
 import ./turns
 
 with scenarios
@@ -112,5 +112,28 @@ test "a leaver's records don't tell who won the match" {
     second.finish()
     second.next().finish()
     expect matches_won(first, 1) == [0, 1, 0] and matches_won(first, 0) == [0, 0, 0]
+  })
+}
+
+// ## Leavers
+
+test "the records say that a game that was left counts, and who left it" with test_tabs {
+  play(() => {
+    table = new_table(["dee", "eve"])
+    (dee, eve) = (table.names[0], table.names[1])
+    table.play(0, 1, 3, 9)
+    table.players[0].send(Server.turns.leave(table.id))
+    table.finish()
+    for seat, score in ["14", "-27"] {
+      tab = table.players[seat].open_tab("/records")
+      expect tab.texts(css(".finished-games td:not(:nth-child(2))"))
+        == ["{dee} (left), {eve}", eve, score]
+      expect tab.texts(css("hgroup p")) == [
+        "From the finished games among your latest 500, including those that you left. "
+          + "Practice doesn't count as a game or a win.",
+      ]
+      expect tab.texts(css(".player-records tbody td")).chunks(6).map(row => row[..5].join(" "))
+        == ["{eve} 1 1 0 -27", "{dee} 1 0 0 "]
+    }
   })
 }
