@@ -1,5 +1,5 @@
 import test_tabs { css }
-import server/scenarios
+import server/scenarios { wait }
 import ./account { joined }
 import ./main { play }
 import ./match_screen { played_match }
@@ -135,5 +135,45 @@ test "the records say that a game that was left counts, and who left it" with te
       expect tab.texts(css(".player-records tbody td")).chunks(6).map(row => row[..5].join(" "))
         == ["{eve} 1 1 0 -27", "{dee} 1 0 0 "]
     }
+  })
+}
+
+// The scores fall from seat to seat, so the winner is the first who stays.
+test "whoever leaves and whoever reads, a row marks just the leavers, who explain its winner"
+    with test_tabs {
+  set_time_limit(120s)
+  play(() => {
+    leaves = [each(false, true), each(false, true), each(false, true)]
+    table = new_table(["ann", "bo", "cy"])
+    table.score([20, 14, -2])
+    var players = List<Text>()
+    for seat, name in table.names {
+      if leaves[seat] { table.players[seat].send(Server.turns.leave(table.id)) }
+      players.push(if leaves[seat] { "{name} (left)" } else { name })
+    }
+
+    table.finish()
+    for seat, score in ["20", "14", "-2"] {
+      tab = table.players[seat].open_tab("/records")
+      cells = tab.texts(css(".finished-games td:not(:nth-child(2))"))
+      match leaves.find(false) {
+        some(winner) => expect cells == [players.join(", "), table.names[winner], score]
+        none => expect cells.is_empty()
+      }
+    }
+  })
+}
+
+test "someone who leaves a match is only marked in the game that they left" with test_tabs {
+  play(() => {
+    first = new_match(["ann", "bo"])
+    (ann, bo) = (first.names[0], first.names[1])
+    first.finish()
+    second = first.next()
+    wait(1m)
+    second.players[0].send(Server.turns.leave(second.id))
+    second.finish()
+    expect first.players[0].open_tab("/records").texts(css(".finished-games td:first-child"))
+      == ["{bo} (left), {ann}", "{ann}, {bo}"]
   })
 }
