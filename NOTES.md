@@ -123,6 +123,8 @@ A match:
   message counts once toward its sender's day, and a rematch begins with an empty chatter.
 - Someone who has left a match reads the latest 100 messages from the games that they were in. The
   others see all that the leaver says, but an answer from a later game's page doesn't reach them.
-- Records count the finished games among your latest 500. A game played alone counts toward best
-  score and longest word, but not toward games or wins. A game that someone left is no best score.
-  Each game of a match counts as any other does, and a match won counts if its last game does.
+- Records count the finished games among your latest 500, including those that you left, so leaving
+  dodges no loss. A game played alone counts toward best score and longest word, but not toward games
+  or wins. A game that someone left is no best score, and its row has "(left)" after their name for
+  every reader. Each game of a match counts as any other does, and a match won counts if its last
+  game does.

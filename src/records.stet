@@ -1,6 +1,7 @@
 // How someone and their friends have done, in the games that they've finished together.
 import fields
 import server/backend { User }
+import /share/history { games_in_records }
 import /share/leaves
 import ./account
 import ./model/game { Game }
@@ -25,11 +26,8 @@ pub FinishedGame is fields.Fields
 
 pub data Records { players: List<Record>, games: List<FinishedGame> }
 
-// These are worked out afresh each time, so they only go back this many games.
-const game_count = 500
-
 export query get(user: User, db: State) -> Records {
-  finished = db.past_games(user, game_count).filter(((_, game)) => game.is_finished())
+  finished = db.past_games(user, games_in_records).filter(((_, game)) => game.is_finished())
   var records = Map<Text, Record>()
   for (_, game) in finished {
     for seat, player in game.players {
@@ -62,15 +60,16 @@ fn Record.add(edit self, game: Game, seat: Size) {
 
 fn summary(db: State, user: User, id: Str, game: Game) -> FinishedGame {
   names = game.players.map(player => account.name_of(db, player.id))
-  var winners = List<Text>()
+  var players = List<Text>(), winners = List<Text>()
   for seat, name in names {
+    players.push(if game.players[seat].status is :left { "{name} (left)" } else { name })
     if game.is_winner(seat) and names.size > 1 { winners.push(name) }
   }
 
   FinishedGame {
     id,
     ended: game.waiting_since,
-    players: names.join(", "),
+    players: players.join(", "),
     winners: winners.join(", "),
     my_score: game.board.score(game.seat_of(user.id) else panic("it was found by its player")),
   }

@@ -1,6 +1,7 @@
 // Wins and best words among the people that someone has played with, and their finished games.
 import locale
 import extra/data_table { column }
+import /share/history { games_in_records }
 import /src/records { FinishedGame, Record }
 import ./dinosaur { Dinosaur }
 import ./layout { Shell }
@@ -13,7 +14,8 @@ view RecordsScreen() at "/records" in Shell {
     <hgroup>
       <h1>"The fossil record"</h1>
       <p>
-        "From the games that you've played to the end. Practice doesn't count as a game or a win."
+        "From the finished games among your latest {games_in_records}, including those that you left."
+        " Practice doesn't count as a game or a win."
       </p>
     </hgroup>
     if @found.games.is_empty() {
