@@ -1,6 +1,6 @@
 import calls { ExportCall }
 import tasks
-import test_tabs { css }
+import test_tabs { BrowserTab, css }
 import server/scenarios { TestClient, anonymous, becomes_true, kill, start, wait }
 import ./account { joined }
 import ./games
@@ -139,6 +139,36 @@ test "friends join by a link and by a code, and the host sees them arrive" with 
     cy.click("Join")
     expect becomes_true(5s, () => ann.texts(css(".herd strong")) == ["ann", "bo", "cy"])
     expect ann.count(css(".vacant")) == 1
+  })
+}
+
+// Pastes this into the form on someone's first screen, and presses Join.
+fn join_by_pasting(guest: TestClient, pasted: Str) -> BrowserTab {
+  tab = guest.open_tab("/")
+  tab.paste("Invitation code", pasted)
+  tab.click("Join")
+  tab
+}
+
+test "a link that's pasted as a code seats a friend, until the code is replaced" with test_tabs {
+  play(() => {
+    (ann, bo, cy) = (joined("ann").open_tab("/"), joined("bo"), joined("cy"))
+    ann.click("Host a game")
+    ann.click("Copy an invitation link")
+    link = ann.copied() else panic("nothing was copied")
+    from_mail = "{link.lower_ascii()}?from=mail"
+    expect join_by_pasting(bo, " {link} ").address() == ann.address()
+    expect join_by_pasting(cy, from_mail).address() == ann.address()
+    expect becomes_true(5s, () => ann.texts(css(".herd strong")) == ["ann", "bo", "cy"])
+
+    ann.click("Remove cy")
+    for pasted in [from_mail, "{link.cut_last('/').0}/"] {
+      tab = join_by_pasting(cy, pasted)
+      expect tab.is_visible("No game is waiting under that code. It may have started already.")
+      tab.close()
+    }
+
+    expect ann.texts(css(".herd strong")) == ["ann", "bo"]
   })
 }
 
