@@ -71,6 +71,40 @@ test "a new code has three groups of four, and its first two don't find the game
   })
 }
 
+// What someone is told when they look at an invitation, and when they then take it up.
+fn answers(guest: TestClient, entered: Str) -> (Text, Text) {
+  seen = guest.send(Server.lobbies.invitation(entered)).id catch e { copy e.message }
+  taken = guest.send(Server.lobbies.join(entered)) catch e { copy e.message }
+  (seen, taken)
+}
+
+// The links also hold another game's code, in places where it mustn't count.
+test "whatever surrounds it in a link, a code works or is refused just as it would be alone" {
+  set_time_limit(120s)
+  play(() => {
+    (ann, ed) = (joined("ann"), joined("ed"))
+    friends = ["bo", "cy", "di"].map(name => joined(name))
+    ids = [0, 0, 1, 3, 0].map(count => gathered(ann, friends[..count]))
+    [open, started, replaced, full, other] = ids.map(id => lobby_of(ann, id).code) else never
+    ann.send(starting(ann, ids[1]))
+    ann.send(Server.lobbies.remove_guest(ids[2], lobby_of(ann, ids[2]).guests[0].id))
+
+    code = each(open, open.lower_ascii().replace("-", " "), open[..9], started, replaced, full, "")
+    for site in [
+      "",
+      " https://claws.example",
+      "http://nas.lan:8080/{other}",
+      "Join us! claws.example",
+    ] {
+      for rest in ["", " ", "/", "/{other}", "?from=mail", "?next=/join/{other}", "#{other}/?"] {
+        expect answers(ed, "{site}/join/{code}{rest}") == answers(ed, code)
+      }
+    }
+
+    expect lobby_of(ann, ids[4]).guests.is_empty()
+  })
+}
+
 test "five people race for three seats, and exactly three get one" {
   play(() => {
     ann = joined("ann")
