@@ -10,6 +10,7 @@ Who may see and do what:
 
 - A visitor sees only the sign-in screen and how to play.
 - Anyone who is signed in can host a game, or join one with its invitation code before it starts.
+- A link lets in nobody whom its code wouldn't.
 - Every new invitation code has twelve random characters, in three groups of four, including one
   that replaces another. Guesses aren't limited.
 - Only a game's players see it, or what's said in it. Staff and admins manage accounts, and have no
@@ -84,6 +85,8 @@ A match:
 - An invitation code stops working when its game starts, and is replaced when the host removes a
   guest. Its case and spacing don't matter. A waiting game that has an eight-character code keeps it
   until then.
+- A link can be entered in place of its code. The code is what follows the first "/join/", up to any
+  "/", "?" or "#".
 - Someone can host at most ten games that haven't started.
 - A finished game has one rematch at a time, which any of its players can open or join, unless
   its host has removed a guest. In a match only the last game has one, and it's a match.

@@ -61,10 +61,10 @@ pub fn State.hosted_lobby(self, user: User, id: Str) -> Lobby {
 }
 
 // Knowing its code is enough to see a lobby. Returns the game's id too.
-pub fn State.lobby_with_code(self, typed_code: Str) -> (Text, Lobby) {
-  claim if succeeds { result.1.code == invitation_codes.tidy(typed_code) }
+pub fn State.lobby_with_code(self, entered: Str) -> (Text, Lobby) {
+  claim if succeeds { result.1.code == invitation_codes.from_entry(entered) }
 
-  @lobbies.find(it => it.code, invitation_codes.tidy(typed_code))
+  @lobbies.find(it => it.code, invitation_codes.from_entry(entered))
     else fail calls.not_found("No game is waiting under that code. It may have started already.")
 }
 

@@ -25,9 +25,28 @@ pub fn random_code() -> NewCode {
   tidy(characters)
 }
 
+const ends_code_in_link = ascii_set("/?#")
+
+// The code that someone means by what they've entered, which may be a whole invitation link.
+pub fn from_entry(entered: Str) -> Text {
+  in_link = entered.cut_text("/join/").1 else return tidy(entered)
+  tidy(in_link.cut_in(ends_code_in_link).0)
+}
+
+expect from_entry(
+  each(
+    "K7QM-2X9D-HR4T",
+    "k7qm/2x9d/hr4t",
+    " https://claws.example/join/K7QM-2X9D-HR4T ",
+    "https://claws.example/join/k7qm-2x9d-hr4t?from=mail",
+  )
+) == "K7QM-2X9D-HR4T"
+
+expect from_entry("https://claws.example/join/") == ""
+
 // Puts a code that someone typed into the form in which it's saved. A game that was hosted before
 // codes had three groups may still be waiting under one that has two.
-pub fn tidy(typed: Str) -> Text {
+fn tidy(typed: Str) -> Text {
   var code = ""
   for character in typed.upper_ascii().chars {
     if character is not 'A'..='Z' | '0'..='9' { continue }
