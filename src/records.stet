@@ -20,7 +20,15 @@ pub data Record {
 
 pub Record is fields.Fields
 
-pub data FinishedGame { id: Text, ended: Moment, players: Text, winners: Text, my_score: Int }
+// `players` and `have_left` are by seat.
+pub data FinishedGame {
+  id: Text,
+  ended: Moment,
+  players: List<Text>,
+  have_left: List<Bool>,
+  winners: List<Text>,
+  my_score: Int,
+}
 
 pub FinishedGame is fields.Fields
 
@@ -60,17 +68,17 @@ fn Record.add(edit self, game: Game, seat: Size) {
 
 fn summary(db: State, user: User, id: Str, game: Game) -> FinishedGame {
   names = game.players.map(player => account.name_of(db, player.id))
-  var players = List<Text>(), winners = List<Text>()
+  var winners = List<Text>()
   for seat, name in names {
-    players.push(if game.players[seat].status is :left { "{name} (left)" } else { name })
     if game.is_winner(seat) and names.size > 1 { winners.push(name) }
   }
 
   FinishedGame {
     id,
     ended: game.waiting_since,
-    players: players.join(", "),
-    winners: winners.join(", "),
+    players: names,
+    have_left: game.players.map(player => player.status is :left),
+    winners,
     my_score: game.board.score(game.seat_of(user.id) else panic("it was found by its player")),
   }
 }

@@ -177,3 +177,32 @@ test "someone who leaves a match is only marked in the game that they left" with
       == ["{bo} (left), {ann}", "{ann}, {bo}"]
   })
 }
+
+// ## Sorting
+
+test "finished games are sorted by their players' names, their winners' or the score"
+    with test_tabs {
+  set_time_limit(120s)
+  play(() => {
+    ann = joined("ann")
+    var players = List<Text>()
+    for (rival, words) in [("cy", [9, 9]), ("bo", [7, 7]), ("di", [8, 8])] {
+      table = table_for([copy ann, joined(rival)])
+      play_out(table, words, [8, 7])
+      table.finish()
+      players.push(table.names.join(", "))
+      wait(1m)
+    }
+
+    tab = ann.open_tab("/records")
+    expect tab.texts(css(".finished-games td:nth-child(4)")) == ["20", "12", "28"]
+    for (heading, number, expected) in [
+      ("Players", 1, players.sorted()),
+      ("Won by", 3, ["ann", "ann", "bo"]),
+      ("Your score", 4, ["12", "20", "28"]),
+    ] {
+      tab.click(css(".finished-games th button", text: heading))
+      expect tab.texts(css(".finished-games td:nth-child({number})")) == expected
+    }
+  })
+}

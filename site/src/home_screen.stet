@@ -8,7 +8,7 @@ import /src/lobbies
 import ./dinosaur { Dinosaur }
 import ./join_screen { join }
 import ./layout { Field, Shell }
-import ./names { in_words }
+import ./names { Names, WonBy }
 
 view HomeScreen() at "/" in Shell {
   live games = await Server.home.my_games()
@@ -47,7 +47,7 @@ view GameLink(game: ListedGame) {
         for seat in game.first_seats { <Dinosaur seat={seat}/> }
       </span>
       <span class="about">
-        <strong>{game.players.join(", ")}</strong>
+        <strong><Names names={game.players}/></strong>
         <small class="muted">
           if game.progress is some(progress) {
             <span class="progress">"Game {progress.number} of {progress.count}"</span>
@@ -62,8 +62,7 @@ view GameLink(game: ListedGame) {
           }
         </small>
         if not game.match_winners.is_empty() {
-          verb = if game.match_winners.size == 1 { "won" } else { "shared" }
-          <small class="match-result">"{in_words(game.match_winners)} {verb} the match"</small>
+          <small class="match-result"><WonBy names={game.match_winners} prize="the match"/></small>
         }
       </span>
       <span

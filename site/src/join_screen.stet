@@ -3,6 +3,7 @@ import router
 import /src/lobbies
 import ./dinosaur { Dinosaur }
 import ./layout { Shell }
+import ./names { Names }
 
 view JoinScreen(code: Text) at "/join/{code}" in Shell {
   live invitation = await Server.lobbies.invitation(code)
@@ -14,7 +15,7 @@ view JoinScreen(code: Text) at "/join/{code}" in Shell {
         for seat in 0..@invitation.players.size { <Dinosaur seat={seat}/> }
       </div>
       <h1>"You're invited"</h1>
-      <p>"Gathered at the tree: {@invitation.players.join(", ")}."</p>
+      <p>"Gathered at the tree: " <Names names={@invitation.players}/> "."</p>
       <p class="contest">"{@invitation.contest.label}: {@invitation.contest.explanation}"</p>
       <p class="muted">
         "{@invitation.pace.label} pace, with {@invitation.pace.patience_text} for each turn"

@@ -1,10 +1,12 @@
 // Wins and best words among the people that someone has played with, and their finished games.
+import fields
 import locale
 import extra/data_table { column }
 import /share/history { games_in_records }
 import /src/records { FinishedGame, Record }
 import ./dinosaur { Dinosaur }
 import ./layout { Shell }
+import ./names { Names }
 
 view RecordsScreen() at "/records" in Shell {
   live found = await Server.records.get()
@@ -48,24 +50,46 @@ view PlayerTable(players: List<Record>) {
   <data_table.Table table={@table} label="Players" class="player-records"/>
 }
 
+// The table would sort a list by its size, so each list of names has a text to be sorted by.
+data Line { game: FinishedGame, players: Text, winners: Text }
+
+Line is fields.Fields
+
 view GameTable(games: List<FinishedGame>) {
+  live lines = games.map(game => Line {
+    game,
+    players: game.players.join(", "),
+    winners: game.winners.join(", "),
+  })
+
   live columns = [
     column("players", "Players"),
-    column("ended", "Ended"),
+    column("game.ended", "Ended"),
     column("winners", "Won by"),
-    column("my_score", "Your score", numeric: true),
+    column("game.my_score", "Your score", numeric: true),
   ]
 
-  live table = data_table.table(games, game => game.id, @columns, default_sort: "-ended")
+  live table = data_table.table(@lines, line => line.game.id, @columns, default_sort: "-game.ended")
 
   <data_table.Table table={@table} label="Finished games" class="finished-games">
-    view cell(game, field) {
+    view cell(line, field) {
       match field {
-        "players" => <a class="row-link" href="/games/{game.id}">{game.players}</a>
-        "ended" => "{locale.date_time(game.ended)}"
-        else => "{@table.cell_text(game, field)}"
+        "players" => <GameLink game={line.game}/>
+        "game.ended" => "{locale.date_time(line.game.ended)}"
+        "winners" => <Names names={line.game.winners}/>
+        else => "{@table.cell_text(line, field)}"
       }
     }
   </data_table.Table>
   if @table.page_count > 1 { <data_table.Footer table={@table}/> }
+}
+
+view GameLink(game: FinishedGame) {
+  <a class="row-link" href="/games/{game.id}">
+    <Names names={game.players}>
+      view note(seat) {
+        if game.have_left.get(seat) == true { " (left)" }
+      }
+    </Names>
+  </a>
 }

@@ -1,15 +1,20 @@
 // What the game is waiting for.
 import /src/games { GameView, PlayView }
 import /src/match_view { MatchView }
-import ../names { in_words }
+import ../names { Winners, WonBy, winners_text }
 import ./clock { WaitingClock }
 import ./ending { RematchButton }
 
 pub view Banner(game: GameView) {
-  <title>"{headline(game)} · Three Claws Full"</title>
+  <title>"{headline(game).text()} · Three Claws Full"</title>
   <header class="banner" class.in-turn={game.phase is :raking(_)}>
     <hgroup role="status">
-      <h1>{headline(game)}</h1>
+      <h1>
+        match headline(game) {
+          :plain(text) => "{text}"
+          :shared(names, prize) => { <Winners names={names}/> " share {prize}" }
+        }
+      </h1>
       <p>{advice(game)}</p>
     </hgroup>
     if game.phase is :over {
@@ -20,45 +25,56 @@ pub view Banner(game: GameView) {
     if game.in_match is some(shown) {
       <p class="progress" role="status">
         <strong>"Game {shown.progress.number} of {shown.progress.count}"</strong>
-        if latest_result(game, shown) is some(said) { " · {said}" }
+        if latest_result(game, shown) is some((winners, which)) {
+          " · " <WonBy names={winners} prize={which}/> "."
+        }
       </p>
     }
   </header>
 }
 
-fn headline(game: GameView) -> Text {
+type Headline = plain(Text) | shared(names: List<Text>, prize: Text)
+
+fn Headline.text(self) -> Text {
+  match self {
+    :plain(text) => text
+    :shared(names, prize) => "{winners_text(names)} share {prize}"
+  }
+}
+
+fn headline(game: GameView) -> Headline {
   match game.phase {
-    :raking(seat) if seat == game.my_seat => "Your turn"
-    :raking(seat) => "{game.players[seat].name}'s turn"
-    :dispute => "A word is in dispute"
-    :last_call => "No rake is left"
+    :raking(seat) if seat == game.my_seat => :plain("Your turn")
+    :raking(seat) => :plain("{game.players[seat].name}'s turn")
+    :dispute => :plain("A word is in dispute")
+    :last_call => :plain("No rake is left")
     :over => verdict(game)
   }
 }
 
-fn verdict(game: GameView) -> Text {
+fn verdict(game: GameView) -> Headline {
   if game.in_match is some(shown) and shown.is_over { return match_verdict(game) }
   match game.players.filter(player => player.is_winner) {
-    [] => "Everyone has wandered off"
-    [_] if game.players.size == 1 => "That's the last bite"
-    [winner] if winner.seat == game.my_seat => "You win!"
-    [winner] => "{winner.name} wins!"
-    winners => "{in_words(winners.map(winner => winner.name))} share the win"
+    [] => :plain("Everyone has wandered off")
+    [_] if game.players.size == 1 => :plain("That's the last bite")
+    [winner] if winner.seat == game.my_seat => :plain("You win!")
+    [winner] => :plain("{winner.name} wins!")
+    winners => :shared(winners.map(winner => winner.name), "the win")
   }
 }
 
-fn match_verdict(game: GameView) -> Text {
+fn match_verdict(game: GameView) -> Headline {
   match game.players.filter(player => player.is_match_winner) {
-    [] => "Everyone has wandered off"
-    [winner] if winner.seat == game.my_seat => "You win the match!"
-    [winner] => "{winner.name} wins the match!"
-    winners => "{in_words(winners.map(winner => winner.name))} share the match"
+    [] => :plain("Everyone has wandered off")
+    [winner] if winner.seat == game.my_seat => :plain("You win the match!")
+    [winner] => :plain("{winner.name} wins the match!")
+    winners => :shared(winners.map(winner => winner.name), "the match")
   }
 }
 
-// Who won the game before this one. At the end the headline is the match's, so it's who won this
-// one.
-fn latest_result(game: GameView, shown: MatchView) -> Text? {
+// Who won the game before this one, and what to call it. At the end the headline is the match's, so
+// it's who won this one.
+fn latest_result(game: GameView, shown: MatchView) -> (List<Text>, Text)? {
   (winners, which) = if shown.is_over {
     (game.players.filter(player => player.is_winner).map(player => player.name), "this game")
   } else if game.phase is :over {
@@ -67,11 +83,7 @@ fn latest_result(game: GameView, shown: MatchView) -> Text? {
     (copy shown.previous_winners, "game {shown.progress.number - 1}")
   }
 
-  match winners {
-    [] => none
-    [winner] => "{winner} won {which}."
-    else => "{in_words(winners)} shared {which}."
-  }
+  if winners.is_empty() { none } else { (winners, which) }
 }
 
 fn advice(game: GameView) -> Text {

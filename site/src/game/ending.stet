@@ -7,6 +7,7 @@ import /src/games { GameView, PlayerView }
 import /src/lobbies
 import /src/turns
 import ../dinosaur { Dinosaur }
+import ../names { Names }
 
 pub view LastCall(game: GameView) {
   live waiting_for = game.players.filter(player => player.is_awaited).map(player => player.name)
@@ -24,7 +25,7 @@ pub view LastCall(game: GameView) {
         "Accept the scores"
       </button>
     } else {
-      <strong>"Waiting for {@waiting_for.join(", ")}"</strong>
+      <strong>"Waiting for " <Names names={@waiting_for}/></strong>
     }
   </div>
 }
