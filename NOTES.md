@@ -117,6 +117,8 @@ A match:
   won the match", "Match over" or "You left", and the line names the match's winners, if it has any.
   Other games' badges go by who won that game.
 - In that line and in a game's banner, winners are in the game's order, as in "Ann, Bo and Cy".
+- Wherever several names are listed, they run from left to right in their order, whatever their
+  script. Each name reads in its own direction.
 - A tab that's behind another checks for news every ten seconds, or as often as the browser lets it,
   so that its title can say whose turn it is.
 - No game that has started is ever deleted, and nor is a message.

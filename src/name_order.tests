@@ -105,17 +105,34 @@ test "on every screen that lists names, they run from left to right" with test_t
 }
 
 test "each name reads in its own direction, on the page and in the tab's title" with test_tabs {
+  set_time_limit(120s)
   play(() => {
-    table = table_for(players_named(["Ann!", "דן!"]))
+    // A phone's keyboard often leaves a space at the end.
+    friends = players_named(["Ann!", "דן! "])
+    id = gathered(friends[0], friends[1..], contest: :full_match)
+    tab = friends[0].open_tab("/games/{id}")
+    tab.resize(390, 800)
+    expect_own_directions(tab, ".herd")
+
+    friends[0].send(starting(friends[0], id))
+    table = seated_table(friends, id)
     table.score([12, 12])
     table.finish()
-    tab = table.open(0)
-    expect from_left(tab, "h1") == table.names
-    expect tab.texts(css("h1 .names > :dir(ltr)")) == ["Ann!"]
-    expect tab.texts(css("h1 .names > :dir(rtl)")) == ["דן!"]
+    tab.visit("/records")
+    expect_own_directions(tab, ".player-records")
+    tab.visit("/games/{id}")
+    for list in ["h1", ".podium", ".score-strip", ".players", ".match-table"] {
+      expect_own_directions(tab, list)
+    }
 
     // A title has no markup, so it needs Unicode's marks for the start and end of an isolate.
-    marked = table.names.join(" and ").replace("דן!", "\u{2068}דן!\u{2069}")
+    marked = table.names.join(" and ").replace("דן! ", "\u{2068}דן!\u{2069}")
     expect tab.title() == "{marked} share the win · Three Claws Full"
   })
+}
+
+fn expect_own_directions(tab: BrowserTab, list: Str) {
+  expect tab.bounding_boxes(css("{list} bdi")).size == 2
+  expect tab.texts(css("{list} bdi:dir(ltr)")) == ["Ann!"]
+  expect tab.texts(css("{list} bdi:dir(rtl)")) == ["דן!"]
 }

@@ -6,6 +6,7 @@ import widgets/toasts
 import /share/seats { max_players }
 import /src/lobbies { LobbyView }
 import ./dinosaur { Dinosaur }
+import ./names { Name }
 
 pub view Lobby(lobby: LobbyView) {
   live needs_rival = lobby.contest is :full_match and lobby.guests.is_empty()
@@ -48,13 +49,13 @@ view Herd(lobby: LobbyView) {
   <ul class="herd" aria-label="Players">
     <li>
       <Dinosaur seat={0}/>
-      <strong>{lobby.host_name}</strong>
+      <strong><Name name={lobby.host_name}/></strong>
       <span class="badge">"Host"</span>
     </li>
     for i, guest in lobby.guests {
       <li>
         <Dinosaur seat={i + 1}/>
-        <strong>{guest.name}</strong>
+        <strong><Name name={guest.name}/></strong>
         if lobby.is_host {
           <button
             class="ghost small"

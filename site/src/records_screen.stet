@@ -6,7 +6,7 @@ import /share/history { games_in_records }
 import /src/records { FinishedGame, Record }
 import ./dinosaur { Dinosaur }
 import ./layout { Shell }
-import ./names { Names }
+import ./names { Name, Names }
 
 view RecordsScreen() at "/records" in Shell {
   live found = await Server.records.get()
@@ -47,7 +47,11 @@ view PlayerTable(players: List<Record>) {
   live table =
     data_table.table(players, player => player.id, @columns, default_sort: "-wins", is_paged: false)
 
-  <data_table.Table table={@table} label="Players" class="player-records"/>
+  <data_table.Table table={@table} label="Players" class="player-records">
+    view cell(player, field) {
+      if field == "name" { <Name name={player.name}/> } else { "{@table.cell_text(player, field)}" }
+    }
+  </data_table.Table>
 }
 
 // The table would sort a list by its size, so each list of names has a text to be sorted by.

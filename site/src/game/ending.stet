@@ -7,7 +7,7 @@ import /src/games { GameView, PlayerView }
 import /src/lobbies
 import /src/turns
 import ../dinosaur { Dinosaur }
-import ../names { Names }
+import ../names { Name, Names }
 
 pub view LastCall(game: GameView) {
   live waiting_for = game.players.filter(player => player.is_awaited).map(player => player.name)
@@ -45,7 +45,7 @@ pub view Podium(game: GameView) {
           if has_won { <Icon name={icons.crown} class="crown"/> }
           <Dinosaur seat={player.first_seat}/>
         </div>
-        <strong>{player.name}</strong>
+        <strong><Name name={player.name}/></strong>
         <span>
           if player.status is :left {
             "Left the game"

@@ -3,6 +3,7 @@ import fields
 import icons { Icon }
 import extra/data_table { column }
 import /src/match_view { MatchRow, MatchView }
+import ../names { Name }
 
 // The table needs a record of plain fields for each row. Its cells are drawn from `shown.rows`.
 data Line { place: Size, name: Text, total: Int }
@@ -41,7 +42,7 @@ view Cell(row: MatchRow, field: Str) {
     <strong>{row.total}</strong>
   } else {
     if row.is_winner { <Icon name={icons.crown} class="crown"/> }
-    {row.name}
+    <Name name={row.name}/>
     if row.has_left { " " <span class="badge">"Left"</span> }
   }
 }

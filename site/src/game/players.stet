@@ -1,6 +1,7 @@
 // Each player's score and stomach.
 import /src/games { GameView, PlayerView }
 import ../dinosaur { Dinosaur }
+import ../names { Name }
 import ./leaf { Leaves }
 
 pub view Players(game: GameView) {
@@ -18,7 +19,7 @@ view PlayerCard(game: GameView, player: PlayerView) {
     <Dinosaur seat={player.first_seat}/>
     <div class="about">
       <p class="row">
-        <strong class="name">{player.name}</strong>
+        <strong class="name"><Name name={player.name}/></strong>
         if player.seat == game.my_seat { <small class="muted">"you"</small> }
         if player.status is :left {
           <span class="badge">"Left"</span>

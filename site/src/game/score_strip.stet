@@ -1,12 +1,13 @@
 // Everyone's score and any total, for a screen so narrow that the players' cards are below the
 // tree.
 import /src/games { PlayerView }
+import ../names { Name }
 
 pub view ScoreStrip(players: [PlayerView]) {
   <ul class="score-strip" aria-label="Scores">
     for player in players {
       <li class="seat-{player.first_seat}" class.awaited={player.is_awaited}>
-        <small class="who">{player.name}</small>
+        <small class="who"><Name name={player.name}/></small>
         <span class="figures">
           <strong>{player.score}</strong>
           if player.status is :left { <small class="muted">"Left"</small> }
