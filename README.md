@@ -8,7 +8,7 @@ A word game for one to four long-clawed dinosaurs. Each turn you rake leaves fro
 
 It needs no settings, and Node 22.15 or later. Create an account with the code that it prints in place of sending mail, then host a game. You can start one alone to practice. A built server starts with no settings too, but nobody can join until it can send mail (see below), or has `SMTP=log` to print it.
 
-The tests of the records screen, of a match's screens and of what fits a phone, and test/play.sh, need Chromium.
+The tests of the records screen, of a match's screens, of the order of names and of what fits a phone, and test/play.sh, need Chromium.
 
 ## What's proved
 The proofs are about the server, and all that the page shows or sends is only tested. They take Stet's store and sign-in on trust, and say nothing of a call that panics, or of data that another release saved.
@@ -63,7 +63,8 @@ These hold for the requests that the server has today.
 - A game only starts with the guests that its host saw. That's proved of the step that saves it, and handing the host's list to that step is only tested.
 - A stranger who asks for a game, or tries to act in it, is refused in the same words whether or not it exists. Someone who left a match is a stranger to its later games. The proof, in src/privacy.stet, covers the requests that it lists, and not how long a reply takes. Where a request needs random numbers, it only covers the step that saves.
 - Other people's started games make no difference to a game that someone opens.
-- Looking up someone's games or lobbies finds only their own. Anyone else's lobby is only found by its code, or as the rematch of one of their games.
+- Looking up someone's games or lobbies finds only their own. Anyone else's lobby is only found by its code, or as the rematch of one of their games. Reading the code out of what was typed or pasted is only tested.
+- In the list of games, a match's last game only says that you won if you won the match, and each of the match's winners is told so. That's proved of the step that picks the badge. Its wording, and the winners' names beside it, are only tested.
 - The chatter only shows messages that were saved in that game or its match, with their saved words and time. They only come from games that the reader was in, so a leaver gets none from later games.
 - The compiler checks that only the chatter's lookup and the store's rules can open a message.
 
@@ -85,8 +86,8 @@ That a newly drawn invitation code has twelve characters is checked on every cal
 ## What's only tested
 Besides the gaps that are named above:
 - **Setting up.** How long each pace waits, how a tree is grown and sized, that each has a new seed, the draw for the order of play, and that a match's rematch is a match.
-- **Joining.** That a guest needs the code or a seat in the game that's being rematched, that codes are random and can be typed in any case or spacing, the limit on waiting games, and accounts and roles.
-- **What's shown.** Each player's color, the numbers in "Game 2 of 3" and beside a message, and that the list of games and the records are complete, in order and correctly added up.
+- **Joining.** That a guest needs the code or a seat in the game that's being rematched, that codes are random and can be typed in any case or spacing or pasted as a link, the limit on waiting games, and accounts and roles.
+- **What's shown.** Each player's color, the numbers in "Game 2 of 3" and beside a message, the cost that's given before a last swallow, that names run from left to right in any script, and that the list of games and the records are complete, in order and correctly added up, with each leaver marked.
 - **Mishaps.** What happens when calls race, a reply is lost or the server crashes.
 
 Three tests run the whole server with a secret and without it, and compare all that outsiders are sent. One hides a move and a message from a stranger, an admin and a visitor, one hides a later game's message from someone who left the match, and one hides an email address. src/state.tests makes the changes that the rules have to refuse, since a rule that allowed too much would still be proved. src/earlier_data.tests, src/before_matches.tests and src/separate_chatter.tests each open a data folder that an earlier release saved, and carry on from it.
