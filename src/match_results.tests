@@ -116,6 +116,14 @@ test "someone who leaves a match's last game is told who won the match" with tes
   })
 }
 
+test "a match that everyone leaves has no winner to name" with test_tabs {
+  play(() => {
+    table = new_match(["ann", "bo"])
+    for player in table.players { player.send(Server.turns.leave(table.id)) }
+    for player in table.players { expect line(player, table.id) == ["You left"] }
+  })
+}
+
 // The names of those who have the most points, in the order given.
 fn best_of(names: [Text], points: Map<Text, Int>) -> List<Text> {
   names.filter(name => names.all(rival => points[rival] <= points[name]))
