@@ -1,6 +1,6 @@
 # Three Claws Full
 
-A word game for one to four long-clawed dinosaurs. Each turn you rake leaves from three neighboring branches and spell one word, and whatever you don't use stays in your stomach. Friends join by a code or a link, play live or a turn a day, challenge each other's words, chat, and keep records. They can play a single game, or a match in which everyone gets to rake first, and which has one conversation and the same colors throughout. NOTES.md has the rules, and what was decided where SPEC.md is silent.
+A word game for one to four long-clawed dinosaurs. Each turn you rake leaves from three neighboring branches and spell one word, and whatever you don't use stays in your stomach. Friends join by a code or a link, play live or a turn a day, challenge each other's words, chat, and keep records. They can play a single game, or a match in which everyone gets to rake first, and which has one conversation and the same colors throughout. There's no dictionary, so a word stands unless it's challenged and struck out. It scores a point a letter, and two for each letter after the fourth. NOTES.md has the rules that must always hold, and those that neither SPEC.md nor this page gives.
 
     stet run --watch    # serves it at http://127.0.0.1:8081
     stet test           # checks the code and runs its tests
