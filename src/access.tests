@@ -2,11 +2,11 @@ import server/access_test { Customer }
 import server/scenarios { TestClient, anonymous, checkpoint, wait }
 import server/two_worlds
 import ./account { joined, mailed_code, signed_in }
-import ./lobbies { gathered, lobby_of }
+import ./lobbies
 import ./main { play }
 import ./people { id_of, invited }
 import ./reset
-import ./table { new_match, new_table, table_for }
+import ./table { gathered, lobby_of, new_match, new_table, table_for }
 import ./talk
 import ./turns
 

@@ -2,9 +2,9 @@
 import tasks
 import server/scenarios { TestClient, kill, start, wait }
 import ./account { joined }
-import ./lobbies { gathered, lobby_of, starting }
+import ./lobbies
 import ./main { play }
-import ./table { match_for, new_table, seated_table, table_for }
+import ./table { gathered, lobby_of, match_for, new_table, seated_table, starting, table_for }
 import ./talk
 import ./turns
 

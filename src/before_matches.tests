@@ -4,10 +4,10 @@ import server/scenarios
 import ./account { signed_in }
 import ./earlier_data { restart_on }
 import ./home
-import ./lobbies { lobby_of, starting }
+import ./lobbies
 import ./main { play }
 import ./records
-import ./table { game_of, seated_table }
+import ./table { game_of, lobby_of, seated_table, starting }
 
 with scenarios
 

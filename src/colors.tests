@@ -2,9 +2,8 @@
 // whoever it puts in the first game's seats.
 import test_tabs { BrowserTab, css }
 import server/scenarios
-import ./lobbies { gathered }
 import ./main { play }
-import ./table { new_match, new_table }
+import ./table { gathered, new_match, new_table }
 import ./talk
 import ./turns
 

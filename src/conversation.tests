@@ -4,21 +4,13 @@ import tasks
 import test_tabs { BrowserTab, css }
 import server/scenarios { TestClient, becomes_true, kill, move_clock, start }
 import ./account { joined }
-import ./lobbies { starting }
+import ./lobbies
 import ./main { play }
-import ./table { match_for, new_match, seated_table, table_for }
+import ./table { heard, match_for, new_match, seated_table, starting, table_for }
 import ./talk
 import ./turns
 
 with scenarios
-
-// The chatter that a player gets in this game. Each line begins with its game's number, or a dash.
-pub fn heard(player: TestClient, id: Str) -> List<Text> {
-  player.send(Server.talk.messages(id)).map(message => {
-    number = message.game_number.map(number => "{number}") else "-"
-    "{number} {message.author}: {message.text}"
-  })
-}
 
 // The chatter on a page of a match.
 fn shown(tab: BrowserTab) -> List<Text> {

@@ -4,9 +4,9 @@
 import server/scenarios { kill, start, wait, write_file }
 import /share/tree { spelled, tree_of }
 import ./account { joined, signed_in }
-import ./lobbies { lobby_of }
+import ./lobbies
 import ./main { play }
-import ./table { seated_table }
+import ./table { lobby_of, seated_table }
 
 with scenarios
 

@@ -4,10 +4,10 @@ import test_tabs { css }
 import server/scenarios { wait }
 import /share/tree { Rake }
 import ./account { joined }
-import ./lobbies { lobby_of }
+import ./lobbies
 import ./main { play }
 import ./records
-import ./table { Table, new_table }
+import ./table { Table, lobby_of, new_table }
 import ./turns
 
 with scenarios

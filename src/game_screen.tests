@@ -3,20 +3,11 @@ import test_tabs { BrowserTab, css }
 import server/scenarios { TestClient, becomes_true, wait }
 import /share/leaves
 import ./account { joined }
-import ./lobbies { gathered, starting }
 import ./main { play }
-import ./table { new_table, seated_table }
+import ./table { aim, gathered, letters, new_table, seated_table, starting }
 import ./turns
 
 with scenarios
-
-// The letters in the elements that match, run together.
-pub fn letters(tab: BrowserTab, selector: Str) -> Text { tab.texts(css(selector)).join("") }
-
-// Points at a leaf, which is `depth` from the tip of `branch`.
-pub fn aim(tab: BrowserTab, branch: Int, depth: Int) {
-  tab.click(css("#leaf-{branch}-{depth} button"))
-}
 
 test "the screen follows a rival's rake, with their score and their stomach" with test_tabs {
   play(() => {

@@ -2,10 +2,9 @@ import random
 import test_tabs { css }
 import server/scenarios { wait }
 import ./account { joined }
-import ./lobbies { gathered }
 import ./main { play }
 import ./records
-import ./table { new_match, table_for }
+import ./table { gathered, new_match, table_for }
 import ./turns
 
 with scenarios
@@ -18,7 +17,7 @@ test "the games that wait for a player come first, and past ones last" with test
     _ = gathered(friends[0], friends[1..])
 
     won = table_for(friends)
-    if won.host == 0 { won.play_out([9, 9], [9, 8]) } else { won.play_out([9, 8], [9, 9]) }
+    won.play_out_by_role([9, 9], [9, 8])
     for seat in [0, 1] { won.accept(seat) }
 
     waiting = table_for(friends)

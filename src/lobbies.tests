@@ -3,9 +3,9 @@ import tasks
 import test_tabs { BrowserTab, css }
 import server/scenarios { TestClient, anonymous, becomes_true, kill, start, wait }
 import ./account { joined }
-import ./games
 import ./home
 import ./main { play }
+import ./table { gathered, lobby_of, starting }
 
 with scenarios
 
@@ -28,23 +28,6 @@ test "someone can have ten games waiting, and no more" {
     for _ in 0..10 { _ = ann.send(Server.lobbies.host(:live)) }
     expect ann.send(Server.lobbies.host(:live)) fails e and e.message.contains("10 games waiting")
   })
-}
-
-// Has `host` open a game that the `guests` join. Returns its id.
-pub fn gathered(host: TestClient, guests: [TestClient], contest: Contest = :single_game) -> Text {
-  id = host.send(Server.lobbies.host(:live, contest))
-  for guest in guests { _ = guest.send(Server.lobbies.join(lobby_of(host, id).code)) }
-  id
-}
-
-pub fn lobby_of(player: TestClient, id: Str) -> LobbyView {
-  :gathering(lobby) = player.send(Server.games.get(id)) else panic("the game has started")
-  lobby
-}
-
-// The call that starts a game with the guests that it has now.
-pub fn starting(player: TestClient, id: Str) -> ExportCall<()> {
-  Server.lobbies.start(id, lobby_of(player, id).guests.map(guest => guest.id))
 }
 
 test "a code works however it's typed, and seats someone once" {

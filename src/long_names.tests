@@ -2,9 +2,9 @@
 import test_tabs { css }
 import server/scenarios { TestClient, wait }
 import ./account { joined }
-import ./lobbies { gathered, lobby_of, starting }
+import ./lobbies
 import ./main { play }
-import ./table { new_table, seated_table }
+import ./table { gathered, lobby_of, new_table, seated_table, starting }
 import ./talk
 import ./turns
 

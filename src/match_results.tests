@@ -3,8 +3,9 @@
 import random
 import test_tabs { css }
 import server/scenarios { TestClient }
+import ./account { joined }
 import ./main { play }
-import ./table { Table, games_in_play, new_match }
+import ./table { games_in_play, in_words, new_match, tied_match }
 import ./turns
 
 with scenarios
@@ -36,31 +37,10 @@ test "a match's last game gives the match's result, and an earlier one its own" 
   })
 }
 
-// Plays a match for three in which every score is the same. Returns its games.
-fn tied_match(names: [Str]) -> List<Table> {
-  var games: List<Table> = [new_match(names)]
-  for number in 0..3 {
-    if number > 0 { games.push(games[number - 1].next()) }
-    games[number].score([10, 10, 10])
-    games[number].finish()
-  }
-
-  games
-}
-
-fn in_words(names: [Text]) -> Text {
-  match names {
-    [a, b] => "{a} and {b}"
-    [a, b, c] => "{a}, {b} and {c}"
-    [a, b, c, d] => "{a}, {b}, {c} and {d}"
-    else => panic("two to four can share a win")
-  }
-}
-
 test "three winners read \"Ann, Bo and Cy\", in the list and in each game's banner" with test_tabs {
   set_time_limit(120s)
   play(() => {
-    [first, second, last] = tied_match(["ann", "bo", "cy"]) else never
+    [first, second, last] = tied_match(["ann", "bo", "cy"].map(name => joined(name))) else never
     all = in_words(last.names)
     for player in last.players {
       expect line(player, last.id) == ["You won the match", "{all} shared the match"]
@@ -79,7 +59,7 @@ test "a list that names three winners of 50 letters fits a phone" with test_tabs
   set_time_limit(120s)
   play(() => {
     names = ["W", "M", "N"].map(letter => letter.repeat(50))
-    last = copy tied_match(names.map(name => name[..]))[2]
+    last = copy tied_match(names.map(name => joined(name)))[2]
     tab = last.players[0].open_tab("/")
     tab.resize(360, 740)
     expect tab.texts(css(".match-result")) == ["{in_words(last.names)} shared the match"]

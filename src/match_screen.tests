@@ -3,7 +3,7 @@
 import test_tabs { BrowserTab, css }
 import server/scenarios { becomes_true, wait }
 import ./main { play }
-import ./table { Table, game_of, new_match, new_table }
+import ./table { Table, game_of, new_match, new_table, played_match }
 import ./turns
 
 with scenarios
@@ -15,19 +15,6 @@ fn rows(tab: BrowserTab) -> List<Text> {
 }
 
 fn links(tab: BrowserTab) -> List<Text> { tab.texts(css(".match-links a")) }
-
-// Plays a match for three that Cy hosts. Ann wins the first game and Cy the others, and Bo wins the
-// match. Returns its games.
-pub fn played_match() -> List<Table> {
-  var games: List<Table> = [new_match(["cy", "ann", "bo"], host_seat: 2)]
-  for number, scores in [[20, 14, -2], [15, 18, 9], [21, 10, 12]] {
-    if number > 0 { games.push(games[number - 1].next()) }
-    games[number].score(scores)
-    games[number].finish()
-  }
-
-  games
-}
 
 test "each game's table adds up the match as far as that game, and links to the others"
     with test_tabs {

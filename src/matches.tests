@@ -4,10 +4,10 @@ import tasks
 import server/scenarios { kill, start, wait }
 import ./games
 import ./home
-import ./lobbies { lobby_of }
+import ./lobbies
 import ./main { play }
 import ./records
-import ./table { Table, game_of, games_in_play, new_match }
+import ./table { Table, game_of, games_in_play, lobby_of, new_match }
 import ./talk
 import ./turns
 

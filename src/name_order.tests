@@ -2,25 +2,10 @@
 import test_tabs { BrowserTab, css }
 import unicode
 import server/scenarios { TestClient, anonymous, checkpoint }
-import ./account { mailed_code, signed_in }
-import ./lobbies { gathered, lobby_of, starting }
 import ./main { play }
-import ./people
-import ./reset
-import ./table { seated_table, table_for }
+import ./table { gathered, lobby_of, players_named, seated_table, starting, table_for }
 
 with scenarios
-
-// `joined` would put the name in an email address, which most of these don't suit.
-fn players_named(names: [Str]) -> List<TestClient> {
-  admin = signed_in("admin")
-  List.filled_by(names.size, number => {
-    (login, since) = ("player-{number}", checkpoint())
-    admin.send(Server.people.invite(names[number], "{login}@example.com", :member))
-    anonymous().send(Server.reset.set_password(mailed_code(login, since), "a-password"))
-    signed_in(login)
-  })
-}
 
 // The names in a list that's all on one line, as they're seen from left to right.
 fn from_left(tab: BrowserTab, list: Str) -> List<Text> {

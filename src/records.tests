@@ -2,16 +2,10 @@ import test_tabs { css }
 import server/scenarios { wait }
 import ./account { joined }
 import ./main { play }
-import ./match_screen { played_match }
-import ./table { Table, new_match, new_table, table_for }
+import ./table { Table, new_match, new_table, played_match, table_for }
 import ./turns
 
 with scenarios
-
-// Plays a game for two to its last call, with words of these sizes for its host and its guest.
-fn play_out(table: Table, host: [Int; 2], guest: [Int; 2]) {
-  if table.host == 0 { table.play_out(host, guest) } else { table.play_out(guest, host) }
-}
 
 fn word_of(table: Table, seat: Int, round: Int) -> Text {
   table.game().plays[2 * round + seat].word
@@ -24,16 +18,16 @@ test "records count finished games, and leave out struck words and other people'
 
     // Ann has 18 − 10. Bo's nine letters are struck out, which leaves 8 − 24.
     first = table_for([copy ann, copy bo])
-    play_out(first, [8, 5], [6, 9])
+    first.play_out_by_role([8, 5], [6, 9])
     ann.send(Server.turns.challenge(first.id, 3 - first.host))
     ann.send(Server.turns.settle(first.id, 3 - first.host, :strike))
 
     // Ann has 20 − 8, and so has Cy.
     second = table_for([copy ann, copy cy])
-    play_out(second, [7, 7], [7, 7])
+    second.play_out_by_role([7, 7], [7, 7])
 
     without_ann = table_for([copy bo, copy cy])
-    play_out(without_ann, [9, 9], [9, 8])
+    without_ann.play_out_by_role([9, 9], [9, 8])
     for table in [copy first, copy second, without_ann] {
       for seat in [0, 1] { table.accept(seat) }
     }
@@ -188,7 +182,7 @@ test "finished games are sorted by their players' names, their winners' or the s
     var players = List<Text>()
     for (rival, words) in [("cy", [9, 9]), ("bo", [7, 7]), ("di", [8, 8])] {
       table = table_for([copy ann, joined(rival)])
-      play_out(table, words, [8, 7])
+      table.play_out_by_role(words, [8, 7])
       table.finish()
       players.push(table.names.join(", "))
       wait(1m)

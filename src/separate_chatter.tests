@@ -3,9 +3,9 @@
 // and Bo has spoken in the second.
 import server/scenarios
 import ./account { signed_in }
-import ./conversation { heard }
 import ./earlier_data { restart_on }
 import ./main { play }
+import ./table { heard }
 import ./talk
 
 with scenarios

@@ -3,9 +3,8 @@ import random
 import test_tabs { BrowserTab, css }
 import server/scenarios
 import /share/tree { Rake }
-import ./game_screen { aim }
 import ./main { play }
-import ./table { new_table }
+import ./table { aim, new_table }
 
 with scenarios
 

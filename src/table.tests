@@ -1,17 +1,53 @@
-// Helpers for scenes that play a game. The tree and the order of play are random, so scenes go by
-// seat, and spell nonsense from whatever they rake.
+// The helpers that scenes share. The tree and the order of play are random, so scenes go by seat,
+// and spell nonsense from whatever they rake.
 import calls { ExportCall }
-import test_tabs { BrowserTab }
-import server/scenarios { TestClient }
+import test_tabs { BrowserTab, css }
+import server/scenarios { TestClient, anonymous, checkpoint }
+import /share/contest { Contest }
 import /share/leaves
 import /share/tree { Rake }
 import /share/words
-import ./account { joined }
+import ./account { joined, mailed_code, signed_in }
 import ./games { GameView }
 import ./home
-import ./lobbies { gathered, starting }
+import ./lobbies { LobbyView }
 import ./model/game { Wait }
+import ./people
+import ./reset
+import ./talk
 import ./turns
+
+// ## Players and lobbies
+
+// For names that `joined` can't put in an email address, such as long ones or those in Hebrew.
+pub fn players_named(names: [Str]) -> List<TestClient> {
+  admin = signed_in("admin")
+  List.filled_by(names.size, number => {
+    (login, since) = ("player-{number}", checkpoint())
+    admin.send(Server.people.invite(names[number], "{login}@example.com", :member))
+    anonymous().send(Server.reset.set_password(mailed_code(login, since), "a-password"))
+    signed_in(login)
+  })
+}
+
+// Has `host` open a game that the `guests` join. Returns its id.
+pub fn gathered(host: TestClient, guests: [TestClient], contest: Contest = :single_game) -> Text {
+  id = host.send(Server.lobbies.host(:live, contest))
+  for guest in guests { _ = guest.send(Server.lobbies.join(lobby_of(host, id).code)) }
+  id
+}
+
+pub fn lobby_of(player: TestClient, id: Str) -> LobbyView {
+  :gathering(lobby) = player.send(Server.games.get(id)) else panic("the game has started")
+  lobby
+}
+
+// The call that starts a game with the guests that it has now.
+pub fn starting(player: TestClient, id: Str) -> ExportCall<()> {
+  Server.lobbies.start(id, lobby_of(player, id).guests.map(guest => guest.id))
+}
+
+// ## Games
 
 // `players` and `names` are by seat.
 pub data Table { id: Text, players: List<TestClient>, names: List<Text>, host: Int }
@@ -37,8 +73,6 @@ pub fn game_of(player: TestClient, id: Str) -> GameView {
 }
 
 pub fn Table.game(self) -> GameView { game_of(@players[0], @id) }
-
-pub fn Table.open(self, seat: Int) -> BrowserTab { @players[seat].open_tab("/games/{@id}") }
 
 // The letters at the tips, read straight from the branches.
 pub fn Table.letters(self, top: Int, depth: Int) -> Text {
@@ -66,6 +100,8 @@ pub fn Table.hurrying(self) -> ExportCall<()> {
   Server.turns.hurry(@id, Wait { phase: game.phase, deadline: game.deadline })
 }
 
+// ## Playing a game out
+
 // Strips the second to the fourth branches of a game for two, after which no rake is possible. Each
 // player rakes nine leaves twice, and spells words of these sizes.
 pub fn Table.play_out(self, first: [Int; 2], second: [Int; 2]) {
@@ -75,35 +111,9 @@ pub fn Table.play_out(self, first: [Int; 2], second: [Int; 2]) {
   }
 }
 
-// ## Matches
-
-// The first of the friends is the host. If `host_seat` is given, matches are started and left until
-// the draw puts them there.
-pub fn match_for(friends: [TestClient], host_seat: Int? = none) -> Table {
-  loop {
-    id = gathered(friends[0], friends[1..], contest: :full_match)
-    friends[0].send(starting(friends[0], id))
-    table = seated_table(friends, id)
-    if host_seat is none or host_seat == table.host { return table }
-    for friend in friends { friend.send(Server.turns.leave(id)) }
-  }
-}
-
-pub fn new_match(names: [Str], host_seat: Int? = none) -> Table {
-  match_for(names.map(name => joined(name)), host_seat)
-}
-
-// The ids of the games that are in play for someone.
-pub fn games_in_play(player: TestClient) -> List<Text> {
-  listed = player.send(Server.home.my_games())
-  listed.filter(game => game.standing is :your_move | :their_move).map(game => game.id)
-}
-
-// The one game that those who stayed in this one now have in play.
-pub fn Table.next(self) -> Table {
-  stayed = @game().players.filter(it => it.status != :left).map(it => @players[it.seat])
-  [id] = games_in_play(stayed[0]) else panic("there should be one game in play")
-  seated_table(stayed, id)
+// The same, with the sizes given for its host and its guest, whichever of them goes first.
+pub fn Table.play_out_by_role(self, host: [Int; 2], guest: [Int; 2]) {
+  if @host == 0 { @play_out(host, guest) } else { @play_out(guest, host) }
 }
 
 // Has those who are left strip the second to the fourth branches, with words of this size.
@@ -149,4 +159,88 @@ fn word_sizes(score: Int, raked: Int) -> List<Int> {
   }
 
   panic("no words come to that score")
+}
+
+// ## Matches
+
+// The first of the friends is the host. If `host_seat` is given, matches are started and left until
+// the draw puts them there.
+pub fn match_for(friends: [TestClient], host_seat: Int? = none) -> Table {
+  loop {
+    id = gathered(friends[0], friends[1..], contest: :full_match)
+    friends[0].send(starting(friends[0], id))
+    table = seated_table(friends, id)
+    if host_seat is none or host_seat == table.host { return table }
+    for friend in friends { friend.send(Server.turns.leave(id)) }
+  }
+}
+
+pub fn new_match(names: [Str], host_seat: Int? = none) -> Table {
+  match_for(names.map(name => joined(name)), host_seat)
+}
+
+// The ids of the games that are in play for someone.
+pub fn games_in_play(player: TestClient) -> List<Text> {
+  listed = player.send(Server.home.my_games())
+  listed.filter(game => game.standing is :your_move | :their_move).map(game => game.id)
+}
+
+// The one game that those who stayed in this one now have in play.
+pub fn Table.next(self) -> Table {
+  stayed = @game().players.filter(it => it.status != :left).map(it => @players[it.seat])
+  [id] = games_in_play(stayed[0]) else panic("there should be one game in play")
+  seated_table(stayed, id)
+}
+
+// Plays a new match to its end, with these scores by game and then by seat. Returns its games.
+pub fn Table.play_match(self, scores: [[Int; 3]]) -> List<Table> {
+  var games: List<Table> = [copy self]
+  for number, by_seat in scores {
+    if number > 0 { games.push(games[number - 1].next()) }
+    games[number].score(by_seat)
+    games[number].finish()
+  }
+
+  games
+}
+
+// A match for three that Cy hosts from the last seat. The first seat wins the first game and Cy the
+// others, and the second seat wins the match.
+pub fn played_match() -> List<Table> {
+  new_match(["cy", "ann", "bo"], host_seat: 2).play_match([[20, 14, -2], [15, 18, 9], [21, 10, 12]])
+}
+
+// A match for three in which every score is the same.
+pub fn tied_match(friends: [TestClient]) -> List<Table> {
+  match_for(friends).play_match([[10, 10, 10]; 3])
+}
+
+// ## What a player sees
+
+pub fn Table.open(self, seat: Int) -> BrowserTab { @players[seat].open_tab("/games/{@id}") }
+
+// The letters in the elements that match, run together.
+pub fn letters(tab: BrowserTab, selector: Str) -> Text { tab.texts(css(selector)).join("") }
+
+// Points at a leaf, which is `depth` from the tip of `branch`.
+pub fn aim(tab: BrowserTab, branch: Int, depth: Int) {
+  tab.click(css("#leaf-{branch}-{depth} button"))
+}
+
+// The chatter that a player gets in this game. Each line begins with its game's number, or a dash.
+pub fn heard(player: TestClient, id: Str) -> List<Text> {
+  player.send(Server.talk.messages(id)).map(message => {
+    number = message.game_number.map(number => "{number}") else "-"
+    "{number} {message.author}: {message.text}"
+  })
+}
+
+// Several winners' names, as the page should list them.
+pub fn in_words(names: [Text]) -> Text {
+  match names {
+    [a, b] => "{a} and {b}"
+    [a, b, c] => "{a}, {b} and {c}"
+    [a, b, c, d] => "{a}, {b}, {c} and {d}"
+    else => panic("two to four can share a win")
+  }
 }

@@ -1,9 +1,9 @@
 import tasks
 import server/scenarios { kill, start, wait }
 import ./account { joined, signed_in }
-import ./lobbies { gathered, lobby_of, starting }
+import ./lobbies
 import ./main
-import ./table { game_of, new_table, seated_table }
+import ./table { game_of, gathered, lobby_of, new_table, seated_table, starting }
 
 with scenarios
 

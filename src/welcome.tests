@@ -2,9 +2,8 @@
 import test_tabs { css, open_tab }
 import server/scenarios
 import ./account { join_by_form, joined }
-import ./game_screen { aim, letters }
-import ./lobbies { gathered, lobby_of }
 import ./main { play }
+import ./table { aim, gathered, letters, lobby_of }
 
 with scenarios
 
