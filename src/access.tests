@@ -65,7 +65,7 @@ test "someone who has left a match can't tell what's said in its later games" wi
   two_worlds.run(play, worlds => {
     first = new_match(["ann", "bo", "cy"])
     leaver = first.players[0]
-    leaver.send(Server.turns.leave(first.id))
+    first.leave(0)
     first.finish()
     second = first.next()
     _ = worlds.secretly(owner: second.players[0], outsiders: [copy leaver], () => {
@@ -135,6 +135,6 @@ fn use_game_routes(host: TestClient, guest: TestClient) {
   for (seat, depth) in [(0, 3), (1, 3), (0, 2)] { table.play(seat, 1, depth, 5) }
   table.play(1, 3, 1, 3)
   table.accept(0)
-  table.players[1].send(Server.turns.leave(table.id))
+  table.leave(1)
   _ = host.send(Server.lobbies.rematch(table.id))
 }

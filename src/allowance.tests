@@ -87,7 +87,7 @@ test "a match's later games count for nobody, and a dropped one isn't given back
     (ann, bo, cy) = (joined("ann"), joined("bo"), joined("cy"))
     start_and_leave(ann, 196)
     first = match_for([copy ann, bo, cy])
-    first.players[if first.host == 2 { 1 } else { 2 }].send(Server.turns.leave(first.id))
+    first.leave(if first.host == 2 { 1 } else { 2 })
     first.strip()
     for player in first.game().players.sorted_by(it => it.seat == first.host) {
       if player.is_awaited { first.accept(player.seat) }

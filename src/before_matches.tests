@@ -3,11 +3,10 @@
 import server/scenarios
 import ./account { signed_in }
 import ./earlier_data { restart_on }
-import ./home
 import ./lobbies
 import ./main { play }
 import ./records
-import ./table { game_of, lobby_of, seated_table, starting }
+import ./table { game_of, listed_ids, lobby_of, seated_table, starting }
 
 with scenarios
 
@@ -28,11 +27,10 @@ test "saved games and lobbies open as single games, and finishing one starts not
 
     table = seated_table([copy ann, copy bo], playing_id)
     for seat in [0, 1] { table.play(seat, 1, 3, 9) }
-    for seat in [0, 1] { table.accept(seat) }
+    table.accept_all()
     expect lobby_of(ann, waiting_id).contest == :single_game
     ann.send(starting(ann, waiting_id))
-    expect ann.send(Server.home.my_games()).map(game => game.id)
-      == [waiting_id, playing_id, finished_id]
+    expect listed_ids(ann) == [waiting_id, playing_id, finished_id]
     for id in [waiting_id, playing_id, finished_id] { expect game_of(ann, id).in_match is none }
     expect lobby_of(bo, bo.send(Server.lobbies.rematch(playing_id))).contest == :single_game
     expect ann.send(Server.records.get()).players.map(it => (it.games, it.matches_won))

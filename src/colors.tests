@@ -5,7 +5,6 @@ import server/scenarios
 import ./main { play }
 import ./table { gathered, new_match, new_table }
 import ./talk
-import ./turns
 
 with scenarios
 
@@ -71,7 +70,7 @@ test "if the leader leaves before raking, the others each lead a game, and keep 
   play(() => {
     first = new_match(["ann", "bo", "cy"])
     [_, bo, cy] = first.names else never
-    first.players[0].send(Server.turns.leave(first.id))
+    first.leave(0)
     expect first.game().phase == :raking(1)
     first.finish()
     second = first.next()

@@ -8,7 +8,6 @@ import ./lobbies
 import ./main { play }
 import ./table { heard, match_for, new_match, seated_table, starting, table_for }
 import ./talk
-import ./turns
 
 with scenarios
 
@@ -116,7 +115,7 @@ test "someone who has left is heard in later games, but hears nothing that's sai
   play(() => {
     first = new_match(["ann", "bo", "cy"])
     ([ann, bo, _], [ann_name, bo_name, _]) = (first.players, first.names) else never
-    ann.send(Server.turns.leave(first.id))
+    first.leave(0)
     first.finish()
     second = first.next()
     ann.send(Server.talk.say(first.id, "Who won?"))
@@ -187,7 +186,7 @@ test "everyone hears what a plain log of the match says, from any of their games
     for number in 1..=if exit == 5 { 4 } else { 3 } {
       if number > 1 { table = table.next() }
       ids.push(table.id)
-      if number == exit { first.players[3].send(Server.turns.leave(table.id)) }
+      if number == exit { table.leave(table.seat_of(first.names[3])) }
       game_counts = [number, number, number, min(number, exit)]
       for _ in 0..8 {
         for seat, player in first.players {

@@ -38,7 +38,7 @@ test "a finished game refuses every call, and shows a tie as a shared win" with 
   play(() => {
     table = new_table(["ann", "bo"])
     table.play_out([7, 7], [7, 7])
-    for seat in [0, 1] { table.accept(seat) }
+    table.accept_all()
     for call in [
       Server.turns.play(table.id, table.game().tree, Rake { top: 0, depth: 1 }, ""),
       Server.turns.challenge(table.id, 3),
@@ -75,7 +75,7 @@ test "someone who leaves with the best score comes last, and sets no record" wit
   play(() => {
     table = new_table(["ann", "bo"])
     table.play_out([9, 9], [7, 7])
-    table.players[0].send(Server.turns.leave(table.id))
+    table.leave(0)
     table.accept(1)
     expect table.open(1).texts(css(".podium span")) == ["12 points", "Left the game"]
     expect table.players[0].send(Server.records.get()).players
@@ -105,7 +105,7 @@ fn finished_table() -> Table {
   expect table.players[0].send(Server.lobbies.rematch(table.id)) fails e
     and e.message == "Finish this game first."
   table.play_out([9, 9], [9, 8])
-  for seat in [0, 1] { table.accept(seat) }
+  table.accept_all()
   table
 }
 

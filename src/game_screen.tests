@@ -276,7 +276,7 @@ test "at each stage of a game, a hidden tab has the title that a new one would" 
     table.players[0].send(Server.turns.challenge(id, 3))
     expect_fresh_title(watcher, hidden)
     friends[0].send(Server.turns.settle(id, 3, :uphold))
-    for seat in [0, 1] { table.accept(seat) }
+    table.accept_all()
     expect_fresh_title(watcher, hidden)
   })
 }

@@ -4,8 +4,7 @@ import server/scenarios { wait }
 import ./account { joined }
 import ./main { play }
 import ./records
-import ./table { gathered, new_match, table_for }
-import ./turns
+import ./table { gathered, listed_ids, new_match, table_for }
 
 with scenarios
 
@@ -18,11 +17,12 @@ test "the games that wait for a player come first, and past ones last" with test
 
     won = table_for(friends)
     won.play_out_by_role([9, 9], [9, 8])
-    for seat in [0, 1] { won.accept(seat) }
+    won.accept_all()
 
     waiting = table_for(friends)
     if waiting.host == 0 { waiting.play(0, 0, 1, 0) }
-    friends[0].send(Server.turns.leave(table_for(friends).id))
+    left = table_for(friends)
+    left.leave(left.host)
 
     tab = friends[0].open_tab("/")
     expect tab.texts(css(".games .badge"))
@@ -40,14 +40,14 @@ test "a past game is listed for those who finished or left it, and for nobody el
     (ann, bo, cy, mal) = (joined("ann"), joined("bo"), joined("cy"), joined("mal"))
     finished = table_for([copy ann, copy bo])
     finished.play_out([9, 9], [9, 9])
-    for seat in [0, 1] { finished.accept(seat) }
+    finished.accept_all()
     wait(1s)
     left = table_for([copy ann, copy cy])
-    ann.send(Server.turns.leave(left.id))
+    left.leave(left.host)
 
     expect ann.send(Server.home.my_games()).map(game => (game.id, game.standing))
       == [(copy left.id, :left), (copy finished.id, :won)]
-    expect bo.send(Server.home.my_games()).map(game => game.id) == [copy finished.id]
+    expect listed_ids(bo) == [copy finished.id]
     expect cy.send(Server.home.my_games()).map(game => game.standing) == [:your_move]
     expect mal.send(Server.home.my_games()).is_empty()
     expect [ann, bo, cy, mal].map(user => user.send(Server.records.get()).games.size)
@@ -58,9 +58,9 @@ test "a past game is listed for those who finished or left it, and for nobody el
 test "only the five newest past games are listed" {
   play(() => {
     ann = joined("ann")
-    ids = List.filled_by(6, _ => table_for([copy ann]).id)
-    for id in ids { ann.send(Server.turns.leave(id)) }
-    expect ann.send(Server.home.my_games()).map(game => game.id) == ids[1..].reversed()
+    tables = List.filled_by(6, _ => table_for([copy ann]))
+    for table in tables { table.leave(0) }
+    expect listed_ids(ann) == tables[1..].reversed().map(table => table.id)
   })
 }
 
@@ -68,13 +68,11 @@ test "a slow game is listed when it ends, though five others began and ended mea
   play(() => {
     friends = [joined("ann"), joined("bo")]
     slow = table_for(friends)
-    for _ in 0..5 {
-      friends[0].send(Server.turns.leave(table_for(friends[..1]).id))
-    }
+    for _ in 0..5 { table_for(friends[..1]).leave(0) }
 
     wait(1m)
     slow.play_out([9, 9], [9, 9])
-    for seat in [0, 1] { slow.accept(seat) }
+    slow.accept_all()
     latest = copy friends[0].send(Server.home.my_games())[0]
     expect latest.id == slow.id and latest.standing == :won
   })
@@ -84,14 +82,14 @@ test "whatever order games end in, the five that ended last are listed, latest f
   set_time_limit(120s)
   play(() => {
     ann = joined("ann")
-    var ids = List.filled_by(7, _ => table_for([copy ann]).id), rng = random.new(seed)
-    rng.shuffle(edit ids)
-    for id in ids {
+    var tables = List.filled_by(7, _ => table_for([copy ann])), rng = random.new(seed)
+    rng.shuffle(edit tables)
+    for table in tables {
       wait(1s)
-      ann.send(Server.turns.leave(id))
+      table.leave(0)
     }
 
-    expect ann.send(Server.home.my_games()).map(game => game.id) == ids[2..].reversed()
+    expect listed_ids(ann) == tables[2..].reversed().map(table => table.id)
   })
 }
 
@@ -100,7 +98,7 @@ test "a match's games are listed with their numbers, as things stand in each" wi
     first = new_match(["ann", "bo", "cy", "di"])
     first.finish()
     second = first.next()
-    second.players[1].send(Server.turns.leave(second.id))
+    second.leave(1)
     _ = table_for(first.players[..1])
     tab = first.players[0].open_tab("/")
     expect tab.count(css(".games a")) == 3

@@ -6,7 +6,6 @@ import server/scenarios { TestClient }
 import ./account { joined }
 import ./main { play }
 import ./table { games_in_play, in_words, new_match, tied_match }
-import ./turns
 
 with scenarios
 
@@ -74,7 +73,7 @@ test "someone who leaves a match's first game is told nothing of who won the mat
     first = new_match(["ann", "bo", "cy"])
     cy = first.players[2]
     first.score([20, 14, -2])
-    cy.send(Server.turns.leave(first.id))
+    first.leave(2)
     first.finish()
     last = first.next()
     last.finish()
@@ -89,7 +88,7 @@ test "someone who leaves a match's last game is told who won the match" with tes
     cy = first.players[1]
     first.finish()
     last = first.next()
-    cy.send(Server.turns.leave(last.id))
+    last.leave(last.seat_of(first.names[1]))
     expect line(cy, last.id) == ["You left"]
     last.finish()
     expect line(cy, last.id) == ["You left", "{first.names[0]} won the match"]
@@ -99,7 +98,7 @@ test "someone who leaves a match's last game is told who won the match" with tes
 test "a match that everyone leaves has no winner to name" with test_tabs {
   play(() => {
     table = new_match(["ann", "bo"])
-    for player in table.players { player.send(Server.turns.leave(table.id)) }
+    table.leave_all()
     for player in table.players { expect line(player, table.id) == ["You left"] }
   })
 }
@@ -127,7 +126,7 @@ test "everyone's list says what a plain account of the match does" with test_tab
           stayed.push(name)
           table.accept(seat)
         } else {
-          table.players[seat].send(Server.turns.leave(table.id))
+          table.leave(seat)
         }
       }
 

@@ -4,7 +4,6 @@ import test_tabs { BrowserTab, css }
 import server/scenarios { becomes_true, wait }
 import ./main { play }
 import ./table { Table, game_of, new_match, new_table, played_match }
-import ./turns
 
 with scenarios
 
@@ -53,7 +52,7 @@ test "a leaver keeps their row but can't win, and has no link onward" with test_
     [ann, _, cy, di] = first.names else never
     first.play(0, 1, 3, 0)
     first.play(1, 1, 3, 9)
-    first.players[1].send(Server.turns.leave(first.id))
+    first.leave(1)
     finish_badly(first)
     second = first.next()
     second.play(0, 1, 3, 9)
@@ -78,7 +77,7 @@ test "someone who leaves the second game is linked as far as that, and shown as 
     first = new_match(["ann", "bo", "cy", "di"])
     first.finish()
     second = first.next()
-    second.players[3].send(Server.turns.leave(second.id))
+    second.leave(3)
     second.finish()
     third = second.next()
     third.finish()
@@ -203,13 +202,13 @@ test "the one player who stays wins the game and the match, and nobody does if t
   set_time_limit(120s)
   play(() => {
     table = new_match(["ann", "bo"])
-    table.players[0].send(Server.turns.leave(table.id))
+    table.leave(0)
     if each(true, false) {
       finish_badly(table)
       expect banner(table.open(1))
         == ["You win the match!", "Game 1 of 1 · {table.names[1]} won this game."]
     } else {
-      table.players[1].send(Server.turns.leave(table.id))
+      table.leave(1)
       expect banner(table.open(1)) == ["Everyone has wandered off", "Game 1 of 1"]
     }
   })

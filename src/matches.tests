@@ -7,7 +7,7 @@ import ./home
 import ./lobbies
 import ./main { play }
 import ./records
-import ./table { Table, game_of, games_in_play, lobby_of, new_match }
+import ./table { Table, game_of, games_in_play, listed_ids, lobby_of, new_match }
 import ./talk
 import ./turns
 
@@ -70,7 +70,7 @@ test "a challenge holds the next game up, and acceptances that race or repeat st
       start([])
       second = first.next()
       expect second.names == named(first, [1, 0]) and has_just_begun(second)
-      expect ann.send(Server.home.my_games()).map(game => game.id) == [second.id, copy first.id]
+      expect listed_ids(ann) == [second.id, copy first.id]
     })
   })
 }
@@ -94,7 +94,7 @@ test "a host who leaves has no seat in later games, leads none, and is a strange
   play(() => {
     first = new_match(["bo", "ann", "cy", "di"], host_seat: 1)
     bo = first.players[1]
-    bo.send(Server.turns.leave(first.id))
+    first.leave(1)
     first.finish()
     last_seen = game_of(bo, first.id)
     second = first.next()
@@ -125,7 +125,7 @@ test "a departure starts the next game, and so does moving on, each with a whole
     first.strip()
     for seat in [1, 2] { first.accept(seat) }
     wait(2m)
-    first.players[0].send(Server.turns.leave(first.id))
+    first.leave(0)
     second = first.next()
     expect second.names == named(first, [1, 2]) and has_branches_of(second, 12)
     expect has_just_begun(second)
@@ -142,9 +142,9 @@ test "a departure starts the next game, and so does moving on, each with a whole
 test "a match ends with its current game if fewer than two remain" {
   play(() => {
     table = new_match(["ann", "bo"])
-    (ann, bo) = (table.players[0], table.players[1])
-    ann.send(Server.turns.leave(table.id))
-    if each(true, false) { table.finish() } else { bo.send(Server.turns.leave(table.id)) }
+    bo = table.players[1]
+    table.leave(0)
+    if each(true, false) { table.finish() } else { table.leave(1) }
     expect table.game().phase is :over and bo.send(Server.home.my_games()).size == 1
   })
 }

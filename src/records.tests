@@ -28,13 +28,11 @@ test "records count finished games, and leave out struck words and other people'
 
     without_ann = table_for([copy bo, copy cy])
     without_ann.play_out_by_role([9, 9], [9, 8])
-    for table in [copy first, copy second, without_ann] {
-      for seat in [0, 1] { table.accept(seat) }
-    }
+    for table in [copy first, copy second, without_ann] { table.accept_all() }
 
     unfinished = table_for([copy ann])
     unfinished.play(0, 0, 3, 9)
-    ann.send(Server.turns.leave(unfinished.id))
+    unfinished.leave(0)
 
     tab = ann.open_tab("/records")
     expect tab.texts(css(".player-records tbody td")).chunks(6).map(row => row.join(" ")) == [
@@ -100,7 +98,7 @@ test "a leaver's records don't tell who won the match" {
   play(() => {
     first = new_match(["ann", "bo", "cy"])
     first.score([20, 14, -2])
-    first.players[0].send(Server.turns.leave(first.id))
+    first.leave(0)
     first.finish()
     second = first.next()
     second.finish()
@@ -116,7 +114,7 @@ test "the records say that a game that was left counts, and who left it" with te
     table = new_table(["dee", "eve"])
     (dee, eve) = (table.names[0], table.names[1])
     table.play(0, 1, 3, 9)
-    table.players[0].send(Server.turns.leave(table.id))
+    table.leave(0)
     table.finish()
     for seat, score in ["14", "-27"] {
       tab = table.players[seat].open_tab("/records")
@@ -142,7 +140,7 @@ test "whoever leaves and whoever reads, a row marks just the leavers, who explai
     table.score([20, 14, -2])
     var players = List<Text>()
     for seat, name in table.names {
-      if leaves[seat] { table.players[seat].send(Server.turns.leave(table.id)) }
+      if leaves[seat] { table.leave(seat) }
       players.push(if leaves[seat] { "{name} (left)" } else { name })
     }
 
@@ -165,7 +163,7 @@ test "someone who leaves a match is only marked in the game that they left" with
     first.finish()
     second = first.next()
     wait(1m)
-    second.players[0].send(Server.turns.leave(second.id))
+    second.leave(0)
     second.finish()
     expect first.players[0].open_tab("/records").texts(css(".finished-games td:first-child"))
       == ["{bo} (left), {ann}", "{ann}, {bo}"]

@@ -72,6 +72,8 @@ pub fn game_of(player: TestClient, id: Str) -> GameView {
   game
 }
 
+pub fn Table.seat_of(self, name: Text) -> Int { @names.find(name) else panic("they have no seat") }
+
 pub fn Table.game(self) -> GameView { game_of(@players[0], @id) }
 
 // The letters at the tips, read straight from the branches.
@@ -92,6 +94,19 @@ pub fn Table.play(self, seat: Int, top: Int, depth: Int, word_size: Int) {
 
 pub fn Table.accept(self, seat: Int) {
   @players[seat].send(Server.turns.accept(@id, @game().players.map(player => player.score)))
+}
+
+// Has everyone accept the scores, apart from those who have already, or have left.
+pub fn Table.accept_all(self) {
+  for player in @game().players {
+    if player.is_awaited { @accept(player.seat) }
+  }
+}
+
+pub fn Table.leave(self, seat: Int) { @players[seat].send(Server.turns.leave(@id)) }
+
+pub fn Table.leave_all(self) {
+  for seat in 0..@players.size { @leave(seat) }
 }
 
 // The call that moves the game on from what it's waiting for now.
@@ -126,9 +141,7 @@ pub fn Table.strip(self, word_size: Int = 3) {
 // Plays whatever is left of the game, and has everyone who is in it accept the scores.
 pub fn Table.finish(self) {
   @strip()
-  for player in @game().players {
-    if player.is_awaited { @accept(player.seat) }
-  }
+  @accept_all()
 }
 
 // Plays a new game for two or three to its last call, with these scores by seat. Everyone rakes the
@@ -171,7 +184,7 @@ pub fn match_for(friends: [TestClient], host_seat: Int? = none) -> Table {
     friends[0].send(starting(friends[0], id))
     table = seated_table(friends, id)
     if host_seat is none or host_seat == table.host { return table }
-    for friend in friends { friend.send(Server.turns.leave(id)) }
+    table.leave_all()
   }
 }
 
@@ -225,6 +238,11 @@ pub fn letters(tab: BrowserTab, selector: Str) -> Text { tab.texts(css(selector)
 // Points at a leaf, which is `depth` from the tip of `branch`.
 pub fn aim(tab: BrowserTab, branch: Int, depth: Int) {
   tab.click(css("#leaf-{branch}-{depth} button"))
+}
+
+// The ids of the games in someone's list, from the top.
+pub fn listed_ids(player: TestClient) -> List<Text> {
+  player.send(Server.home.my_games()).map(game => game.id)
 }
 
 // The chatter that a player gets in this game. Each line begins with its game's number, or a dash.

@@ -3,7 +3,6 @@ import server/scenarios { becomes_true }
 import ./account { joined, signed_in }
 import ./main { play }
 import ./table { new_table, table_for }
-import ./turns
 
 with scenarios
 
@@ -41,7 +40,7 @@ test "a game shows its own latest hundred messages" {
 test "someone who has left a game can still read and join its chatter" {
   play(() => {
     table = new_table(["ann", "bo"])
-    table.players[0].send(Server.turns.leave(table.id))
+    table.leave(0)
     for seat, text in ["Sorry", "Bye"] { table.players[seat].send(Server.talk.say(table.id, text)) }
     expect table.players[0].send(Server.talk.messages(table.id)).map(it => it.text)
       == ["Sorry", "Bye"]

@@ -134,7 +134,7 @@ test "if a late rake races two rivals who move the game on, just one rake is sav
 test "an overdue turn isn't moved on by its own player, a stranger or someone who has left" {
   main.play(() => {
     table = new_table(["ann", "bo", "cy"])
-    table.players[2].send(Server.turns.leave(table.id))
+    table.leave(2)
     wait(3m)
     before = table.game()
     for (caller, reason) in [
