@@ -6,7 +6,7 @@ import ./lobbies
 import ./main { play }
 import ./people { id_of, invited }
 import ./reset
-import ./table { gathered, lobby_of, new_match, new_table, table_for }
+import ./scenes/table { gathered, lobby_of, new_match, new_table, table_for }
 import ./talk
 import ./turns
 

@@ -3,7 +3,7 @@ import random
 import test_tabs { BrowserTab, css }
 import server/scenarios
 import /share/tree { Rake }
-import ./main { play }
+import ../main { play }
 import ./table { aim, new_table }
 
 with scenarios

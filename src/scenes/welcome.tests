@@ -1,8 +1,8 @@
 // What a newcomer sees.
 import test_tabs { css, open_tab }
 import server/scenarios
-import ./account { join_by_form, joined }
-import ./main { play }
+import ../account { join_by_form, joined }
+import ../main { play }
 import ./table { aim, gathered, letters, lobby_of }
 
 with scenarios

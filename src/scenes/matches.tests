@@ -2,14 +2,14 @@
 // whoever it puts in the first game's seats.
 import tasks
 import server/scenarios { kill, start, wait }
-import ./games
-import ./home
-import ./lobbies
-import ./main { play }
-import ./records
+import ../games
+import ../home
+import ../lobbies
+import ../main { play }
+import ../records
+import ../talk
+import ../turns
 import ./table { Table, game_of, games_in_play, listed_ids, lobby_of, new_match }
-import ./talk
-import ./turns
 
 with scenarios
 

@@ -7,15 +7,15 @@ import /share/contest { Contest }
 import /share/leaves
 import /share/tree { Rake }
 import /share/words
-import ./account { joined, mailed_code, signed_in }
-import ./games { GameView }
-import ./home
-import ./lobbies { LobbyView }
-import ./model/game { Wait }
-import ./people
-import ./reset
-import ./talk
-import ./turns
+import ../account { joined, mailed_code, signed_in }
+import ../games { GameView }
+import ../home
+import ../lobbies { LobbyView }
+import ../model/game { Wait }
+import ../people
+import ../reset
+import ../talk
+import ../turns
 
 // ## Players and lobbies
 

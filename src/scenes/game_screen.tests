@@ -2,10 +2,11 @@
 import test_tabs { BrowserTab, css }
 import server/scenarios { TestClient, becomes_true, wait }
 import /share/leaves
-import ./account { joined }
-import ./main { play }
+import /share/tree { Rake }
+import ../account { joined }
+import ../main { play }
+import ../turns
 import ./table { aim, gathered, letters, new_table, seated_table, starting }
-import ./turns
 
 with scenarios
 

@@ -1,12 +1,12 @@
 // No game or message is ever deleted, so one account mustn't be able to fill the server.
 import tasks
 import server/scenarios { TestClient, kill, start, wait }
-import ./account { joined }
-import ./lobbies
-import ./main { play }
+import ../account { joined }
+import ../lobbies
+import ../main { play }
+import ../talk
+import ../turns
 import ./table { gathered, lobby_of, match_for, new_table, seated_table, starting, table_for }
-import ./talk
-import ./turns
 
 with scenarios
 

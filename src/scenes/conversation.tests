@@ -2,12 +2,12 @@
 // the first game's seats.
 import tasks
 import test_tabs { BrowserTab, css }
-import server/scenarios { TestClient, becomes_true, kill, move_clock, start }
-import ./account { joined }
-import ./lobbies
-import ./main { play }
+import server/scenarios { becomes_true, kill, move_clock, start }
+import ../account { joined }
+import ../lobbies
+import ../main { play }
+import ../talk
 import ./table { heard, match_for, new_match, seated_table, starting, table_for }
-import ./talk
 
 with scenarios
 

@@ -1,10 +1,10 @@
-import calls { ExportCall }
 import tasks
 import test_tabs { BrowserTab, css }
 import server/scenarios { TestClient, anonymous, becomes_true, kill, start, wait }
-import ./account { joined }
-import ./home
-import ./main { play }
+import ../account { joined }
+import ../home
+import ../lobbies
+import ../main { play }
 import ./table { gathered, lobby_of, starting }
 
 with scenarios

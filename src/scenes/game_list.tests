@@ -1,9 +1,10 @@
 import random
 import test_tabs { css }
 import server/scenarios { wait }
-import ./account { joined }
-import ./main { play }
-import ./records
+import ../account { joined }
+import ../home
+import ../main { play }
+import ../records
 import ./table { gathered, listed_ids, new_match, table_for }
 
 with scenarios

@@ -1,12 +1,12 @@
 // A name can be 100 characters with no space to break at, and it mustn't push a screen off a phone.
 import test_tabs { css }
 import server/scenarios { TestClient, wait }
-import ./account { joined }
-import ./lobbies
-import ./main { play }
+import ../account { joined }
+import ../lobbies
+import ../main { play }
+import ../talk
+import ../turns
 import ./table { gathered, lobby_of, new_table, seated_table, starting }
-import ./talk
-import ./turns
 
 with scenarios
 

@@ -1,7 +1,7 @@
 // During a turn, a phone shows the scores along with the tree. A name can be 100 characters long.
 import test_tabs { BrowserTab, css }
 import server/scenarios
-import ./main { play }
+import ../main { play }
 import ./table { new_match, new_table }
 
 with scenarios

@@ -2,9 +2,9 @@
 // whoever it puts in the first game's seats.
 import test_tabs { BrowserTab, css }
 import server/scenarios
-import ./main { play }
+import ../main { play }
+import ../talk
 import ./table { gathered, new_match, new_table }
-import ./talk
 
 with scenarios
 

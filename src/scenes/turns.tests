@@ -1,14 +1,17 @@
 import tasks
 import server/scenarios { kill, start, wait }
-import ./account { joined, signed_in }
-import ./lobbies
-import ./main
+import /share/leaves
+import /share/tree { Rake }
+import ../account { joined, signed_in }
+import ../lobbies
+import ../main { play }
+import ../turns
 import ./table { game_of, gathered, lobby_of, new_table, seated_table, starting }
 
 with scenarios
 
 test "a turn rakes the tree, scores its word and keeps the leftovers, even after a restart" {
-  main.play(() => {
+  play(() => {
     table = new_table(["ann", "bo"])
     raked = table.letters(1, 2)
     table.play(0, 1, 2, 5)
@@ -24,7 +27,7 @@ test "a turn rakes the tree, scores its word and keeps the leftovers, even after
 }
 
 test "a word that's refused takes its rake with it" {
-  main.play(() => {
+  play(() => {
     table = new_table(["ann", "bo"])
     before = table.game()
     (word, reason) = each(("qq", "You have no Q."), ("t-rex", "Use only the letters from A to Z."))
@@ -35,7 +38,7 @@ test "a word that's refused takes its rake with it" {
 }
 
 test "of several moves that are sent at once on the same tree, one is made" {
-  main.play(() => {
+  play(() => {
     table = new_table(["ann"])
     moves = [0, 1, 2, 3].map(top => table.move(top, 1, 3))
     simulate(only: [], () => {
@@ -47,7 +50,7 @@ test "of several moves that are sent at once on the same tree, one is made" {
 }
 
 test "a rake and its word are saved together, and once, through crashes and failing disks" {
-  main.play(() => {
+  play(() => {
     table = new_table(["ann", "bo"])
     (before, move) = (table.game(), table.move(0, 2, 4))
     same_call = table.players[0].with_header("idempotency-key", "first-move")
@@ -63,7 +66,7 @@ test "a rake and its word are saved together, and once, through crashes and fail
 }
 
 test "neither a stranger nor an admin can see a game or play in it" {
-  main.play(() => {
+  play(() => {
     table = new_table(["ann", "bo"])
     for outsider in [joined("mal"), signed_in("admin")] {
       expect game_of(outsider, table.id) fails e and e.kind is :not_found
@@ -73,7 +76,7 @@ test "neither a stranger nor an admin can see a game or play in it" {
 }
 
 test "only the host starts a game, which then closes its lobby" {
-  main.play(() => {
+  play(() => {
     (ann, bo) = (joined("ann"), joined("bo"))
     id = gathered(ann, [bo])
     (code, start_call) = (lobby_of(ann, id).code, starting(ann, id))
@@ -89,7 +92,7 @@ test "only the host starts a game, which then closes its lobby" {
 }
 
 test "only the host settles a dispute" {
-  main.play(() => {
+  play(() => {
     table = new_table(["ann", "bo"])
     table.play(0, 0, 1, 3)
     table.players[1].send(Server.turns.challenge(table.id, 0))
@@ -101,7 +104,7 @@ test "only the host settles a dispute" {
 }
 
 test "if a challenge races its speller's next rake, just one of them is made" {
-  main.play(() => {
+  play(() => {
     table = new_table(["ann", "bo"])
     table.play(0, 0, 1, 3)
     table.play(1, 0, 1, 3)
@@ -115,7 +118,7 @@ test "if a challenge races its speller's next rake, just one of them is made" {
 }
 
 test "if a late rake races two rivals who move the game on, just one rake is saved" {
-  main.play(() => {
+  play(() => {
     table = new_table(["ann", "bo", "cy"])
     hurrying = table.hurrying()
     racing = [table.move(0, 1, 3), copy hurrying, hurrying]
@@ -132,7 +135,7 @@ test "if a late rake races two rivals who move the game on, just one rake is sav
 }
 
 test "an overdue turn isn't moved on by its own player, a stranger or someone who has left" {
-  main.play(() => {
+  play(() => {
     table = new_table(["ann", "bo", "cy"])
     table.leave(2)
     wait(3m)
@@ -149,7 +152,7 @@ test "an overdue turn isn't moved on by its own player, a stranger or someone wh
 }
 
 test "if a late ruling races a guest who moves the game on, the dispute is settled once" {
-  main.play(() => {
+  play(() => {
     table = new_table(["ann", "bo"])
     table.play(0, 0, 1, 3)
     table.players[1].send(Server.turns.challenge(table.id, 0))
@@ -167,7 +170,7 @@ test "if a late ruling races a guest who moves the game on, the dispute is settl
 }
 
 test "a caller who skips the page can't rake off the tree, or deeper than three" {
-  main.play(() => {
+  play(() => {
     table = new_table(["ann"])
     branches =
       table.game().tree.branches.map(branch => "[{branch.map(leaf => "{leaf}").join(",")}]")
@@ -184,7 +187,7 @@ test "a caller who skips the page can't rake off the tree, or deeper than three"
 }
 
 test "a leisurely game waits a day, through a restart, before a turn can be moved on" {
-  main.play(() => {
+  play(() => {
     friends = [joined("ann"), joined("bo")]
     id = friends[0].send(Server.lobbies.host(:leisurely))
     _ = friends[1].send(Server.lobbies.join(lobby_of(friends[0], id).code))
@@ -202,7 +205,7 @@ test "a leisurely game waits a day, through a restart, before a turn can be move
 }
 
 test "a call to move on from one turn doesn't take the same player's next one" {
-  main.play(() => {
+  play(() => {
     table = new_table(["ann", "bo"])
     wait(3m)
     stale = table.hurrying()

@@ -1,9 +1,10 @@
 import test_tabs { css }
 import server/scenarios { wait }
-import ./account { joined }
-import ./main { play }
+import ../account { joined }
+import ../main { play }
+import ../records
+import ../turns
 import ./table { Table, new_match, new_table, played_match, table_for }
-import ./turns
 
 with scenarios
 

@@ -3,8 +3,8 @@
 import random
 import test_tabs { css }
 import server/scenarios { TestClient }
-import ./account { joined }
-import ./main { play }
+import ../account { joined }
+import ../main { play }
 import ./table { games_in_play, in_words, new_match, tied_match }
 
 with scenarios

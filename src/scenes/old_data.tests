@@ -2,12 +2,12 @@
 // scenes open one, and carry on from it.
 import server/scenarios { kill, start, wait, write_file }
 import /share/tree { spelled, tree_of }
-import ./account { joined, signed_in }
-import ./lobbies
-import ./main { play }
-import ./records
+import ../account { joined, signed_in }
+import ../lobbies
+import ../main { play }
+import ../records
+import ../talk
 import ./table { game_of, heard, listed_ids, lobby_of, seated_table, starting }
-import ./talk
 
 with scenarios
 
@@ -24,7 +24,7 @@ fn restart_on(files: [(Str, [u8])]) {
 // Ann and Bo have each raked once, and then Ann's turn was skipped. She also hosts a game that's
 // waiting under the code K7QM-2X9D.
 
-const skipped_turn = embed "../test/old_data/skipped_turn/"
+const skipped_turn = embed "../../test/old_data/skipped_turn/"
 const started_id = "0668a13e0bb938da2be33ad405f4ad12"
 const short_code_id = "0668a148c79a40d517c544099587bc4b"
 
@@ -65,7 +65,7 @@ test "a waiting game keeps its eight-character code, until a guest is removed" {
 // Bo has beaten Ann by 28 to 12, they have each raked once in another game, and a third is waiting
 // for her to start.
 
-const before_matches = embed "../test/old_data/before_matches/"
+const before_matches = embed "../../test/old_data/before_matches/"
 const finished_id = "0668a13e0bb938719a7ea8d7f6f18404"
 const playing_id = "0668a13e0db8f0d8125130ab43ec8bd3"
 const waiting_id = "0668a13e0ee1d051734beda201f45bb6"
@@ -97,7 +97,7 @@ test "saved games and lobbies open as single games, and finishing one starts not
 // Ann and Bo, drawn in that order, are in their second game. They each spoke in the first, and Bo
 // has spoken in the second.
 
-const separate_chatter = embed "../test/old_data/separate_chatter/"
+const separate_chatter = embed "../../test/old_data/separate_chatter/"
 const first_id = "0668a13e0c93f879134c22436194480c"
 const second_id = "0668a13e5bb9b06c97eef35aebf26c19"
 

@@ -1,8 +1,8 @@
 // Names that are listed together run from left to right, whatever their script.
 import test_tabs { BrowserTab, css }
 import unicode
-import server/scenarios { TestClient, anonymous, checkpoint }
-import ./main { play }
+import server/scenarios { TestClient }
+import ../main { play }
 import ./table { gathered, lobby_of, players_named, seated_table, starting, table_for }
 
 with scenarios

@@ -1,7 +1,8 @@
 import test_tabs { css }
 import server/scenarios { becomes_true }
-import ./account { joined, signed_in }
-import ./main { play }
+import ../account { joined, signed_in }
+import ../main { play }
+import ../talk
 import ./table { new_table, table_for }
 
 with scenarios

@@ -2,7 +2,7 @@
 // whoever it puts in the first game's seats.
 import test_tabs { BrowserTab, css }
 import server/scenarios { becomes_true, wait }
-import ./main { play }
+import ../main { play }
 import ./table { Table, game_of, new_match, new_table, played_match }
 
 with scenarios

@@ -3,12 +3,12 @@ import tasks
 import test_tabs { css }
 import server/scenarios { wait }
 import /share/tree { Rake }
-import ./account { joined }
-import ./lobbies
-import ./main { play }
-import ./records
+import ../account { joined }
+import ../lobbies
+import ../main { play }
+import ../records
+import ../turns
 import ./table { Table, lobby_of, new_table }
-import ./turns
 
 with scenarios
 
