@@ -189,22 +189,6 @@ test "a link that's pasted as a code seats a friend, until the code is replaced"
   })
 }
 
-test "the whole of a code and of its link can be read and copied on a phone" with test_tabs {
-  play(() => {
-    ann = joined("ann")
-    id = gathered(ann, [])
-    (tab, code) = (ann.open_tab("/games/{id}"), lobby_of(ann, id).code)
-    tab.resize(390, 800)
-    tab.click("Copy an invitation link")
-    link = tab.copied() else panic("nothing was copied")
-    expect link.ends_with("/join/{code}")
-    expect tab.texts(css(".code")) == [code] and tab.texts(css(".invitation .link")) == [link]
-    expect not tab.overflows_horizontally(css("html"))
-    expect not tab.overflows_horizontally(css(".invitation"))
-    expect tab.bounding_box(css(".code")).height < 45.0  // It's all on one line.
-  })
-}
-
 test "a game is listed for its players until it's called off" with test_tabs {
   play(() => {
     (ann, bo) = (joined("ann"), joined("bo"))

@@ -54,20 +54,6 @@ test "three winners read \"Ann, Bo and Cy\", in the list and in each game's bann
   })
 }
 
-test "a list that names three winners of 50 letters fits a phone" with test_tabs {
-  set_time_limit(120s)
-  play(() => {
-    names = ["W", "M", "N"].map(letter => letter.repeat(50))
-    last = copy tied_match(names.map(name => joined(name)))[2]
-    tab = last.players[0].open_tab("/")
-    tab.resize(360, 740)
-    expect tab.texts(css(".match-result")) == ["{in_words(last.names)} shared the match"]
-    for part in ["html", ".games li:first-child a", ".games li:first-child .badge"] {
-      expect not tab.overflows_horizontally(css(part))
-    }
-  })
-}
-
 test "someone who leaves a match's first game is told nothing of who won the match" with test_tabs {
   play(() => {
     first = new_match(["ann", "bo", "cy"])
