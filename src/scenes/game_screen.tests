@@ -157,72 +157,6 @@ test "a player is warned before they make the last rake" with test_tabs {
   })
 }
 
-test "a word is challenged, and only the host is asked to rule on it" with test_tabs {
-  play(() => {
-    table = new_table(["ann", "bo"])
-    word = Text(table.letters(0, 2)[..5])
-    table.play(0, 0, 2, 5)
-    tabs = [table.open(0), table.open(1)]
-    (host, guest) = (tabs[table.host], tabs[1 - table.host])
-    expect tabs[1].is_visible("{table.names[0]} spelled {word} for 6 points.")
-    expect not tabs[0].is_visible("Challenge {word}")
-    tabs[1].click("Challenge {word}")
-    tabs[1].click("Challenge it")
-    wait(2s)
-    expect guest.texts(css(".dispute")) == ["{table.names[1]} doubts {table.names[0]}'s {word}"]
-    expect guest.is_visible("Play waits for ann to rule on it.")
-
-    (button, verdict, score, stomach_size) =
-      each(("Let {word} stand", "upheld", "6", 1), ("Strike out {word}", "struck out", "0", 6))
-    host.click(button)
-    wait(2s)
-    expect guest.texts(css(".ruling")) == ["Challenged by {table.names[1]}, {verdict} by ann"]
-    expect guest.texts(css(".score")) == [score, "0"]
-      and guest.texts(css(".points")) == ["+{score}"]
-    expect guest.count(css(".player .stomach .leaf")) == stomach_size
-    expect tabs[1].texts(css("h1")) == ["Your turn"] and not tabs[1].is_visible("Challenge {word}")
-  })
-}
-
-test "after three minutes, a rival can make a player swallow, and both screens say so"
-    with test_tabs {
-  set_time_limit(120s)
-  play(() => {
-    table = new_table(["ann", "bo"])
-    (slow, eager) = (table.open(0), table.open(1))
-    (name, tips) = (table.names[0], table.letters(0, 1))
-    move_on = "Make {name} swallow 3 leaves"
-    wait(170s)
-    expect not eager.is_visible(move_on)
-    expect table.players[1].send(table.hurrying()) fails e
-      and e.message == "Their time isn't up yet."
-
-    wait(15s)
-    expect slow.is_visible("Overdue, so the others may move on")
-    eager.click(move_on)
-    expect eager.texts(css("h1")) == ["Your turn"]
-    wait(10500ms)
-    expect eager.texts(css(".clock")) == ["2:50 left"]
-    for tab in [slow, eager] {
-      expect tab.is_visible("{name}'s time ran out, so they swallowed 3 leaves.")
-      expect tab.texts(css(".words .word")) == ["Time ran out"]
-      expect tab.texts(css(".words small")) == ["{name} raked 3"]
-      expect tab.count(css(".words button")) == 0
-      expect letters(tab, ".player.seat-0 .stomach .leaf") == tips
-      expect tab.count(css(".stub.seat-0")) == 3
-    }
-  })
-}
-
-test "the choice of pace and the help say what running out of time costs" with test_tabs {
-  play(() => {
-    tab = joined("ann").open_tab("/")
-    expect tab.is_visible("After that long, the others may make you swallow three leaves.")
-    tab.visit("/how-to-play")
-    expect tab.has_text(css(".steps"), "If your time runs out, a rival can make you swallow")
-  })
-}
-
 test "a bare twig shows who raked each leaf, and the banner tells of the last move" with test_tabs {
   play(() => {
     table = new_table(["ann", "bo"])

@@ -1,3 +1,4 @@
+// Hosting a game, joining it by its code or its link, and starting it.
 import tasks
 import test_tabs { BrowserTab, css }
 import server/scenarios { TestClient, anonymous, becomes_true, kill, start, wait }
@@ -5,7 +6,7 @@ import ../account { joined }
 import ../home
 import ../lobbies
 import ../main { play }
-import ./table { gathered, lobby_of, starting }
+import ./table { game_of, gathered, lobby_of, starting }
 
 with scenarios
 
@@ -130,7 +131,23 @@ test "a guest leaves a game, and its host calls it off" {
   })
 }
 
-// ## Through the page
+test "only the host starts a game, which then closes its lobby" {
+  play(() => {
+    (ann, bo) = (joined("ann"), joined("bo"))
+    id = gathered(ann, [bo])
+    (code, start_call) = (lobby_of(ann, id).code, starting(ann, id))
+    expect bo.send(start_call) fails e and e.message == "Only the host can do that."
+    ann.send(start_call)
+
+    game = game_of(bo, id)
+    expect game.players[game.host].name == "ann" and game.players[game.my_seat].name == "bo"
+    expect joined("cy").send(Server.lobbies.join(code)) fails e and e.kind is :not_found
+    late_call = each(start_call, Server.lobbies.call_off(id), Server.lobbies.leave(id))
+    expect ann.send(late_call) fails e and e.message == "The game has already started."
+  })
+}
+
+// ## On the page
 
 test "friends join by a link and by a code, and the host sees them arrive" with test_tabs {
   play(() => {
