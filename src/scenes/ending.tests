@@ -1,4 +1,4 @@
-// How a game ends, as its players see it.
+// How a game ends, and leaving one early.
 import tasks
 import test_tabs { css }
 import server/scenarios { wait }

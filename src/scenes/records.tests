@@ -1,3 +1,4 @@
+// The records of finished games.
 import test_tabs { css }
 import server/scenarios { wait }
 import ../account { joined }
