@@ -4,7 +4,7 @@ import test_tabs { css }
 import server/scenarios { wait }
 import ../main { play }
 import ../turns
-import ./table { new_table }
+import ./table { announcement, new_table }
 
 with scenarios
 
@@ -58,5 +58,20 @@ test "a word is challenged, and only the host is asked to rule on it" with test_
       and guest.texts(css(".points")) == ["+{score}"]
     expect guest.count(css(".player .stomach .leaf")) == stomach_size
     expect tabs[1].texts(css("h1")) == ["Your turn"] and not tabs[1].is_visible("Challenge {word}")
+  })
+}
+
+test "a host strikes out a word that they challenged, and its speller's banner says so"
+    with test_tabs {
+  play(() => {
+    table = new_table(["Di", "Ed"], host_seat: 1)
+    (di, word) = (table.players[1], Text(table.letters(0, 2)[..5]))
+    table.play(0, 0, 2, 5)
+    di.send(Server.turns.challenge(table.id, 0))
+    di.send(Server.turns.settle(table.id, 0, :strike))
+    ed = table.open(0)
+    expect announcement(ed) == ["Di's turn", "Ed's {word} was struck out."]
+    expect ed.texts(css(".score")) == ["0", "0"]
+    expect ed.count(css(".player:first-child .stomach .leaf")) == 6
   })
 }

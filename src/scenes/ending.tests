@@ -6,7 +6,7 @@ import /share/tree { Rake }
 import ../main { play }
 import ../records
 import ../turns
-import ./table { new_table }
+import ./table { announcement, new_table }
 
 with scenarios
 
@@ -93,5 +93,23 @@ test "if a challenge races the last acceptance, the game either ends or waits fo
       expect replies.count(reply => reply.status() == 200) == 1
       expect table.game().phase == if replies[0].status() == 200 { :dispute } else { :over }
     })
+  })
+}
+
+test "practice ends with no clock, no chatter and no winner" with test_tabs {
+  play(() => {
+    table = new_table(["Ann"])
+    for _ in 0..4 { table.play(0, 1, 3, 8) }
+    tab = table.open(0)
+    expect tab.texts(css(".last-call p")) == ["Each leftover now costs 2 points."]
+    expect tab.count(css(".clock")) == 0
+
+    tab.click("Accept the scores")
+    expect announcement(tab) == ["That's the last bite", "The game is over."]
+    expect not tab.is_visible("Chatter")
+    tab.visit("/")
+    expect tab.texts(css(".games .badge")) == ["Finished"]
+    tab.visit("/records")
+    expect tab.texts(css(".finished-games td:not(:nth-child(2))")) == ["Ann", "", "40"]
   })
 }

@@ -6,6 +6,7 @@ import ../account { joined }
 import ../home
 import ../lobbies
 import ../main { play }
+import ../talk
 import ./table { game_of, gathered, lobby_of, starting }
 
 with scenarios
@@ -283,5 +284,22 @@ test "a host who is alone can't start a match, and its lobby stays" with test_ta
     wait(2s)
     tab.click("Start the match")
     expect tab.texts(css(".player .name")).sorted() == ["ann", "bo"]
+  })
+}
+
+test "a game that's gathering says so, and has no chatter yet" with test_tabs {
+  play(() => {
+    (sam, tess) = (joined("Sam"), joined("Tess"))
+    id = gathered(sam, [tess])
+    expect sam.open_tab("/").texts(css(".games :is(strong, small, .badge)"))
+      == ["Sam, Tess", "Not started yet", "Gathering"]
+
+    invitation = tess.open_tab("/join/{lobby_of(sam, id).code}")
+    invitation.click("Go to the game")
+    expect invitation.address() == "/games/{id}"
+    expect tess.send(Server.talk.say(id, "Hello")) fails e
+      and e.message == "The game hasn't started yet."
+    expect sam.send(Server.lobbies.leave(id)) fails e
+      and e.message == "You're the host, so call the game off instead."
   })
 }

@@ -2,8 +2,9 @@
 // whoever it puts in the first game's seats.
 import test_tabs { BrowserTab, css }
 import server/scenarios { becomes_true, wait }
+import /share/tree { Rake }
 import ../main { play }
-import ./table { Table, game_of, new_match, new_table, played_match }
+import ./table { Table, announcement, game_of, new_match, new_table, played_match }
 
 with scenarios
 
@@ -211,5 +212,64 @@ test "the one player who stays wins the game and the match, and nobody does if t
       table.leave(1)
       expect banner(table.open(1)) == ["Everyone has wandered off", "Game 1 of 1"]
     }
+  })
+}
+
+// ## Which result is on show
+
+// The podium's label, and then each player's name and points.
+fn podium(tab: BrowserTab) -> List<Text> {
+  label = tab.attribute(css(".podium"), "aria-label") else panic("it has a label")
+  [label] + tab.texts(css(".podium :is(strong, span)"))
+}
+
+// The first game of a match, which Gil has won by 30 to -10.
+fn won_by_gil() -> Table {
+  first = new_match(["Gil", "Fay"], host_seat: 0)
+  first.score([30, -10])
+  first.finish()
+  first
+}
+
+test "an earlier game of a match shows its own result, and has no rematch" with test_tabs {
+  play(() => {
+    fay = won_by_gil().open(1)
+    expect announcement(fay) == ["Gil wins!", "The game is over."]
+    expect fay.texts(css(".progress")) == ["Game 1 of 2"] and fay.count(css(".banner button")) == 0
+    expect podium(fay) == ["Final scores", "Gil", "30 points", "Fay", "-10 points"]
+  })
+}
+
+test "the last game shows the match's result, even to its own winner who moved it on"
+    with test_tabs {
+  set_time_limit(120s)
+  play(() => {
+    second = won_by_gil().next()
+    second.score([14, 8])
+    second.accept(0)
+    wait(3m)
+    fay = second.open(0)
+    fay.click("Finish without them")
+    expect announcement(fay) == ["Gil wins the match!", "The match is over."]
+    expect fay.texts(css(".progress")) == ["Game 2 of 2 · Fay won this game."]
+    expect fay.texts(css(".banner button")) == ["Play again"]
+    expect podium(fay) == ["Final totals", "Gil", "38 points in all", "Fay", "4 points in all"]
+    expect second.open(1).title() == "You win the match! · Three Claws Full"
+  })
+}
+
+test "a game in play says who shared the one before" with test_tabs {
+  play(() => {
+    first = new_match(["Ann", "Bo", "Cy", "Di"])
+    [_, bo, cy, di] = first.names else never
+    first.finish()
+    expect first.game().players.map(player => player.score) == [-18, -18, -9, -9]
+
+    second = first.next()
+    (leader, next) = (second.open(0), second.open(1))
+    expect announcement(leader)
+      == ["Your turn", "Rake three neighboring branches, and spell one word."]
+    expect leader.texts(css(".progress")) == ["Game 2 of 4 · {cy} and {di} shared game 1."]
+    expect announcement(next) == ["{bo}'s turn", "You can plan your first word while you wait."]
   })
 }

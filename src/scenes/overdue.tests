@@ -6,7 +6,7 @@ import ../account { joined }
 import ../lobbies
 import ../main { play }
 import ../turns
-import ./table { letters, lobby_of, new_table, seated_table, starting }
+import ./table { announcement, letters, lobby_of, new_table, seated_table, starting }
 
 with scenarios
 
@@ -130,5 +130,27 @@ test "the choice of pace and the help say what running out of time costs" with t
     expect tab.is_visible("After that long, the others may make you swallow three leaves.")
     tab.visit("/how-to-play")
     expect tab.has_text(css(".steps"), "If your time runs out, a rival can make you swallow")
+  })
+}
+
+test "if the host doesn't rule in three minutes, a guest plays on, and the word stands"
+    with test_tabs {
+  set_time_limit(120s)
+  play(() => {
+    table = new_table(["Bo", "Cy"], host_seat: 0)
+    table.play(0, 0, 1, 3)
+    table.players[1].send(Server.turns.challenge(table.id, 0))
+    (bo, cy) = (table.open(0), table.open(1))
+    expect announcement(bo) == ["A word is in dispute", "You're the host, so the ruling is yours."]
+    expect announcement(cy) == ["A word is in dispute", "Play waits for Bo to rule on it."]
+
+    wait(3m + 1s)
+    expect bo.texts(css(".clock")) == ["Overdue, so the others may move on"]
+    cy.click("Play on without a ruling")
+    wait(2s)
+    for tab in [bo, cy] {
+      expect tab.texts(css(".points")) == ["+3"] and tab.texts(css(".score")) == ["3", "0"]
+      expect tab.texts(css(".ruling")) == ["Challenged by Cy, but the host didn't rule"]
+    }
   })
 }

@@ -53,12 +53,23 @@ pub fn starting(player: TestClient, id: Str) -> ExportCall<()> {
 pub data Table { id: Text, players: List<TestClient>, names: List<Text>, host: Int }
 
 // The first of the names is the host.
-pub fn new_table(names: [Str]) -> Table { table_for(names.map(name => joined(name))) }
+pub fn new_table(names: [Str], host_seat: Int? = none) -> Table {
+  table_for(names.map(name => joined(name)), host_seat)
+}
 
-pub fn table_for(friends: [TestClient]) -> Table {
-  id = gathered(friends[0], friends[1..])
-  friends[0].send(starting(friends[0], id))
-  seated_table(friends, id)
+// If `host_seat` is given, games are started and left until the draw puts the host there.
+pub fn table_for(
+  friends: [TestClient],
+  host_seat: Int? = none,
+  contest: Contest = :single_game,
+) -> Table {
+  loop {
+    id = gathered(friends[0], friends[1..], contest)
+    friends[0].send(starting(friends[0], id))
+    table = seated_table(friends, id)
+    if host_seat is none or host_seat == table.host { return table }
+    table.leave_all()
+  }
 }
 
 pub fn seated_table(friends: [TestClient], id: Str) -> Table {
@@ -176,16 +187,8 @@ fn word_sizes(score: Int, raked: Int) -> List<Int> {
 
 // ## Matches
 
-// The first of the friends is the host. If `host_seat` is given, matches are started and left until
-// the draw puts them there.
 pub fn match_for(friends: [TestClient], host_seat: Int? = none) -> Table {
-  loop {
-    id = gathered(friends[0], friends[1..], contest: :full_match)
-    friends[0].send(starting(friends[0], id))
-    table = seated_table(friends, id)
-    if host_seat is none or host_seat == table.host { return table }
-    table.leave_all()
-  }
+  table_for(friends, host_seat, :full_match)
 }
 
 pub fn new_match(names: [Str], host_seat: Int? = none) -> Table {
@@ -234,6 +237,9 @@ pub fn Table.open(self, seat: Int) -> BrowserTab { @players[seat].open_tab("/gam
 
 // The letters in the elements that match, run together.
 pub fn letters(tab: BrowserTab, selector: Str) -> Text { tab.texts(css(selector)).join("") }
+
+// The banner's headline, and then the advice below it.
+pub fn announcement(tab: BrowserTab) -> List<Text> { tab.texts(css(".banner hgroup > *")) }
 
 // Points at a leaf, which is `depth` from the tip of `branch`.
 pub fn aim(tab: BrowserTab, branch: Int, depth: Int) {
