@@ -45,25 +45,18 @@ fn listed_lobby(db: State, id: Str, lobby: Lobby) -> ListedGame {
 
 fn listed_game(db: State, user: User, id: Str, game: Game) -> ListedGame {
   seat = game.seat_of(user.id) else panic("it was found by its player")
+  names = game.players.map(player => account.name_of(db, player.id))
+  match_winners = game.seats_where(it => game.is_match_winner(it)).map(it => names[it])
   ListedGame {
     id,
-    players: game.players.map(player => account.name_of(db, player.id)),
+    players: names,
     first_seats: game.players.map(player => game.first_seat(player.id)),
     standing: standing_in(game, seat),
     scores: game.scores(),
     last_active: game.waiting_since,
     progress: game.progress(),
-    match_winners: match_winners(db, game),
+    match_winners,
   }
-}
-
-fn match_winners(db: State, game: Game) -> List<Text> {
-  var names = List<Text>()
-  for seat, player in game.players {
-    if game.is_match_winner(seat) { names.push(account.name_of(db, player.id)) }
-  }
-
-  names
 }
 
 fn standing_in(game: Game, seat: Size) -> Standing {
@@ -83,5 +76,5 @@ fn standing_in(game: Game, seat: Size) -> Standing {
     return if game.is_match_winner(seat) { :won_match } else { :match_over }
   }
 
-  if game.is_winner(seat) and game.players.size > 1 { :won } else { :finished }
+  if game.counts_as_win(seat) { :won } else { :finished }
 }

@@ -7,7 +7,7 @@ import ./account
 import ./model/game { Game }
 import ./state { State }
 
-// A game that's played alone isn't counted in `games` or `wins`.
+// Practice isn't counted in `games` or `wins`.
 pub data Record {
   id: Text,
   name: Text,
@@ -51,11 +51,8 @@ export query get(user: User, db: State) -> Records {
 }
 
 fn Record.add(edit self, game: Game, seat: Size) {
-  if game.players.size > 1 {
-    @games += 1
-    if game.is_winner(seat) { @wins += 1 }
-  }
-
+  if not game.is_practice() { @games += 1 }
+  if game.counts_as_win(seat) { @wins += 1 }
   if game.is_match_winner(seat) { @matches_won += 1 }
   score = game.board.score(seat)
   if game.players[seat].status != :left { @best_score = max(score, @best_score else score) }
@@ -68,11 +65,7 @@ fn Record.add(edit self, game: Game, seat: Size) {
 
 fn summary(db: State, user: User, id: Str, game: Game) -> FinishedGame {
   names = game.players.map(player => account.name_of(db, player.id))
-  var winners = List<Text>()
-  for seat, name in names {
-    if game.is_winner(seat) and names.size > 1 { winners.push(name) }
-  }
-
+  winners = game.seats_where(it => game.counts_as_win(it)).map(it => names[it])
   FinishedGame {
     id,
     ended: game.waiting_since,

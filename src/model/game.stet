@@ -65,6 +65,17 @@ pub fn Game.seat_of(self, user_id: Str) -> Size? {
   @players.find_where(player => player.id == user_id)
 }
 
+pub fn Game.seats_where(self, is_chosen: fn(Size) -> Bool) -> List<Size> {
+  var seats = List<Size>()
+  for seat in 0..@players.size {
+    if is_chosen(seat) { seats.push(seat) }
+  }
+
+  seats
+}
+
+pub fn Game.is_practice(self) -> Bool { @players.size == 1 }
+
 // What the game is waiting for.
 pub type Phase = raking(seat: Size) | dispute | last_call | over
 

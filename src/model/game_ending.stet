@@ -61,6 +61,9 @@ pub fn Game.is_winner(self, seat: Size) -> Bool {
   }
 }
 
+// Someone who practices alone has the highest score, but has beaten nobody.
+pub fn Game.counts_as_win(self, seat: Size) -> Bool { not @is_practice() and @is_winner(seat) }
+
 // Whether the game was played to its end, and wasn't just left by everyone.
 pub fn Game.is_finished(self) -> Bool {
   claim result
