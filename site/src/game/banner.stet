@@ -4,6 +4,7 @@ import /src/match_view { MatchView }
 import ../names { Winners, WonBy, winners_text }
 import ./clock { WaitingClock }
 import ./ending { RematchButton }
+import ./outcome { Prize, has_rematch, is_practice, prize_on_show }
 
 pub view Banner(game: GameView) {
   <title>"{headline(game).text()} · Three Claws Full"</title>
@@ -12,13 +13,13 @@ pub view Banner(game: GameView) {
       <h1>
         match headline(game) {
           :plain(text) => "{text}"
-          :shared(names, prize) => { <Winners names={names}/> " share {prize}" }
+          :shared(names, prize) => { <Winners names={names}/> " share {prize.when_shared}" }
         }
       </h1>
       <p>{advice(game)}</p>
     </hgroup>
     if game.phase is :over {
-      if game.in_match?.is_over != false { <RematchButton game={game}/> }
+      if has_rematch(game) { <RematchButton game={game}/> }
     } else if game.players.count(player => player.status != :left) > 1 {
       <WaitingClock game={game}/>
     }
@@ -33,12 +34,12 @@ pub view Banner(game: GameView) {
   </header>
 }
 
-type Headline = plain(Text) | shared(names: List<Text>, prize: Text)
+type Headline = plain(Text) | shared(names: List<Text>, prize: Prize)
 
 fn Headline.text(self) -> Text {
   match self {
     :plain(text) => text
-    :shared(names, prize) => "{winners_text(names)} share {prize}"
+    :shared(names, prize) => "{winners_text(names)} share {prize.when_shared}"
   }
 }
 
@@ -53,34 +54,22 @@ fn headline(game: GameView) -> Headline {
 }
 
 fn verdict(game: GameView) -> Headline {
-  if game.in_match is some(shown) and shown.is_over { return match_verdict(game) }
-  match game.players.filter(player => player.is_winner) {
+  prize = prize_on_show(game)
+  match prize.winners(game) {
     [] => :plain("Everyone has wandered off")
-    [_] if game.players.size == 1 => :plain("That's the last bite")
-    [winner] if winner.seat == game.my_seat => :plain("You win!")
-    [winner] => :plain("{winner.name} wins!")
-    winners => :shared(winners.map(winner => winner.name), "the win")
+    [_] if is_practice(game) => :plain("That's the last bite")
+    [winner] if winner.seat == game.my_seat => :plain("You win{prize.when_won}")
+    [winner] => :plain("{winner.name} wins{prize.when_won}")
+    winners => :shared(winners.map(winner => winner.name), prize)
   }
 }
 
-fn match_verdict(game: GameView) -> Headline {
-  match game.players.filter(player => player.is_match_winner) {
-    [] => :plain("Everyone has wandered off")
-    [winner] if winner.seat == game.my_seat => :plain("You win the match!")
-    [winner] => :plain("{winner.name} wins the match!")
-    winners => :shared(winners.map(winner => winner.name), "the match")
-  }
-}
-
-// Who won the game before this one, and what to call it. At the end the headline is the match's, so
-// it's who won this one.
+// The winners of the latest game that the headline doesn't speak of, and what to call that game.
 fn latest_result(game: GameView, shown: MatchView) -> (List<Text>, Text)? {
-  (winners, which) = if shown.is_over {
-    (game.players.filter(player => player.is_winner).map(player => player.name), "this game")
-  } else if game.phase is :over {
-    return none
-  } else {
-    (copy shown.previous_winners, "game {shown.progress.number - 1}")
+  (winners, which) = match prize_on_show(game) {
+    :the_match => (Prize.the_game.winners(game).map(winner => winner.name), "this game")
+    :the_game if game.phase is :over => return none
+    :the_game => (copy shown.previous_winners, "game {shown.progress.number - 1}")
   }
 
   if winners.is_empty() { none } else { (winners, which) }
@@ -95,8 +84,7 @@ fn advice(game: GameView) -> Text {
     :dispute if game.host == game.my_seat => "You're the host, so the ruling is yours."
     :dispute => "Play waits for {game.players[game.host].name} to rule on it."
     :last_call => "The game is over once everyone accepts the scores."
-    :over if game.in_match?.is_over == true => "The match is over."
-    :over => "The game is over."
+    :over => "The {prize_on_show(game).noun} is over."
   }
 }
 

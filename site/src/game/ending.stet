@@ -3,11 +3,12 @@ import icons { Icon }
 import router
 import widgets/dialog
 import /share/words { leftover_cost }
-import /src/games { GameView, PlayerView }
+import /src/games { GameView }
 import /src/lobbies
 import /src/turns
 import ../dinosaur { Dinosaur }
 import ../names { Name, Names }
+import ./outcome { is_practice, prize_on_show }
 
 pub view LastCall(game: GameView) {
   live waiting_for = game.players.filter(player => player.is_awaited).map(player => player.name)
@@ -15,7 +16,7 @@ pub view LastCall(game: GameView) {
   <div class="card last-call">
     <p>
       "Each leftover now costs {leftover_cost} points."
-      if game.players.size > 1 { " If you doubt a last word, challenge it before you accept." }
+      if not is_practice(game) { " If you doubt a last word, challenge it before you accept." }
     </p>
     if game.players[game.my_seat].is_awaited {
       <button
@@ -33,13 +34,12 @@ pub view LastCall(game: GameView) {
 // The players from the highest score to the lowest, with those who left after the rest. At the
 // end of a match, that goes by their totals.
 pub view Podium(game: GameView) {
-  live ends_match = game.in_match?.is_over == true
-  live ranked =
-    game.players.sorted_by(player => (player.status is :left, -points(player, @ends_match)))
+  live prize = prize_on_show(game)
+  live ranked = game.players.sorted_by(player => (player.status is :left, -@prize.points(player)))
 
-  <ol class="card podium" aria-label={if @ends_match { "Final totals" } else { "Final scores" }}>
+  <ol class="card podium" aria-label={@prize.ranking}>
     for player in @ranked {
-      has_won = if @ends_match { player.is_match_winner } else { player.is_winner }
+      has_won = @prize.is_won_by(player)
       <li class.winner={has_won}>
         <div class="figure">
           if has_won { <Icon name={icons.crown} class="crown"/> }
@@ -50,17 +50,13 @@ pub view Podium(game: GameView) {
           if player.status is :left {
             "Left the game"
           } else {
-            {points(player, @ends_match).with_noun("point", "points")}
-            if @ends_match { " in all" }
+            {@prize.points(player).with_noun("point", "points")}
+            if @prize is :the_match { " in all" }
           }
         </span>
       </li>
     }
   </ol>
-}
-
-fn points(player: PlayerView, ends_match: Bool) -> Int {
-  if ends_match and player.total is some(total) { total } else { player.score }
 }
 
 pub view RematchButton(game: GameView) {

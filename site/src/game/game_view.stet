@@ -7,6 +7,7 @@ import ./composer { Composer }
 import ./disputes { OpenDisputes }
 import ./ending { LastCall, LeaveButton, Podium }
 import ./match_table { MatchLinks, MatchTable }
+import ./outcome { is_practice }
 import ./players { Players }
 import ./score_strip { ScoreStrip }
 import ./tree_view { TreeView }
@@ -47,7 +48,7 @@ pub view Game(game: GameView) {
       <Players game={game}/>
       if game.in_match is some(shown) { <MatchTable shown={shown}/> }
       <WordList game={game}/>
-      if game.players.size > 1 { <Chatter game_id={game.id}/> }
+      if not is_practice(game) { <Chatter game_id={game.id}/> }
       if @is_taking_part {
         <LeaveButton game_id={game.id} is_match={game.in_match is not none}/>
       }
