@@ -2,6 +2,8 @@
 // whoever it puts in the first game's seats.
 import test_tabs { BrowserTab, css }
 import server/scenarios
+import ../games
+import ../home
 import ../main { play }
 import ../talk
 import ./table { gathered, new_match, new_table }
@@ -99,5 +101,25 @@ test "a single game's colors go by seat, and so do a lobby's" with test_tabs {
     tab.visit("/")
     expect listed_colors(tab, table.id) == ["orange", "blue", "purple", "pink"]
     expect listed_colors(tab, waiting_id) == ["orange", "blue"]
+  })
+}
+
+// A tab that stays open through an upgrade still reads these names.
+test "the replies send a color as `first_seat`, or as a message's `seat`" {
+  play(() => {
+    first = new_match(["ann", "bo"])
+    first.finish()
+    second = first.next()
+    leader = second.players[0]
+    second.play(0, 0, 1, 3)
+    leader.send(Server.talk.say(second.id, "Roar"))
+
+    game = leader.post_call(Server.games.get(second.id))
+    for part in ["started.players.0", "started.plays.0"] {
+      expect game.int_at("{part}.seat") == 0 and game.int_at("{part}.first_seat") == 1
+    }
+
+    expect leader.post_call(Server.home.my_games()).json_at("0.first_seats") == "[1,0]"
+    expect leader.post_call(Server.talk.messages(second.id)).int_at("0.seat") == 1
   })
 }
