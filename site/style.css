@@ -18,12 +18,11 @@
   --ivory-edge: #6b5632;
 }
 
-/* Each seat has a color, which its dinosaur, its claw and its words share. In a match, a player
-   keeps the color of their seat in the first game. */
-.seat-0 { --seat: #d9662b; --seat-shade: #a4431a }
-.seat-1 { --seat: #3389c4; --seat-shade: #1f5f8f }
-.seat-2 { --seat: #a15cc0; --seat-shade: #743a91 }
-.seat-3 { --seat: #d94f7c; --seat-shade: #a02d55 }
+/* Each player has a color, which their dinosaur, their claw and their words share. */
+.color-0 { --player-color: #d9662b; --player-shade: #a4431a }
+.color-1 { --player-color: #3389c4; --player-shade: #1f5f8f }
+.color-2 { --player-color: #a15cc0; --player-shade: #743a91 }
+.color-3 { --player-color: #d94f7c; --player-shade: #a02d55 }
 
 h1, h2, .brand { font-family: var(--font-heading); font-weight: 700 }
 

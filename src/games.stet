@@ -1,5 +1,7 @@
 // What a player is shown of a game.
+import json { Json }
 import server/backend { Now, User }
+import /share/color { Color }
 import /share/leaves { Leaf }
 import /share/tree { Rake, Tree }
 import /share/words
@@ -12,7 +14,7 @@ import ./state { State }
 
 pub data PlayerView {
   key seat: Size,
-  first_seat: Size,  // which gives their color
+  color: Color,
   name: Text,
   stomach: List<Leaf>,
   word_points: Int,
@@ -25,10 +27,13 @@ pub data PlayerView {
   is_match_winner: Bool,
 }
 
+// A color is still sent under its earlier name, so that the replies don't change.
+pub PlayerView is Json { color as "first_seat" }
+
 pub data PlayView {
   key number: Size,
   seat: Size,
-  first_seat: Size,
+  color: Color,
   rake: Rake,
   word: Text,
   points: Int,
@@ -36,6 +41,8 @@ pub data PlayView {
   is_timed_out: Bool,
   may_challenge: Bool,
 }
+
+pub PlayView is Json { color as "first_seat" }
 
 pub data GameView {
   id: Text,
@@ -77,7 +84,7 @@ export query server_time(_: User, now: Now) -> Moment { now }
 fn shown_player(db: State, game: Game, seat: Size) -> PlayerView {
   PlayerView {
     seat,
-    first_seat: game.first_seat(game.players[seat].id),
+    color: game.color_of(game.players[seat].id),
     name: account.name_of(db, game.players[seat].id),
     stomach: game.board.stomachs[seat],
     word_points: game.board.word_points(seat),
@@ -96,7 +103,7 @@ fn shown_play(game: Game, my_seat: Size, number: Size) -> PlayView {
   PlayView {
     number,
     seat: play.seat,
-    first_seat: game.first_seat(game.players[play.seat].id),
+    color: game.color_of(game.players[play.seat].id),
     rake: play.rake,
     word: leaves.to_text(play.word),
     points: play.points(),

@@ -1,5 +1,7 @@
 // The list of someone's games.
+import json { Json }
 import server/backend { User }
+import /share/color { Color }
 import ./account
 import ./model/game { Game, Progress }
 import ./model/lobby { Lobby }
@@ -15,18 +17,20 @@ pub type Standing =
   | match_over
   | left
 
-// `players`, `first_seats` and `scores` are by seat. A game that's gathering has no scores, and no
+// `players`, `colors` and `scores` are by seat. A game that's gathering has no scores, and no
 // `last_active`.
 pub data ListedGame {
   key id: Text,
   players: List<Text>,
-  first_seats: List<Size>,  // which give their colors
+  colors: List<Color>,
   standing: Standing,
   scores: List<Int> = [],
   last_active: Moment? = none,
   progress: Progress? = none,      // in a match
   match_winners: List<Text> = [],  // if this game ended one
 }
+
+pub ListedGame is Json { colors as "first_seats" }
 
 const past_count = 5
 
@@ -39,8 +43,8 @@ export query my_games(user: User, db: State) -> List<ListedGame> {
 
 fn listed_lobby(db: State, id: Str, lobby: Lobby) -> ListedGame {
   players = lobby.player_ids().map(player_id => account.name_of(db, player_id))
-  first_seats: List<Size> = List.filled_by(players.size, seat => seat)
-  ListedGame { id, players, first_seats, standing: :gathering }
+  colors: List<Color> = List.filled_by(players.size, seat => seat)
+  ListedGame { id, players, colors, standing: :gathering }
 }
 
 fn listed_game(db: State, user: User, id: Str, game: Game) -> ListedGame {
@@ -50,7 +54,7 @@ fn listed_game(db: State, user: User, id: Str, game: Game) -> ListedGame {
   ListedGame {
     id,
     players: names,
-    first_seats: game.players.map(player => game.first_seat(player.id)),
+    colors: game.players.map(player => game.color_of(player.id)),
     standing: standing_in(game, seat),
     scores: game.scores(),
     last_active: game.waiting_since,

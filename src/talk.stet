@@ -1,19 +1,22 @@
 // What the players say to each other, which is where a word gets defended.
+import json { Json }
 import server/backend { Tx, User }
+import /share/color { Color }
 import ./account
 import ./state { Message, State }
 
 pub type MessageText = state.MessageText
 
-// `seat` gives the author's color, so in a match it's the one that they had in the first game.
 pub data MessageView {
   key id: Text,
-  seat: Size,
+  color: Color,
   author: Text,
   text: Text,
   sent_at: Moment,
   game_number: Int?,  // of the game whose page it was sent from, in a match
 }
+
+pub MessageView is Json { color as "seat" }
 
 const shown_count = 100
 
@@ -40,7 +43,7 @@ export query messages(user: User, db: State, id: Text) -> List<MessageView> {
   (game, _) = db.own_game(user, id)
   db.conversation(user, id, shown_count).map(said => MessageView {
     id: said.id,
-    seat: game.first_seat(said.message.author_id),
+    color: game.color_of(said.message.author_id),
     author: account.name_of(db, said.message.author_id),
     text: said.message.text,
     sent_at: said.message.sent_at,

@@ -24,7 +24,7 @@ view ErrorPage(error: CallError) at else in Layout {
   } else {
     <main class="flow narrow">
       <div class="card poster">
-        <Dinosaur seat={2}/>
+        <Dinosaur color={2}/>
         <h1 class="apology">{error.message}</h1>
         <a class="button primary" href="/">"Back to your games"</a>
       </div>

@@ -1,7 +1,8 @@
-// The players' dinosaur, which is a Therizinosaurus. Each seat has its own color.
+// The players' dinosaur, which is a Therizinosaurus.
+import /share/color { Color }
 
-pub view Dinosaur(seat: Int, ...svg) {
-  <svg class="dinosaur seat-{seat}" viewBox="0 0 120 120" aria-hidden="true" ...>
+pub view Dinosaur(color: Color, ...svg) {
+  <svg class="dinosaur color-{color}" viewBox="0 0 120 120" aria-hidden="true" ...>
     <path class="shade" d="M56 92h13l-1 19q0 4-4 4H50q-3-4 6-6z"/>
     <path class="shade" d="M52 11l7-9 1 8 8-4-3 8 8 1-8 6 6 5-10 1z"/>
     <path class="shade" d="M100 66l10-20 1 9 7-9-1 12 3-2-5 20z"/>

@@ -22,7 +22,7 @@ view HomeScreen() at "/" in Shell {
       <h1>"Your games"</h1>
       if @games.is_empty() {
         <div class="card poster">
-          <Dinosaur seat={0}/>
+          <Dinosaur color={0}/>
           <h2>"Nothing to chew on yet"</h2>
           <p class="muted">
             "Host a game and invite your friends, or start one alone to practice."
@@ -44,7 +44,7 @@ view GameLink(game: ListedGame) {
   <li>
     <a class="card" href="/games/{game.id}">
       <span class="herd wide-only">
-        for seat in game.first_seats { <Dinosaur seat={seat}/> }
+        for color in game.colors { <Dinosaur color={color}/> }
       </span>
       <span class="about">
         <strong><Names names={game.players}/></strong>

@@ -75,7 +75,14 @@ view Demonstration() {
   var aim = Rake { top: 1, depth: 2 }
 
   <div class="stack demonstration">
-    <TreeView tree={sample_tree} plays={[]} seat={0} aim={@aim} on.aim={@aim = value}/>
+    <TreeView
+      tree={sample_tree}
+      plays={[]}
+      color={0}
+      can_aim={true}
+      aim={@aim}
+      on.aim={@aim = value}
+    />
     <div class="row raked">
       <span class="muted">"Pick any bright leaf. This rake takes"</span>
       <Leaves letters={sample_tree.preview(@aim) else []}/>

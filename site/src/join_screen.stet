@@ -12,7 +12,7 @@ view JoinScreen(code: Text) at "/join/{code}" in Shell {
   <main class="flow narrow">
     <div class="card poster">
       <div class="row">
-        for seat in 0..@invitation.players.size { <Dinosaur seat={seat}/> }
+        for color in 0..@invitation.players.size { <Dinosaur color={color}/> }
       </div>
       <h1>"You're invited"</h1>
       <p>"Gathered at the tree: " <Names names={@invitation.players}/> "."</p>

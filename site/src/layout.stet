@@ -39,7 +39,7 @@ pub view Shell(children: view()) in Layout {
 
   <div class="shell">
     <header>
-      <a class="brand" href="/"><Dinosaur seat={0}/>"Three Claws Full"</a>
+      <a class="brand" href="/"><Dinosaur color={0}/>"Three Claws Full"</a>
       <nav>
         <a href="/" aria-current={if router.segments().is_empty() { "page" }}>
           <Icon name={icons.trees}/>"Games"

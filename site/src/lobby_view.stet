@@ -48,13 +48,13 @@ pub view Lobby(lobby: LobbyView) {
 view Herd(lobby: LobbyView) {
   <ul class="herd" aria-label="Players">
     <li>
-      <Dinosaur seat={0}/>
+      <Dinosaur color={0}/>
       <strong><Name name={lobby.host_name}/></strong>
       <span class="badge">"Host"</span>
     </li>
     for i, guest in lobby.guests {
       <li>
-        <Dinosaur seat={i + 1}/>
+        <Dinosaur color={i + 1}/>
         <strong><Name name={guest.name}/></strong>
         if lobby.is_host {
           <button
@@ -67,8 +67,8 @@ view Herd(lobby: LobbyView) {
         }
       </li>
     }
-    for seat in lobby.guests.size + 1..max_players {
-      <li class="vacant"><Dinosaur seat={seat}/><span class="muted">"Free seat"</span></li>
+    for color in lobby.guests.size + 1..max_players {
+      <li class="vacant"><Dinosaur color={color}/><span class="muted">"Free seat"</span></li>
     }
   </ul>
 }

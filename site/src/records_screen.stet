@@ -22,7 +22,7 @@ view RecordsScreen() at "/records" in Shell {
     </hgroup>
     if @found.games.is_empty() {
       <div class="card poster">
-        <Dinosaur seat={1}/>
+        <Dinosaur color={1}/>
         <h2>"Nothing has been dug up yet"</h2>
         <p class="muted">"Finish a game, and its scores and best words will be kept here."</p>
       </div>

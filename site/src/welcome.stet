@@ -8,7 +8,7 @@ pub view Welcome() {
     <div class="hero">
       <div class="pitch">
         <div class="herd">
-          for seat in 0..3 { <Dinosaur seat={seat}/> }
+          for color in 0..3 { <Dinosaur color={color}/> }
         </div>
         <h1>"Three Claws Full"</h1>
         <p>

@@ -8,6 +8,7 @@ part game_waiting
 import calls
 import random
 import server/store
+import /share/color { Color }
 import /share/leaves { Leaf, tally }
 import /share/pace { Pace }
 import /share/seats { max_players }

@@ -104,9 +104,8 @@ pub fn Game.entrants(self) -> List<Text> {
   first.scores.map(score => score.player_id)
 }
 
-// The seat that a player had in the match's first game, whose color they keep. In a single game,
-// it's just their seat.
-pub fn Game.first_seat(self, player_id: Str) -> Size {
+// Colors go by the order of the draw, so a player has the same one in each game of a match.
+pub fn Game.color_of(self, player_id: Str) -> Color {
   @entrants().find(player_id) else panic("nobody joins a match once it has started")
 }
 

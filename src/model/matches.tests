@@ -82,7 +82,7 @@ test "a match goes as a plain account of it says" (
     expect game.progress() == Progress { number, count: number + to_lead.size }
     finish(edit game, word_size)
     for seat, score in game.scores() { totals[game.players[seat].id] += score }
-    expect every place, id in draw { game.first_seat(id) == place }
+    expect every place, id in draw { game.color_of(id) == place }
     expect game.entrants() == draw and draw.all(id => game.total(id) == totals[id])
 
     best = remaining.map(id => totals[id]).max()

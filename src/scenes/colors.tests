@@ -13,8 +13,8 @@ with scenarios
 // site/style.css gives an element its color by its class.
 fn color(tab: BrowserTab, selector: Str) -> Text {
   classes = tab.attribute(css(selector), "class") else ""
-  for seat, name in ["orange", "blue", "purple", "pink"] {
-    if classes.contains("seat-{seat}") { return name }
+  for number, name in ["orange", "blue", "purple", "pink"] {
+    if classes.contains("color-{number}") { return name }
   }
 
   "none"
@@ -104,7 +104,6 @@ test "a single game's colors go by seat, and so do a lobby's" with test_tabs {
   })
 }
 
-// A tab that stays open through an upgrade still reads these names.
 test "the replies send a color as `first_seat`, or as a message's `seat`" {
   play(() => {
     first = new_match(["ann", "bo"])

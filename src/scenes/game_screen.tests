@@ -15,12 +15,12 @@ test "the screen follows a rival's rake, with their score and their stomach" wit
     (tab, raked) = (table.open(1), table.letters(2, 3))
     table.play(0, 2, 3, 6)
     expect becomes_true(5s, () => tab.texts(css(".score")) == ["8", "0"])
-    expect letters(tab, ".player.seat-0 .stomach .leaf") == raked[6..]
-    expect tab.texts(css(".player.seat-1 .stomach")) == ["Empty stomach"]
+    expect letters(tab, ".player.color-0 .stomach .leaf") == raked[6..]
+    expect tab.texts(css(".player.color-1 .stomach")) == ["Empty stomach"]
     expect tab.texts(css(".player.current .name")) == [table.names[1]]
     for i, branch in table.game().tree.branches {
       expect letters(tab, ".branch:nth-child({i + 1}) .leaf") == leaves.to_text(branch)
-      expect tab.count(css(".branch:nth-child({i + 1}) .stub.seat-0")) == [0, 0, 3, 3, 3, 0][i]
+      expect tab.count(css(".branch:nth-child({i + 1}) .stub.color-0")) == [0, 0, 3, 3, 3, 0][i]
     }
   })
 }
@@ -33,7 +33,7 @@ test "a bare twig shows who raked each leaf, and the banner tells of the last mo
     tab = table.open(0)
     classes =
       [1, 2, 3].map(at => tab.attribute(css(".branch:first-child .stub:nth-child({at})"), "class"))
-    expect classes == ["stub seat-1", "stub seat-1", "stub seat-0"]
+    expect classes == ["stub color-1", "stub color-1", "stub color-0"]
     expect tab.is_visible("{table.names[1]} swallowed 6 leaves without a word.")
   })
 }

@@ -118,8 +118,8 @@ test "after three minutes, a rival can make a player swallow, and both screens s
       expect tab.texts(css(".words .word")) == ["Time ran out"]
       expect tab.texts(css(".words small")) == ["{name} raked 3"]
       expect tab.count(css(".words button")) == 0
-      expect letters(tab, ".player.seat-0 .stomach .leaf") == tips
-      expect tab.count(css(".stub.seat-0")) == 3
+      expect letters(tab, ".player.color-0 .stomach .leaf") == tips
+      expect tab.count(css(".stub.color-0")) == 3
     }
   })
 }

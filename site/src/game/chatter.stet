@@ -38,7 +38,7 @@ pub view Chatter(game_id: Text) {
 }
 
 view Message(message: talk.MessageView) {
-  <div class="message seat-{message.seat}">
+  <div class="message color-{message.color}">
     <small>
       <strong>{message.author}</strong>
       <span class="sent muted">

@@ -43,7 +43,7 @@ pub view Podium(game: GameView) {
       <li class.winner={has_won}>
         <div class="figure">
           if has_won { <Icon name={icons.crown} class="crown"/> }
-          <Dinosaur seat={player.first_seat}/>
+          <Dinosaur color={player.color}/>
         </div>
         <strong><Name name={player.name}/></strong>
         <span>

@@ -36,7 +36,8 @@ pub view Game(game: GameView) {
       <TreeView
         tree={game.tree}
         plays={game.plays}
-        seat={if @can_aim { game.players[game.my_seat].first_seat } else { none }}
+        color={game.players[game.my_seat].color}
+        can_aim={@can_aim}
         aim={@aim}
         on.aim={@chosen = value}
       />

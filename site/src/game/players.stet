@@ -12,11 +12,11 @@ pub view Players(game: GameView) {
 
 view PlayerCard(game: GameView, player: PlayerView) {
   <li
-    class="player seat-{player.first_seat}"
+    class="player color-{player.color}"
     class.current={player.is_awaited}
     class.left={player.status is :left}
   >
-    <Dinosaur seat={player.first_seat}/>
+    <Dinosaur color={player.color}/>
     <div class="about">
       <p class="row">
         <strong class="name"><Name name={player.name}/></strong>

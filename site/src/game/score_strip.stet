@@ -6,7 +6,7 @@ import ../names { Name }
 pub view ScoreStrip(players: [PlayerView]) {
   <ul class="score-strip" aria-label="Scores">
     for player in players {
-      <li class="seat-{player.first_seat}" class.awaited={player.is_awaited}>
+      <li class="color-{player.color}" class.awaited={player.is_awaited}>
         <small class="who"><Name name={player.name}/></small>
         <span class="figures">
           <strong>{player.score}</strong>

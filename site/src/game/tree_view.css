@@ -40,10 +40,10 @@
 .slot:nth-child(odd) .leaf { rotate: -4deg }
 .slot:nth-child(even) .leaf { rotate: 3deg }
 .slot span.leaf { filter: saturate(.6) brightness(.94) }
-.slot.hovered .leaf { box-shadow: 0 0 0 3px var(--seat) }
+.slot.hovered .leaf { box-shadow: 0 0 0 3px var(--player-color) }
 
 .stripped { position: relative; display: flex; flex: 1; align-items: center; height: 100%; min-width: 0; margin-right: calc(var(--hand) * .7) }
-.stub { flex: none; width: var(--far); height: .7rem; background: radial-gradient(circle, var(--seat) .27rem, transparent .32rem) }
+.stub { flex: none; width: var(--far); height: .7rem; background: radial-gradient(circle, var(--player-color) .27rem, transparent .32rem) }
 
 .talon {
   --reach: calc(var(--depth) * var(--near) + .35rem);
@@ -63,8 +63,8 @@
 }
 .talon path { vector-effect: non-scaling-stroke }
 
-.hand { position: absolute; top: calc(1rem + var(--top) * var(--row)); right: 0; z-index: 3; width: var(--hand); height: calc(3 * var(--row)); fill: var(--seat); transition: top .15s; animation: reach .25s ease-out }
-.feathers { fill: var(--seat-shade) }
+.hand { position: absolute; top: calc(1rem + var(--top) * var(--row)); right: 0; z-index: 3; width: var(--hand); height: calc(3 * var(--row)); fill: var(--player-color); transition: top .15s; animation: reach .25s ease-out }
+.feathers { fill: var(--player-shade) }
 
 @keyframes reach { from { translate: 3rem 0; opacity: 0 } }
 

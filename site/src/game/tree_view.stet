@@ -1,22 +1,30 @@
 // The tree, and the claw that the player aims at it.
+import /share/color { Color }
 import /share/leaves { Leaf, is_vowel }
 import /share/tree { Rake, Tree, max_depth }
 import /src/games { PlayView }
 import ./aiming
 
-// The claw has the color of `seat`. If that's none, the tree can only be looked at.
-pub view TreeView(tree: Tree, plays: [PlayView], seat: Int?, aim: Rake?, on.aim: Rake) {
+// `color` is the claw's.
+pub view TreeView(
+  tree: Tree,
+  plays: [PlayView],
+  color: Color,
+  can_aim: Bool,
+  aim: Rake?,
+  on.aim: Rake,
+) {
   var hovered: Rake? = none
-  live slots = tree.branches[0].size + rakers(plays, 0).size
+  live slots = tree.branches[0].size + stub_colors(plays, 0).size
 
-  <div class="scene seat-{seat else 0}" style.--slots={@slots}>
+  <div class="scene color-{color}" style.--slots={@slots}>
     <Trunk/>
     <ol class="branches" aria-label="The tree" on.pointerleave={@hovered = none}>
       for branch, leaves in tree.branches key branch {
         <li class="branch" aria-label="Branch {branch + 1}">
           for at, leaf in leaves key at {
             depth = leaves.size - at
-            rake = if seat is not none { aiming.rake_at(tree, branch, depth) } else { none }
+            rake = if can_aim { aiming.rake_at(tree, branch, depth) } else { none }
             <BranchLeaf
               leaf={leaf}
               rake={rake}
@@ -32,7 +40,9 @@ pub view TreeView(tree: Tree, plays: [PlayView], seat: Int?, aim: Rake?, on.aim:
             />
           }
           <span class="stripped">
-            for i, raker in rakers(plays, branch) key i { <span class="stub seat-{raker}"></span> }
+            for i, stub in stub_colors(plays, branch) key i {
+              <span class="stub color-{stub}"></span>
+            }
             if aim is some(chosen) and chosen.covers(branch) { <Talon depth={chosen.depth}/> }
           </span>
         </li>
@@ -46,11 +56,10 @@ fn takes(aim: Rake?, branch: Int, depth: Int) -> Bool {
   aim is some(rake) and rake.covers(branch) and depth <= rake.depth
 }
 
-// For each leaf that's gone from a branch, the first seat of whoever raked it, from the trunk
-// outward.
-fn rakers(plays: [PlayView], branch: Int) -> List<Int> {
+// For each leaf that's gone from a branch, the color of whoever raked it, from the trunk outward.
+fn stub_colors(plays: [PlayView], branch: Int) -> List<Color> {
   here = plays.filter(play => play.rake.covers(branch))
-  here.reversed().flat_map(play => List.filled(play.rake.depth, Int(play.first_seat)))
+  here.reversed().flat_map(play => List.filled(play.rake.depth, play.color))
 }
 
 view BranchLeaf(leaf: Leaf, rake: Rake?, on.aim: Rake, ...span) {

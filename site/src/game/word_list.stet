@@ -13,7 +13,7 @@ pub view WordList(game: GameView) {
 }
 
 view PlayRow(game: GameView, play: PlayView) {
-  <li class="seat-{play.first_seat}" class.struck={play.dispute?.verdict is some(:struck(_))}>
+  <li class="color-{play.color}" class.struck={play.dispute?.verdict is some(:struck(_))}>
     <div>
       if play.is_timed_out {
         <span class="word muted">"Time ran out"</span>
