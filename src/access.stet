@@ -15,10 +15,20 @@ pub spec fn State.may_hear(self, user: User, id: Str) -> Bool {
 // Whether the other game is this one, one of those whose results it carries, or one that follows.
 pub spec fn State.shares_match(self, id: Str, other_id: Text) -> Bool {
   game = @games.row(id) else return false
-  if other_id == id or game.earlier().any(played => played.game_id == other_id) { return true }
-  second = game.round?.next_id else return false
-  third = @games.row(second)?.round?.next_id else return other_id == second
-  other_id == second or other_id == third or @games.row(third)?.round?.next_id == other_id
+  other_id == id
+    or game.earlier().any(played => played.game_id == other_id)
+    or @leads_to(id, other_id, max_later_games)
+}
+
+// A match has a game for each of its players, so this many at most can follow any one of them.
+const max_later_games = max_players - 1
+
+// A game lists all those before it, but only names the next. So this follows up to `links` of those
+// names in search of the other game.
+spec fn State.leads_to(self, id: Str, other_id: Text, links: Size) -> Bool {
+  if links == 0 { return false }
+  next_id = @games.row(id)?.round?.next_id else return false
+  next_id == other_id or @leads_to(next_id, other_id, links - 1)
 }
 
 // Whether the user isn't in a game with this id, whether it has started or not.
@@ -78,8 +88,8 @@ pub fn State.own_game(self, user: User, id: Str) -> (Game, Size) {
   (game, seat)
 }
 
-// The games of its match that follow this one, for as long as the user was in them. A match has at
-// most four. Spelling them out lets privacy.stet compare two calls, which a loop wouldn't.
+// The games of its match that follow this one, for as long as the user was in them. There's a line
+// for each, since privacy.stet compares two calls, and its proof can't follow a loop.
 pub fn State.later_game_ids(self, user: User, id: Str) -> List<Text> {
   claim every later in result {
     @games.row(later) is some(game) and game.players.any(player => player.id == user.id)
@@ -90,6 +100,9 @@ pub fn State.later_game_ids(self, user: User, id: Str) -> List<Text> {
   fourth = @next_game_id(user, third) else return [second, third]
   [second, third, fourth]
 }
+
+// If `max_players` changes, this fails until `later_game_ids` has a line for each later game.
+expect max_later_games == 3
 
 fn State.next_game_id(self, user: User, id: Str) -> Text? {
   next_id = try @game_with(user, id)?.round?.next_id

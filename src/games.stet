@@ -90,7 +90,7 @@ fn shown_player(db: State, game: Game, seat: Size) -> PlayerView {
     word_points: game.board.word_points(seat),
     penalty: game.board.penalty(seat),
     score: game.board.score(seat),
-    total: if game.round is none { none } else { game.total(game.players[seat].id) },
+    total: if game.is_in_match() { game.total(game.players[seat].id) } else { none },
     status: game.players[seat].status,
     is_awaited: game.is_awaited(seat),
     is_winner: game.is_winner(seat),

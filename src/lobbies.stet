@@ -183,7 +183,7 @@ pub Rematch is backend.Change {
       return rematch_id
     }
 
-    contest: Contest = if game.round is none { :single_game } else { :full_match }
+    contest: Contest = if game.is_in_match() { :full_match } else { :single_game }
     lobby = Lobby { host_id: user.id, pace: game.pace, contest, code: @code, rematch_of: @id }
     open_lobby(user, edit db, edit tx, lobby)
   }

@@ -8,6 +8,7 @@ import server/members
 import server/private_rows { Private }
 import server/saved_state
 import server/store
+import /share/seats { max_players }
 import ./change_rules { GameEdit }
 import ./invitation_codes
 import ./model/game { Game }
@@ -370,7 +371,7 @@ pub fn State.put_game_and_next(
 // For a game that starts from its lobby. A match has a game for each player, and all count now.
 pub fn State.add_game(edit self, tx: saved_state.Tx, id: Str, take game: Game) {
   used = usage.today(@usages.get(tx.user_id), tx.now)
-  @usages.put(tx.user_id, used.with_games(if game.round is none { 1 } else { game.players.size }))
+  @usages.put(tx.user_id, used.with_games(if game.is_in_match() { game.players.size } else { 1 }))
   @games.insert(id, game)
 }
 

@@ -47,7 +47,7 @@ export query messages(user: User, db: State, id: Text) -> List<MessageView> {
     author: account.name_of(db, said.message.author_id),
     text: said.message.text,
     sent_at: said.message.sent_at,
-    game_number: if game.round is none { none } else { said.game_number },
+    game_number: if game.is_in_match() { said.game_number } else { none },
   })
 }
 

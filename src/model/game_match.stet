@@ -21,6 +21,8 @@ pub fn Result.points_of(self, player_id: Str) -> Int? {
   @scores.first_where(score => score.player_id == player_id)?.points
 }
 
+pub fn Game.is_in_match(self) -> Bool { @round is not none }
+
 // The match's games before this one. A single game has none.
 pub fn Game.earlier(self) -> [Result] {
   if @round is some(round) { round.earlier } else { [] }
@@ -38,7 +40,7 @@ fn Game.is_yet_to_lead(self, player: Player) -> Bool {
 
 // The seat of whoever is to lead the next game as things stand, or none if this one is the last.
 pub fn Game.next_leader(self) -> Size? {
-  if @round is none or @players.count(player => player.status != :left) < 2 { return none }
+  if not @is_in_match() or @players.count(player => player.status != :left) < 2 { return none }
   @players.find_where(player => @is_yet_to_lead(player))
 }
 
@@ -56,7 +58,7 @@ pub fn Game.needs_next(self) -> Bool { @phase() is :over and @next_leader() is n
 
 // Whether this is a match's last game, and is over.
 pub fn Game.ends_match(self) -> Bool {
-  @round is not none and @phase() is :over and @next_leader() is none
+  @is_in_match() and @phase() is :over and @next_leader() is none
 }
 
 pub fn Game.link_to(edit self, next_id: Str) {

@@ -17,10 +17,13 @@ pub view MatchTable(shown: MatchView) {
     total: shown.rows[place].total,
   })
 
+  // These are in the same order as each row's scores.
+  live game_columns = List.filled_by(shown.progress.number, at => {
+    column("game_{at + 1}", "Game {at + 1}", numeric: true, has_data: false)
+  })
+
   live columns = [column("name", "Player", sortable: false, cell_class: "wrap")]
-    + List.filled_by(shown.progress.number, game => {
-      column("{game}", "Game {game + 1}", numeric: true, has_data: false)
-    })
+    + @game_columns
     + [column("total", "Total", sortable: false, numeric: true)]
 
   live table = data_table.table(@lines, line => "{line.place}", @columns)
@@ -29,22 +32,24 @@ pub view MatchTable(shown: MatchView) {
     <h2>"The match"</h2>
     <data_table.Table table={@table} label="The match" cards={false} class="match-table">
       view cell(line, field) {
-        if shown.rows.get(line.place) is some(row) { <Cell row={row} field={field}/> }
+        if shown.rows.get(line.place) is some(row) {
+          if @game_columns.find_where(it => it.field == field) is some(at) {
+            if row.scores.get(at) is some(some(score)) { "{score}" } else { "–" }
+          } else if field == "total" {
+            <strong>{row.total}</strong>
+          } else {
+            <Entrant row={row}/>
+          }
+        }
       }
     </data_table.Table>
   </section>
 }
 
-view Cell(row: MatchRow, field: Str) {
-  if field.to_int() is some(game) {
-    if row.scores.get(game) is some(some(score)) { "{score}" } else { "–" }
-  } else if field == "total" {
-    <strong>{row.total}</strong>
-  } else {
-    if row.is_winner { <Icon name={icons.crown} class="crown"/> }
-    <Name name={row.name}/>
-    if row.has_left { " " <span class="badge">"Left"</span> }
-  }
+view Entrant(row: MatchRow) {
+  if row.is_winner { <Icon name={icons.crown} class="crown"/> }
+  <Name name={row.name}/>
+  if row.has_left { " " <span class="badge">"Left"</span> }
 }
 
 pub view MatchLinks(shown: MatchView) {
