@@ -1,6 +1,6 @@
-// How a saved row may change, which `State.rules` asks after every mutation. Each function compares
-// the row as it `was` with what it is `now`. None of them calls the code that makes the changes, so
-// that a slip there isn't repeated here.
+// How a saved row may change, which `State.rules` asks after every mutation. A row is given as it
+// was `before` the change and as it is `after`, and `now` is the time. None of these functions
+// calls the code that makes the changes, so that a slip there isn't repeated here.
 import time
 import /share/leaves { Leaf, alphabet }
 import /share/tree { branch_count }
@@ -9,16 +9,20 @@ import ./model/game { Game, Player, Round, Score }
 import ./model/lobby { Lobby }
 import ./model/usage { Usage, max_daily_games, max_daily_messages }
 
-pub fn may_change_lobby(user_id: Str, was: Lobby?, now: Lobby?) -> Bool {
-  match (was, now) {
+pub fn may_change_lobby(user_id: Str, before: Lobby?, after: Lobby?) -> Bool {
+  match (before, after) {
     (none, none) => true
     (none, some(opened)) => opened.host_id == user_id and opened.guest_ids.is_empty()
     (some(closed), none) => closed.host_id == user_id
-    (some(before), some(after)) => after.host_id == before.host_id
-      and after.guest_ids.all(id => id == user_id or before.guest_ids.has(id))
-      and seats_nobody_twice(before, after)
-      and (before.host_id == user_id or leaves_others_alone(user_id, before, after))
+    (some(old_lobby), some(new_lobby)) => may_edit_lobby(user_id, old_lobby, new_lobby)
   }
+}
+
+fn may_edit_lobby(user_id: Str, before: Lobby, after: Lobby) -> Bool {
+  after.host_id == before.host_id
+    and after.guest_ids.all(id => id == user_id or before.guest_ids.has(id))
+    and seats_nobody_twice(before, after)
+    and (before.host_id == user_id or leaves_others_alone(user_id, before, after))
 }
 
 // A game would wait for a second seat that its player can't play from.
@@ -48,7 +52,9 @@ pub fn may_offer_rematch(user_id: Str, played: Game?) -> Bool {
 }
 
 // Every new game does, apart from a match's next one, which `follows` is for.
-pub fn needs_lobby(was: Game?, now: Game?) -> Bool { was is none and now?.previous_id() is none }
+pub fn needs_lobby(before: Game?, after: Game?) -> Bool {
+  before is none and after?.previous_id() is none
+}
 
 pub fn may_start(user_id: Str, gathered: Lobby?, started: Game?) -> Bool {
   (some(lobby), some(game)) = (gathered, started) else return false
@@ -60,18 +66,18 @@ pub fn may_start(user_id: Str, gathered: Lobby?, started: Game?) -> Bool {
 }
 
 // A game starts at its lobby's pace. If that's for a match, it's the first game, and has rivals.
-pub fn starts_afresh(time: Moment, gathered: Lobby?, started: Game?) -> Bool {
+pub fn starts_afresh(now: Moment, gathered: Lobby?, started: Game?) -> Bool {
   (some(lobby), some(game)) = (gathered, started) else return false
-  game.pace == lobby.pace and is_fresh(time, game) and match lobby.contest {
+  game.pace == lobby.pace and is_fresh(now, game) and match lobby.contest {
     :single_game => game.round is none
     :full_match => game.round == Round {} and game.players.size >= 2
   }
 }
 
 // The first seat has a whole clock, the tree is whole, and nothing is eaten or accepted.
-pub fn is_fresh(time: Moment, game: Game) -> Bool {
+pub fn is_fresh(now: Moment, game: Game) -> Bool {
   game.turn == 0
-    and game.waiting_since == time
+    and game.waiting_since == now
     and game.players.all(player => player.status is :playing)
     and game.board.tree == game.board.planted
     and game.board.stomachs.all(stomach => stomach.is_empty())
@@ -80,11 +86,11 @@ pub fn is_fresh(time: Moment, game: Game) -> Bool {
 
 // Nobody joins a game once it has started, or is moved to another seat, and no game is deleted.
 // Someone who has left is no longer a player.
-pub fn is_by_a_player(user_id: Str, was: Game, now: Game?) -> Bool {
-  game = now else return false
-  was.players.any(player => player.id == user_id and player.status != :left)
-    and game.players.size == was.players.size
-    and every seat, player in was.players { game.players[seat].id == player.id }
+pub fn is_by_a_player(user_id: Str, before: Game, after: Game?) -> Bool {
+  game = after else return false
+  before.players.any(player => player.id == user_id and player.status != :left)
+    and game.players.size == before.players.size
+    and every seat, player in before.players { game.players[seat].id == player.id }
 }
 
 // How many of its host's games for the day this one uses. A match's first counts for them all.
@@ -94,12 +100,19 @@ pub fn counts_as(game: Game) -> Int {
 }
 
 // The `games` and `messages` that a change adds are counted for its caller, and fit in their day.
-pub fn counts_usage(moment: Moment, was: Usage?, now: Usage?, games: i128, messages: Int) -> Bool {
-  (before, after) = (counts_on(time.date(moment), was), counts_on(time.date(moment), now))
-  after.0 == before.0 + games
-    and after.1 == before.1 + messages
-    and (games <= 0 or after.0 <= max_daily_games)
-    and (messages <= 0 or after.1 <= max_daily_messages)
+pub fn counts_usage(
+  now: Moment,
+  before: Usage?,
+  after: Usage?,
+  games: i128,
+  messages: Int,
+) -> Bool {
+  (old_games, old_messages) = counts_on(time.date(now), before)
+  (new_games, new_messages) = counts_on(time.date(now), after)
+  new_games == old_games + games
+    and new_messages == old_messages + messages
+    and (games <= 0 or new_games <= max_daily_games)
+    and (messages <= 0 or new_messages <= max_daily_messages)
 }
 
 fn counts_on(day: time.Date, saved: Usage?) -> (Int, Int) {
@@ -107,10 +120,10 @@ fn counts_on(day: time.Date, saved: Usage?) -> (Int, Int) {
 }
 
 // What one mutation did to a game. `seat` is that of the player who called it.
-pub data GameEdit { seat: Size, time: Moment, was: read Game, now: read Game }
+pub data GameEdit { seat: Size, now: Moment, before: read Game, after: read Game }
 
-fn GameEdit.adds_play(self) -> Bool { @now.board.plays.size > @was.board.plays.size }
-fn GameEdit.is_overdue(self) -> Bool { @time >= @was.waiting_since + @was.pace.patience }
+fn GameEdit.adds_play(self) -> Bool { @after.board.plays.size > @before.board.plays.size }
+fn GameEdit.is_overdue(self) -> Bool { @now >= @before.waiting_since + @before.pace.patience }
 
 fn has_open_dispute(game: Game) -> Bool {
   game.board.plays.any(play => play.dispute?.verdict == :pending)
@@ -128,27 +141,27 @@ fn is_open(game: Game) -> Bool { game.players.any(player => player.status is :pl
 // Either the tree is as it was, or the player whose turn it was has one more play, and the tree
 // has lost just that play's rake. Its word is empty, or has at least two letters.
 pub fn GameEdit.rakes_fairly(self) -> Bool {
-  (before, after) = (@was.board, @now.board)
-  if after.planted != before.planted { return false }
-  if after.plays.size == before.plays.size { return after.tree == before.tree }
-  if after.plays.size != before.plays.size + 1 { return false }
+  (old_board, new_board) = (@before.board, @after.board)
+  if new_board.planted != old_board.planted { return false }
+  if new_board.plays.size == old_board.plays.size { return new_board.tree == old_board.tree }
+  if new_board.plays.size != old_board.plays.size + 1 { return false }
 
-  play = after.plays[before.plays.size]
-  play.seat == @was.turn
-    and (if play.is_timed_out { @may_time_out(play) } else { @seat == @was.turn })
+  play = new_board.plays[old_board.plays.size]
+  play.seat == @before.turn
+    and (if play.is_timed_out { @may_time_out(play) } else { @seat == @before.turn })
     and play.word.size != 1
     and every branch in 0..branch_count {
-      row = before.tree.branches[branch]
+      row = old_board.tree.branches[branch]
       taken = if play.rake.top <= branch <= play.rake.top + 2 { play.rake.depth } else { 0 }
-      taken <= row.size and after.tree.branches[branch] == row[..row.size - taken]
+      taken <= row.size and new_board.tree.branches[branch] == row[..row.size - taken]
     }
 }
 
 // A rival only rakes for a player whose time is up, and has no choice in it. There's no word, the
 // rake is one leaf deep, and every three branches that begin higher up include a bare one.
 fn GameEdit.may_time_out(self, play: Play) -> Bool {
-  branches = @was.board.tree.branches
-  @seat != @was.turn
+  branches = @before.board.tree.branches
+  @seat != @before.turn
     and @is_overdue()
     and play.word.is_empty()
     and play.rake.depth == 1
@@ -160,12 +173,13 @@ fn GameEdit.may_time_out(self, play: Play) -> Bool {
 // No play is rewritten or dropped, and a word is only struck out by the host, while it's in
 // dispute.
 pub fn GameEdit.keeps_words(self) -> Bool {
-  every number, before in @was.board.plays {
-    @now.board.plays.get(number) is some(after)
-      and (after.seat, after.rake) == (before.seat, before.rake)
-      and after.word == before.word
-      and after.is_timed_out == before.is_timed_out
-      and (after.is_struck() == before.is_struck() or (@seat == @was.host and before.is_disputed()))
+  every number, old_play in @before.board.plays {
+    @after.board.plays.get(number) is some(new_play)
+      and (new_play.seat, new_play.rake) == (old_play.seat, old_play.rake)
+      and new_play.word == old_play.word
+      and new_play.is_timed_out == old_play.is_timed_out
+      and (new_play.is_struck() == old_play.is_struck()
+        or (@seat == @before.host and old_play.is_disputed()))
   }
 }
 
@@ -173,8 +187,8 @@ pub fn GameEdit.keeps_words(self) -> Bool {
 // move between their own stomach and their own words. So a word comes from the rake and its
 // speller's leftovers.
 pub fn GameEdit.keeps_leaves(self) -> Bool {
-  @now.board.stomachs.size == @was.board.stomachs.size
-    and alphabet.all(letter => keeps_letter(@was.board, @now.board, @was.turn, letter))
+  @after.board.stomachs.size == @before.board.stomachs.size
+    and alphabet.all(letter => keeps_letter(@before.board, @after.board, @before.turn, letter))
 }
 
 fn keeps_letter(before: Board, after: Board, raker: Size, letter: Leaf) -> Bool {
@@ -190,39 +204,39 @@ fn keeps_letter(before: Board, after: Board, raker: Size, letter: Leaf) -> Bool 
 
 // A word is challenged by a rival, in their own name, and only until its speller rakes again.
 pub fn GameEdit.challenges_fairly(self) -> Bool {
-  plays = @was.board.plays
-  every number, after in @now.board.plays {
-    after.dispute is none
+  plays = @before.board.plays
+  every number, new_play in @after.board.plays {
+    new_play.dispute is none
       or plays.get(number)?.dispute is not none
-      or (after.dispute == Dispute { challenger: @seat, verdict: :pending }
+      or (new_play.dispute == Dispute { challenger: @seat, verdict: :pending }
         and number < plays.size
-        and after.seat != @seat
-        and not after.word.is_empty()
-        and every later in number + 1..plays.size { plays[later].seat != after.seat })
+        and new_play.seat != @seat
+        and not new_play.word.is_empty()
+        and every later in number + 1..plays.size { plays[later].seat != new_play.seat })
   }
 }
 
 // A dispute is never withdrawn, and once it has been settled it never changes.
 pub fn GameEdit.settles_fairly(self) -> Bool {
-  every number, play in @was.board.plays {
-    play.dispute is not some(before)
-      or (@now.board.plays.get(number)?.dispute is some(after)
-        and after.challenger == before.challenger
-        and (after.verdict == before.verdict
-          or (before.verdict is :pending and @may_give(after.verdict))))
+  every number, play in @before.board.plays {
+    play.dispute is not some(old_dispute)
+      or (@after.board.plays.get(number)?.dispute is some(new_dispute)
+        and new_dispute.challenger == old_dispute.challenger
+        and (new_dispute.verdict == old_dispute.verdict
+          or (old_dispute.verdict is :pending and @may_give(new_dispute.verdict))))
   }
 }
 
 fn GameEdit.may_give(self, verdict: Verdict) -> Bool {
   match verdict {
-    :upheld(judge) | :struck(judge) => @seat == @was.host and judge == @seat
-    :lapsed => @seat != @was.host and @is_overdue()
+    :upheld(judge) | :struck(judge) => @seat == @before.host and judge == @seat
+    :lapsed => @seat != @before.host and @is_overdue()
     :pending => false
   }
 }
 
 pub fn GameEdit.waits_for_rulings(self) -> Bool {
-  not @adds_play() or not (has_open_dispute(@was) or has_open_dispute(@now))
+  not @adds_play() or not (has_open_dispute(@before) or has_open_dispute(@after))
 }
 
 // ## Turns and time
@@ -230,10 +244,10 @@ pub fn GameEdit.waits_for_rulings(self) -> Bool {
 // The turn goes to the next player after a rake, or when its holder leaves. Otherwise it stays, so
 // nobody who is still in the game can get out of a rake.
 pub fn GameEdit.passes_turn_fairly(self) -> Bool {
-  if @adds_play() or has_left(@now, @was.turn) {
-    goes_to_next(@now, @was.turn, @now.turn)
+  if @adds_play() or has_left(@after, @before.turn) {
+    goes_to_next(@after, @before.turn, @after.turn)
   } else {
-    @now.turn == @was.turn
+    @after.turn == @before.turn
   }
 }
 
@@ -247,12 +261,12 @@ fn goes_to_next(game: Game, from: Size, to: Size) -> Bool {
 
 // Each wait gets the whole of the time that the host chose. Nobody can shorten it, or put it off.
 pub fn GameEdit.keeps_time(self) -> Bool {
-  is_new_wait = @now.board.plays != @was.board.plays
-    or (awaits_rake(@was) and @now.turn != @was.turn)
-    or (has_open_dispute(@was) and @now.host != @was.host)
-    or not is_open(@now)
-  @now.pace == @was.pace
-    and @now.waiting_since == if is_new_wait { @time } else { @was.waiting_since }
+  is_new_wait = @after.board.plays != @before.board.plays
+    or (awaits_rake(@before) and @after.turn != @before.turn)
+    or (has_open_dispute(@before) and @after.host != @before.host)
+    or not is_open(@after)
+  @after.pace == @before.pace
+    and @after.waiting_since == if is_new_wait { @now } else { @before.waiting_since }
 }
 
 // ## Leaving and ending
@@ -260,16 +274,16 @@ pub fn GameEdit.keeps_time(self) -> Bool {
 // Only a player can take themselves out of a game. The hosting only moves when the host has left,
 // and then to the next player.
 pub fn GameEdit.leaves_freely(self) -> Bool {
-  (if has_left(@now, @was.host) {
-    goes_to_next(@now, @was.host, @now.host)
+  (if has_left(@after, @before.host) {
+    goes_to_next(@after, @before.host, @after.host)
   } else {
-    @now.host == @was.host
+    @after.host == @before.host
   })
-    and every seat, player in @was.players {
+    and every seat, player in @before.players {
       if player.status is :left {
-        has_left(@now, seat)
+        has_left(@after, seat)
       } else {
-        not has_left(@now, seat) or seat == @seat
+        not has_left(@after, seat) or seat == @seat
       }
     }
 }
@@ -277,11 +291,11 @@ pub fn GameEdit.leaves_freely(self) -> Bool {
 // A player accepts the scores for themselves, or else a rival who has accepted them does once the
 // time is up. That's only undone by a challenge.
 pub fn GameEdit.accepts_fairly(self) -> Bool {
-  may_hurry = @is_overdue() and @was.players.get(@seat)?.status == :accepted
-  every seat, player in @was.players {
-    match (player.status, @now.players.get(seat)?.status) {
+  may_hurry = @is_overdue() and @before.players.get(@seat)?.status == :accepted
+  every seat, player in @before.players {
+    match (player.status, @after.players.get(seat)?.status) {
       (:playing, some(:accepted)) => seat == @seat or may_hurry
-      (:accepted, some(:playing)) => has_open_dispute(@now)
+      (:accepted, some(:playing)) => has_open_dispute(@after)
       else => true
     }
   }
@@ -290,20 +304,22 @@ pub fn GameEdit.accepts_fairly(self) -> Bool {
 // A game ends when everyone who is still in it has accepted the scores. Nobody counts as having
 // done that while a rake is possible or a word is in dispute, or once the board has changed.
 pub fn GameEdit.ends_fairly(self) -> Bool {
-  @now.players.all(player => player.status != :accepted)
-    or (@now.board.tree.is_spent() and not has_open_dispute(@now) and @now.board == @was.board)
+  @after.players.all(player => player.status != :accepted)
+    or (@after.board.tree.is_spent()
+      and not has_open_dispute(@after)
+      and @after.board == @before.board)
 }
 
-pub fn GameEdit.was_open(self) -> Bool { is_open(@was) }
+pub fn GameEdit.was_open(self) -> Bool { is_open(@before) }
 
 // ## Matches
 
 // A game stays in its match, or out of any, and the results before it are never rewritten. It names
 // a next game just when it's over with two players left, of whom one has yet to lead.
 pub fn GameEdit.goes_on_fairly(self) -> Bool {
-  before = @was.round else return @now.round is none
-  after = @now.round else return false
-  after.earlier == before.earlier and (after.next_id is not none) == must_go_on(@now)
+  old_round = @before.round else return @after.round is none
+  new_round = @after.round else return false
+  new_round.earlier == old_round.earlier and (new_round.next_id is not none) == must_go_on(@after)
 }
 
 pub fn must_go_on(game: Game) -> Bool {
@@ -321,8 +337,8 @@ fn may_lead(ended: Game, player: Player) -> Bool {
 }
 
 // A match's next game starts afresh, with the pace and the host that the last one ended with.
-pub fn follows(time: Moment, ended: Game, next: Game) -> Bool {
-  is_fresh(time, next)
+pub fn follows(now: Moment, ended: Game, next: Game) -> Bool {
+  is_fresh(now, next)
     and next.round?.next_id is none
     and next.pace == ended.pace
     and next.players[next.host].id == ended.players[ended.host].id

@@ -136,8 +136,8 @@ pub State is saved_state.Stored {
     )
     proved require kept_names
 
-    lobbies_are_fair = lobbies.all_changes(before.lobbies, (_, was, now) => {
-      change_rules.may_change_lobby(tx.user_id, was, now)
+    lobbies_are_fair = lobbies.all_changes(before.lobbies, (_, old_lobby, new_lobby) => {
+      change_rules.may_change_lobby(tx.user_id, old_lobby, new_lobby)
     })
 
     kept_lobbies =
@@ -165,25 +165,26 @@ pub State is saved_state.Stored {
       tx.keeps_rule("only its players offer a rematch, once a game is over", rematches_are_fair)
     proved require kept_rematches
 
-    starts_are_fair = games.all_changes(before.games, (id, was, now) => {
-      not change_rules.needs_lobby(was, now)
-        or change_rules.may_start(tx.user_id, before.lobbies.get(id), now)
+    starts_are_fair = games.all_changes(before.games, (id, old_game, new_game) => {
+      not change_rules.needs_lobby(old_game, new_game)
+        or change_rules.may_start(tx.user_id, before.lobbies.get(id), new_game)
     })
 
     kept_starts =
       tx.keeps_rule("only its host starts a game, and with just its players", starts_are_fair)
     proved require kept_starts
 
-    starts_are_fresh = games.all_changes(before.games, (id, was, now) => {
-      not change_rules.needs_lobby(was, now)
-        or (not lobbies.has(id) and change_rules.starts_afresh(tx.now, before.lobbies.get(id), now))
+    starts_are_fresh = games.all_changes(before.games, (id, old_game, new_game) => {
+      not change_rules.needs_lobby(old_game, new_game)
+        or (not lobbies.has(id)
+          and change_rules.starts_afresh(tx.now, before.lobbies.get(id), new_game))
     })
 
     kept_fresh = tx.keeps_rule("a game starts afresh, and closes its lobby", starts_are_fresh)
     proved require kept_fresh
 
-    only_players = games.all_changes(before.games, (_, was, now) => {
-      was is not some(game) or change_rules.is_by_a_player(tx.user_id, game, now)
+    only_players = games.all_changes(before.games, (_, old_game, new_game) => {
+      old_game is not some(game) or change_rules.is_by_a_player(tx.user_id, game, new_game)
     })
 
     kept_players = tx.keeps_rule("only its players change a game", only_players)
@@ -245,15 +246,15 @@ pub State is saved_state.Stored {
     proved require kept_matches
 
     // A game that names a next one adds it, and a next game is added by the one that names it.
-    endings_start_games = games.all_changes(before.games, (id, _, now) => {
-      next_id = now?.round?.next_id else return true
+    endings_start_games = games.all_changes(before.games, (id, _, new_game) => {
+      next_id = new_game?.round?.next_id else return true
       not before.games.has(next_id)
         and games.get(next_id) is some(next)
         and next.previous_id() == id
     })
 
-    starts_end_games = games.all_changes(before.games, (id, was, now) => {
-      (none, some(previous_id)) = (was, now?.previous_id()) else return true
+    starts_end_games = games.all_changes(before.games, (id, old_game, new_game) => {
+      (none, some(previous_id)) = (old_game, new_game?.previous_id()) else return true
       before.games.get(previous_id) is some(played)
         and played.round?.next_id is none
         and games.get(previous_id)?.round?.next_id == id
@@ -265,8 +266,8 @@ pub State is saved_state.Stored {
     )
     proved require kept_links
 
-    next_games_follow = games.all_changes(before.games, (_, _, now) => {
-      ended = now else return true
+    next_games_follow = games.all_changes(before.games, (_, _, new_game) => {
+      ended = new_game else return true
       next_id = ended.round?.next_id else return true
       games.get(next_id) is some(next) and change_rules.follows(tx.now, ended, next)
     })
@@ -274,8 +275,8 @@ pub State is saved_state.Stored {
     kept_order = tx.keeps_rule("a match's next game follows from the last", next_games_follow)
     proved require kept_order
 
-    speaks_for_self = messages.all_changes(before.messages, (key, was, now) => {
-      (none, some(added)) = (was, now) else return false
+    speaks_for_self = messages.all_changes(before.messages, (key, old_row, new_row) => {
+      (none, some(added)) = (old_row, new_row) else return false
       added.read(private_rows.read_as(key.0))?.author_id == tx.user_id
         and games.get(key.0) is some(game)
         and game.players.any(player => player.id == tx.user_id)
@@ -309,9 +310,9 @@ fn all_edits(
   is_fair: fn(GameEdit) -> Bool,
 ) -> Bool {
   after.games.all_changes(before.games, (_, old_game, new_game) => {
-    (some(was), some(now)) = (old_game, new_game) else return true
-    seat = was.players.find_where(player => player.id == tx.user_id) else return false
-    is_fair(GameEdit { seat, time: tx.now, was, now })
+    (some(played), some(edited)) = (old_game, new_game) else return true
+    seat = played.players.find_where(player => player.id == tx.user_id) else return false
+    is_fair(GameEdit { seat, now: tx.now, before: played, after: edited })
   })
 }
 

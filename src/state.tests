@@ -40,12 +40,12 @@ fn refusal(user_id: Str, role: Int = 0, make_edit: fn(edit State)) -> Text? {
   broken_rule(before, after, edit tx)
 }
 
-// The same for saving a game that `was` one thing as what it is `now`.
-fn game_refusal(user_id: Str, was: Game, now: Game, time: Moment = start) -> Text? {
-  var before = State {}, tx = saved_state.fake_tx(user_id, time)
-  before.games.insert("game", was)
+// The same for saving one game in place of another.
+fn game_refusal(user_id: Str, old_game: Game, new_game: Game, now: Moment = start) -> Text? {
+  var before = State {}, tx = saved_state.fake_tx(user_id, now)
+  before.games.insert("game", old_game)
   var after = copy before
-  after.games.put("game", now)
+  after.games.put("game", new_game)
   broken_rule(before, after, edit tx)
 }
 
@@ -463,9 +463,9 @@ test "a rake, or leaving, passes the turn to the next player who is still there"
 }
 
 test "a turn is never skipped, however late it is" {
-  (caller, time) = (each("ann", "bo", "cy"), each(deadline - 1ms, deadline, deadline + 99h))
-  skipped = changed(with_turn(sample_game(), each(1, 2)), it => force_clock(edit it, time))
-  expect game_refusal(caller, sample_game(), skipped, time) == turn_rule
+  (caller, now) = (each("ann", "bo", "cy"), each(deadline - 1ms, deadline, deadline + 99h))
+  skipped = changed(with_turn(sample_game(), each(1, 2)), it => force_clock(edit it, now))
+  expect game_refusal(caller, sample_game(), skipped, now) == turn_rule
 
   // These are waiting for a ruling and for the scores.
   for waiting in [disputed_game(), with_turn(last_call_game(), 2)] {
@@ -489,14 +489,14 @@ test "nobody brings a deadline forward, or puts one off" {
 
 test "a new wait doesn't begin with the old one's time used up" {
   (game, disputed) = (sample_game(), disputed_game())
-  (was, now) = each(
+  (before, after) = each(
     (game, changed(game, it => make_move(edit it, 0, 0, 1, "cat"))),
     (game, changed(game, it => it.leave(0, start))),
     (disputed, changed(disputed, it => it.settle(0, 1, :uphold, start))),
     (disputed, changed(disputed, it => it.leave(0, start))),
   )
-  expect game_refusal("ann", was, now, start) is none
-  expect game_refusal("ann", was, now, start + 1m) == time_rule
+  expect game_refusal("ann", before, after, start) is none
+  expect game_refusal("ann", before, after, start + 1m) == time_rule
 }
 
 fn with_status(game: Game, seats: [Size], status: Status) -> Game {
@@ -528,8 +528,8 @@ test "scores aren't accepted while a rake or a ruling is to come, or as they cha
   rule = "only final scores are accepted"
   disputed = with_dispute(last_call_game(), 1, 2, :pending)
   struck = changed(disputed, it => it.settle(0, 1, :strike, start))
-  (was, now) = each((sample_game(), sample_game()), (disputed, disputed), (disputed, struck))
-  expect game_refusal("ann", was, with_status(now, [0], :accepted)) == rule
+  (before, after) = each((sample_game(), sample_game()), (disputed, disputed), (disputed, struck))
+  expect game_refusal("ann", before, with_status(after, [0], :accepted)) == rule
 }
 
 test "a game that's over never changes" {

@@ -96,10 +96,10 @@ pub data Departure { id: Text, seed: u64 }
 pub Departure is backend.Change {
   fn save(self, user: User, edit db: State, edit tx: Tx) {
     var (game, seat) = db.own_game(user, @id)
-    spec was = game
+    spec before = game
     game.leave(seat, tx.now)
-    prove GameEdit { seat, time: tx.now, was, now: game }.passes_turn_fairly()
-    prove GameEdit { seat, time: tx.now, was, now: game }.leaves_freely()
+    prove GameEdit { seat, now: tx.now, before, after: game }.passes_turn_fairly()
+    prove GameEdit { seat, now: tx.now, before, after: game }.leaves_freely()
     db.put_game_and_next(edit tx, @id, game, @seed)
   }
 }
@@ -122,10 +122,10 @@ pub Hurry is backend.Change {
     }
 
     var (game, seat) = db.own_game(user, @id)
-    spec was = game
+    spec before = game
     game.hurry(seat, @wait, tx.now)
-    prove GameEdit { seat, time: tx.now, was, now: game }.passes_turn_fairly()
-    prove GameEdit { seat, time: tx.now, was, now: game }.leaves_freely()
+    prove GameEdit { seat, now: tx.now, before, after: game }.passes_turn_fairly()
+    prove GameEdit { seat, now: tx.now, before, after: game }.leaves_freely()
     db.put_game_and_next(edit tx, @id, game, @seed)
   }
 }
