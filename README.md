@@ -90,7 +90,7 @@ Besides the gaps that are named above:
 - **What's shown.** Each player's color, the numbers in "Game 2 of 3" and beside a message, the cost that's given before a last swallow, that names run from left to right in any script, and that the list of games and the records are complete, in order and correctly added up, with each leaver marked.
 - **Mishaps.** What happens when calls race, a reply is lost or the server crashes.
 
-Three tests run the whole server with a secret and without it, and compare all that outsiders are sent. One hides a move and a message from a stranger, an admin and a visitor, one hides a later game's message from someone who left the match, and one hides an email address. src/state.tests makes the changes that the rules have to refuse, since a rule that allowed too much would still be proved. src/scenes/old_data.tests opens the data folders in test/old_data/, which earlier releases saved, and carries on from each.
+Three tests run the whole server with a secret and without it, and compare all that outsiders are sent. One hides a move and a message from a stranger, an admin and a visitor, one hides a later game's message from someone who left the match, and one hides an email address. src/state_rules.tests makes the changes that the rules have to refuse, since a rule that allowed too much would still be proved. src/scenes/old_data.tests opens the data folders in test/old_data/, which earlier releases saved, and carries on from each.
 
 ## Where things are
 - share/ has the tree, the rake and the scoring, which the page and the server both use.

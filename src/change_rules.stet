@@ -1,5 +1,5 @@
-// How a saved row may change, which `State.rules` asks after every mutation. A row is given as it
-// was `before` the change and as it is `after`, and `now` is the time. None of these functions
+// How a saved row may change, which state_rules.stet asks after every mutation. A row is given as
+// it was `before` the change and as it is `after`, and `now` is the time. None of these functions
 // calls the code that makes the changes, so that a slip there isn't repeated here.
 import time
 import /share/leaves { Leaf, alphabet }
@@ -8,6 +8,15 @@ import ./model/board { Board, Dispute, Play, Verdict }
 import ./model/game { Game, Player, Round, Score }
 import ./model/lobby { Lobby }
 import ./model/usage { Usage, max_daily_games, max_daily_messages }
+import ./roles { Role }
+
+// ## Names
+
+pub fn may_set_name(user_id: Str, rank: Int, member_id: Str) -> Bool {
+  member_id == user_id or rank >= Role.staff.rank()
+}
+
+// ## Lobbies
 
 pub fn may_change_lobby(user_id: Str, before: Lobby?, after: Lobby?) -> Bool {
   match (before, after) {
@@ -51,6 +60,8 @@ pub fn may_offer_rematch(user_id: Str, played: Game?) -> Bool {
     and game.players.any(player => player.id == user_id)
 }
 
+// ## Starts
+
 // Every new game does, apart from a match's next one, which `follows` is for.
 pub fn needs_lobby(before: Game?, after: Game?) -> Bool {
   before is none and after?.previous_id() is none
@@ -84,6 +95,8 @@ pub fn is_fresh(now: Moment, game: Game) -> Bool {
     and game.board.plays.is_empty()
 }
 
+// ## Any edit of a game
+
 // Nobody joins a game once it has started, or is moved to another seat, and no game is deleted.
 // Someone who has left is no longer a player.
 pub fn is_by_a_player(user_id: Str, before: Game, after: Game?) -> Bool {
@@ -93,34 +106,10 @@ pub fn is_by_a_player(user_id: Str, before: Game, after: Game?) -> Bool {
     and every seat, player in before.players { game.players[seat].id == player.id }
 }
 
-// How many of its host's games for the day this one uses. A match's first counts for them all.
-pub fn counts_as(game: Game) -> Int {
-  round = game.round else return 1
-  if round.earlier.is_empty() { game.players.size } else { 0 }
-}
-
-// The `games` and `messages` that a change adds are counted for its caller, and fit in their day.
-pub fn counts_usage(
-  now: Moment,
-  before: Usage?,
-  after: Usage?,
-  games: i128,
-  messages: Int,
-) -> Bool {
-  (old_games, old_messages) = counts_on(time.date(now), before)
-  (new_games, new_messages) = counts_on(time.date(now), after)
-  new_games == old_games + games
-    and new_messages == old_messages + messages
-    and (games <= 0 or new_games <= max_daily_games)
-    and (messages <= 0 or new_messages <= max_daily_messages)
-}
-
-fn counts_on(day: time.Date, saved: Usage?) -> (Int, Int) {
-  if saved is some(used) and used.day == day { (used.games, used.messages) } else { (0, 0) }
-}
-
 // What one mutation did to a game. `seat` is that of the player who called it.
 pub data GameEdit { seat: Size, now: Moment, before: read Game, after: read Game }
+
+pub fn GameEdit.was_open(self) -> Bool { is_open(@before) }
 
 fn GameEdit.adds_play(self) -> Bool { @after.board.plays.size > @before.board.plays.size }
 fn GameEdit.is_overdue(self) -> Bool { @now >= @before.waiting_since + @before.pace.patience }
@@ -239,36 +228,6 @@ pub fn GameEdit.waits_for_rulings(self) -> Bool {
   not @adds_play() or not (has_open_dispute(@before) or has_open_dispute(@after))
 }
 
-// ## Turns and time
-
-// The turn goes to the next player after a rake, or when its holder leaves. Otherwise it stays, so
-// nobody who is still in the game can get out of a rake.
-pub fn GameEdit.passes_turn_fairly(self) -> Bool {
-  if @adds_play() or has_left(@after, @before.turn) {
-    goes_to_next(@after, @before.turn, @after.turn)
-  } else {
-    @after.turn == @before.turn
-  }
-}
-
-// Whether going round the table from one seat to the other only passes over those who have left.
-fn goes_to_next(game: Game, from: Size, to: Size) -> Bool {
-  every seat, player in game.players {
-    is_between = if from < to { from < seat < to } else { seat > from or seat < to }
-    not is_between or player.status is :left
-  }
-}
-
-// Each wait gets the whole of the time that the host chose. Nobody can shorten it, or put it off.
-pub fn GameEdit.keeps_time(self) -> Bool {
-  is_new_wait = @after.board.plays != @before.board.plays
-    or (awaits_rake(@before) and @after.turn != @before.turn)
-    or (has_open_dispute(@before) and @after.host != @before.host)
-    or not is_open(@after)
-  @after.pace == @before.pace
-    and @after.waiting_since == if is_new_wait { @now } else { @before.waiting_since }
-}
-
 // ## Leaving and ending
 
 // Only a player can take themselves out of a game. The hosting only moves when the host has left,
@@ -310,7 +269,35 @@ pub fn GameEdit.ends_fairly(self) -> Bool {
       and @after.board == @before.board)
 }
 
-pub fn GameEdit.was_open(self) -> Bool { is_open(@before) }
+// ## Turns and time
+
+// The turn goes to the next player after a rake, or when its holder leaves. Otherwise it stays, so
+// nobody who is still in the game can get out of a rake.
+pub fn GameEdit.passes_turn_fairly(self) -> Bool {
+  if @adds_play() or has_left(@after, @before.turn) {
+    goes_to_next(@after, @before.turn, @after.turn)
+  } else {
+    @after.turn == @before.turn
+  }
+}
+
+// Whether going round the table from one seat to the other only passes over those who have left.
+fn goes_to_next(game: Game, from: Size, to: Size) -> Bool {
+  every seat, player in game.players {
+    is_between = if from < to { from < seat < to } else { seat > from or seat < to }
+    not is_between or player.status is :left
+  }
+}
+
+// Each wait gets the whole of the time that the host chose. Nobody can shorten it, or put it off.
+pub fn GameEdit.keeps_time(self) -> Bool {
+  is_new_wait = @after.board.plays != @before.board.plays
+    or (awaits_rake(@before) and @after.turn != @before.turn)
+    or (has_open_dispute(@before) and @after.host != @before.host)
+    or not is_open(@after)
+  @after.pace == @before.pace
+    and @after.waiting_since == if is_new_wait { @now } else { @before.waiting_since }
+}
 
 // ## Matches
 
@@ -334,6 +321,16 @@ fn may_lead(ended: Game, player: Player) -> Bool {
   player.status != :left
     and player.id != ended.players[0].id
     and not ended.earlier().any(game => game.scores.first()?.player_id == player.id)
+}
+
+// For the game that `ended_id` names as its next. It has to be new, and to name that one in turn.
+pub fn is_added_as_next(ended_id: Str, before: Game?, after: Game?) -> Bool {
+  before is none and after is some(next) and next.previous_id() == ended_id
+}
+
+// For the game that a new one, `next_id`, follows. It had no next game, and now names that one.
+pub fn is_linked_to(next_id: Str, before: Game?, after: Game?) -> Bool {
+  before is some(played) and played.round?.next_id is none and after?.round?.next_id == next_id
 }
 
 // A match's next game starts afresh, with the pace and the host that the last one ended with.
@@ -366,4 +363,43 @@ pub fn carries_results(ended: Game, next: Game) -> Bool {
       has_won: ended.is_winner(seat),
     }
   }
+}
+
+// ## Messages
+
+// A message is only ever added, by its author, to a game that they're in. `author_id` is none if
+// the message has been removed, or belongs to another game.
+pub fn may_speak(user_id: Str, is_new: Bool, author_id: Str?, game: Game?) -> Bool {
+  is_new
+    and author_id == user_id
+    and game is some(played)
+    and played.players.any(player => player.id == user_id)
+}
+
+// ## Daily limits
+
+// How many of its host's games for the day this one uses. A match's first counts for them all.
+pub fn counts_as(game: Game) -> Int {
+  round = game.round else return 1
+  if round.earlier.is_empty() { game.players.size } else { 0 }
+}
+
+// The `games` and `messages` that a change adds are counted for its caller, and fit in their day.
+pub fn counts_usage(
+  now: Moment,
+  before: Usage?,
+  after: Usage?,
+  games: i128,
+  messages: Int,
+) -> Bool {
+  (old_games, old_messages) = counts_on(time.date(now), before)
+  (new_games, new_messages) = counts_on(time.date(now), after)
+  new_games == old_games + games
+    and new_messages == old_messages + messages
+    and (games <= 0 or new_games <= max_daily_games)
+    and (messages <= 0 or new_messages <= max_daily_messages)
+}
+
+fn counts_on(day: time.Date, saved: Usage?) -> (Int, Int) {
+  if saved is some(used) and used.day == day { (used.games, used.messages) } else { (0, 0) }
 }

@@ -27,7 +27,7 @@ test "leftovers only count once no rake is possible" {
   expect (board.score(0), board.score(1)) == (6 - 2 * 4, -2 * 3)
 }
 
-// ## Changes that no method makes, for state.tests
+// ## Changes that no method makes, for state_rules.tests
 
 pub fn forged(board: Board, tree: Tree, stomachs: List<List<Leaf>>, plays: List<Play>) -> Board {
   Board { ..board, tree, stomachs, plays }

@@ -276,7 +276,7 @@ test "leaving restarts the clock only if the game was waiting for whoever left" 
   expect game.deadline() == late + 3m
 }
 
-// ## Changes that no method makes, for state.tests
+// ## Changes that no method makes, for state_rules.tests
 
 pub fn force_host(edit game: Game, host: Size) { game = Game { ..game, host } }
 
