@@ -33,25 +33,34 @@ fn sample_lobby() -> Lobby {
 }
 
 // Returns the name of the rule that refuses this edit by `user_id`, if one does.
-fn refusal(user_id: Str, role: Int = 0, make_edit: fn(edit State)) -> Text? {
-  before = sample_state()
-  var after = copy before, tx = saved_state.fake_tx(user_id, Moment.epoch(), role)
+fn refusal(
+  user_id: Str,
+  make_edit: fn(edit State),
+  before: State = sample_state(),
+  now: Moment = start,
+  role: Role = :member,
+) -> Text? {
+  var after = copy before, tx = saved_state.fake_tx(user_id, now, role.rank())
   make_edit(edit after)
-  broken_rule(before, after, edit tx)
-}
-
-// The same for saving one game in place of another.
-fn game_refusal(user_id: Str, old_game: Game, new_game: Game, now: Moment = start) -> Text? {
-  var before = State {}, tx = saved_state.fake_tx(user_id, now)
-  before.games.insert("game", old_game)
-  var after = copy before
-  after.games.put("game", new_game)
-  broken_rule(before, after, edit tx)
-}
-
-fn broken_rule(before: State, after: State, edit tx: saved_state.Tx) -> Text? {
   saved_state.run_rules(before, after, edit tx)
   tx.broken_rule.map(broken => "{broken.text()}")
+}
+
+fn holding(id: Str, game: Game) -> State {
+  var db = State {}
+  db.games.insert(id, game)
+  db
+}
+
+// Returns `db` once Ann has `used` this much.
+fn having_used(used: Usage, take db: State = sample_state()) -> State {
+  db.usages.put("ann", used)
+  db
+}
+
+// The refusal of one game that's saved in place of another.
+fn game_refusal(user_id: Str, old_game: Game, new_game: Game, now: Moment = start) -> Text? {
+  refusal(user_id, db => db.games.put("game", new_game), holding("game", old_game), now)
 }
 
 // Returns a copy of `game` once `change` has been made to it.
@@ -82,7 +91,7 @@ fn with_word(game: Game, number: Size, word: Str) -> Game {
 test "only staff can set someone else's name" {
   expect refusal("ann", db => db.names.put("ann", "Ann")) is none
   expect refusal("bo", db => db.names.put("ann", "Ann")) is not none
-  expect refusal("bo", Role.staff.rank(), db => db.names.put("ann", "Ann")) is none
+  expect refusal("bo", db => db.names.put("ann", "Ann"), role: :staff) is none
 }
 
 test "nobody hosts a game in someone else's name" {
@@ -199,14 +208,11 @@ test "a game starts afresh, and closes its lobby" {
   expect refusal("ann", db => start_game(edit db, "waiting", rigged)) == rule
 }
 
-// The same as `refusal`, for Ann's start of a game from this lobby.
+// The refusal of Ann's start of a game from this lobby.
 fn start_refusal(lobby: Lobby, game: Game, counted: Size, games_today: Size = 0) -> Text? {
-  var before = State {}, tx = saved_state.fake_tx("ann", start)
+  var before = having_used(Usage { day: time.date(start), games: games_today }, State {})
   before.lobbies.insert("waiting", lobby)
-  before.usages.put("ann", Usage { day: time.date(start), games: games_today })
-  var after = copy before
-  start_game(edit after, "waiting", game, counted)
-  broken_rule(before, after, edit tx)
+  refusal("ann", db => start_game(edit db, "waiting", game, counted), before)
 }
 
 test "a match only starts from a match's lobby, at its first game and with two players" {
@@ -559,15 +565,6 @@ test "a message belongs to the game that it's saved under" {
 
 const usage_rule = "nobody adds more than a day's games or messages"
 
-// The same as `refusal`, for an edit by Ann when she has already `used` this much.
-fn usage_refusal(used: Usage, make_edit: fn(edit State)) -> Text? {
-  var before = sample_state(), tx = saved_state.fake_tx("ann", start)
-  before.usages.put("ann", used)
-  var after = copy before
-  make_edit(edit after)
-  broken_rule(before, after, edit tx)
-}
-
 test "the last game or message of a day is saved, and the one after it isn't" {
   (day, started) = (time.date(start), sample_lobby().start(1, start))
   for (used, may_start, may_say) in [
@@ -575,17 +572,18 @@ test "the last game or message of a day is saved, and the one after it isn't" {
     (Usage { day, games: 200, messages: 1_999 }, false, true),
     (Usage { day: time.date(start + 24h), games: 200, messages: 2_000 }, true, true),
   ] {
-    starting = usage_refusal(used, db => start_game(edit db, "waiting", started))
+    before = having_used(used)
+    starting = refusal("ann", db => start_game(edit db, "waiting", started), before)
     expect if may_start { starting is none } else { starting == usage_rule }
-    saying = usage_refusal(used, db => say(edit db, "playing", "new", "ann"))
+    saying = refusal("ann", db => say(edit db, "playing", "new", "ann"), before)
     expect if may_say { saying is none } else { saying == usage_rule }
   }
 }
 
 test "a game or a message isn't left uncounted, and nobody's count is wiped or run up" {
   used = Usage { day: time.date(start), games: 5, messages: 5 }
-  adds_game = each(true, false)
-  expect usage_refusal(used, db => {
+  (before, adds_game) = (having_used(used), each(true, false))
+  expect refusal("ann", before: before, make_edit: db => {
     if adds_game {
       start_game(edit db, "waiting", sample_lobby().start(1, start))
     } else {
@@ -595,8 +593,8 @@ test "a game or a message isn't left uncounted, and nobody's count is wiped or r
     db.usages.put("ann", used)
   }) == usage_rule
 
-  expect usage_refusal(used, db => db.usages.remove("ann")) == usage_rule
-  expect usage_refusal(used, db => db.usages.put("bo", used)) == usage_rule
+  expect refusal("ann", db => db.usages.remove("ann"), before) == usage_rule
+  expect refusal("ann", db => db.usages.put("bo", used), before) == usage_rule
 }
 
 test "a match is counted as a game for each player, and they all have to fit" {
@@ -628,13 +626,11 @@ fn handover() -> (Game, Game) {
   (ended, next)
 }
 
-// The same as `refusal`, for Ann's saving of these games when only "first" has been saved.
-fn match_refusal(saved: [(Str, Game)], was: Game = closing_game()) -> Text? {
-  var before = State {}, tx = saved_state.fake_tx("ann", start)
-  before.games.insert("first", was)
-  var after = copy before
-  for (id, game) in saved { after.games.put(id, game) }
-  broken_rule(before, after, edit tx)
+// The refusal of Ann's saving of these games, when only `first` has been saved.
+fn match_refusal(saved: [(Str, Game)], first: Game = closing_game()) -> Text? {
+  refusal("ann", before: holding("first", first), make_edit: db => {
+    for (id, game) in saved { db.games.put(id, game) }
+  })
 }
 
 fn with_round(game: Game, round: Round?) -> Game {
@@ -652,7 +648,7 @@ test "a game's ending and the next one's start are saved together, and there's o
   expect match_refusal([("first", ended)]) == link_rule
   expect match_refusal([("first", with_round(ended, Round { next_id: "first" }))]) == link_rule
   expect match_refusal([("second", next)]) == link_rule
-  expect match_refusal([("second", next)], was: ended) == link_rule
+  expect match_refusal([("second", next)], first: ended) == link_rule
   expect match_refusal([("first", ended), ("second", next), ("another", next)]) == link_rule
 
   early = with_round(closing_game(), ended.round)
@@ -715,10 +711,6 @@ test "the next game starts afresh, with the results that the last one ended with
 }
 
 test "only a match's last game has a rematch" {
-  var before = State {}, tx = saved_state.fake_tx("bo", start)
-  before.games.insert("first", handover().0)
-  var after = copy before
-  offer_rematch(edit after, "bo", "first")
-  expect broken_rule(before, after, edit tx)
+  expect refusal("bo", db => offer_rematch(edit db, "bo", "first"), holding("first", handover().0))
     == "only its players offer a rematch, once a game is over"
 }
