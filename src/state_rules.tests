@@ -1,6 +1,6 @@
 // These tests break each rule in `State.rules` on purpose. The mutations never do, so nothing else
-// would notice if a rule were weakened or removed. Where several rules cover a table, a test names
-// the one that it expects, or another could hide its loss.
+// would notice if a rule were weakened or removed. A test names the rule that it expects, or
+// another could hide its loss. The subjects are in the order of state_rules.stet.
 
 import time
 import /share/pace { Pace }
@@ -63,6 +63,8 @@ fn game_refusal(user_id: Str, old_game: Game, new_game: Game, now: Moment = star
   refusal(user_id, db => db.games.put("game", new_game), holding("game", old_game), now)
 }
 
+// ## Games that no mutation would save
+
 // Returns a copy of `game` once `change` has been made to it.
 fn changed(game: Game, change: fn(edit Game) fails calls.CallError) -> Game {
   var edited = copy game
@@ -88,18 +90,49 @@ fn with_word(game: Game, number: Size, word: Str) -> Game {
   changed(game, it => force_play(edit it, number, play => { play.word = spelled(word) }))
 }
 
+fn with_time_out(game: Game, number: Size, is_timed_out: Bool) -> Game {
+  changed(game, it => force_play(edit it, number, play => { play.is_timed_out = is_timed_out }))
+}
+
+fn with_dispute(game: Game, number: Size, challenger: Size, verdict: Verdict) -> Game {
+  changed(game, it => force_play(edit it, number, play => {
+    play.dispute = Dispute { challenger, verdict }
+  }))
+}
+
+fn without_dispute(game: Game, number: Size) -> Game {
+  changed(game, it => force_play(edit it, number, play => { play.dispute = none }))
+}
+
+fn with_turn(game: Game, turn: Size) -> Game { changed(game, it => force_turn(edit it, turn)) }
+
+fn with_status(game: Game, seats: [Size], status: Status) -> Game {
+  changed(game, it => force_status(edit it, seats, status))
+}
+
+fn with_round(game: Game, round: Round?) -> Game {
+  changed(game, it => force_round(edit it, round))
+}
+
+// ## Names
+
 test "only staff can set someone else's name" {
+  rule = "only staff can set someone else's name"
   expect refusal("ann", db => db.names.put("ann", "Ann")) is none
-  expect refusal("bo", db => db.names.put("ann", "Ann")) is not none
+  expect refusal("bo", db => db.names.put("ann", "Ann")) == rule
   expect refusal("bo", db => db.names.put("ann", "Ann"), role: :staff) is none
 }
+
+// ## Lobbies
+
+const lobby_rule = "a host runs a lobby, and guests just come and go"
 
 test "nobody hosts a game in someone else's name" {
   alone = Lobby { host_id: "ann", pace: :live, code: new_code }
   expect refusal("ann", db => db.lobbies.put("new", alone)) is none
-  expect refusal("bo", db => db.lobbies.put("new", alone)) is not none
+  expect refusal("bo", db => db.lobbies.put("new", alone)) == lobby_rule
   taken_over = Lobby { ..sample_lobby(), host_id: "bo", guest_ids: [] }
-  expect refusal(each("ann", "bo"), db => db.lobbies.put("waiting", taken_over)) is not none
+  expect refusal(each("ann", "bo"), db => db.lobbies.put("waiting", taken_over)) == lobby_rule
 }
 
 fn set_guests(edit db: State, guest_ids: List<Text>) {
@@ -108,21 +141,20 @@ fn set_guests(edit db: State, guest_ids: List<Text>) {
 
 test "nobody is made a guest by someone else" {
   expect refusal("cy", db => set_guests(edit db, ["bo", "cy"])) is none
-  expect refusal(each("ann", "bo"), db => set_guests(edit db, ["bo", "cy"])) is not none
+  expect refusal(each("ann", "bo"), db => set_guests(edit db, ["bo", "cy"])) == lobby_rule
   expect refusal("ann", db => db.lobbies.put("new", Lobby { ..sample_lobby(), code: new_code }))
-    is not none
+    == lobby_rule
 }
 
 test "nobody takes two seats" {
   (caller, guest_ids): (Str, List<Text>) =
     each(("bo", ["bo", "bo"]), ("ann", ["bo", "ann"]), ("cy", ["cy", "bo", "cy"]))
-  expect refusal(caller, db => set_guests(edit db, guest_ids))
-    == "a host runs a lobby, and guests just come and go"
+  expect refusal(caller, db => set_guests(edit db, guest_ids)) == lobby_rule
 }
 
 test "only the host removes another guest, changes the settings or calls a game off" {
   expect refusal(each("ann", "bo"), db => set_guests(edit db, [])) is none
-  expect refusal("cy", db => set_guests(edit db, ["cy"])) is not none
+  expect refusal("cy", db => set_guests(edit db, ["cy"])) == lobby_rule
   for altered in [
     Lobby { ..sample_lobby(), code: new_code },
     Lobby { ..sample_lobby(), pace: :leisurely },
@@ -130,11 +162,11 @@ test "only the host removes another guest, changes the settings or calls a game 
     Lobby { ..sample_lobby(), rematch_of: "finished" },
   ] {
     expect refusal("ann", db => db.lobbies.put("waiting", altered)) is none
-    expect refusal("bo", db => db.lobbies.put("waiting", altered)) is not none
+    expect refusal("bo", db => db.lobbies.put("waiting", altered)) == lobby_rule
   }
 
   expect refusal("ann", db => db.lobbies.remove("waiting")) is none
-  expect refusal("bo", db => db.lobbies.remove("waiting")) is not none
+  expect refusal("bo", db => db.lobbies.remove("waiting")) == lobby_rule
 }
 
 test "a new code has twelve characters, though a waiting game can keep an older one" {
@@ -157,6 +189,13 @@ test "only its players offer a rematch, once a game is over" {
   expect refusal(caller, db => offer_rematch(edit db, caller, game_id))
     == "only its players offer a rematch, once a game is over"
 }
+
+test "only a match's last game has a rematch" {
+  expect refusal("bo", db => offer_rematch(edit db, "bo", "first"), holding("first", handover().0))
+    == "only its players offer a rematch, once a game is over"
+}
+
+// ## Starts
 
 fn start_game(edit db: State, id: Str, game: Game, counted: Size = 1) {
   db.lobbies.remove(id)
@@ -228,6 +267,8 @@ test "a match only starts from a match's lobby, at its first game and with two p
   expect start_refusal(lobby, linked, 2) == rule
 }
 
+// ## Any edit of a game
+
 test "only its players change a game" {
   (rule, game) = ("only its players change a game", sample_game())
   expect game_refusal("mal", game, changed(game, it => make_move(edit it, 0, 0, 1, ""))) == rule
@@ -246,6 +287,13 @@ test "someone who has left a game is no longer one of its players" {
   expect game_refusal("bo", game, challenged) is none
   expect game_refusal("cy", game, challenged) == "only its players change a game"
 }
+
+test "a game that's over never changes" {
+  reopened = changed(finished_game(), it => force_player(edit it, 1, "bo"))
+  expect game_refusal("bo", finished_game(), reopened) == "a game that's over never changes"
+}
+
+// ## Rakes and words
 
 const rake_rule = "a rake is made in turn, and saved with its word"
 
@@ -279,10 +327,6 @@ test "the tree loses just the rake that's saved, and only one is saved at a time
     with_tree(sample_game(tree_of("qsc/ea/rt/xd/yo/zg")), whole_tree),
   )
   expect game_refusal("ann", game, cheat) == rule
-}
-
-fn with_time_out(game: Game, number: Size, is_timed_out: Bool) -> Game {
-  changed(game, it => force_play(edit it, number, play => { play.is_timed_out = is_timed_out }))
 }
 
 test "a rake is only made for a player by a rival, once their time is up, and it says so" {
@@ -353,15 +397,7 @@ test "a leaf stays with the player who raked it" {
   expect game_refusal("ann", disputed_game(), misplaced) == rule
 }
 
-fn with_dispute(game: Game, number: Size, challenger: Size, verdict: Verdict) -> Game {
-  changed(game, it => force_play(edit it, number, play => {
-    play.dispute = Dispute { challenger, verdict }
-  }))
-}
-
-fn without_dispute(game: Game, number: Size) -> Game {
-  changed(game, it => force_play(edit it, number, play => { play.dispute = none }))
-}
+// ## Disputes
 
 test "a rival challenges a word, in their own name and until its speller rakes again" {
   rule = "a rival challenges a word, and in time"
@@ -431,6 +467,8 @@ test "no rake is made while a word is in dispute" {
   expect game_refusal("cy", game, with_dispute(raked, 1, 2, :lapsed), deadline) == rule
 }
 
+// ## Leaving and ending
+
 test "nobody is put out of a game, or out of hosting it" {
   (rule, game) = ("nobody is put out of a game, or out of hosting it", sample_game())
   without_bo = changed(game, it => it.leave(1, start))
@@ -444,9 +482,38 @@ test "nobody is put out of a game, or out of hosting it" {
   expect game_refusal("ann", game, changed(without_host, it => force_host(edit it, 2))) == rule
 }
 
-const turn_rule = "the turn goes round in order, and is never skipped"
+const consent_rule = "a player accepts the scores, unless their time is up"
 
-fn with_turn(game: Game, turn: Size) -> Game { changed(game, it => force_turn(edit it, turn)) }
+test "a player accepts the scores for themselves, or a rival who has accepted does so when it's late" {
+  game = last_call_game()
+  by_ann = with_status(game, [0], :accepted)
+  expect game_refusal("ann", game, by_ann) is none
+  expect game_refusal("bo", game, by_ann, each(start, deadline)) == consent_rule
+
+  finished = changed(by_ann, it => it.hurry(0, it.wait(), deadline))
+  expect game_refusal("ann", by_ann, finished, deadline) is none
+  expect game_refusal("ann", by_ann, finished, deadline - 1ms) == consent_rule
+  expect game_refusal("bo", by_ann, finished, deadline) == consent_rule
+}
+
+test "only a challenge undoes someone's acceptance" {
+  game = last_call_game()
+  by_ann = with_status(game, [0], :accepted)
+  expect game_refusal("bo", by_ann, changed(by_ann, it => it.challenge(1, 0, start))) is none
+  expect game_refusal(each("ann", "bo"), by_ann, game) == consent_rule
+}
+
+test "scores aren't accepted while a rake or a ruling is to come, or as they change" {
+  rule = "only final scores are accepted"
+  disputed = with_dispute(last_call_game(), 1, 2, :pending)
+  struck = changed(disputed, it => it.settle(0, 1, :strike, start))
+  (before, after) = each((sample_game(), sample_game()), (disputed, disputed), (disputed, struck))
+  expect game_refusal("ann", before, with_status(after, [0], :accepted)) == rule
+}
+
+// ## Turns and time
+
+const turn_rule = "the turn goes round in order, and is never skipped"
 
 test "a rake, or leaving, passes the turn to the next player who is still there" {
   game = sample_game()
@@ -505,106 +572,6 @@ test "a new wait doesn't begin with the old one's time used up" {
   expect game_refusal("ann", before, after, start + 1m) == time_rule
 }
 
-fn with_status(game: Game, seats: [Size], status: Status) -> Game {
-  changed(game, it => force_status(edit it, seats, status))
-}
-
-const consent_rule = "a player accepts the scores, unless their time is up"
-
-test "a player accepts the scores for themselves, or a rival who has accepted does so when it's late" {
-  game = last_call_game()
-  by_ann = with_status(game, [0], :accepted)
-  expect game_refusal("ann", game, by_ann) is none
-  expect game_refusal("bo", game, by_ann, each(start, deadline)) == consent_rule
-
-  finished = changed(by_ann, it => it.hurry(0, it.wait(), deadline))
-  expect game_refusal("ann", by_ann, finished, deadline) is none
-  expect game_refusal("ann", by_ann, finished, deadline - 1ms) == consent_rule
-  expect game_refusal("bo", by_ann, finished, deadline) == consent_rule
-}
-
-test "only a challenge undoes someone's acceptance" {
-  game = last_call_game()
-  by_ann = with_status(game, [0], :accepted)
-  expect game_refusal("bo", by_ann, changed(by_ann, it => it.challenge(1, 0, start))) is none
-  expect game_refusal(each("ann", "bo"), by_ann, game) == consent_rule
-}
-
-test "scores aren't accepted while a rake or a ruling is to come, or as they change" {
-  rule = "only final scores are accepted"
-  disputed = with_dispute(last_call_game(), 1, 2, :pending)
-  struck = changed(disputed, it => it.settle(0, 1, :strike, start))
-  (before, after) = each((sample_game(), sample_game()), (disputed, disputed), (disputed, struck))
-  expect game_refusal("ann", before, with_status(after, [0], :accepted)) == rule
-}
-
-test "a game that's over never changes" {
-  reopened = changed(finished_game(), it => force_player(edit it, 1, "bo"))
-  expect game_refusal("bo", finished_game(), reopened) == "a game that's over never changes"
-}
-
-fn say(edit db: State, game_id: Str, message_id: Str, author_id: Str) {
-  message = Message { author_id, text: "Roar", sent_at: Moment.epoch() }
-  db.messages.put((game_id, message_id), Private(game_id, message))
-  used = usage.today(db.usages.get(author_id), start)
-  db.usages.put(author_id, Usage { ..used, messages: used.messages + 1 })
-}
-
-test "only a player speaks in a game, in their own name and for good" {
-  expect refusal("bo", db => say(edit db, "playing", "new", "bo")) is none
-  expect refusal("bo", db => say(edit db, "playing", "new", "ann")) is not none
-  expect refusal("mal", db => say(edit db, "playing", "new", "mal")) is not none
-  expect refusal("bo", db => say(edit db, "playing", "first", "bo")) is not none
-  expect refusal("ann", db => db.messages.remove(("playing", "first"))) is not none
-}
-
-test "a message belongs to the game that it's saved under" {
-  misfiled = Private("finished", Message { author_id: "bo", text: "Roar", sent_at: start })
-  expect refusal("bo", db => db.messages.put(("playing", "new"), misfiled)) is not none
-}
-
-const usage_rule = "nobody adds more than a day's games or messages"
-
-test "the last game or message of a day is saved, and the one after it isn't" {
-  (day, started) = (time.date(start), sample_lobby().start(1, start))
-  for (used, may_start, may_say) in [
-    (Usage { day, games: 199, messages: 2_000 }, true, false),
-    (Usage { day, games: 200, messages: 1_999 }, false, true),
-    (Usage { day: time.date(start + 24h), games: 200, messages: 2_000 }, true, true),
-  ] {
-    before = having_used(used)
-    starting = refusal("ann", db => start_game(edit db, "waiting", started), before)
-    expect if may_start { starting is none } else { starting == usage_rule }
-    saying = refusal("ann", db => say(edit db, "playing", "new", "ann"), before)
-    expect if may_say { saying is none } else { saying == usage_rule }
-  }
-}
-
-test "a game or a message isn't left uncounted, and nobody's count is wiped or run up" {
-  used = Usage { day: time.date(start), games: 5, messages: 5 }
-  (before, adds_game) = (having_used(used), each(true, false))
-  expect refusal("ann", before: before, make_edit: db => {
-    if adds_game {
-      start_game(edit db, "waiting", sample_lobby().start(1, start))
-    } else {
-      say(edit db, "playing", "new", "ann")
-    }
-
-    db.usages.put("ann", used)
-  }) == usage_rule
-
-  expect refusal("ann", db => db.usages.remove("ann"), before) == usage_rule
-  expect refusal("ann", db => db.usages.put("bo", used), before) == usage_rule
-}
-
-test "a match is counted as a game for each player, and they all have to fit" {
-  lobby = Lobby { ..sample_lobby(), contest: :full_match }
-  first = lobby.start(1, start)
-  expect start_refusal(lobby, first, 2, games_today: 198) is none
-  expect start_refusal(lobby, first, 2, games_today: 199) == usage_rule
-  expect start_refusal(lobby, first, each(1, 3)) == usage_rule
-}
-
 // ## Matches
 
 // The first game of a match for Ann, Bo and Cy. Di has left it, and only Ann has yet to accept.
@@ -631,10 +598,6 @@ fn match_refusal(saved: [(Str, Game)], first: Game = closing_game()) -> Text? {
   refusal("ann", before: holding("first", first), make_edit: db => {
     for (id, game) in saved { db.games.put(id, game) }
   })
-}
-
-fn with_round(game: Game, round: Round?) -> Game {
-  changed(game, it => force_round(edit it, round))
 }
 
 const going_on_rule = "a match goes on until everyone has led"
@@ -710,7 +673,70 @@ test "the next game starts afresh, with the results that the last one ended with
   expect match_refusal([("first", ended), ("second", rigged)]) == next_rule
 }
 
-test "only a match's last game has a rematch" {
-  expect refusal("bo", db => offer_rematch(edit db, "bo", "first"), holding("first", handover().0))
-    == "only its players offer a rematch, once a game is over"
+// ## Messages
+
+fn say(edit db: State, game_id: Str, message_id: Str, author_id: Str) {
+  message = Message { author_id, text: "Roar", sent_at: Moment.epoch() }
+  db.messages.put((game_id, message_id), Private(game_id, message))
+  used = usage.today(db.usages.get(author_id), start)
+  db.usages.put(author_id, Usage { ..used, messages: used.messages + 1 })
+}
+
+const message_rule = "only a player speaks in a game, in their own name and for good"
+
+test "only a player speaks in a game, in their own name and for good" {
+  expect refusal("bo", db => say(edit db, "playing", "new", "bo")) is none
+  expect refusal("bo", db => say(edit db, "playing", "new", "ann")) == message_rule
+  expect refusal("mal", db => say(edit db, "playing", "new", "mal")) == message_rule
+  expect refusal("bo", db => say(edit db, "playing", "first", "bo")) == message_rule
+  expect refusal("ann", db => db.messages.remove(("playing", "first"))) == message_rule
+}
+
+test "a message belongs to the game that it's saved under" {
+  misfiled = Private("finished", Message { author_id: "bo", text: "Roar", sent_at: start })
+  expect refusal("bo", db => db.messages.put(("playing", "new"), misfiled)) == message_rule
+}
+
+// ## Daily limits
+
+const usage_rule = "nobody adds more than a day's games or messages"
+
+test "the last game or message of a day is saved, and the one after it isn't" {
+  (day, started) = (time.date(start), sample_lobby().start(1, start))
+  for (used, may_start, may_say) in [
+    (Usage { day, games: 199, messages: 2_000 }, true, false),
+    (Usage { day, games: 200, messages: 1_999 }, false, true),
+    (Usage { day: time.date(start + 24h), games: 200, messages: 2_000 }, true, true),
+  ] {
+    before = having_used(used)
+    starting = refusal("ann", db => start_game(edit db, "waiting", started), before)
+    expect if may_start { starting is none } else { starting == usage_rule }
+    saying = refusal("ann", db => say(edit db, "playing", "new", "ann"), before)
+    expect if may_say { saying is none } else { saying == usage_rule }
+  }
+}
+
+test "a game or a message isn't left uncounted, and nobody's count is wiped or run up" {
+  used = Usage { day: time.date(start), games: 5, messages: 5 }
+  (before, adds_game) = (having_used(used), each(true, false))
+  expect refusal("ann", before: before, make_edit: db => {
+    if adds_game {
+      start_game(edit db, "waiting", sample_lobby().start(1, start))
+    } else {
+      say(edit db, "playing", "new", "ann")
+    }
+
+    db.usages.put("ann", used)
+  }) == usage_rule
+
+  expect refusal("ann", db => db.usages.remove("ann"), before) == usage_rule
+  expect refusal("ann", db => db.usages.put("bo", used), before) == usage_rule
+}
+
+test "a match is counted as a game for each player, and they all have to fit" {
+  lobby = Lobby { ..sample_lobby(), contest: :full_match }
+  first = lobby.start(1, start)
+  expect start_refusal(lobby, first, 2, games_today: 198) is none
+  expect start_refusal(lobby, first, 2, games_today: 199) == usage_rule
+  expect start_refusal(lobby, first, each(1, 3)) == usage_rule
 }
