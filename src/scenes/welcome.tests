@@ -3,7 +3,7 @@ import test_tabs { css, open_tab }
 import server/scenarios
 import ../account { join_by_form, joined }
 import ../main { play }
-import ./table { aim, gathered, letters, lobby_of }
+import ./table { aim, announcement, gathered, letters, lobby_of }
 
 with scenarios
 
@@ -14,6 +14,20 @@ test "a visitor can read the scoring and try the claw" with test_tabs {
     expect letters(tab, ".demonstration .leaves .leaf") == "GARDEN"
     aim(tab, 5, 1)
     expect letters(tab, ".demonstration .leaves .leaf") == "NSP"
+  })
+}
+
+test "a newcomer scores a first word by the steps in README.md" with test_tabs {
+  play(() => {
+    tab = open_tab("/")
+    join_by_form(tab, "Ann")
+    tab.click("Host a game")
+    tab.click("Practice alone")
+    aim(tab, 0, 1)
+    word = letters(tab, ".composer .leaf")
+    tab.type("Your word", word)
+    tab.click("Rake and spell")
+    expect announcement(tab) == ["Your turn", "Ann spelled {word} for 3 points."]
   })
 }
 
