@@ -6,7 +6,10 @@ import ../lobbies
 import ../main { play }
 import ../talk
 import ../turns
-import ./table { gathered, in_words, lobby_of, match_for, new_table, players_named, seated_table, starting, table_for, tied_match }
+import ./table {
+  gathered, in_words, lobby_of, match_for, new_table, players_named, seated_table, starting,
+  table_for, tied_match,
+}
 
 with scenarios
 
